@@ -1,0 +1,43 @@
+// Sound energy, and the levels that it's reported as. Energy is a whole number, so a sum is exact
+// and doesn't depend on the order of the sources.
+
+// A sound level in tenths of a dB(A), so 553 is 55.3 dB. 0 stands for 0 dB or anything quieter.
+pub type Level = Int
+
+// Sound energy, in units of which `energy_at_0_db` make 0 dB.
+pub type Energy = i128 where it >= 0
+
+pub const energy_at_0_db = 10_000
+
+// Returns how many times the energy of 0 dB a level has.
+pub fn ratio_of(decibels: F64) -> F64 { (10.0).pow(decibels / 10.0) }
+
+// Returns the level of an energy, to the nearest tenth of a decibel. It searches a table, since a
+// rounded logarithm isn't sure to rise with its argument.
+pub fn level_of(energy: i128) -> Level {
+  thresholds.partition_point(threshold => threshold <= energy)
+}
+
+// An Energy has room for 34 tenfold steps above 0 dB.
+const decades = 34
+
+// Item n is the least energy that rounds to a level of more than n tenths.
+const thresholds: List<i128> = List.filled_by(decades * 100, threshold_above)
+
+fn threshold_above(level: Level) -> i128 {
+  digits = 1_000_000_000_000
+  in_decade = ratio_of((F64(level % 100) + 0.5) / 10.0) * F64(energy_at_0_db) * F64(digits)
+  var scale: i128 = 1
+  for _ in 0..level / 100 { scale *= 10 }
+  scale.mul_div(in_decade.round().to_int() else panic("under 10^17"), digits, :ceiling)
+    else panic("the last decade fits an i128")
+}
+
+// What a level is taken over. `lden` is the whole day, with the evening and the night weighted up.
+pub type Indicator = day | evening | night | lden
+
+// Combines the energies of 12 hours of day, 4 of evening and 8 of night, with the usual penalties
+// of 5 dB for the evening and 10 dB for the night.
+pub fn day_evening_night(day: F64, evening: F64, night: F64) -> F64 {
+  (12.0 * day + 4.0 * ratio_of(5.0) * evening + 8.0 * ratio_of(10.0) * night) / 24.0
+}
