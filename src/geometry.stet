@@ -1,0 +1,52 @@
+// Shapes on flat ground, in whole millimeters, so that what crosses what is decided exactly.
+
+// 100,000 km, which holds the coordinates of any map projection.
+pub const max_millimeters = 100_000_000_000
+
+pub type Coordinate = Int where -max_millimeters <= it <= max_millimeters
+pub type Height = Int where 0 <= it <= max_millimeters
+
+// A place on the map.
+pub data Spot { x: Coordinate, y: Coordinate }
+
+// A place in the air.
+pub data Position { spot: Spot, height: Height }
+
+// An upright rectangle that stands on the ground: one side of a building, or a stretch of barrier.
+pub data Wall { start: Spot, end: Spot, height: Height }
+
+// The straight line that sound takes.
+pub data Path { source: Position, listener: Position }
+
+// Is positive if `spot` is to the left of the line from `start` to `end`, and 0 if it's on the
+// line. Its size is in proportion to the distance from the line.
+pub fn side(start: Spot, end: Spot, spot: Spot) -> i128 {
+  i128(end.x - start.x) * (spot.y - start.y) - i128(end.y - start.y) * (spot.x - start.x)
+}
+
+// Divides a path in the ratio `before` to `after`, counted from its source.
+pub data Crossing { before: i128, after: i128 }
+
+// Returns where the path goes through the wall, if it does. A wall's ends count, so that no sound
+// leaks through a joint. Its top doesn't, and nor does a path that starts or ends on it, or that
+// runs along it.
+pub fn Path.crossing(self, wall: Wall) -> Crossing? {
+  start_side = side(@source.spot, @listener.spot, wall.start)
+  end_side = side(@source.spot, @listener.spot, wall.end)
+  if (start_side > 0 and end_side > 0) or (start_side < 0 and end_side < 0) { return none }
+
+  source_side = side(wall.start, wall.end, @source.spot)
+  listener_side = side(wall.start, wall.end, @listener.spot)
+  if source_side.sign() * listener_side.sign() >= 0 { return none }
+
+  before = source_side.abs()
+  after = listener_side.abs()
+  is_below_top = after * @source.height + before * @listener.height < (before + after) * wall.height
+  if is_below_top { Crossing { before, after } } else { none }
+}
+
+pub fn meters(millimeters: Int) -> F64 { F64(millimeters) / 1000.0 }
+
+pub fn hypotenuse(a: F64, b: F64) -> F64 { (a * a + b * b).sqrt() }
+
+pub fn meters_between(a: Spot, b: Spot) -> F64 { hypotenuse(meters(b.x - a.x), meters(b.y - a.y)) }

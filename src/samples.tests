@@ -1,0 +1,18 @@
+// Shapes for tests, in whole meters.
+
+import ./geometry { Path, Position, Spot, Wall }
+
+pub fn spot(x: Int, y: Int) -> Spot { Spot { x: x * 1000, y: y * 1000 } }
+
+pub fn position(x: Int, y: Int, height: Int) -> Position {
+  Position { spot: spot(x, y), height: height * 1000 }
+}
+
+pub fn wall(start: (Int, Int), end: (Int, Int), height: Int) -> Wall {
+  Wall { start: spot(start.0, start.1), end: spot(end.0, end.1), height: height * 1000 }
+}
+
+// From a source on the ground at (0, 0) to a listener 4 m up at (20, 0).
+pub fn eastward() -> Path {
+  Path { source: position(0, 0, 0), listener: position(20, 0, 4) }
+}

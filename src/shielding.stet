@@ -1,0 +1,38 @@
+// How much of a path's sound gets past the walls, by Maekawa's formula for the wall that forces
+// the longest detour.
+
+import ./geometry { Path, Wall, hypotenuse, meters, meters_between }
+
+// The wavelength of 500 Hz, which stands for all traffic noise, in micrometers.
+const wavelength = 680_000
+
+// A detour this long takes off 20 dB, and no longer one takes off more.
+const full_detour = 1_649_000
+
+// How much farther sound goes over a wall than straight through it, in micrometers.
+pub type Detour = Int where 0 <= it <= full_detour
+
+// Returns the fraction of the energy that arrives. `detour` is none for a clear path.
+pub fn fraction_passed(detour: Detour?) -> F64 {
+  micrometers = detour else return 1.0
+  fresnel_number = 2.0 * F64(micrometers) / F64(wavelength)
+  1.0 / (3.0 + 20.0 * fresnel_number)
+}
+
+// Returns the longest detour that a wall forces on the path, or none if no wall interrupts it.
+pub fn longest_detour(walls: [Wall], path: Path) -> Detour? {
+  walls.filter_map(wall => detour_over(wall, path)).max()
+}
+
+fn detour_over(wall: Wall, path: Path) -> Detour? {
+  crossing = try path.crossing(wall)
+  share = F64(crossing.before) / (F64(crossing.before) + F64(crossing.after))
+  ground = meters_between(path.source.spot, path.listener.spot)
+
+  up = hypotenuse(share * ground, meters(wall.height - path.source.height))
+  down = hypotenuse((1.0 - share) * ground, meters(wall.height - path.listener.height))
+  straight = hypotenuse(ground, meters(path.listener.height - path.source.height))
+
+  // The upper end is the model's cap. At the lower, rounding can take a graze just below 0.
+  ((up + down - straight) * 1e6).round().to_int_clamped(0, full_detour)
+}
