@@ -1,0 +1,113 @@
+// Carries the sound of one straight segment to one listener.
+
+import arrays
+import math { tau }
+import ./decibels { energy_at_0_db, ratio_of }
+import ./geometry { Height, Path, Position, Spot, Wall, hypotenuse, meters, meters_between, side }
+import ./shielding
+
+// The most sound power that a meter of segment can have, in dB. A busy motorway has under 100, and
+// up to this limit the energy that arrives from a segment fits an Int.
+pub const max_power = 130.0
+
+const air_loss_per_meter = 0.005
+
+// A listener who's nearer than this to a segment's line counts as this far from it, in meters.
+const min_distance = 1.0
+
+// A segment is traced in pieces, each no longer than its distance divided by this.
+const pieces_per_distance = 32.0
+
+// A segment that has passed its checks. `power` has the energy of one meter for each Indicator, as
+// a multiple of 0 dB.
+pub data Emitter { source: Int, start: Spot, end: Spot, height: Height, power: [F64; 4] }
+
+// What a listener gets from one segment. Each array has an item for each Indicator.
+pub data Arrival {
+  source: Int,
+
+  // The power of the part that's within reach, as a multiple of 0 dB.
+  emitted: [F64; 4],
+
+  // The energy that would arrive if there were no walls, and the energy that does.
+  unshielded: [Share; 4],
+  heard: [Share; 4],
+
+  // Meters to the segment's nearest point, on the map.
+  distance: F64,
+}
+
+// One segment's part of an Energy.
+pub type Share = Int where it >= 0
+
+// Returns what arrives from the part of the segment that's within `reach` millimeters on the map,
+// or none if no part is.
+pub fn Emitter.arrival(self, listener: Position, reach: Int, walls: [Wall]) -> Arrival? {
+  view = try @view_from(listener.spot, meters(reach))
+  gap = max(hypotenuse(view.offset, meters(listener.height - @height)), min_distance)
+
+  // The point that's `gap * sinh(u)` along the line is `gap * cosh(u)` from the listener, so even
+  // steps of u make pieces whose length is in proportion to their distance.
+  first = (view.near / gap).asinh()
+  span = (view.far / gap).asinh() - first
+  count = (span * pieces_per_distance).ceil().to_int() else panic("the span is finite")
+  step = span / F64(count)
+
+  var unshielded = 0.0, heard = 0.0
+  for piece in 0..count {
+    along = gap * (first + (F64(piece) + 0.5) * step).sinh()
+    distance = hypotenuse(gap, along)
+    open = fraction_arriving(distance) * distance * step
+    path = Path { source: @position_at((view.foot + along) / view.length), listener }
+
+    unshielded += open
+    heard += open * shielding.fraction_passed(shielding.longest_detour(walls, path))
+  }
+
+  Arrival {
+    source: @source,
+    emitted: arrays.map(@power, power => power * (view.far - view.near)),
+    unshielded: arrays.map(@power, power => share_of(power * unshielded)),
+    heard: arrays.map(@power, power => share_of(power * heard)),
+    distance: hypotenuse(view.offset, (0.0).clamp(view.near, view.far)),
+  }
+}
+
+// A segment as a listener sees it on the map, in meters. The line's nearest point is `offset` from
+// the listener and `foot` past the segment's start. The part that's within reach runs from `near`
+// to `far` past that point.
+data View { length: F64, offset: F64, foot: F64, near: F64, far: F64 }
+
+fn Emitter.view_from(self, spot: Spot, reach: F64) -> View? {
+  if @start == @end { return none }
+  length = meters_between(@start, @end)
+  offset = F64(side(@start, @end, spot)).abs() / 1e6 / length
+  if offset >= reach { return none }
+
+  east = meters(spot.x - @start.x) * meters(@end.x - @start.x)
+  north = meters(spot.y - @start.y) * meters(@end.y - @start.y)
+  foot = (east + north) / length
+  half_chord = (reach * reach - offset * offset).sqrt()
+  near = max(-foot, -half_chord)
+  far = min(length - foot, half_chord)
+  if near < far { View { length, offset, foot, near, far } } else { none }
+}
+
+// Returns the position that's a fraction of the way from the start to the end.
+fn Emitter.position_at(self, fraction: F64) -> Position {
+  spot = Spot { x: between(@start.x, @end.x, fraction), y: between(@start.y, @end.y, fraction) }
+  Position { spot, height: @height }
+}
+
+fn between(start: Int, end: Int, fraction: F64) -> Int {
+  start + ((F64(end - start) * fraction).round().to_int() else panic("the fraction is 0 to 1"))
+}
+
+// Sound spreads over a half sphere above hard ground, and the air absorbs some of it.
+fn fraction_arriving(distance: F64) -> F64 {
+  ratio_of(-air_loss_per_meter * distance) / (tau * distance * distance)
+}
+
+fn share_of(ratio: F64) -> Share {
+  (ratio * F64(energy_at_0_db)).round().to_int(0) else panic("no power is over max_power")
+}
