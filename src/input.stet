@@ -1,0 +1,133 @@
+// What the caller passes in, in meters and decibels, and the checks that turn it into exact shapes.
+// The types have no ranges, since a C caller that broke one would be aborted and not answered.
+
+import ./decibels { day_evening_night, ratio_of }
+import ./geometry { Coordinate, Height, Position, Spot, Wall, max_millimeters }
+import ./propagation { Emitter, max_power }
+
+// A place on the map, in the meters of a projection such as UTM.
+pub data Point { x: F64, y: F64 }
+
+// A straight stretch of road or tram line.
+pub data Segment {
+  // Your own number for the street or the line. Segments that share one are reported together.
+  source: Int,
+  start: Point,
+  end: Point,
+
+  // Meters above the ground, such as 0.5 for a road, or more on a bridge.
+  height: F64,
+
+  // The sound power of one meter in each period, in dB(A) re 1 pW. It's at most 130, and is
+  // -INFINITY for a period with no traffic.
+  day: F64,
+  evening: F64,
+  night: F64,
+}
+
+// The corners of a closed shape, in either direction. The first needn't be repeated at the end.
+pub data Outline { corners: List<Point> }
+
+// A block with a flat roof that's `height` meters above the ground.
+pub data Building { outline: Outline, courtyards: List<Outline> = [], height: F64 }
+
+// A thin screen that runs through two or more points, and is `height` meters high.
+pub data Barrier { points: List<Point>, height: F64 }
+
+// A listening point, `height` meters above the ground. Put it a little in front of its wall.
+pub data Listener { at: Point, height: F64 }
+
+// Why a call was refused. `index` counts from 0 in the list that `part` names.
+pub data Problem { part: Part, index: Int, fault: Fault }
+
+pub type Part = segment | building | barrier | listener | reach
+
+pub table Fault  | words: Str {
+  bad_point      | "has a coordinate that isn't a number from -1e8 to 1e8 meters"
+  bad_height     | "has a height that isn't a number from 0 to 1e8 meters"
+  bad_power      | "has a sound power that isn't a number up to 130 dB"
+  too_few_points | "has too few points"
+  bad_reach      | "isn't a number from 0.001 to 1e8 meters"
+}
+
+// Returns a sentence such as "building 7 has too few points".
+export fn Problem.message(self) -> Text {
+  subject = if @part is :reach { "the reach" } else { "{@part.name} {@index}" }
+  "{subject} {@fault.words}"
+}
+
+// Checks each item in turn, and fails with the position of the first that's bad.
+pub fn check_each<T, U>(part: Part, items: [T], check: fn(T) -> U fails Fault) -> List<U>
+    fails Problem {
+  var checked = List<U>()
+  for index, item in items {
+    checked.push(check(item) catch fault { fail Problem { part, index, fault } })
+  }
+
+  checked
+}
+
+pub fn checked_reach(meters: F64) -> Height fails Problem {
+  millimeters(meters, at_least: 1) else fail Problem { part: :reach, index: 0, fault: :bad_reach }
+}
+
+pub fn Segment.emitter(self) -> Emitter fails Fault {
+  (day, evening, night) = (checked_power(@day), checked_power(@evening), checked_power(@night))
+  Emitter {
+    source: @source,
+    start: @start.spot(),
+    end: @end.spot(),
+    height: checked_height(@height),
+    power: [day, evening, night, day_evening_night(day, evening, night)],
+  }
+}
+
+pub fn Building.walls(self) -> List<Wall> fails Fault {
+  height = checked_height(@height)
+  @outline.walls(height) + @courtyards.flat_map(courtyard => courtyard.walls(height))
+}
+
+fn Outline.walls(self, height: Height) -> List<Wall> fails Fault {
+  if @corners.size < 3 { fail :too_few_points }
+  walls_through(@corners + @corners[..1], height)
+}
+
+pub fn Barrier.walls(self) -> List<Wall> fails Fault {
+  if @points.size < 2 { fail :too_few_points }
+  walls_through(@points, checked_height(@height))
+}
+
+fn walls_through(points: [Point], height: Height) -> List<Wall> fails Fault {
+  spots = points.map(point => point.spot())
+  var walls = List<Wall>()
+  for at in 1..spots.size {
+    walls.push(Wall { start: spots[at - 1], end: spots[at], height })
+  }
+
+  walls
+}
+
+pub fn Listener.position(self) -> Position fails Fault {
+  Position { spot: @at.spot(), height: checked_height(@height) }
+}
+
+fn Point.spot(self) -> Spot fails Fault {
+  Spot { x: checked_coordinate(@x), y: checked_coordinate(@y) }
+}
+
+fn checked_coordinate(meters: F64) -> Coordinate fails Fault {
+  millimeters(meters, at_least: -max_millimeters) else fail :bad_point
+}
+
+fn checked_height(meters: F64) -> Height fails Fault {
+  millimeters(meters, at_least: 0) else fail :bad_height
+}
+
+fn checked_power(level: F64) -> F64 fails Fault {
+  if level.is_nan() or level > max_power { fail :bad_power }
+  ratio_of(level)
+}
+
+fn millimeters(meters: F64, at_least: Coordinate) -> Int? {
+  (meters * 1000.0).round().to_int(at_least, max_millimeters)
+}
