@@ -1,5 +1,36 @@
-// Estimates the noise that reaches building fronts from roads and tram lines.
+// Estimates the noise that reaches building fronts from roads and tram lines. Build a Scene, and
+// then listen at points in it. README.md states the model.
 
-import ./src/decibels
+import parallel
+import ./src/geometry { Height, Position, Wall }
+import ./src/input { Barrier, Building, Listener, Problem, Segment, check_each }
+import ./src/propagation { Arrival, Emitter }
+import ./src/readings { Reading }
 
-pub type Level = decibels.Level
+// The roads, tram lines, buildings and barriers of a city. It never changes, so several threads
+// can use it at once.
+pub type Scene { emitters: List<Emitter>, walls: List<Wall>, reach: Height }
+
+// Builds a scene from its own copy of the data. A listener hears what's within `reach` meters on
+// the map. A longer reach takes more time, and matters most at quiet spots.
+export fn Scene.new(
+  segments: [Segment],
+  buildings: [Building],
+  barriers: [Barrier],
+  reach: F64,
+) -> Scene fails Problem {
+  emitters = check_each(:segment, segments, segment => segment.emitter())
+  fronts = check_each(:building, buildings, building => building.walls())
+  screens = check_each(:barrier, barriers, barrier => barrier.walls())
+  Scene { emitters, walls: (fronts + screens).join([]), reach: input.checked_reach(reach) }
+}
+
+// Returns a reading for each listener, in their order. It uses every core.
+export fn Scene.listen(self, listeners: [Listener]) -> List<Reading> fails Problem {
+  positions = check_each(:listener, listeners, listener => listener.position())
+  parallel.map(positions, position => Reading.of(@arrivals(position)))
+}
+
+fn Scene.arrivals(self, listener: Position) -> List<Arrival> {
+  @emitters.filter_map(emitter => emitter.arrival(listener, @reach, @walls))
+}

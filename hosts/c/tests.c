@@ -1,0 +1,65 @@
+// Tests what only a C caller can: the types, the refusals, and who owns what.
+#include "noise.h"
+#include <assert.h>
+#include <math.h>
+#include <stdio.h>
+#include <string.h>
+
+#define COUNT(array) (sizeof(array) / sizeof *(array))
+
+static const noise_Segment high_street = {
+    .source = 7, .start = {-50, 0}, .end = {50, 0}, .height = 0, .day = 80, .evening = 75, .night = 70};
+
+// In front of the terrace, and behind it.
+static const noise_Listener windows[] = {{.at = {0, 20}, .height = 0}, {.at = {0, 33}, .height = 0}};
+
+// The corners are gone when this returns, so the scene has to have its own copy.
+static noise_SceneOrProblem terrace_beside(noise_Segment segment) {
+  noise_Point corners[] = {{-60, 22}, {60, 22}, {60, 32}, {-60, 32}};
+  noise_Building terrace = {.outline = {{corners, COUNT(corners), 0}}, .height = 12};
+  return noise_Scene_new((noise_SegmentSlice){&segment, 1}, (noise_BuildingSlice){&terrace, 1},
+                         (noise_BarrierSlice){NULL, 0}, 1000);
+}
+
+static noise_ReadingListOrProblem listen_at(const noise_Scene *scene, const noise_Listener *listeners,
+                                            size_t count) {
+  return noise_Scene_listen(scene, (noise_ListenerSlice){listeners, count});
+}
+
+static void expect_message(noise_Problem problem, const char *expected) {
+  noise_Text message = noise_Problem_message(&problem);
+  assert(message.size == strlen(expected) && memcmp(message.data, expected, message.size) == 0);
+  noise_drop_Text(&message);
+}
+
+static void test_levels(const noise_Scene *scene) {
+  noise_ReadingListOrProblem readings = listen_at(scene, windows, COUNT(windows));
+  assert(readings.kind == noise_ReadingListOrProblem_ok && readings.ok.size == 2);
+
+  noise_Levels front = readings.ok.data[0].levels;
+  assert(front.day == 626 && front.evening == 576 && front.night == 526 && front.lden == 626);
+  assert(readings.ok.data[1].levels.day == 396);
+  noise_drop_ReadingList(&readings.ok);
+}
+
+static void test_refusals(const noise_Scene *scene) {
+  noise_Segment unmeasured = high_street;
+  unmeasured.night = NAN;
+  noise_SceneOrProblem refused = terrace_beside(unmeasured);
+  assert(refused.kind == noise_SceneOrProblem_failed && refused.failed.fault == noise_Fault_bad_power);
+  expect_message(refused.failed, "segment 0 has a sound power that isn't a number up to 130 dB");
+
+  noise_Listener lost[] = {windows[0], {.at = {INFINITY, 0}, .height = 4}};
+  noise_ReadingListOrProblem readings = listen_at(scene, lost, COUNT(lost));
+  assert(readings.kind == noise_ReadingListOrProblem_failed);
+  assert(readings.failed.part == noise_Part_listener && readings.failed.index == 1);
+}
+
+int main(void) {
+  noise_SceneOrProblem scene = terrace_beside(high_street);
+  assert(scene.kind == noise_SceneOrProblem_ok);
+  test_levels(&scene.ok);
+  test_refusals(&scene.ok);
+  noise_drop_Scene(&scene.ok);
+  puts("The C tests passed.");
+}

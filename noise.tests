@@ -1,0 +1,78 @@
+import ./src/plans { barrier, block, listener, road }
+import ./src/readings { Levels }
+
+fn levels_at(
+  where_heard: Listener,
+  segments: [Segment],
+  buildings: [Building] = [],
+  barriers: [Barrier] = [],
+) -> Levels {
+  Scene.new(segments, buildings, barriers, 1000.0).listen([where_heard])[0].levels
+}
+
+fn high_street() -> Segment { road(1, (-50, 0), (50, 0)) }
+
+test "each period has its level, and Lden weights them" {
+  expect levels_at(listener(0, 20), [high_street()])
+    == Levels { day: 626, evening: 576, night: 526, lden: 626 }
+
+  all_night = Segment { ..high_street(), evening: 80.0, night: 80.0 }
+  expect levels_at(listener(0, 20), [all_night]).lden == 690
+}
+
+test "two equal sources are 3 dB louder than one, and ten are 10 dB louder" {
+  expect levels_at(listener(0, 20), [high_street(), road(2, (-50, 40), (50, 40))]).day == 656
+  expect levels_at(listener(0, 20), List.filled(10, high_street())).day == 726
+}
+
+test "cutting a road into segments changes nothing" {
+  cut = List.filled_by(100, at => road(1, (at - 50, 0), (at - 49, 0)))
+  expect levels_at(listener(0, 20), cut).day == 626
+}
+
+test "with nothing in reach, every level is 0" {
+  silence = Levels { day: 0, evening: 0, night: 0, lden: 0 }
+  expect levels_at(listener(0, 20), []) == silence
+  expect levels_at(listener(0, 1001), [high_street()]) == silence
+}
+
+test "a building shields what's behind it, and not what's in front or above" {
+  terrace = [block((-60, 22), (60, 32), 12)]
+  for (point, loss) in [(listener(0, 20), 0), (listener(0, 33), 200), (listener(0, 33, 19), 0)] {
+    expect levels_at(point, [high_street()], terrace).day
+      == levels_at(point, [high_street()]).day - loss
+  }
+}
+
+test "a barrier helps the ground floor, and not a window that looks over it" {
+  screen = [barrier((-60, 5), (60, 5), 3)]
+  expect levels_at(listener(0, 20, 2), [high_street()], [], screen).day == 469
+  expect levels_at(listener(0, 20, 12), [high_street()], [], screen)
+    == levels_at(listener(0, 20, 12), [high_street()])
+}
+
+test "bad data is refused with the record at fault" {
+  expect Scene.new([high_street(), road(2, (0, 0), (1, 1), 200.0)], [], [], 1000.0) fails Problem {
+    part: :segment,
+    index: 1,
+    fault: :bad_power,
+  }
+
+  expect Scene.new([], [block((0, 0), (1, 1), -1)], [], 1000.0) fails Problem {
+    part: :building,
+    index: 0,
+    fault: :bad_height,
+  }
+
+  expect Scene.new([], [], [barrier((0, 0), (1 << 40, 0), 2)], 1000.0) fails Problem {
+    part: :barrier,
+    index: 0,
+    fault: :bad_point,
+  }
+
+  expect Scene.new([], [], [], 1000.0).listen([listener(0, 0), listener(0, 0, -1)]) fails Problem {
+    part: :listener,
+    index: 1,
+    fault: :bad_height,
+  }
+}

@@ -1,0 +1,13 @@
+#!/bin/sh
+# Builds the library for C, and runs the programs in hosts/c. It runs in the project's folder.
+set -eu
+
+stet build --lib c noise.stet -o dist/c
+
+compile() {
+  cc -O2 -Wall -Wextra -iquote dist/c "hosts/c/$1.c" dist/c/noise_rt.c dist/c/libnoise.a \
+    -pthread -lm -o "dist/$1"
+}
+
+compile tests
+dist/tests
