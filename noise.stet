@@ -2,6 +2,7 @@
 // then listen at points in it. README.md states the model.
 
 import parallel
+import ./src/decibels { Indicator }
 import ./src/geometry { Height, Position, Wall }
 import ./src/input { Barrier, Building, Listener, Problem, Segment, check_each }
 import ./src/propagation { Arrival, Emitter }
@@ -25,10 +26,16 @@ export fn Scene.new(
   Scene { emitters, walls: (fronts + screens).join([]), reach: input.checked_reach(reach) }
 }
 
-// Returns a reading for each listener, in their order. It uses every core.
-export fn Scene.listen(self, listeners: [Listener]) -> List<Reading> fails Problem {
+// Returns a reading for each listener, in their order, with up to `leaders` of its loudest sources
+// by the indicator `ranked_by`. It uses every core.
+export fn Scene.listen(
+  self,
+  listeners: [Listener],
+  ranked_by: Indicator,
+  leaders: u32,
+) -> List<Reading> fails Problem {
   positions = check_each(:listener, listeners, listener => listener.position())
-  parallel.map(positions, position => Reading.of(@arrivals(position)))
+  parallel.map(positions, position => Reading.of(@arrivals(position), ranked_by, leaders))
 }
 
 fn Scene.arrivals(self, listener: Position) -> List<Arrival> {

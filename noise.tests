@@ -1,5 +1,5 @@
 import ./src/plans { barrier, block, listener, road }
-import ./src/readings { Levels }
+import ./src/readings { Contribution, Levels }
 
 fn levels_at(
   where_heard: Listener,
@@ -7,7 +7,7 @@ fn levels_at(
   buildings: [Building] = [],
   barriers: [Barrier] = [],
 ) -> Levels {
-  Scene.new(segments, buildings, barriers, 1000.0).listen([where_heard])[0].levels
+  Scene.new(segments, buildings, barriers, 1000.0).listen([where_heard], :lden, 0)[0].levels
 }
 
 fn high_street() -> Segment { road(1, (-50, 0), (50, 0)) }
@@ -70,9 +70,66 @@ test "bad data is refused with the record at fault" {
     fault: :bad_point,
   }
 
-  expect Scene.new([], [], [], 1000.0).listen([listener(0, 0), listener(0, 0, -1)]) fails Problem {
-    part: :listener,
-    index: 1,
-    fault: :bad_height,
-  }
+  expect Scene.new([], [], [], 1000.0)
+    .listen([listener(0, 0), listener(0, 0, -1)], :lden, 0) fails Problem {
+      part: :listener,
+      index: 1,
+      fault: :bad_height,
+    }
+}
+
+fn reading_of(segments: [Segment], ranked_by: Indicator = :lden, leaders: u32 = 9) -> Reading {
+  Scene.new(segments, [], [], 1000.0).listen([listener(0, 20)], ranked_by, leaders)[0]
+}
+
+fn Reading.sources(self) -> List<Int> { @leading.map(leader => leader.source) }
+
+test "a source's level is itemized by power, distance and shielding" {
+  streets = [high_street(), road(2, (-50, 40), (50, 40), 70.0)]
+  scene = Scene.new(streets, [], [barrier((-60, 5), (60, 5), 30)], 1000.0)
+  expect scene.listen([listener(0, 20)], :day, 2)[0].leading == [
+    Contribution {
+      source: 2,
+      power: 900,
+      distance_loss: 374,
+      shielding_loss: 0,
+      level: 526,
+      distance: 20.0,
+    },
+    Contribution {
+      source: 1,
+      power: 1000,
+      distance_loss: 374,
+      shielding_loss: 200,
+      level: 426,
+      distance: 20.0,
+    },
+  ]
+}
+
+test "a street in many short segments still leads one that's in a single quieter segment" {
+  cut = List.filled_by(100, at => road(1, (at - 50, 0), (at - 49, 0)))
+  reading = reading_of([road(2, (-50, 40), (50, 40), 79.0)] + cut)
+  expect reading.sources() == [1, 2]
+  expect reading.leading[0] == reading_of([high_street()]).leading[0]
+}
+
+test "the leader by day needn't be the leader at night" {
+  night_tram = Segment { ..road(2, (-50, 40), (50, 40)), day: 70.0, evening: 70.0, night: 72.0 }
+  expect reading_of([high_street(), night_tram], :day).sources() == [1, 2]
+  expect reading_of([high_street(), night_tram], :night).sources() == [2, 1]
+}
+
+test "ties go to the lower number, and the sources that aren't listed are added up" {
+  streets = [5, 3, 4].map(source => Segment { ..high_street(), source })
+  expect reading_of(streets).sources() == [3, 4, 5] and reading_of(streets).others == 0
+
+  reading = reading_of(streets, leaders: 1)
+  expect reading.sources() == [3] and reading.others == 656
+  expect reading_of(streets, leaders: 0).others == reading.levels.lden
+}
+
+test "a line that doesn't run at night isn't blamed for the night" {
+  day_tram = Segment { ..road(2, (-50, 40), (50, 40)), night: -F64.infinity() }
+  expect reading_of([high_street(), day_tram], :night).sources() == [1]
 }

@@ -1,14 +1,53 @@
-// Adds up what arrives at a listener.
+// Adds up what arrives at a listener, and works out which sources are responsible.
 
 import ./decibels { Indicator, Level, level_of }
 import ./propagation { Arrival }
 
+// Each is in tenths of a dB(A), so 553 is 55.3 dB. 0 stands for 0 dB or anything quieter.
 pub data Levels { day: Level, evening: Level, night: Level, lden: Level }
 
-// What one listener hears.
-pub data Reading { levels: Levels }
+// One street's or tram line's part in a reading. In tenths of a dB,
+// `level` is `power - distance_loss - shielding_loss`.
+pub data Contribution {
+  source: Int,
 
-pub fn Reading.of(arrivals: [Arrival]) -> Reading { Reading { levels: Levels.of(arrivals) } }
+  // The sound power of all of it that's within reach.
+  power: Int,
+
+  // What spreading and the air take off.
+  distance_loss: Int,
+
+  // What buildings and barriers take off.
+  shielding_loss: Int,
+  level: Level,
+
+  // Meters to its nearest point, on the map.
+  distance: F64,
+}
+
+// What one listener hears.
+pub data Reading {
+  levels: Levels,
+
+  // The loudest sources, from the loudest down, by the indicator that was asked for.
+  leading: List<Contribution>,
+
+  // The level of all the other sources together, by the same indicator.
+  others: Level,
+}
+
+pub fn Reading.of(arrivals: [Arrival], ranked_by: Indicator, leaders: Size) -> Reading {
+  ranked = ranked_sources(arrivals, ranked_by)
+
+  // A level stops at 0 dB, so the losses of a source that's quieter couldn't be told.
+  audible = ranked.count(source => level_of(source.heard) > 0)
+  count = min(leaders, audible)
+  Reading {
+    levels: Levels.of(arrivals),
+    leading: ranked[..count].map(source => source.contribution()),
+    others: level_of(ranked[count..].sum(source => source.heard)),
+  }
+}
 
 fn Levels.of(arrivals: [Arrival]) -> Levels {
   Levels {
@@ -21,4 +60,42 @@ fn Levels.of(arrivals: [Arrival]) -> Levels {
 
 fn energy_heard(arrivals: [Arrival], indicator: Indicator) -> i128 {
   arrivals.sum(arrival => i128(arrival.heard[Int(indicator)]))
+}
+
+// The arrivals from all the segments of one source, for one indicator.
+data SourceTotal { source: Int, emitted: F64, unshielded: i128, heard: i128, distance: F64 }
+
+// Returns the sources from the loudest down. Of two that tie, the lower number comes first.
+fn ranked_sources(arrivals: [Arrival], indicator: Indicator) -> List<SourceTotal> {
+  var totals = arrivals
+    .group_by(arrival => arrival.source)
+    .map((source, parts) => SourceTotal.of(source, parts, indicator))
+
+  totals.sort_with((a, b) => a.heard > b.heard or (a.heard == b.heard and a.source < b.source))
+  totals
+}
+
+fn SourceTotal.of(source: Int, parts: [Arrival], indicator: Indicator) -> SourceTotal {
+  SourceTotal {
+    source,
+    emitted: parts.sum(part => part.emitted[Int(indicator)]),
+    unshielded: parts.sum(part => i128(part.unshielded[Int(indicator)])),
+    heard: energy_heard(parts, indicator),
+    distance: parts.map(part => part.distance).min() else panic("a group is never empty"),
+  }
+}
+
+// The losses are differences of rounded levels, so that the numbers add up as they're printed.
+fn SourceTotal.contribution(self) -> Contribution {
+  power = (100.0 * @emitted.log10()).round().to_int() else panic("an audible source has power")
+  unshielded = level_of(@unshielded)
+  level = level_of(@heard)
+  Contribution {
+    source: @source,
+    power,
+    distance_loss: power - unshielded,
+    shielding_loss: unshielded - level,
+    level,
+    distance: @distance,
+  }
 }

@@ -23,7 +23,7 @@ static noise_SceneOrProblem terrace_beside(noise_Segment segment) {
 
 static noise_ReadingListOrProblem listen_at(const noise_Scene *scene, const noise_Listener *listeners,
                                             size_t count) {
-  return noise_Scene_listen(scene, (noise_ListenerSlice){listeners, count});
+  return noise_Scene_listen(scene, (noise_ListenerSlice){listeners, count}, noise_Indicator_night, 3);
 }
 
 static void expect_message(noise_Problem problem, const char *expected) {
@@ -39,6 +39,11 @@ static void test_levels(const noise_Scene *scene) {
   noise_Levels front = readings.ok.data[0].levels;
   assert(front.day == 626 && front.evening == 576 && front.night == 526 && front.lden == 626);
   assert(readings.ok.data[1].levels.day == 396);
+
+  noise_ContributionList behind = readings.ok.data[1].leading;
+  assert(behind.size == 1 && behind.data[0].source == 7 && behind.data[0].distance == 33);
+  assert(behind.data[0].power == 900 && behind.data[0].distance_loss == 404);
+  assert(behind.data[0].shielding_loss == 200 && behind.data[0].level == 296);
   noise_drop_ReadingList(&readings.ok);
 }
 
