@@ -1,12 +1,15 @@
-// Estimates the noise that reaches building fronts from roads and tram lines. Build a Scene, and
-// then listen at points in it. README.md states the model.
+// Estimates the noise that reaches building fronts from roads and tram lines. Build a Scene,
+// listen at points in it, and count homes from the readings. README.md states the model.
 
 import parallel
+import ./src/census
 import ./src/decibels { Indicator }
 import ./src/geometry { Height, Position, Wall }
 import ./src/input { Barrier, Building, Listener, Problem, Segment, check_each }
 import ./src/propagation { Arrival, Emitter }
 import ./src/readings { Reading }
+
+pub type Census = census.Census
 
 // The roads, tram lines, buildings and barriers of a city. It never changes, so several threads
 // can use it at once.

@@ -40,19 +40,27 @@ pub data Listener { at: Point, height: F64 }
 // Why a call was refused. `index` counts from 0 in the list that `part` names.
 pub data Problem { part: Part, index: Int, fault: Fault }
 
-pub type Part = segment | building | barrier | listener | reach
+pub type Part = segment | building | barrier | listener | reach | homes | edge
 
-pub table Fault  | words: Str {
-  bad_point      | "has a coordinate that isn't a number from -1e8 to 1e8 meters"
-  bad_height     | "has a height that isn't a number from 0 to 1e8 meters"
-  bad_power      | "has a sound power that isn't a number up to 130 dB"
-  too_few_points | "has too few points"
-  bad_reach      | "isn't a number from 0.001 to 1e8 meters"
+pub table Fault    | words: Str {
+  bad_point        | "has a coordinate that isn't a number from -1e8 to 1e8 meters"
+  bad_height       | "has a height that isn't a number from 0 to 1e8 meters"
+  bad_power        | "has a sound power that isn't a number up to 130 dB"
+  too_few_points   | "has too few points"
+  bad_reach        | "isn't a number from 0.001 to 1e8 meters"
+  no_listeners     | "has no listening point"
+  unknown_listener | "has a listening point with no reading"
+  not_rising       | "isn't above the one before it"
 }
 
 // Returns a sentence such as "building 7 has too few points".
 export fn Problem.message(self) -> Text {
-  subject = if @part is :reach { "the reach" } else { "{@part.name} {@index}" }
+  subject = match @part {
+    :reach => "the reach"
+    :homes => "group of homes {@index}"
+    :segment | :building | :barrier | :listener | :edge => "{@part.name} {@index}"
+  }
+
   "{subject} {@fault.words}"
 }
 

@@ -6,6 +6,15 @@ import ./propagation { Arrival }
 // Each is in tenths of a dB(A), so 553 is 55.3 dB. 0 stands for 0 dB or anything quieter.
 pub data Levels { day: Level, evening: Level, night: Level, lden: Level }
 
+pub fn Levels.at(self, indicator: Indicator) -> Level {
+  match indicator {
+    :day => @day
+    :evening => @evening
+    :night => @night
+    :lden => @lden
+  }
+}
+
 // One street's or tram line's part in a reading. In tenths of a dB,
 // `level` is `power - distance_loss - shielding_loss`.
 pub data Contribution {

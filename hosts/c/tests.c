@@ -47,6 +47,30 @@ static void test_levels(const noise_Scene *scene) {
   noise_drop_ReadingList(&readings.ok);
 }
 
+static void test_census(const noise_Scene *scene) {
+  noise_ReadingListOrProblem readings = listen_at(scene, windows, COUNT(windows));
+  assert(readings.kind == noise_ReadingListOrProblem_ok);
+  noise_ReadingSlice heard = {readings.ok.data, readings.ok.size};
+
+  int64_t both_sides[] = {1, 0}, back_only[] = {1}, missing[] = {2}, edges[] = {450, 500, 550};
+  noise_Homes homes[] = {{.count = 8, .listeners = {both_sides, 2, 0}},
+                         {.count = 3, .listeners = {back_only, 1, 0}},
+                         {.count = 1, .listeners = {missing, 1, 0}}};
+  noise_IntSlice bands = {edges, COUNT(edges)};
+
+  noise_CensusOrProblem census =
+      noise_count_homes((noise_HomesSlice){homes, 2}, heard, noise_Indicator_night, bands);
+  assert(census.kind == noise_CensusOrProblem_ok && census.ok.homes_per_band.size == 4);
+  assert(memcmp(census.ok.homes_per_band.data, (int64_t[]){3, 0, 8, 0}, 4 * sizeof(int64_t)) == 0);
+  assert(census.ok.exposures.data[0].listener == 0 && census.ok.exposures.data[0].level == 526);
+  noise_drop_Census(&census.ok);
+
+  census = noise_count_homes((noise_HomesSlice){homes, 3}, heard, noise_Indicator_night, bands);
+  assert(census.kind == noise_CensusOrProblem_failed);
+  expect_message(census.failed, "group of homes 2 has a listening point with no reading");
+  noise_drop_ReadingList(&readings.ok);
+}
+
 static void test_refusals(const noise_Scene *scene) {
   noise_Segment unmeasured = high_street;
   unmeasured.night = NAN;
@@ -64,6 +88,7 @@ int main(void) {
   noise_SceneOrProblem scene = terrace_beside(high_street);
   assert(scene.kind == noise_SceneOrProblem_ok);
   test_levels(&scene.ok);
+  test_census(&scene.ok);
   test_refusals(&scene.ok);
   noise_drop_Scene(&scene.ok);
   puts("The C tests passed.");
