@@ -2,18 +2,25 @@
 // listen at points in it, and count homes from the readings. README.md states the model.
 
 import parallel
+import ./src/box_tree { BoxTree }
 import ./src/census
 import ./src/decibels { Indicator }
-import ./src/geometry { Height, Position, Wall }
+import ./src/geometry { Bounds, Height, Position }
 import ./src/input { Barrier, Building, Listener, Problem, Segment, check_each }
 import ./src/propagation { Arrival, Emitter }
 import ./src/readings { Reading }
+import ./src/shielding { Obstacles }
 
 pub type Census = census.Census
 
 // The roads, tram lines, buildings and barriers of a city. It never changes, so several threads
 // can use it at once.
-pub type Scene { emitters: List<Emitter>, walls: List<Wall>, reach: Height }
+pub type Scene {
+  emitters: List<Emitter>,
+  emitter_tree: BoxTree,
+  obstacles: Obstacles,
+  reach: Height,
+}
 
 // Builds a scene from its own copy of the data. A listener hears what's within `reach` meters on
 // the map. A longer reach takes more time, and matters most at quiet spots.
@@ -26,7 +33,12 @@ export fn Scene.new(
   emitters = check_each(:segment, segments, segment => segment.emitter())
   fronts = check_each(:building, buildings, building => building.walls())
   screens = check_each(:barrier, barriers, barrier => barrier.walls())
-  Scene { emitters, walls: (fronts + screens).join([]), reach: input.checked_reach(reach) }
+  Scene {
+    emitters,
+    emitter_tree: BoxTree.new(emitters.map(emitter => Bounds.around(emitter.start, emitter.end))),
+    obstacles: Obstacles.new((fronts + screens).join([])),
+    reach: input.checked_reach(reach),
+  }
 }
 
 // Returns a reading for each listener, in their order, with up to `leaders` of its loudest sources
@@ -42,5 +54,6 @@ export fn Scene.listen(
 }
 
 fn Scene.arrivals(self, listener: Position) -> List<Arrival> {
-  @emitters.filter_map(emitter => emitter.arrival(listener, @reach, @walls))
+  nearby = @emitter_tree.near(listener.spot, @reach)
+  nearby.filter_map(item => @emitters[item].arrival(listener, @reach, @obstacles))
 }

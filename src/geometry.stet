@@ -45,6 +45,46 @@ pub fn Path.crossing(self, wall: Wall) -> Crossing? {
   if is_below_top { Crossing { before, after } } else { none }
 }
 
+// A rectangle on the map, with its edges.
+pub data Bounds { west: Coordinate, east: Coordinate, south: Coordinate, north: Coordinate }
+
+pub fn Bounds.around(a: Spot, b: Spot) -> Bounds {
+  Bounds { west: min(a.x, b.x), east: max(a.x, b.x), south: min(a.y, b.y), north: max(a.y, b.y) }
+}
+
+pub fn Bounds.joined(self, other: Bounds) -> Bounds {
+  Bounds {
+    west: min(@west, other.west),
+    east: max(@east, other.east),
+    south: min(@south, other.south),
+    north: max(@north, other.north),
+  }
+}
+
+pub fn Bounds.is_near(self, spot: Spot, distance: Height) -> Bool {
+  @west - distance <= spot.x <= @east + distance
+    and @south - distance <= spot.y <= @north + distance
+}
+
+// Up to this length on each axis, a path's products with any distance on the map fit an Int.
+const short_path = 40_000_000
+
+// Is true if the path passes over the rectangle. For a path of over 40 km, it may be true otherwise
+// too. Most of a city's time goes here, so it does without the i128 of `side`.
+pub inline fn Path.may_touch(self, bounds: Bounds) -> Bool {
+  (a, b) = (@source.spot, @listener.spot)
+  if max(a.x, b.x) < bounds.west or min(a.x, b.x) > bounds.east { return false }
+  if max(a.y, b.y) < bounds.south or min(a.y, b.y) > bounds.north { return false }
+
+  (dx, dy) = (b.x - a.x, b.y - a.y)
+  if dx.abs() > short_path or dy.abs() > short_path { return true }
+
+  // It misses if all four corners are on one side of it.
+  (south, north) = (dx * (bounds.south - a.y), dx * (bounds.north - a.y))
+  (west, east) = (dy * (bounds.west - a.x), dy * (bounds.east - a.x))
+  max(south, north) >= min(west, east) and min(south, north) <= max(west, east)
+}
+
 pub fn meters(millimeters: Int) -> F64 { F64(millimeters) / 1000.0 }
 
 pub fn hypotenuse(a: F64, b: F64) -> F64 { (a * a + b * b).sqrt() }

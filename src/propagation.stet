@@ -3,8 +3,8 @@
 import arrays
 import math { tau }
 import ./decibels { energy_at_0_db, ratio_of }
-import ./geometry { Height, Path, Position, Spot, Wall, hypotenuse, meters, meters_between, side }
-import ./shielding
+import ./geometry { Height, Path, Position, Spot, hypotenuse, meters, meters_between, side }
+import ./shielding { Obstacles }
 
 // The most sound power that a meter of segment can have, in dB. A busy motorway has under 100, and
 // up to this limit the energy that arrives from a segment fits an Int.
@@ -42,7 +42,7 @@ pub type Share = Int where it >= 0
 
 // Returns what arrives from the part of the segment that's within `reach` millimeters on the map,
 // or none if no part is.
-pub fn Emitter.arrival(self, listener: Position, reach: Int, walls: [Wall]) -> Arrival? {
+pub fn Emitter.arrival(self, listener: Position, reach: Int, obstacles: Obstacles) -> Arrival? {
   view = try @view_from(listener.spot, meters(reach))
   gap = max(hypotenuse(view.offset, meters(listener.height - @height)), min_distance)
 
@@ -61,7 +61,7 @@ pub fn Emitter.arrival(self, listener: Position, reach: Int, walls: [Wall]) -> A
     path = Path { source: @position_at((view.foot + along) / view.length), listener }
 
     unshielded += open
-    heard += open * shielding.fraction_passed(shielding.longest_detour(walls, path))
+    heard += open * shielding.fraction_passed(obstacles.longest_detour(path))
   }
 
   Arrival {

@@ -1,5 +1,5 @@
 import ./decibels { level_of }
-import ./geometry { max_millimeters }
+import ./geometry { Wall, max_millimeters }
 import ./samples { position, spot, wall }
 
 const kilometer = 1_000_000
@@ -16,7 +16,8 @@ fn road(start: (Int, Int), end: (Int, Int)) -> Emitter {
 }
 
 fn level(emitter: Emitter, listener: Position, walls: [Wall] = []) -> Int? {
-  emitter.arrival(listener, kilometer, walls).map(arrival => level_of(arrival.heard[0]))
+  emitter.arrival(listener, kilometer, Obstacles.new(walls))
+    .map(arrival => level_of(arrival.heard[0]))
 }
 
 test "a meter of road loses 8 dB, 20 log of the distance, and 5 dB a kilometer" {
@@ -46,8 +47,8 @@ test "a barrier in front of half of a road leaves the other half alone" {
 }
 
 test "only the part that's within reach counts" {
-  arrival =
-    road((-5000, 0), (5000, 0)).arrival(position(0, 600, 0), kilometer, []) else panic("none")
+  arrival = road((-5000, 0), (5000, 0)).arrival(position(0, 600, 0), kilometer, Obstacles.new([]))
+    else panic("none")
   expect arrival.emitted[0].is_near(1600e8, 1.0) and arrival.distance == 600.0
   expect level(road((-5000, 0), (5000, 0)), position(0, 1000, 0)) is none
   expect level(road((900, 0), (5000, 0)), position(0, 600, 0)) is none
@@ -60,6 +61,6 @@ test "a segment with no length makes no sound" {
 test "the loudest segment that's allowed fits" (start: Spot, end: Spot, listener: Position) {
   power = decibels.day_evening_night(1.0, 1.0, 1.0) * ratio_of(max_power)
   emitter = Emitter { source: 1, start, end, height: listener.height, power: [power; 4] }
-  arrival = emitter.arrival(listener, max_millimeters, [])
+  arrival = emitter.arrival(listener, max_millimeters, Obstacles.new([]))
   expect (arrival.map(found => level_of(found.heard[0])) else 0) <= 1334
 }

@@ -1,7 +1,8 @@
 // How much of a path's sound gets past the walls, by Maekawa's formula for the wall that forces
 // the longest detour.
 
-import ./geometry { Path, Wall, hypotenuse, meters, meters_between }
+import ./box_tree { BoxTree }
+import ./geometry { Bounds, Path, Wall, hypotenuse, meters, meters_between }
 
 // The wavelength of 500 Hz, which stands for all traffic noise, in micrometers.
 const wavelength = 680_000
@@ -19,9 +20,25 @@ pub fn fraction_passed(detour: Detour?) -> F64 {
   1.0 / (3.0 + 20.0 * fresnel_number)
 }
 
+// All the walls of a scene.
+pub type Obstacles { walls: List<Wall>, tree: BoxTree }
+
+pub fn Obstacles.new(walls: [Wall]) -> Obstacles {
+  Obstacles { walls, tree: BoxTree.new(walls.map(wall => Bounds.around(wall.start, wall.end))) }
+}
+
 // Returns the longest detour that a wall forces on the path, or none if no wall interrupts it.
-pub fn longest_detour(walls: [Wall], path: Path) -> Detour? {
-  walls.filter_map(wall => detour_over(wall, path)).max()
+pub fn Obstacles.longest_detour(self, path: Path) -> Detour? {
+  var longest: Detour? = none
+  @tree.search(
+    bounds => path.may_touch(bounds),
+    item => {
+      if detour_over(@walls[item], path) is some(detour) { longest = max(longest else 0, detour) }
+      longest != full_detour
+    },
+  )
+
+  longest
 }
 
 fn detour_over(wall: Wall, path: Path) -> Detour? {
