@@ -6,7 +6,8 @@ import ./src/box_tree { BoxTree }
 import ./src/census
 import ./src/decibels { Indicator }
 import ./src/geometry { Bounds, Height, Position }
-import ./src/input { Barrier, Building, Listener, Problem, Segment, check_each }
+import ./src/input { Barrier, Building, Fault, Listener, Problem, Segment, check_each }
+import ./src/interiors { Interiors }
 import ./src/propagation { Arrival, Emitter }
 import ./src/readings { Reading }
 import ./src/shielding { Obstacles }
@@ -19,6 +20,7 @@ pub type Scene {
   emitters: List<Emitter>,
   emitter_tree: BoxTree,
   obstacles: Obstacles,
+  interiors: Interiors,
   reach: Height,
 }
 
@@ -37,20 +39,33 @@ export fn Scene.new(
     emitters,
     emitter_tree: BoxTree.new(emitters.map(emitter => Bounds.around(emitter.start, emitter.end))),
     obstacles: Obstacles.new((fronts + screens).join([])),
+    interiors: Interiors.new(fronts),
     reach: input.checked_reach(reach),
   }
 }
 
 // Returns a reading for each listener, in their order, with up to `leaders` of its loudest sources
-// by the indicator `ranked_by`. It uses every core.
+// by the indicator `ranked_by`. It refuses a listener that's indoors. It uses every core.
 export fn Scene.listen(
   self,
   listeners: [Listener],
   ranked_by: Indicator,
   leaders: u32,
 ) -> List<Reading> fails Problem {
-  positions = check_each(:listener, listeners, listener => listener.position())
+  positions = check_each(:listener, listeners, listener => @outdoor_position(listener))
   parallel.map(positions, position => Reading.of(@arrivals(position), ranked_by, leaders))
+}
+
+// Says whether a point is inside a building or on its outline, as one at a party wall is.
+export fn Scene.is_indoors(self, listener: Listener) -> Bool fails Problem {
+  position = listener.position() catch fault { fail Problem { part: :listener, index: 0, fault } }
+  @interiors.has(position)
+}
+
+fn Scene.outdoor_position(self, listener: Listener) -> Position fails Fault {
+  position = listener.position()
+  if @interiors.has(position) { fail :indoors }
+  position
 }
 
 fn Scene.arrivals(self, listener: Position) -> List<Arrival> {

@@ -133,3 +133,14 @@ test "a line that doesn't run at night isn't blamed for the night" {
   day_tram = Segment { ..road(2, (-50, 40), (50, 40)), night: -F64.infinity() }
   expect reading_of([high_street(), day_tram], :night).sources() == [1]
 }
+
+test "a listening point that isn't on an outside wall is refused" {
+  scene = Scene.new([high_street()], [block((-60, 22), (60, 32), 12)], [], 1000.0)
+  expect not scene.is_indoors(listener(0, 21)) and scene.is_indoors(listener(0, 22))
+  expect scene.is_indoors(listener(0, 21, -1)) fails Problem { fault: :bad_height, .. }
+  expect scene.listen([listener(0, 21), listener(0, each(22, 25))], :lden, 0) fails Problem {
+    part: :listener,
+    index: 1,
+    fault: :indoors,
+  }
+}

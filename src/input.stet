@@ -48,6 +48,7 @@ pub table Fault    | words: Str {
   bad_power        | "has a sound power that isn't a number up to 130 dB"
   too_few_points   | "has too few points"
   bad_reach        | "isn't a number from 0.001 to 1e8 meters"
+  indoors          | "is inside a building, or on its outline"
   no_listeners     | "has no listening point"
   unknown_listener | "has a listening point with no reading"
   not_rising       | "isn't above the one before it"

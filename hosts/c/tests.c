@@ -82,6 +82,13 @@ static void test_refusals(const noise_Scene *scene) {
   noise_ReadingListOrProblem readings = listen_at(scene, lost, COUNT(lost));
   assert(readings.kind == noise_ReadingListOrProblem_failed);
   assert(readings.failed.part == noise_Part_listener && readings.failed.index == 1);
+
+  noise_Listener bedroom = {.at = {0, 25}, .height = 4};
+  noise_BoolOrProblem is_indoors = noise_Scene_is_indoors(scene, &bedroom);
+  assert(is_indoors.kind == noise_BoolOrProblem_ok && is_indoors.ok);
+  readings = listen_at(scene, &bedroom, 1);
+  assert(readings.kind == noise_ReadingListOrProblem_failed);
+  expect_message(readings.failed, "listener 0 is inside a building, or on its outline");
 }
 
 int main(void) {
