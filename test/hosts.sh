@@ -13,4 +13,8 @@ compile tests
 dist/tests
 
 compile city
-dist/city 5
+dist/city 10
+
+compile demo
+dist/demo dist/map.svg > dist/demo.txt
+diff hosts/c/demo.txt dist/demo.txt
