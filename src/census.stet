@@ -28,13 +28,40 @@ export fn count_homes(
   indicator: Indicator,
   edges: [Level],
 ) -> Census fails Problem {
+  // Sound input is never refused, and a home that can't be placed is never left out.
+  claim succeeds == (is_rising(edges) and every group in homes { group.is_heard_in(readings) })
+
+  // Every home is counted once, and in the band of its loudest wall.
+  claim if succeeds {
+    result.homes_per_band.sum() == homes.sum(group => Int(group.count))
+  }
+
+  claim if succeeds {
+    result.exposures.size == homes.size and every at, group in homes {
+      result.exposures[at].is_loudest_of(group, readings, indicator)
+        and result.exposures[at].is_in_band(edges)
+    }
+  }
+
+  claim if succeeds {
+    result.homes_per_band.size == edges.size + 1 and every band, count in result.homes_per_band {
+      count == homes_in(band, homes, result.exposures, homes.size)
+    }
+  }
+
   for index in 1..edges.size {
     if edges[index] <= edges[index - 1] { fail Problem { part: :edge, index, fault: :not_rising } }
   }
 
   exposures = input.check_each(:homes, homes, group => group.exposure(readings, indicator, edges))
   var homes_per_band = List.filled(edges.size + 1, 0)
-  for at, group in homes { homes_per_band[exposures[at].band] += group.count }
+  for at, group in homes {
+    invariant homes_per_band.sum() == homes[..at].sum(earlier => Int(earlier.count))
+    invariant every band, count in homes_per_band { count == homes_in(band, homes, exposures, at) }
+
+    homes_per_band[exposures[at].band] += group.count
+  }
+
   Census { homes_per_band, exposures }
 }
 
@@ -46,4 +73,37 @@ fn Homes.exposure(self, readings: [Reading], indicator: Indicator, edges: [Level
 
   level = readings[listener].levels.at(indicator)
   Exposure { listener, level, band: edges.partition_point(edge => edge <= level) }
+}
+
+spec fn is_rising(edges: [Level]) -> Bool {
+  every at in 1..edges.size { edges[at - 1] < edges[at] }
+}
+
+spec fn Homes.is_heard_in(self, readings: [Reading]) -> Bool {
+  @listeners.size > 0 and every listener in @listeners { 0 <= listener < readings.size }
+}
+
+spec fn Exposure.is_loudest_of(
+  self,
+  group: Homes,
+  readings: [Reading],
+  indicator: Indicator,
+) -> Bool {
+  group.is_heard_in(readings)
+    and group.listeners.has(@listener)
+    and @level == readings[@listener].levels.at(indicator)
+    and every other in group.listeners { readings[other].levels.at(indicator) <= @level }
+}
+
+spec fn Exposure.is_in_band(self, edges: [Level]) -> Bool {
+  0 <= @band <= edges.size
+    and (@band == 0 or edges[@band - 1] <= @level)
+    and (@band == edges.size or @level < edges[@band])
+}
+
+// How many homes of the first `groups` groups are in a band.
+spec fn homes_in(band: Int, homes: [Homes], exposures: [Exposure], groups: Int) -> Int {
+  if not 0 < groups <= min(homes.size, exposures.size) { return 0 }
+  last = if exposures[groups - 1].band == band { Int(homes[groups - 1].count) } else { 0 }
+  homes_in(band, homes, exposures, groups - 1) + last
 }
