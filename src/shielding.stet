@@ -15,6 +15,8 @@ pub type Detour = Int where 0 <= it <= full_detour
 
 // Returns the fraction of the energy that arrives. `detour` is none for a clear path.
 pub fn fraction_passed(detour: Detour?) -> F64 {
+  claim if detour is none { result == 1.0 } else { 0.00999 <= result <= 0.334 }
+
   micrometers = detour else return 1.0
   fresnel_number = 2.0 * F64(micrometers) / F64(wavelength)
   1.0 / (3.0 + 20.0 * fresnel_number)
@@ -29,6 +31,14 @@ pub fn Obstacles.new(walls: [Wall]) -> Obstacles {
 
 // Returns the longest detour that a wall forces on the path, or none if no wall interrupts it.
 pub fn Obstacles.longest_detour(self, path: Path) -> Detour? {
+  // A path loses nothing unless one of the walls interrupts it, and then only what that wall
+  // causes.
+  claim if result is some(detour) {
+    any wall in @walls {
+      path.crossing(wall) is not none and detour_over(wall, path) == detour
+    }
+  }
+
   var longest: Detour? = none
   @tree.search(
     bounds => path.may_touch(bounds),
