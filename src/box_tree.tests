@@ -10,7 +10,7 @@ test "the tree finds the same boxes as looking at each one" (seed: u32, count: u
 
   spot = Spot { x: rng.below(500), y: rng.below(500) }
   expected = List.filled_by(count, item => item).filter(item => boxes[item].is_near(spot, distance))
-  expect BoxTree.new(boxes).near(spot, distance) == expected
+  expect BoxTree.new(boxes).near(spot, distance).sorted() == expected
 }
 
 test "boxes that are all the same are all found" {

@@ -94,6 +94,10 @@ pub fn Bounds.joined(self, other: Bounds) -> Bounds {
   }
 }
 
+pub spec fn Bounds.contains(self, inner: Bounds) -> Bool {
+  @west <= inner.west and inner.east <= @east and @south <= inner.south and inner.north <= @north
+}
+
 pub fn Bounds.is_near(self, spot: Spot, distance: Height) -> Bool {
   @west - distance <= spot.x <= @east + distance
     and @south - distance <= spot.y <= @north + distance

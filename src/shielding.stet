@@ -39,14 +39,11 @@ pub fn Obstacles.longest_detour(self, path: Path) -> Detour? {
     }
   }
 
-  var longest: Detour? = none
-  @tree.search(
-    bounds => path.may_touch(bounds),
-    item => {
-      if detour_over(@walls[item], path) is some(detour) { longest = max(longest else 0, detour) }
-      longest != full_detour
-    },
-  )
+  var longest: Detour? = none, from = 0
+  while longest != full_detour and @tree.next(from, bounds => path.may_touch(bounds)) is some(hit) {
+    if detour_over(@walls[hit.item], path) is some(detour) { longest = max(longest else 0, detour) }
+    from = hit.rest
+  }
 
   longest
 }
