@@ -4,9 +4,7 @@
 // A sound level in tenths of a dB(A), so 553 is 55.3 dB. 0 stands for 0 dB or anything quieter.
 pub type Level = Int
 
-// Sound energy, in units of which `energy_at_0_db` make 0 dB.
-pub type Energy = i128 where it >= 0
-
+// Energy is counted in units of which this many make 0 dB.
 pub const energy_at_0_db = 10_000
 
 // Returns how many times the energy of 0 dB a level has.
@@ -18,11 +16,21 @@ pub fn level_of(energy: i128) -> Level {
   thresholds.partition_point(threshold => threshold <= energy)
 }
 
-// An Energy has room for 34 tenfold steps above 0 dB.
+pub proof fn more_energy_is_never_quieter(less: i128, more: i128) {
+  require less <= more
+
+  claim level_of(less) <= level_of(more)
+
+  prove thresholds_rise
+}
+
+// An i128 has room for 34 tenfold steps above 0 dB.
 const decades = 34
 
 // Item n is the least energy that rounds to a level of more than n tenths.
 const thresholds: List<i128> = List.filled_by(decades * 100, threshold_above)
+
+const thresholds_rise: Bool = thresholds.is_sorted()
 
 fn threshold_above(level: Level) -> i128 {
   digits = 1_000_000_000_000

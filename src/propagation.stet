@@ -37,7 +37,7 @@ pub data Arrival {
   distance: F64,
 }
 
-// One segment's part of an Energy.
+// One segment's part of a listener's energy.
 pub type Share = Int where it >= 0
 
 // Returns what arrives from the part of the segment that's within `reach` millimeters on the map,

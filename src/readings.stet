@@ -46,11 +46,36 @@ pub data Reading {
 }
 
 pub fn Reading.of(arrivals: [Arrival], ranked_by: Indicator, leaders: Size) -> Reading {
+  claim every indicator: Indicator {
+    result.levels.at(indicator) == level_of(total(arrivals, indicator))
+  }
+
+  // A leader's level is that of all its own segments, and its breakdown adds up to that.
+  claim every leader in result.leading {
+    leader.level == level_of(total(from_source(arrivals, leader.source), ranked_by))
+      and leader.level == leader.power - leader.distance_loss - leader.shielding_loss
+  }
+
+  // They're listed once each, from the loudest down, and no source that's left out is louder.
+  claim result.leading.size <= leaders and result.leading.all_distinct(leader => leader.source)
+  claim every at in 1..result.leading.size {
+    result.leading[at - 1].level >= result.leading[at].level
+  }
+
+  claim every arrival in arrivals {
+    if not result.leading.any(leader => leader.source == arrival.source) {
+      level = level_of(total(from_source(arrivals, arrival.source), ranked_by))
+      (level == 0 or result.leading.size == leaders)
+        and result.leading.all(leader => leader.level >= level)
+    }
+  }
+
   ranked = ranked_sources(arrivals, ranked_by)
 
   // A level stops at 0 dB, so the losses of a source that's quieter couldn't be told.
-  audible = ranked.count(source => level_of(source.heard) > 0)
+  audible = ranked.find_where(source => level_of(source.heard) == 0) else ranked.size
   count = min(leaders, audible)
+  proof levels_fall(ranked)
   Reading {
     levels: Levels.of(arrivals),
     leading: ranked[..count].map(source => source.contribution()),
@@ -76,6 +101,13 @@ data SourceTotal { source: Int, emitted: F64, unshielded: i128, heard: i128, dis
 
 // Returns the sources from the loudest down. Of two that tie, the lower number comes first.
 fn ranked_sources(arrivals: [Arrival], indicator: Indicator) -> List<SourceTotal> {
+  claim every one in result {
+    one.heard == total(from_source(arrivals, one.source), indicator)
+  }
+
+  claim every arrival in arrivals { result.any(one => one.source == arrival.source) }
+  claim result.sorted((a, b) => a.heard > b.heard) and result.all_distinct(one => one.source)
+
   var totals = arrivals
     .group_by(arrival => arrival.source)
     .map((source, parts) => SourceTotal.of(source, parts, indicator))
@@ -106,5 +138,23 @@ fn SourceTotal.contribution(self) -> Contribution {
     shielding_loss: unshielded - level,
     level,
     distance: @distance,
+  }
+}
+
+pub spec fn total(arrivals: [Arrival], indicator: Indicator) -> Int {
+  arrivals.sum(arrival => arrival.heard[Int(indicator)])
+}
+
+spec fn from_source(arrivals: [Arrival], source: Int) -> [Arrival] {
+  arrivals.filter(arrival => arrival.source == source)
+}
+
+proof fn levels_fall(ranked: [SourceTotal]) {
+  require ranked.sorted((a, b) => a.heard > b.heard)
+
+  claim every later, quieter in ranked {
+    every louder in ranked[..later] { level_of(quieter.heard) <= level_of(louder.heard) }
+  } by {
+    decibels.more_energy_is_never_quieter(quieter.heard, louder.heard)
   }
 }
