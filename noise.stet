@@ -1,12 +1,14 @@
 // Estimates the noise that reaches building fronts from roads and tram lines. Build a Scene,
 // listen at points in it, and count homes from the readings. README.md states the model.
 
+part src/proofs/noise
+
 import parallel
 import ./src/box_tree { BoxTree }
 import ./src/census
-import ./src/decibels { Indicator }
-import ./src/geometry { Bounds, Height, Position }
-import ./src/input { Barrier, Building, Fault, Listener, Problem, Segment, check_each }
+import ./src/decibels { Indicator, level_of }
+import ./src/geometry { Height, Position, Wall }
+import ./src/input { Barrier, Building, Listener, Problem, Segment, check_each }
 import ./src/interiors { Interiors }
 import ./src/propagation { Arrival, Emitter }
 import ./src/readings { Reading }
@@ -23,6 +25,7 @@ pub type Scene {
   interiors: Interiors,
   reach: Height,
 }
+  claim @emitter_tree.boxes == @emitters.map(emitter => emitter.bounds())
 
 // Builds a scene from its own copy of the data. A listener hears what's within `reach` meters on
 // the map. A longer reach takes more time, and matters most at quiet spots.
@@ -32,16 +35,34 @@ export fn Scene.new(
   barriers: [Barrier],
   reach: F64,
 ) -> Scene fails Problem {
+  claim if succeeds {
+    result.emitters.size == segments.size
+      and every at, segment in segments { identical(result.emitters[at], segment.emitter()) }
+  }
+
+  claim if succeeds {
+    result.reach == input.checked_reach(reach)
+      and identical(result.obstacles, obstacles_of(buildings, barriers))
+  }
+
   emitters = check_each(:segment, segments, segment => segment.emitter())
-  fronts = check_each(:building, buildings, building => building.walls())
-  screens = check_each(:barrier, barriers, barrier => barrier.walls())
   Scene {
     emitters,
-    emitter_tree: BoxTree.new(emitters.map(emitter => Bounds.around(emitter.start, emitter.end))),
-    obstacles: Obstacles.new((fronts + screens).join([])),
-    interiors: Interiors.new(fronts),
+    emitter_tree: BoxTree.new(emitters.map(emitter => emitter.bounds())),
+    obstacles: obstacles_of(buildings, barriers),
+    interiors: Interiors.new(walls_of(buildings)),
     reach: input.checked_reach(reach),
   }
+}
+
+fn obstacles_of(buildings: [Building], barriers: [Barrier]) -> Obstacles fails Problem {
+  fronts = walls_of(buildings)
+  screens = check_each(:barrier, barriers, barrier => barrier.walls())
+  Obstacles.new((fronts + screens).join([]))
+}
+
+fn walls_of(buildings: [Building]) -> List<List<Wall>> fails Problem {
+  check_each(:building, buildings, building => building.walls())
 }
 
 // Returns a reading for each listener, in their order, with up to `leaders` of its loudest sources
@@ -52,8 +73,21 @@ export fn Scene.listen(
   ranked_by: Indicator,
   leaders: u32,
 ) -> List<Reading> fails Problem {
-  positions = check_each(:listener, listeners, listener => @outdoor_position(listener))
-  parallel.map(positions, position => Reading.of(@arrivals(position), ranked_by, leaders))
+  // Each level is that of the sum of the energies that the segments give one by one.
+  claim if succeeds {
+    result.size == listeners.size and every at, listener in listeners {
+      every indicator: Indicator {
+        result[at].levels.at(indicator) == level_of(@energy_at(listener.position(), indicator))
+      }
+    }
+  }
+
+  positions = check_each(:listener, listeners, listener => listener.position())
+  if positions.find_where(position => @interiors.has(position)) is some(index) {
+    fail Problem { part: :listener, index, fault: :indoors }
+  }
+
+  parallel.map(positions, position => @reading_at(position, ranked_by, leaders))
 }
 
 // Says whether a point is inside a building or on its outline, as one at a party wall is.
@@ -62,13 +96,66 @@ export fn Scene.is_indoors(self, listener: Listener) -> Bool fails Problem {
   @interiors.has(position)
 }
 
-fn Scene.outdoor_position(self, listener: Listener) -> Position fails Fault {
-  position = listener.position()
-  if @interiors.has(position) { fail :indoors }
-  position
+fn Scene.reading_at(self, listener: Position, ranked_by: Indicator, leaders: Size) -> Reading {
+  claim every indicator: Indicator {
+    result.levels.at(indicator) == level_of(@energy_at(listener, indicator))
+  }
+
+  Reading.of(@arrivals(listener), ranked_by, leaders)
 }
 
 fn Scene.arrivals(self, listener: Position) -> List<Arrival> {
+  claim every indicator: Indicator {
+    readings.total(result, indicator) == @energy_at(listener, indicator)
+  }
+
   nearby = @emitter_tree.near(listener.spot, @reach)
-  nearby.filter_map(item => @emitters[item].arrival(listener, @reach, @obstacles))
+  var arrivals = List<Arrival>()
+  for at, item in nearby {
+    invariant every indicator: Indicator {
+      readings.total(arrivals, indicator) == nearby[..at].sum(
+        earlier => energy_from(@emitters[earlier], listener, indicator, @reach, @obstacles)
+      )
+    }
+
+    if @emitters[item].arrival(listener, @reach, @obstacles) is some(arrival) {
+      arrivals.push(arrival)
+    }
+  }
+
+  prove every indicator: Indicator {
+    readings.total(arrivals, indicator) == @energy_at(listener, indicator)
+  } by {
+    tree_loses_no_energy(self, nearby, listener, indicator)
+  }
+
+  arrivals
+}
+
+spec fn Scene.energy_at(self, listener: Position, indicator: Indicator) -> Int {
+  claim 0 <= result <= @emitters.size * Int.max_value()
+
+  proof sum_bounds(
+    @emitters,
+    emitter => energy_from(emitter, listener, indicator, @reach, @obstacles),
+    0,
+    Int.max_value(),
+  )
+
+  @emitters.sum(emitter => energy_from(emitter, listener, indicator, @reach, @obstacles))
+}
+
+// What one segment gives, which doesn't depend on any other.
+spec fn energy_from(
+  emitter: Emitter,
+  listener: Position,
+  indicator: Indicator,
+  reach: Height,
+  obstacles: Obstacles,
+) -> Int {
+  claim 0 <= result <= Int.max_value()
+
+  if not emitter.bounds().is_near(listener.spot, reach) { return 0 }
+  arrival = emitter.arrival(listener, reach, obstacles) else return 0
+  arrival.heard[Int(indicator)]
 }

@@ -68,6 +68,11 @@ export fn Problem.message(self) -> Text {
 // Checks each item in turn, and fails with the position of the first that's bad.
 pub fn check_each<T, U>(part: Part, items: [T], check: fn(T) -> U fails Fault) -> List<U>
     fails Problem {
+  claim succeeds == every item in items { check(item) succeeds }
+  claim if succeeds {
+    result.size == items.size and every at, item in items { identical(result[at], check(item)) }
+  }
+
   var checked = List<U>()
   for index, item in items {
     checked.push(check(item) catch fault { fail Problem { part, index, fault } })

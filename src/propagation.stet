@@ -3,7 +3,7 @@
 import arrays
 import math { tau }
 import ./decibels { energy_at_0_db, ratio_of }
-import ./geometry { Height, Path, Position, Spot, hypotenuse, meters, meters_between, side }
+import ./geometry { Bounds, Height, Path, Position, Spot, hypotenuse, meters, meters_between, side }
 import ./shielding { Obstacles }
 
 // The most sound power that a meter of segment can have, in dB. A busy motorway has under 100, and
@@ -21,6 +21,8 @@ const pieces_per_distance = 32.0
 // A segment that has passed its checks. `power` has the energy of one meter for each Indicator, as
 // a multiple of 0 dB.
 pub data Emitter { source: Int, start: Spot, end: Spot, height: Height, power: [F64; 4] }
+
+pub fn Emitter.bounds(self) -> Bounds { Bounds.around(@start, @end) }
 
 // What a listener gets from one segment. Each array has an item for each Indicator.
 pub data Arrival {
