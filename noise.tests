@@ -144,3 +144,45 @@ test "a listening point that isn't on an outside wall is refused" {
     fault: :indoors,
   }
 }
+
+test "any numbers at all give a scene or a problem, and never a panic" (
+  segments: List<Segment>,
+  buildings: List<Building>,
+  barriers: List<Barrier>,
+  reach: F64,
+  point: Listener,
+) {
+  expect outcome(segments, buildings, barriers, reach, point).size > 0
+}
+
+fn outcome(
+  segments: [Segment],
+  buildings: [Building],
+  barriers: [Barrier],
+  reach: F64,
+  point: Listener,
+) -> Text {
+  "{Scene.new(segments, buildings, barriers, reach).listen([point], :lden, 3)[0].levels}" catch problem {
+    problem.message()
+  }
+}
+
+test "the ends of every range give levels" {
+  far = 100_000_000
+  start = each((-far, -far), (far, far - 1), (0, 0))
+  loudest = Segment {
+    ..road(Int.min_value(), start, (far, far), 130.0),
+    night: 130.0,
+    height: each(0.0, 1e8),
+  }
+
+  scene = Scene.new([loudest], [], [barrier((-far, far), (far, -far), far)], 1e8)
+  reading = scene.listen([listener(far, far, each(0, far))], :lden, u32.max_value())[0]
+  expect reading.levels.lden <= 1334 and reading.leading.all(leader => leader.shielding_loss >= 0)
+}
+
+test "sources whose energies are too much for an Int together still add up" {
+  loudest = road(1, (-900, 0), (900, 0), 130.0)
+  expect levels_at(listener(0, 0), [loudest]).day == 1270
+  expect levels_at(listener(0, 0), List.filled(1000, loudest)).day == 1570
+}

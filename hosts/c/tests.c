@@ -2,6 +2,7 @@
 #include "noise.h"
 #include <assert.h>
 #include <math.h>
+#include <pthread.h>
 #include <stdio.h>
 #include <string.h>
 
@@ -91,12 +92,24 @@ static void test_refusals(const noise_Scene *scene) {
   expect_message(readings.failed, "listener 0 is inside a building, or on its outline");
 }
 
+static void *listen_repeatedly(void *scene) {
+  for (int round = 0; round < 100; round++) test_levels(scene);
+  return NULL;
+}
+
+static void test_threads_share_a_scene(noise_Scene *scene) {
+  pthread_t threads[4];
+  for (size_t at = 0; at < COUNT(threads); at++) assert(pthread_create(&threads[at], NULL, listen_repeatedly, scene) == 0);
+  for (size_t at = 0; at < COUNT(threads); at++) assert(pthread_join(threads[at], NULL) == 0);
+}
+
 int main(void) {
   noise_SceneOrProblem scene = terrace_beside(high_street);
   assert(scene.kind == noise_SceneOrProblem_ok);
   test_levels(&scene.ok);
   test_census(&scene.ok);
   test_refusals(&scene.ok);
+  test_threads_share_a_scene(&scene.ok);
   noise_drop_Scene(&scene.ok);
   puts("The C tests passed.");
 }
