@@ -56,7 +56,6 @@ export fn count_homes(
   exposures = input.check_each(:homes, homes, group => group.exposure(readings, indicator, edges))
   var homes_per_band = List.filled(edges.size + 1, 0)
   for at, group in homes {
-    invariant homes_per_band.sum() == homes[..at].sum(earlier => Int(earlier.count))
     invariant every band, count in homes_per_band { count == homes_in(band, homes, exposures, at) }
 
     homes_per_band[exposures[at].band] += group.count

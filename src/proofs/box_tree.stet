@@ -43,11 +43,6 @@ proof fn leaves_stand_for_boxes(nodes: [Node], boxes: [Bounds], spot: Spot, dist
 
   leaves = nodes.filter(node => node.size == 1)
   permutation_filter(leaves, leaves_for(boxes), node => node.bounds.is_near(spot, distance))
-  permutation_map(
-    leaves.filter(node => node.bounds.is_near(spot, distance)),
-    leaves_for(boxes).filter(node => node.bounds.is_near(spot, distance)),
-    node => node.item,
-  )
   first_leaves_near(boxes, boxes.size, spot, distance)
 }
 

@@ -11,7 +11,6 @@ pub proof fn every_meeting_is_a_crossing(path: Path, wall: Wall, at: Meeting) {
   source_side = side(wall.start, wall.end, from)
   start_side = side(from, to, wall.start)
   skew = source_side - side(wall.start, wall.end, to)
-  lines_meet(from, to, wall.start, wall.end)
   lines_meet_once(from, to, wall.start, wall.end, at)
   same_fraction(at.along_path, at.parts, source_side, skew)
   same_fraction(at.along_wall, at.parts, -start_side, skew)
@@ -68,6 +67,4 @@ proof fn same_height(
 
   spec room = limit * parts - blend(start, end, along, parts)
   prove room * bottom > 0
-  prove (end - start) * (along * bottom) == (end - start) * (top * parts)
-  prove room * bottom == (limit * bottom - blend(start, end, top, bottom)) * parts
 }

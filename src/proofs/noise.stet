@@ -45,7 +45,6 @@ pub proof fn adding_a_source_never_lowers_a_level(
       and Scene.new(more_segments, buildings, barriers, reach) returns after
       and listeners[at].position() returns position {
     prove identical(before.emitters, after.emitters.without(added))
-    prove before.energy_at(position, indicator) <= after.energy_at(position, indicator)
     decibels.more_energy_is_never_quieter(
       before.energy_at(position, indicator),
       after.energy_at(position, indicator),
