@@ -14,6 +14,7 @@ import ./src/propagation { Arrival, Emitter }
 import ./src/readings { Reading }
 import ./src/shielding { Obstacles }
 
+// What `count_homes` returns. Importing its module puts that function in the header.
 pub type Census = census.Census
 
 // The roads, tram lines, buildings and barriers of a city. It never changes, so several threads

@@ -1,6 +1,5 @@
 // Carries the sound of one straight segment to one listener.
 
-import arrays
 import math { tau }
 import ./decibels { energy_at_0_db, ratio_of }
 import ./geometry { Bounds, Height, Path, Position, Spot, hypotenuse, meters, meters_between, side }
@@ -68,11 +67,15 @@ pub fn Emitter.arrival(self, listener: Position, reach: Int, obstacles: Obstacle
 
   Arrival {
     source: @source,
-    emitted: arrays.map(@power, power => power * (view.far - view.near)),
-    unshielded: arrays.map(@power, power => share_of(power * unshielded)),
-    heard: arrays.map(@power, power => share_of(power * heard)),
+    emitted: @map_power(power => power * (view.far - view.near)),
+    unshielded: @map_power(power => share_of(power * unshielded)),
+    heard: @map_power(power => share_of(power * heard)),
     distance: hypotenuse(view.offset, (0.0).clamp(view.near, view.far)),
   }
+}
+
+fn Emitter.map_power<T>(self, convert: fn(F64) -> T) -> [T; 4] {
+  [convert(@power[0]), convert(@power[1]), convert(@power[2]), convert(@power[3])]
 }
 
 // A segment as a listener sees it on the map, in meters. The line's nearest point is `offset` from
