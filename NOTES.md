@@ -12,3 +12,15 @@
 4. Each home is counted in exactly one band, chosen by its loudest outside wall.
 5. The streets that are blamed are the loudest ones, and each one's breakdown adds up to its level.
 6. Bad data is refused with the record at fault. It never crashes the mapping job or turns into a level.
+
+## Other rules
+- Coordinates, heights and the reach are rounded to the millimeter, and are at most 100,000 km. A sound power is at most 130 dB a meter, which keeps the energy exact, and is -INFINITY for no traffic.
+- One bad record refuses the whole call.
+- A level of 0 stands for 0 dB or anything quieter, including no source within reach. Such a home is still counted, and such a source is never listed as leading.
+- A band is chosen by the level as it's reported, so 54.96 dB is 55.0. A level that's on an edge is in the band above it.
+- Of two sources that tie, the lower number leads. Of two walls that tie, the first that's listed is the loudest.
+- A source's `power` is that of its part within reach, so a longer reach raises its power and its distance loss together.
+- A path that touches a wall's end is interrupted. One that grazes its top, runs along it, or starts or ends on it isn't.
+- Roofs don't shield. A road that runs through a building is shielded only by the walls.
+- A point in a courtyard or above a roof is outdoors. One that's on a wall or a roof is indoors.
+- A segment with no length makes no sound.

@@ -1,3 +1,77 @@
 # Street Noise Breakdown
 
-A library for C that estimates the noise reaching building fronts from roads and tram lines.
+A library for C that estimates the noise reaching building fronts from roads and tram lines. You pass in segments with sound levels, building outlines, barriers and listening points. It returns each point's day, evening, night and Lden levels, its leading sources itemized by power, distance and shielding, and the number of homes in each noise band. You draw the maps.
+
+## Try it
+
+    stet build --lib c noise.stet -o dist/c
+    cc -O2 -iquote dist/c hosts/c/demo.c dist/c/noise_rt.c dist/c/libnoise.a -pthread -lm -o dist/demo
+    dist/demo dist/map.svg
+
+To ship the library, write `release` in place of `build`. The demo maps six houses, and its report has lines like these:
+
+    Loudest wall at night, dB(A)  power  distance  shielding  level
+    Depot Court                                                52.3
+      Tram 4           13 m away   99.0     -41.7       -7.2   50.1
+      High Street      77 m away  103.0     -50.2       -6.8   46.0
+      Mill Lane        20 m away   85.0     -39.9       -0.6   44.5
+
+## Call it
+
+```c
+#include "noise.h"
+#include <stdio.h>
+
+int main(void) {
+  noise_Segment road = {.source = 7, .start = {-50, 0}, .end = {50, 0}, .height = 0.5,
+                        .day = 80, .evening = 75, .night = 70};
+  noise_SceneOrProblem scene = noise_Scene_new(
+      (noise_SegmentSlice){&road, 1}, (noise_BuildingSlice){NULL, 0}, (noise_BarrierSlice){NULL, 0}, 500);
+  if (scene.kind != noise_SceneOrProblem_ok) return 1;
+
+  noise_Listener window = {.at = {0, 20}, .height = 4};
+  noise_ReadingListOrProblem readings =
+      noise_Scene_listen(&scene.ok, (noise_ListenerSlice){&window, 1}, noise_Indicator_night, 3);
+  if (readings.kind != noise_ReadingListOrProblem_ok) return 1;
+
+  printf("%.1f dB at night\n", readings.ok.data[0].levels.night / 10.0);  // 52.6 dB at night
+  noise_drop_ReadingList(&readings.ok);
+  noise_drop_Scene(&scene.ok);
+}
+```
+
+| Call | What it does |
+|-|-|
+| `noise_Scene_new` | Checks and copies the segments, buildings and barriers. Its last argument is the *reach*: how many meters away a source can still be heard. |
+| `noise_Scene_is_indoors` | Says whether a point is inside a building or on its outline. Leave out such points, as at a party wall, since `listen` refuses them. |
+| `noise_Scene_listen` | Gives each listening point's levels and leading sources. It uses every core, unless you call `noise_limit_threads`. |
+| `noise_count_homes` | Counts each home in the band of its loudest listening point, and says which point that is. It takes the readings, so counting by both Lden and night traces nothing twice. |
+| `noise_Problem_message` | Words a refusal, such as "building 7 has too few points". |
+
+Lengths go in as meters, and sound powers as dB(A) for each meter of road or track. **Levels, losses and band edges are whole tenths of a dB,** so 553 is 55.3 dB. Give all the segments of a street or a tram line the same `source`, and they're reported as one. Give each outside wall of a home at least one listening point, a little in front of it. Leave `capacity` 0 in your own lists, and free each result with its `noise_drop_` function. Call `new` on a thread that has 2 MB of stack or more. dist/c/noise.h describes every field.
+
+On four cores, a made-up city of 90,000 buildings, 80,000 segments and 360,000 listening points takes a little over 2 minutes and 220 MB, with a reach of 500 m (hosts/c/city.c).
+
+## The model
+
+It's for comparing streets and finding hot spots, and isn't a statutory method. It hasn't been compared with measurements. The ground is flat and hard, roads and trams spread sound alike, and there are no reflections, no weather, no frequency bands and no paths around the ends of a wall. So it tends to be too quiet in narrow streets and courtyards, and too loud across grass.
+
+1. **Pieces.** The part of each segment that's within reach on the map is cut into pieces, each at most about 1/32 as long as it's far away. One straight path runs from the middle of each piece to the listener. So the edge of a shadow is placed to about 2°, and a narrower gap or post may be missed, or count for a whole piece. In 3,000 small random towns, 99% of the levels were within about 0.2 dB of those from much finer pieces, and the worst was 0.6 dB off. Behind a long barrier with one narrow gap, it can be a few dB.
+2. **Distance.** A piece loses `10 log(2π d²) + 0.005 d` dB over `d` meters. A listener within 1 m of a segment's line counts as 1 m from it.
+3. **Shielding.** A barrier, or a building's wall, interrupts a path that goes through it below its top. The loss is `10 log(3 + 40 δ / 0.68)` dB and at most 20, where `δ` is how many meters longer the way over the top is. That's Maekawa's formula at 500 Hz. Of several walls, only the one with the largest `δ` counts. A path that no wall interrupts loses nothing, however close it comes.
+4. **Sum.** The pieces of all the sources are added as energy, and rounded to 0.1 dB.
+5. **Lden** is the mean energy of 12 hours of day, 4 of evening plus 5 dB, and 8 of night plus 10 dB.
+
+## What's proved
+
+These hold for every call that returns. A refusal by `new` or `listen` is only tested.
+
+- Each level comes from the exact sum of the energies that the segments give one by one. The search for nearby segments misses none, and counts none twice.
+- Adding a segment anywhere in the list never lowers any level at any listener.
+- A path loses nothing to shielding unless it really goes through one of the scene's walls, between the source and the listener and below the top. Then it's that one wall's detour that counts. Finding every such wall, turning outlines into walls, and applying each path's loss to its piece are only tested.
+- Each home is counted in exactly one band: the one that holds the level of its loudest listening point. Homes are refused only if they have no listening point or name one that doesn't exist, or if the edges don't rise. Telling that a point is indoors is only tested.
+- The leading sources are listed once each, from the loudest down, and none that's left out is louder. Each one's level is that of all the sound that arrives under its number, and is its power less its two losses. Labeling the sound with the right number is only tested.
+
+## What's only tested
+
+The model's formulas and the rounding to decibels are tested against hand-worked cases and a slow, separate version (tests/model.tests). So how a source's loss divides between distance and shielding is only tested, as are the level of the sources that aren't listed, the checks on input, the absence of crashes, and the calls from C (test/hosts.sh). Some indexes and conversions are checked at run time. If one failed, or memory ran out, the process would abort, unless the call is inside `noise_TRY`.
