@@ -84,4 +84,14 @@ pub proof fn what_is_in_reach_is_near(
   spec dy = on_it.y - listener.y
 
   claim if dx * dx + dy * dy <= reach * reach { Bounds.around(start, end).is_near(listener, reach) }
+
+  square_rises(dx, reach)
+  square_rises(dy, reach)
+}
+
+proof fn square_rises(length: Int, limit: Int) {
+  require limit >= 0
+
+  claim length * length >= 0
+  claim if length.abs() > limit { length * length > limit * limit }
 }
