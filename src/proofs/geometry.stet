@@ -11,6 +11,8 @@ pub proof fn every_meeting_is_a_crossing(path: Path, wall: Wall, at: Meeting) {
   source_side = side(wall.start, wall.end, from)
   start_side = side(from, to, wall.start)
   skew = source_side - side(wall.start, wall.end, to)
+
+  // Lines that cross have one point in common, so the meeting is the point that `crossing` tests.
   lines_meet_once(from, to, wall.start, wall.end, at)
   same_fraction(at.along_path, at.parts, source_side, skew)
   same_fraction(at.along_wall, at.parts, -start_side, skew)
