@@ -26,6 +26,12 @@ pub fn side(start: Spot, end: Spot, spot: Spot) -> i128 {
   i128(end.x - start.x) * (spot.y - start.y) - i128(end.y - start.y) * (spot.x - start.x)
 }
 
+// Returns the end that's on the right for someone who faces the wall from `spot`, and then the
+// left.
+pub fn Wall.ends_from(self, spot: Spot) -> (Spot, Spot) {
+  if side(@start, @end, spot) > 0 { (@start, @end) } else { (@end, @start) }
+}
+
 // Divides a path in the ratio `before` to `after`, counted from its source.
 pub data Crossing { before: i128, after: i128 }
 

@@ -1,0 +1,72 @@
+import random
+import ./geometry { Path }
+import ./samples { position, spot, wall }
+
+// From a road on the ground along the x axis, to a listener 4 m up at (0, 20).
+fn street() -> Fan {
+  Fan { start: spot(-50, 0), end: spot(50, 0), height: 0, listener: position(0, 20, 4) }
+}
+
+// Returns the meters east at which the hidden stretch of that road starts and ends.
+fn hidden(start: (Int, Int), end: (Int, Int), height: Int) -> Text {
+  stretch = street().hidden_by(wall(start, end, height), whole_segment)
+  if stretch.is_empty() { return "none" }
+  [stretch.from, stretch.to]
+    .map(mark => (100.0 * F64(mark) / F64(marks) - 50.0).to_fixed(3))
+    .join(" to ")
+}
+
+test hidden {
+  (1, 10), (5, 10), 9    => "2.000 to 10.000"
+  (5, 10), (1, 10), 9    => "2.000 to 10.000"
+  (-90, 10), (90, 10), 9 => "-50.000 to 50.000"
+  (10, 10), (10, -10), 9 => "10.000 to 20.000"  // The road runs through it.
+  (10, 15), (10, 5), 2   => "13.333 to 20.000"  // The listener looks over its nearer half.
+  (1, 10), (5, 10), 2    => "none"              // Every path grazes its top.
+  (-90, 0), (90, 0), 9   => "none"              // The road runs along it.
+  (30, 10), (40, 10), 9  => "none"              // It's beside the fan.
+}
+
+test "walls that share an end leave no path between them" (joint: Spot) {
+  on_the_way = Spot { x: joint.x % 5000, y: 10_000 + joint.y % 5000 }
+  [west, east] = [spot(-90, 10), spot(90, 10)].map(end => {
+    street().hidden_by(Wall { start: on_the_way, end, height: 9000 }, whole_segment)
+  }) else {
+    panic("there are two")
+  }
+
+  expect west.from == 0 and west.to >= east.from and east.to == marks
+}
+
+// A small grid makes paths run through corners and along walls.
+fn on_grid(edit rng: random.Rng, scale: Int) -> Spot {
+  Spot { x: (rng.below(9) - 4) * 8 * scale, y: (rng.below(9) - 4) * 8 * scale }
+}
+
+test "the hidden stretch has just the points whose own paths cross the wall" (seed: u32) {
+  var rng = random.new(seed)
+  scale = each(1, 1000, 3_000_000_000)
+  for _ in 0..20 {
+    (start, end) = (on_grid(edit rng, scale), on_grid(edit rng, scale))
+    listener = Position { spot: on_grid(edit rng, scale), height: rng.below(4) * scale }
+    fan = Fan { start, end, height: rng.below(4) * scale, listener }
+    obstacle = Wall {
+      start: on_grid(edit rng, scale),
+      end: on_grid(edit rng, scale),
+      height: rng.below(5) * scale,
+    }
+
+    stretch = fan.hidden_by(obstacle, whole_segment)
+    expect stretch.is_empty() or fan.may_touch(Bounds.around(obstacle.start, obstacle.end))
+    for eighth in 0..8 {
+      on_road = Spot {
+        x: start.x + (end.x - start.x) / 8 * eighth,
+        y: start.y + (end.y - start.y) / 8 * eighth,
+      }
+
+      path = Path { source: Position { spot: on_road, height: fan.height }, listener }
+      expect (stretch.from <= marks / 8 * eighth < stretch.to)
+        == (path.crossing(obstacle) is not none)
+    }
+  }
+}
