@@ -11,10 +11,10 @@ A library for C that estimates the noise reaching building fronts from roads and
 To ship the library, write `release` in place of `build`. The demo maps six houses, and its report has lines like these:
 
     Loudest wall at night, dB(A)  power  distance  shielding  level
-    Depot Court                                                52.3
+    Depot Court                                                52.4
       Tram 4           13 m away   99.0     -41.7       -7.2   50.1
-      High Street      77 m away  103.0     -50.2       -6.8   46.0
-      Mill Lane        20 m away   85.0     -39.9       -0.6   44.5
+      High Street      77 m away  103.0     -50.2       -6.7   46.1
+      Mill Lane        20 m away   85.0     -39.9       -0.5   44.6
 
 ## Call it
 

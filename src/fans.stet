@@ -17,6 +17,8 @@ pub const whole_segment = Stretch { from: 0, to: marks }
 
 pub fn Stretch.is_empty(self) -> Bool { @from >= @to }
 
+pub fn Stretch.middle(self) -> Mark { (@from + @to) / 2 }
+
 // The segment runs from `start` to `end`, at `height` above the ground.
 pub data Fan { start: Spot, end: Spot, height: Height, listener: Position }
 
@@ -68,9 +70,9 @@ fn Stretch.where_positive(self, ramp: Ramp, or_zero: Bool) -> Stretch {
   }
 }
 
-// Is true if a path of the fan passes over the rectangle. If the fan has a side of over 40 km, it
-// may be true otherwise too.
-pub inline fn Fan.may_touch(self, bounds: Bounds) -> Bool {
+// Is true if a path of the fan passes over the rectangle within `reach` of the listener. It may be
+// true otherwise too, mostly if the fan has a side of over 40 km.
+pub inline fn Fan.may_touch(self, bounds: Bounds, reach: Height) -> Bool {
   (a, b, c) = if side(@start, @end, @listener.spot) >= 0 {
     (@start, @end, @listener.spot)
   } else {
@@ -84,6 +86,7 @@ pub inline fn Fan.may_touch(self, bounds: Bounds) -> Bool {
     and not is_right_of(b, c, bounds)
     and not is_right_of(c, a, bounds)
     and not is_right_of(a, b, bounds)
+    and bounds.is_near(c, reach)
 }
 
 // Up to this length on each axis, a line's products with any distance on the map fit an Int.

@@ -1,5 +1,5 @@
 import random
-import ./geometry { Path }
+import ./geometry { Path, max_millimeters }
 import ./samples { position, spot, wall }
 
 // From a road on the ground along the x axis, to a listener 4 m up at (0, 20).
@@ -57,7 +57,11 @@ test "the hidden stretch has just the points whose own paths cross the wall" (se
     }
 
     stretch = fan.hidden_by(obstacle, whole_segment)
-    expect stretch.is_empty() or fan.may_touch(Bounds.around(obstacle.start, obstacle.end))
+    bounds = Bounds.around(obstacle.start, obstacle.end)
+    if not stretch.is_empty() and bounds.is_near(listener.spot, max_millimeters) {
+      expect fan.may_touch(bounds, max_millimeters)
+    }
+
     for eighth in 0..8 {
       on_road = Spot {
         x: start.x + (end.x - start.x) / 8 * eighth,

@@ -109,25 +109,6 @@ pub fn Bounds.is_near(self, spot: Spot, distance: Height) -> Bool {
     and @south - distance <= spot.y <= @north + distance
 }
 
-// Up to this length on each axis, a path's products with any distance on the map fit an Int.
-const short_path = 40_000_000
-
-// Is true if the path passes over the rectangle. For a path of over 40 km, it may be true otherwise
-// too. Most of a city's time goes here, so it does without the i128 of `side`.
-pub inline fn Path.may_touch(self, bounds: Bounds) -> Bool {
-  (a, b) = (@source.spot, @listener.spot)
-  if max(a.x, b.x) < bounds.west or min(a.x, b.x) > bounds.east { return false }
-  if max(a.y, b.y) < bounds.south or min(a.y, b.y) > bounds.north { return false }
-
-  (dx, dy) = (b.x - a.x, b.y - a.y)
-  if dx.abs() > short_path or dy.abs() > short_path { return true }
-
-  // It misses if all four corners are on one side of it.
-  (south, north) = (dx * (bounds.south - a.y), dx * (bounds.north - a.y))
-  (west, east) = (dy * (bounds.west - a.x), dy * (bounds.east - a.x))
-  max(south, north) >= min(west, east) and min(south, north) <= max(west, east)
-}
-
 pub fn meters(millimeters: Int) -> F64 { F64(millimeters) / 1000.0 }
 
 pub fn hypotenuse(a: F64, b: F64) -> F64 { (a * a + b * b).sqrt() }

@@ -2,7 +2,8 @@
 
 import math { tau }
 import ./decibels { energy_at_0_db, ratio_of }
-import ./geometry { Bounds, Height, Path, Position, Spot, hypotenuse, meters, meters_between, side }
+import ./fans { Fan, Mark, Stretch, marks }
+import ./geometry { Bounds, Height, Position, Spot, hypotenuse, meters, meters_between, side }
 import ./shielding { Obstacles }
 
 // The most sound power that a meter of segment can have, in dB. A busy motorway has under 100, and
@@ -14,8 +15,12 @@ const air_loss_per_meter = 0.005
 // A listener who's nearer than this to a segment's line counts as this far from it, in meters.
 const min_distance = 1.0
 
-// A segment is traced in pieces, each no longer than its distance divided by this.
-const pieces_per_distance = 32.0
+// A stretch is summed in pieces, each no longer than its distance divided by this.
+const pieces_per_distance = 16.0
+
+// Where a piece is sampled, by Gauss's rule. It's so exact that cutting a stretch at the edge of a
+// shadow doesn't change its sum, as that could let a wall raise a level.
+const sample_points = [0.5 - 0.5 / (3.0).sqrt(), 0.5 + 0.5 / (3.0).sqrt()]
 
 // A segment that has passed its checks. `power` has the energy of one meter for each Indicator, as
 // a multiple of 0 dB.
@@ -43,26 +48,19 @@ pub type Share = Int where it >= 0
 
 // Returns what arrives from the part of the segment that's within `reach` millimeters on the map,
 // or none if no part is.
-pub fn Emitter.arrival(self, listener: Position, reach: Int, obstacles: Obstacles) -> Arrival? {
+pub fn Emitter.arrival(self, listener: Position, reach: Height, obstacles: Obstacles) -> Arrival? {
   view = try @view_from(listener.spot, meters(reach))
   gap = max(hypotenuse(view.offset, meters(listener.height - @height)), min_distance)
-
-  // The point that's `gap * sinh(u)` along the line is `gap * cosh(u)` from the listener, so even
-  // steps of u make pieces whose length is in proportion to their distance.
-  first = (view.near / gap).asinh()
-  span = (view.far / gap).asinh() - first
-  count = (span * pieces_per_distance).ceil().to_int() else panic("the span is finite")
-  step = span / F64(count)
+  fan = Fan { start: @start, end: @end, height: @height, listener }
+  in_reach = Stretch { from: view.mark_at(view.near), to: view.mark_at(view.far) }
 
   var unshielded = 0.0, heard = 0.0
-  for piece in 0..count {
-    along = gap * (first + (F64(piece) + 0.5) * step).sinh()
-    distance = hypotenuse(gap, along)
-    open = fraction_arriving(distance) * distance * step
-    path = Path { source: @position_at((view.foot + along) / view.length), listener }
-
+  shades = obstacles.shades(fan, in_reach, reach)
+  for alike in shades.chunks_by(shade => shade.detour) {
+    (first, last) = (alike[0], alike[alike.size - 1])
+    open = meters_arriving(gap, view.along(first.stretch.from), view.along(last.stretch.to))
     unshielded += open
-    heard += open * shielding.fraction_passed(obstacles.longest_detour(path))
+    heard += open * shielding.fraction_passed(first.detour)
   }
 
   Arrival {
@@ -98,14 +96,33 @@ fn Emitter.view_from(self, spot: Spot, reach: F64) -> View? {
   if near < far { View { length, offset, foot, near, far } } else { none }
 }
 
-// Returns the position that's a fraction of the way from the start to the end.
-fn Emitter.position_at(self, fraction: F64) -> Position {
-  spot = Spot { x: between(@start.x, @end.x, fraction), y: between(@start.y, @end.y, fraction) }
-  Position { spot, height: @height }
+// Returns how many meters a mark is past the line's nearest point.
+fn View.along(self, mark: Mark) -> F64 { @length * F64(mark) / F64(marks) - @foot }
+
+// Rounding can take the segment's end just past the last mark.
+fn View.mark_at(self, along: F64) -> Mark {
+  ((@foot + along) / @length * F64(marks)).round().to_int_clamped(0, marks)
 }
 
-fn between(start: Int, end: Int, fraction: F64) -> Int {
-  start + ((F64(end - start) * fraction).round().to_int() else panic("the fraction is 0 to 1"))
+// Adds up the fraction that arrives from each meter of a line that passes `gap` meters away,
+// between two points that are measured from its nearest one.
+fn meters_arriving(gap: F64, from: F64, to: F64) -> F64 {
+  // The point that's `gap * sinh(u)` along the line is `gap * cosh(u)` from the listener, so even
+  // steps of u make pieces whose length is in proportion to their distance.
+  first = (from / gap).asinh()
+  span = (to / gap).asinh() - first
+  count = (span * pieces_per_distance).ceil().to_int() else panic("the span is finite")
+  step = span / F64(count)
+
+  var sum = 0.0
+  for piece in 0..count {
+    for sample in sample_points {
+      distance = gap * (first + (F64(piece) + sample) * step).cosh()
+      sum += fraction_arriving(distance) * distance * step / 2.0
+    }
+  }
+
+  sum
 }
 
 // Sound spreads over a half sphere above hard ground, and the air absorbs some of it.

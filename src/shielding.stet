@@ -1,14 +1,19 @@
-// How much of a path's sound gets past the walls, by Maekawa's formula for the wall that forces
-// the longest detour.
+// How much of a segment's sound gets past the walls. Each of its paths loses what Maekawa's formula
+// gives for the wall that forces the longest detour.
 
 import ./box_tree { BoxTree }
-import ./geometry { Bounds, Path, Wall, hypotenuse, meters, meters_between }
+import ./fans { Fan, Mark, Stretch, marks }
+import ./geometry { Bounds, Height, Wall, hypotenuse, meters, meters_between, side }
 
 // The wavelength of 500 Hz, which stands for all traffic noise, in micrometers.
 const wavelength = 680_000
 
 // A detour this long takes off 20 dB, and no longer one takes off more.
 const full_detour = 1_649_000
+
+// One detour stands for a stretch of paths only if what each of them passes is within this ratio of
+// what it passes, which is 0.17 dB.
+const tolerance = 1.04
 
 // How much farther sound goes over a wall than straight through it, in micrometers.
 pub type Detour = Int where 0 <= it <= full_detour
@@ -29,34 +34,157 @@ pub fn Obstacles.new(walls: [Wall]) -> Obstacles {
   Obstacles { walls, tree: BoxTree.new(walls.map(wall => Bounds.around(wall.start, wall.end))) }
 }
 
-// Returns the longest detour that a wall forces on the path, or none if no wall interrupts it.
-pub fn Obstacles.longest_detour(self, path: Path) -> Detour? {
-  // A path loses nothing unless one of the walls interrupts it, and then only what that wall
-  // causes.
-  claim if result is some(detour) {
-    any wall in @walls {
-      path.crossing(wall) is not none and detour_over(wall, path) == detour
+// A stretch of a segment, and the longest detour of its paths, or none if they're clear.
+pub data Shade { stretch: Stretch, detour: Detour? }
+
+// Divides `within` into shades, in order. It has to be within `reach` of the listener. The detour
+// that a wall gives a path depends on no other wall, so adding one never makes a path louder.
+pub fn Obstacles.shades(self, fan: Fan, within: Stretch, reach: Height) -> List<Shade> {
+  var shades: List<Shade> = [Shade { stretch: within, detour: none }]
+
+  // The walls that take off the full 20 dB go first, since they leave little to do for the rest.
+  var lower = List<Screen>(), from = 0
+  while @tree.next(from, bounds => fan.may_touch(bounds, reach)) is some(hit) {
+    from = hit.rest
+    hidden = fan.hidden_by(@walls[hit.item], within)
+    if hidden.is_empty() or is_shaded(shades, hidden, full_detour) { continue }
+
+    screen = Screen.new(fan, @walls[hit.item], hidden)
+    if screen.detour_limits(hidden).0 < full_detour {
+      lower.push(screen)
+    } else {
+      lengthen(edit shades, hidden, full_detour)
+      if is_shaded(shades, within, full_detour) { return shades }
     }
   }
 
-  var longest: Detour? = none, from = 0
-  while longest != full_detour and @tree.next(from, bounds => path.may_touch(bounds)) is some(hit) {
-    if detour_over(@walls[hit.item], path) is some(detour) { longest = max(longest else 0, detour) }
-    from = hit.rest
+  for screen in lower { cast_shadow(edit shades, screen, screen.hidden) }
+  shades
+}
+
+// Halves a stretch that a wall hides until one detour can stand for each part.
+fn cast_shadow(edit shades: List<Shade>, screen: Screen, stretch: Stretch) {
+  (shortest, longest) = screen.detour_limits(stretch)
+  if is_shaded(shades, stretch, longest) { return }
+
+  middle = stretch.middle()
+  detour = screen.detour_at(middle)
+  if middle == stretch.from or (are_alike(shortest, detour) and are_alike(detour, longest)) {
+    lengthen(edit shades, stretch, detour)
+  } else {
+    cast_shadow(edit shades, screen, Stretch { ..stretch, to: middle })
+    cast_shadow(edit shades, screen, Stretch { ..stretch, from: middle })
+  }
+}
+
+fn are_alike(shorter: Detour, longer: Detour) -> Bool {
+  fraction_passed(shorter) <= tolerance * fraction_passed(longer)
+}
+
+// Says whether every path of the stretch has that detour already, or a longer one.
+fn is_shaded(shades: [Shade], stretch: Stretch, detour: Detour) -> Bool {
+  first = shades.partition_point(shade => shade.stretch.to <= stretch.from)
+  for shade in shades[first..] {
+    if shade.stretch.from >= stretch.to { break }
+    if shade.detour is not some(found) or found < detour { return false }
   }
 
-  longest
+  true
 }
 
-fn detour_over(wall: Wall, path: Path) -> Detour? {
-  crossing = try path.crossing(wall)
-  share = F64(crossing.before) / (F64(crossing.before) + F64(crossing.after))
-  ground = meters_between(path.source.spot, path.listener.spot)
-
-  up = hypotenuse(share * ground, meters(wall.height - path.source.height))
-  down = hypotenuse((1.0 - share) * ground, meters(wall.height - path.listener.height))
-  straight = hypotenuse(ground, meters(path.listener.height - path.source.height))
-
-  // The upper end is the model's cap. At the lower, rounding can take a graze just below 0.
-  ((up + down - straight) * 1e6).round().to_int_clamped(0, full_detour)
+// Gives the detour to the paths of the stretch that have none, or a shorter one.
+fn lengthen(edit shades: List<Shade>, stretch: Stretch, detour: Detour) {
+  first = split_at(edit shades, stretch.from)
+  end = split_at(edit shades, stretch.to)
+  for at in first..end { shades[at].detour = max(shades[at].detour else 0, detour) }
 }
+
+// Splits the shade that runs past the mark, if one does. Returns how many are before the mark.
+fn split_at(edit shades: List<Shade>, mark: Mark) -> Size {
+  at = shades.partition_point(shade => shade.stretch.to <= mark)
+  if at == shades.size or shades[at].stretch.from == mark { return at }
+
+  shade = shades[at]
+  shades[at].stretch.to = mark
+  shades.insert(at + 1, Shade { ..shade, stretch: Stretch { ..shade.stretch, from: mark } })
+  at + 1
+}
+
+// A wall, as it stands in the paths of a fan. Lengths are meters.
+data Screen {
+  hidden: Stretch,
+
+  // From the listener to the segment's start, and from there to its end.
+  to_start: (F64, F64),
+  to_end: (F64, F64),
+  length: F64,
+
+  // How far the segment's ends are behind the wall, where the listener is 1 in front of it.
+  start_behind: F64,
+  end_behind: F64,
+
+  // How far the wall's top is above each end of a path.
+  above_source: F64,
+  above_listener: F64,
+}
+
+fn Screen.new(fan: Fan, wall: Wall, hidden: Stretch) -> Screen {
+  in_front = F64(side(wall.start, wall.end, fan.listener.spot))
+  Screen {
+    hidden,
+    to_start: (
+      meters(fan.start.x - fan.listener.spot.x),
+      meters(fan.start.y - fan.listener.spot.y),
+    ),
+    to_end: (meters(fan.end.x - fan.start.x), meters(fan.end.y - fan.start.y)),
+    length: meters_between(fan.start, fan.end),
+    start_behind: -F64(side(wall.start, wall.end, fan.start)) / in_front,
+    end_behind: -F64(side(wall.start, wall.end, fan.end)) / in_front,
+    above_source: meters(wall.height - fan.height),
+    above_listener: meters(wall.height - fan.listener.height),
+  }
+}
+
+// Returns the length on the map of the path from a mark.
+fn Screen.ground_at(self, mark: Mark) -> F64 {
+  along = F64(mark) / F64(marks)
+  hypotenuse(@to_start.0 + along * @to_end.0, @to_start.1 + along * @to_end.1)
+}
+
+// Returns the share of that length that's between the source and the wall.
+fn Screen.share_at(self, mark: Mark) -> F64 {
+  behind = max(@start_behind + F64(mark) / F64(marks) * (@end_behind - @start_behind), 0.0)
+  behind / (behind + 1.0)
+}
+
+fn Screen.detour_at(self, mark: Mark) -> Detour {
+  detour_of(@way_over(@ground_at(mark), @share_at(mark)))
+}
+
+// Returns a detour that none in the stretch is shorter than, and one that none is longer than.
+fn Screen.detour_limits(self, stretch: Stretch) -> (Detour, Detour) {
+  ground = @ground_at(stretch.middle())
+
+  // The share only rises or only falls along the segment. For paths of one length, the detour is
+  // least where the ways up and down are equally steep, and grows to either side of that.
+  (first, last) = (@share_at(stretch.from), @share_at(stretch.to - 1))
+  even = @above_source.abs() / (@above_source.abs() + @above_listener.abs())
+  least = @way_over(ground, even.clamp(min(first, last), max(first, last)))
+  most = max(@way_over(ground, first), @way_over(ground, last))
+
+  // At one share, a path that's k times as long or as short changes the detour by at most k².
+  half = @length * F64(stretch.to - stretch.from) / F64(marks) / 2.0
+  if half >= ground { return (0, full_detour) }
+  margin = (1.0 - half / ground).powi(2)
+  (detour_of(least * margin), detour_of(most / margin))
+}
+
+// Returns how many meters longer the way over the top is than the straight one.
+fn Screen.way_over(self, ground: F64, share: F64) -> F64 {
+  up = hypotenuse(share * ground, @above_source)
+  down = hypotenuse((1.0 - share) * ground, @above_listener)
+  up + down - hypotenuse(ground, @above_source - @above_listener)
+}
+
+// The upper end is the model's cap. At the lower, rounding can take a graze just below 0.
+fn detour_of(extra: F64) -> Detour { (extra * 1e6).round().to_int_clamped(0, full_detour) }

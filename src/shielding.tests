@@ -1,13 +1,23 @@
 import random
-import ./geometry { Position, Spot }
-import ./samples { eastward, wall }
+import ./fans { whole_segment }
+import ./geometry { Position, Spot, max_millimeters }
+import ./samples { eastward, position, spot, wall }
 
 fn across(x: Int, height: Int) -> Wall { wall((x, -50), (x, 50), height) }
 
+// A segment with no length has just one path.
+fn longest_detour(walls: [Wall]) -> Detour? {
+  (source, listener) = (eastward().source, eastward().listener)
+  fan = Fan { start: source.spot, end: source.spot, height: source.height, listener }
+  [shade] = Obstacles.new(walls).shades(fan, whole_segment, max_millimeters) else {
+    panic("it was cut")
+  }
+
+  shade.detour
+}
+
 fn loss(walls: [Wall]) -> Text {
-  (
-    10.0 * (1.0 / fraction_passed(Obstacles.new(walls).longest_detour(eastward()))).log10()
-  ).to_fixed(1)
+  (10.0 * (1.0 / fraction_passed(longest_detour(walls))).log10()).to_fixed(1)
 }
 
 test "a clear path loses nothing" {
@@ -18,7 +28,7 @@ test "a clear path loses nothing" {
 test "a wall takes off what Maekawa's formula says" {
   // The detour is sqrt(10^2 + 4^2) + 10 - sqrt(20^2 + 4^2), and 10 log(3 + 40 * 0.3743 / 0.68)
   // is 14.
-  expect Obstacles.new([across(10, 4)]).longest_detour(eastward()) == 374_252
+  expect longest_detour([across(10, 4)]) == 374_252
   expect loss([across(10, 4)]) == "14.0"
 }
 
@@ -31,11 +41,26 @@ test "only the wall with the longest detour counts" {
   expect loss([across(12, 3), across(10, 4), across(11, 3)]) == "14.0"
 }
 
+test "a gap of a millimeter is clear, however long the road is" {
+  half = each(1, 400, 100_000_000)
+  fan = Fan { start: spot(-half, 0), end: spot(half, 0), height: 0, listener: position(0, 20, 4) }
+  west = wall((-half, 10), (0, 10), 100)
+  east = Wall { ..wall((0, 10), (half, 10), 100), start: Spot { x: 1, y: 10_000 } }
+
+  shades = Obstacles.new([west, east]).shades(fan, whole_segment, max_millimeters)
+  [gap] = shades.filter(shade => shade.detour is none) else { panic("not one gap") }
+  width = F64(gap.stretch.to - gap.stretch.from) / F64(marks) * F64(2 * half)
+  expect width.is_near(0.002, 1e-7)
+}
+
 // A small grid makes paths run through corners and along walls. The larger scales make them longer
-// than `short_path`.
-test "the tree finds the same detour as trying each wall" (seed: u32, count: u8) {
+// than `short_line`.
+test "each path's shade is within the tolerance of what trying each wall gives" (
+  seed: u32,
+  count: u8,
+) {
   var rng = random.new(seed)
-  scale = each(1, 1000, 4_000_000, 8_000_000_000)
+  scale = each(1, 1000, 4_000_000, 4_000_000_000)
   var walls = List<Wall>()
   for _ in 0..count % 24 {
     walls.push(Wall {
@@ -45,13 +70,26 @@ test "the tree finds the same detour as trying each wall" (seed: u32, count: u8)
     })
   }
 
-  obstacles = Obstacles.new(walls)
-  for _ in 0..20 {
-    source = Position { spot: on_grid(edit rng, scale), height: rng.below(4) * scale }
-    listener = Position { spot: on_grid(edit rng, scale), height: rng.below(4) * scale }
-    path = Path { source, listener }
-    expect obstacles.longest_detour(path) == walls.filter_map(one => detour_over(one, path)).max()
+  listener = Position { spot: on_grid(edit rng, scale), height: rng.below(4) * scale }
+  (start, end) = (on_grid(edit rng, scale), on_grid(edit rng, scale))
+  fan = Fan { start, end, height: rng.below(4) * scale, listener }
+  shades = Obstacles.new(walls).shades(fan, whole_segment, max_millimeters)
+  screens = walls.map(one => Screen.new(fan, one, fan.hidden_by(one, whole_segment)))
+
+  var from = 0
+  for shade in shades {
+    expect shade.stretch.from == from and not shade.stretch.is_empty()
+    from = shade.stretch.to
+    for mark in [shade.stretch.from, shade.stretch.middle(), shade.stretch.to - 1] {
+      hiding = screens.filter(screen => screen.hidden.from <= mark < screen.hidden.to)
+      longest = hiding.map(screen => screen.detour_at(mark)).max()
+      expect (shade.detour is none) == (longest is none)
+      ratio = fraction_passed(shade.detour) / fraction_passed(longest)
+      expect max(ratio, 1.0 / ratio) <= tolerance
+    }
   }
+
+  expect from == marks
 }
 
 fn on_grid(edit rng: random.Rng, scale: Int) -> Spot {

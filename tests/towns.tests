@@ -78,8 +78,6 @@ test "with no walls, the levels are the slow model's, rounded" {
   expect error_in(Town { ..some_town(edit rng), buildings: [], barriers: [] }) <= 0.06
 }
 
-// The library traces fewer paths, so it places the edge of a shadow less exactly. A rare town is
-// further off than this (README.md, The model), and so the seeds are fixed.
 test "with walls, the levels are within half a decibel of the slow model's" {
   var rng = random.new(each(0..40))
   expect error_in(some_town(edit rng)) <= 0.5
