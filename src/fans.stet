@@ -1,7 +1,10 @@
 // The paths from every point of a straight segment to one listener, and which of them go through a
 // wall.
 
+part proofs/fans
+
 import ./geometry { Bounds, Height, Position, Spot, Wall, side }
+import ./paths { Panel, Path, Place }
 
 // A segment is this many evenly spaced points. They're under a ten-thousandth of a millimeter apart
 // on the longest, and a float holds each one's number exactly.
@@ -17,6 +20,8 @@ pub const whole_segment = Stretch { from: 0, to: marks }
 
 pub fn Stretch.is_empty(self) -> Bool { @from >= @to }
 
+pub fn Stretch.has(self, mark: Mark) -> Bool { @from <= mark < @to }
+
 pub fn Stretch.middle(self) -> Mark { (@from + @to) / 2 }
 
 // The segment runs from `start` to `end`, at `height` above the ground.
@@ -26,6 +31,13 @@ pub data Fan { start: Spot, end: Spot, height: Height, listener: Position }
 // sound leaks through a joint. Its top doesn't, and nor does a path that starts or ends on it, or
 // that runs along it.
 pub fn Fan.hidden_by(self, wall: Wall, within: Stretch) -> Stretch {
+  // A wall hides the points whose own paths go through it, and no others.
+  claim every mark: Mark {
+    result.has(mark) == (within.has(mark) and @is_hidden(mark, wall))
+  } by {
+    four_ramps_decide(self, mark, wall)
+  }
+
   (right, left) = wall.ends_from(@listener.spot)
   in_front = side(right, left, @listener.spot)
   if in_front == 0 { return Stretch { from: 0, to: 0 } }
@@ -42,14 +54,40 @@ pub fn Fan.hidden_by(self, wall: Wall, within: Stretch) -> Stretch {
     .where_positive(@ramp(spot => side(@listener.spot, spot, left)), or_zero: true)
 }
 
+// Says that the straight path from a mark goes through the wall.
+pub spec fn Fan.is_hidden(self, mark: Mark, wall: Wall) -> Bool {
+  source = Place {
+    x: paths.blend(@start.x, @end.x, mark, marks),
+    y: paths.blend(@start.y, @end.y, mark, marks),
+  }
+
+  path = Path {
+    from: source,
+    from_height: @height,
+    to: place_of(@listener.spot),
+    to_height: @listener.height,
+  }
+
+  path.crosses(Panel { start: place_of(wall.start), end: place_of(wall.end), height: wall.height })
+}
+
+// In a unit that's `marks` times finer than a millimeter, every mark is at whole coordinates.
+spec fn place_of(spot: Spot) -> Place { Place { x: spot.x * marks, y: spot.y * marks } }
+
 // A number that changes evenly along the segment.
 data Ramp { at_start: i128, at_end: i128 }
+
+spec fn Ramp.at(self, mark: Mark) -> Int { paths.blend(@at_start, @at_end, mark, marks) }
 
 fn Fan.ramp(self, value: fn(Spot) -> i128) -> Ramp {
   Ramp { at_start: value(@start), at_end: value(@end) }
 }
 
 fn Stretch.where_positive(self, ramp: Ramp, or_zero: Bool) -> Stretch {
+  claim every mark: Mark {
+    result.has(mark) == (@has(mark) and (ramp.at(mark) > 0 or (or_zero and ramp.at(mark) == 0)))
+  }
+
   least = if or_zero { 0 } else { 1 }
   (has_start, has_end) = (ramp.at_start >= least, ramp.at_end >= least)
   if @is_empty() or (has_start and has_end) { return self }
@@ -61,6 +99,18 @@ fn Stretch.where_positive(self, ramp: Ramp, or_zero: Bool) -> Stretch {
     Int(i128(marks).mul_div(before, before + after, :floor) else never) + 1
   } else {
     Int(i128(marks).mul_div(before, before + after, :ceiling) else never)
+  }
+
+  prove every mark: Mark {
+    (mark >= edge)
+      == if has_start == or_zero {
+        mark * (before + after) > marks * before
+      } else {
+        mark * (before + after) >= marks * before
+      }
+  } by {
+    products_rise(mark, edge - 1, before + after)
+    products_rise(edge, mark, before + after)
   }
 
   if has_start {

@@ -1,6 +1,49 @@
 import random
-import ./geometry { Path, max_millimeters }
-import ./samples { position, spot, wall }
+import ./geometry { max_millimeters }
+import ./samples { eastward, path, position, spot, wall }
+
+fn crosses(one_path: Fan, obstacle: Wall) -> Bool {
+  one_path.hidden_by(obstacle, whole_segment) == whole_segment
+}
+
+fn interrupts(start: (Int, Int), end: (Int, Int), height: Int) -> Bool {
+  crosses(eastward(), wall(start, end, height))
+}
+
+test interrupts {
+  (10, -5), (10, 5), 3 => true
+  (10, 5), (10, -5), 3 => true
+  (10, 0), (10, 5), 3  => true   // The path touches its end.
+  (10, 1), (10, 5), 9  => false  // It's beside the path.
+  (10, -5), (10, 5), 2 => false  // The path grazes its top.
+  (5, -5), (5, 5), 2   => true   // The same wall is nearer the source, where the path is lower.
+  (-1, -5), (-1, 5), 9 => false  // It's behind the source.
+  (21, -5), (21, 5), 9 => false  // It's behind the listener.
+  (0, -5), (0, 5), 9   => false  // The source is on it.
+  (20, -5), (20, 5), 9 => false  // The listener is on it.
+  (5, 0), (15, 0), 9   => false  // The path runs along it.
+  (10, 0), (10, 0), 9  => false  // It has no length.
+}
+
+test "a path crosses the same walls in either direction" (
+  a: Position,
+  b: Position,
+  obstacle: Wall,
+) {
+  expect crosses(path(a, b), obstacle) == crosses(path(b, a), obstacle)
+}
+
+test "a millimeter decides, even across the whole map" {
+  far = max_millimeters
+  diagonal = path(
+    Position { spot: Spot { x: -far, y: -far }, height: 0 },
+    Position { spot: Spot { x: far, y: far }, height: far },
+  )
+
+  across = Wall { start: Spot { x: -far, y: far }, end: Spot { x: far, y: -far }, height: far / 2 }
+  expect not crosses(diagonal, across)
+  expect crosses(diagonal, Wall { ..across, height: far / 2 + 1 })
+}
 
 // From a road on the ground along the x axis, to a listener 4 m up at (0, 20).
 fn street() -> Fan {
@@ -68,9 +111,8 @@ test "the hidden stretch has just the points whose own paths cross the wall" (se
         y: start.y + (end.y - start.y) / 8 * eighth,
       }
 
-      path = Path { source: Position { spot: on_road, height: fan.height }, listener }
-      expect (stretch.from <= marks / 8 * eighth < stretch.to)
-        == (path.crossing(obstacle) is not none)
+      own = path(Position { spot: on_road, height: fan.height }, listener)
+      expect stretch.has(marks / 8 * eighth) == crosses(own, obstacle)
     }
   }
 }

@@ -17,9 +17,6 @@ pub data Position { spot: Spot, height: Height }
 // An upright rectangle that stands on the ground: one side of a building, or a stretch of barrier.
 pub data Wall { start: Spot, end: Spot, height: Height }
 
-// The straight line that sound takes.
-pub data Path { source: Position, listener: Position }
-
 // Is positive if `spot` is to the left of the line from `start` to `end`, and 0 if it's on the
 // line. Its size is in proportion to the distance from the line.
 pub fn side(start: Spot, end: Spot, spot: Spot) -> i128 {
@@ -30,58 +27,6 @@ pub fn side(start: Spot, end: Spot, spot: Spot) -> i128 {
 // left.
 pub fn Wall.ends_from(self, spot: Spot) -> (Spot, Spot) {
   if side(@start, @end, spot) > 0 { (@start, @end) } else { (@end, @start) }
-}
-
-// Divides a path in the ratio `before` to `after`, counted from its source.
-pub data Crossing { before: i128, after: i128 }
-
-// Returns where the path goes through the wall, if it does. A wall's ends count, so that no sound
-// leaks through a joint. Its top doesn't, and nor does a path that starts or ends on it, or that
-// runs along it.
-pub fn Path.crossing(self, wall: Wall) -> Crossing? {
-  // The path and the wall really do have a point in common.
-  claim if result is some(crossing) {
-    @meets(wall, Meeting {
-      parts: crossing.before + crossing.after,
-      along_path: crossing.before,
-      along_wall: side(@source.spot, @listener.spot, wall.start).abs(),
-    })
-  }
-
-  start_side = side(@source.spot, @listener.spot, wall.start)
-  end_side = side(@source.spot, @listener.spot, wall.end)
-  if (start_side > 0 and end_side > 0) or (start_side < 0 and end_side < 0) { return none }
-
-  source_side = side(wall.start, wall.end, @source.spot)
-  listener_side = side(wall.start, wall.end, @listener.spot)
-  if source_side.sign() * listener_side.sign() >= 0 { return none }
-
-  proof lines_meet(@source.spot, @listener.spot, wall.start, wall.end)
-  before = source_side.abs()
-  after = listener_side.abs()
-  is_below_top = after * @source.height + before * @listener.height < (before + after) * wall.height
-  if is_below_top { Crossing { before, after } } else { none }
-}
-
-// A point that's `along_path` of `parts` of the way along a path, and `along_wall` along a wall.
-spec data Meeting { parts: Int, along_path: Int, along_wall: Int }
-
-// Says that those are the same point on the map, that it's between the source and the listener,
-// and that the path is below the wall's top there.
-spec fn Path.meets(self, wall: Wall, at: Meeting) -> Bool {
-  (from, to) = (@source.spot, @listener.spot)
-  0 < at.along_path < at.parts
-    and 0 <= at.along_wall <= at.parts
-    and blend(from.x, to.x, at.along_path, at.parts)
-      == blend(wall.start.x, wall.end.x, at.along_wall, at.parts)
-    and blend(from.y, to.y, at.along_path, at.parts)
-      == blend(wall.start.y, wall.end.y, at.along_wall, at.parts)
-    and blend(@source.height, @listener.height, at.along_path, at.parts) < wall.height * at.parts
-}
-
-// `parts` times the number that's `along` of `parts` of the way from `start` to `end`.
-spec fn blend(start: Int, end: Int, along: Int, parts: Int) -> Int {
-  start * parts + (end - start) * along
 }
 
 // A rectangle on the map, with its edges.

@@ -1,6 +1,7 @@
 // Shapes for tests, in whole meters.
 
-import ./geometry { Path, Position, Spot, Wall }
+import ./fans { Fan }
+import ./geometry { Position, Spot, Wall }
 
 pub fn spot(x: Int, y: Int) -> Spot { Spot { x: x * 1000, y: y * 1000 } }
 
@@ -12,7 +13,10 @@ pub fn wall(start: (Int, Int), end: (Int, Int), height: Int) -> Wall {
   Wall { start: spot(start.0, start.1), end: spot(end.0, end.1), height: height * 1000 }
 }
 
-// From a source on the ground at (0, 0) to a listener 4 m up at (20, 0).
-pub fn eastward() -> Path {
-  Path { source: position(0, 0, 0), listener: position(20, 0, 4) }
+// A segment with no length has just one path.
+pub fn path(source: Position, listener: Position) -> Fan {
+  Fan { start: source.spot, end: source.spot, height: source.height, listener }
 }
+
+// From a source on the ground at (0, 0) to a listener 4 m up at (20, 0).
+pub fn eastward() -> Fan { path(position(0, 0, 0), position(20, 0, 4)) }

@@ -5,11 +5,8 @@ import ./samples { eastward, position, spot, wall }
 
 fn across(x: Int, height: Int) -> Wall { wall((x, -50), (x, 50), height) }
 
-// A segment with no length has just one path.
 fn longest_detour(walls: [Wall]) -> Detour? {
-  (source, listener) = (eastward().source, eastward().listener)
-  fan = Fan { start: source.spot, end: source.spot, height: source.height, listener }
-  [shade] = Obstacles.new(walls).shades(fan, whole_segment, max_millimeters) else {
+  [shade] = Obstacles.new(walls).shades(eastward(), whole_segment, max_millimeters) else {
     panic("it was cut")
   }
 
@@ -81,7 +78,7 @@ test "each path's shade is within the tolerance of what trying each wall gives" 
     expect shade.stretch.from == from and not shade.stretch.is_empty()
     from = shade.stretch.to
     for mark in [shade.stretch.from, shade.stretch.middle(), shade.stretch.to - 1] {
-      hiding = screens.filter(screen => screen.hidden.from <= mark < screen.hidden.to)
+      hiding = screens.filter(screen => screen.hidden.has(mark))
       longest = hiding.map(screen => screen.detour_at(mark)).max()
       expect (shade.detour is none) == (longest is none)
       ratio = fraction_passed(shade.detour) / fraction_passed(longest)
