@@ -22,6 +22,10 @@ pub fn Stretch.is_empty(self) -> Bool { @from >= @to }
 
 pub fn Stretch.has(self, mark: Mark) -> Bool { @from <= mark < @to }
 
+pub spec fn Stretch.contains(self, inner: Stretch) -> Bool {
+  @from <= inner.from and inner.to <= @to
+}
+
 pub fn Stretch.middle(self) -> Mark { (@from + @to) / 2 }
 
 // The segment runs from `start` to `end`, at `height` above the ground.

@@ -1,6 +1,8 @@
 // How much of a segment's sound gets past the walls. Each of its paths loses what Maekawa's formula
 // gives for the wall that forces the longest detour.
 
+part proofs/shielding
+
 import ./box_tree { BoxTree }
 import ./fans { Fan, Mark, Stretch, marks }
 import ./geometry { Bounds, Height, Wall, hypotenuse, meters, meters_between, side }
@@ -40,30 +42,85 @@ pub data Shade { stretch: Stretch, detour: Detour? }
 // Divides `within` into shades, in order. It has to be within `reach` of the listener. The detour
 // that a wall gives a path depends on no other wall, so adding one never makes a path louder.
 pub fn Obstacles.shades(self, fan: Fan, within: Stretch, reach: Height) -> List<Shade> {
+  require within.from <= within.to
+
+  // No point is left out, or counted twice.
+  claim divides(result, within)
+
+  // A stretch loses nothing unless one of the walls hides all of it, and then only what that wall
+  // causes on one of the paths that it hides.
+  claim are_earned(result, @walls, fan)
+
   var shades: List<Shade> = [Shade { stretch: within, detour: none }]
 
   // The walls that take off the full 20 dB go first, since they leave little to do for the rest.
-  var lower = List<Screen>(), from = 0
+  var lower = List<(Wall, Stretch)>(), from = 0
   while @tree.next(from, bounds => fan.may_touch(bounds, reach)) is some(hit) {
+    invariant divides(shades, within) and are_earned(shades, @walls, fan)
+    invariant every (wall, hidden) in lower {
+      @walls.has(wall) and not hidden.is_empty() and hides(fan, wall, hidden)
+    }
+
     from = hit.rest
-    hidden = fan.hidden_by(@walls[hit.item], within)
+    wall = @walls[hit.item]
+    hidden = fan.hidden_by(wall, within)
     if hidden.is_empty() or is_shaded(shades, hidden, full_detour) { continue }
 
-    screen = Screen.new(fan, @walls[hit.item], hidden)
-    if screen.detour_limits(hidden).0 < full_detour {
-      lower.push(screen)
+    screen = Screen.new(fan, wall)
+    if screen.detour_at(hidden.middle()) < full_detour {
+      lower.push((wall, hidden))
     } else {
-      lengthen(edit shades, hidden, full_detour)
-      if is_shaded(shades, within, full_detour) { return shades }
+      cast_shadow(edit shades, screen, hidden)
+      if is_shaded(shades, within, full_detour) { break }
     }
   }
 
-  for screen in lower { cast_shadow(edit shades, screen, screen.hidden) }
+  for (wall, hidden) in lower {
+    invariant divides(shades, within) and are_earned(shades, @walls, fan)
+
+    cast_shadow(edit shades, Screen.new(fan, wall), hidden)
+  }
+
   shades
+}
+
+spec fn divides(shades: [Shade], whole: Stretch) -> Bool {
+  shades.size > 0
+    and shades[0].stretch.from == whole.from
+    and shades[shades.size - 1].stretch.to == whole.to
+    and every at in 1..shades.size { shades[at - 1].stretch.to == shades[at].stretch.from }
+    and is_in_order(shades)
+}
+
+spec fn are_earned(shades: [Shade], walls: [Wall], fan: Fan) -> Bool {
+  every shade in shades {
+    if shade.detour is some(detour) {
+      any wall in walls {
+        hides(fan, wall, shade.stretch) and any mark: Mark {
+          fan.is_hidden(mark, wall) and Screen.new(fan, wall).detour_at(mark) == detour
+        }
+      }
+    }
+  }
+}
+
+spec fn hides(fan: Fan, wall: Wall, stretch: Stretch) -> Bool {
+  every mark: Mark {
+    if stretch.has(mark) { fan.is_hidden(mark, wall) }
+  }
 }
 
 // Halves a stretch that a wall hides until one detour can stand for each part.
 fn cast_shadow(edit shades: List<Shade>, screen: Screen, stretch: Stretch) {
+  proved require divides(shades, span_of(shades)) and not stretch.is_empty()
+
+  claim divides(shades, span_of(old shades))
+  claim every shade in shades {
+    is_kept(shade, old shades)
+      or (stretch.contains(shade.stretch)
+        and any mark: Mark { stretch.has(mark) and shade.detour == screen.detour_at(mark) })
+  }
+
   (shortest, longest) = screen.detour_limits(stretch)
   if is_shaded(shades, stretch, longest) { return }
 
@@ -94,6 +151,13 @@ fn is_shaded(shades: [Shade], stretch: Stretch, detour: Detour) -> Bool {
 
 // Gives the detour to the paths of the stretch that have none, or a shorter one.
 fn lengthen(edit shades: List<Shade>, stretch: Stretch, detour: Detour) {
+  proved require divides(shades, span_of(shades)) and not stretch.is_empty()
+
+  claim divides(shades, span_of(old shades))
+  claim every shade in shades {
+    is_kept(shade, old shades) or (stretch.contains(shade.stretch) and shade.detour == detour)
+  }
+
   first = split_at(edit shades, stretch.from)
   end = split_at(edit shades, stretch.to)
   for at in first..end { shades[at].detour = max(shades[at].detour else 0, detour) }
@@ -101,8 +165,20 @@ fn lengthen(edit shades: List<Shade>, stretch: Stretch, detour: Detour) {
 
 // Splits the shade that runs past the mark, if one does. Returns how many are before the mark.
 fn split_at(edit shades: List<Shade>, mark: Mark) -> Size {
+  proved require divides(shades, span_of(shades))
+
+  claim divides(shades, span_of(old shades))
+  claim every shade in shades { is_kept(shade, old shades) }
+  claim result <= shades.size and every at, shade in shades {
+    if at < result { shade.stretch.to <= mark } else { mark <= shade.stretch.from }
+  }
+
+  claim every at, shade in old shades {
+    if shade.stretch.to <= mark { at < result and shades[at] == shade }
+  }
+
   at = shades.partition_point(shade => shade.stretch.to <= mark)
-  if at == shades.size or shades[at].stretch.from == mark { return at }
+  if at == shades.size or shades[at].stretch.from >= mark { return at }
 
   shade = shades[at]
   shades[at].stretch.to = mark
@@ -112,8 +188,6 @@ fn split_at(edit shades: List<Shade>, mark: Mark) -> Size {
 
 // A wall, as it stands in the paths of a fan. Lengths are meters.
 data Screen {
-  hidden: Stretch,
-
   // From the listener to the segment's start, and from there to its end.
   to_start: (F64, F64),
   to_end: (F64, F64),
@@ -128,10 +202,9 @@ data Screen {
   above_listener: F64,
 }
 
-fn Screen.new(fan: Fan, wall: Wall, hidden: Stretch) -> Screen {
+fn Screen.new(fan: Fan, wall: Wall) -> Screen {
   in_front = F64(side(wall.start, wall.end, fan.listener.spot))
   Screen {
-    hidden,
     to_start: (
       meters(fan.start.x - fan.listener.spot.x),
       meters(fan.start.y - fan.listener.spot.y),

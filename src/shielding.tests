@@ -71,15 +71,15 @@ test "each path's shade is within the tolerance of what trying each wall gives" 
   (start, end) = (on_grid(edit rng, scale), on_grid(edit rng, scale))
   fan = Fan { start, end, height: rng.below(4) * scale, listener }
   shades = Obstacles.new(walls).shades(fan, whole_segment, max_millimeters)
-  screens = walls.map(one => Screen.new(fan, one, fan.hidden_by(one, whole_segment)))
+  shadows = walls.map(one => (fan.hidden_by(one, whole_segment), Screen.new(fan, one)))
 
   var from = 0
   for shade in shades {
     expect shade.stretch.from == from and not shade.stretch.is_empty()
     from = shade.stretch.to
     for mark in [shade.stretch.from, shade.stretch.middle(), shade.stretch.to - 1] {
-      hiding = screens.filter(screen => screen.hidden.has(mark))
-      longest = hiding.map(screen => screen.detour_at(mark)).max()
+      hiding = shadows.filter(((hidden, _)) => hidden.has(mark))
+      longest = hiding.map(((_, screen)) => screen.detour_at(mark)).max()
       expect (shade.detour is none) == (longest is none)
       ratio = fraction_passed(shade.detour) / fraction_passed(longest)
       expect max(ratio, 1.0 / ratio) <= tolerance
