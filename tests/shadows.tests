@@ -77,3 +77,16 @@ test "neighbors behind a row of houses are counted in the same band" {
   homes = [Homes { count: 6, listeners: [0] }, Homes { count: 4, listeners: [1] }]
   expect count_homes(homes, readings, :night, [350, 370]).homes_per_band == [0, 10, 0]
 }
+
+test "a faint lane is as loud when it's cut every centimeter" {
+  lane = Segment { ..street(2, (-100, 0), (100, 0), 60.0), night: 51.0 }
+  cut = List.filled_by(20_000, at => Segment {
+    ..lane,
+    start: Point { x: F64(at - 10_000) / 100.0, y: 0.0 },
+    end: Point { x: F64(at - 9_999) / 100.0, y: 0.0 },
+  })
+
+  terrace = [block((-420, 10), (420, 22), 15)]
+  expect reading_at(0.0, 135.0, [lane], terrace).levels.night == 20
+  expect reading_at(0.0, 135.0, cut, terrace).levels.night == 20
+}
