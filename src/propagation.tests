@@ -54,6 +54,18 @@ test "only the part that's within reach counts" {
   expect level(road((900, 0), (5000, 0)), position(0, 600, 0)) is none
 }
 
+// 100 million segments are 100 km of street that's cut every millimeter.
+test "a level is the same when it comes in many small shares" (away: u8, extra: u8) {
+  count = each(1, 10_000, 1_000_000, 100_000_000)
+  whole = Emitter { ..road((0, 0), (1, 0)), power: [ratio_of(30.0 + F64(extra % 100)); 4] }
+  small = Emitter { ..whole, power: whole.map_power(power => power / F64(count)) }
+
+  listener = position(0, away, 4)
+  share = small.arrival(listener, kilometer, Obstacles.new([])) else panic("none")
+  expected = level(whole, listener) else panic("none")
+  expect (level_of(i128(share.heard[0]) * count) - expected).abs() <= 1
+}
+
 test "a segment with no length makes no sound" {
   expect level(road((3, 3), (3, 3)), position(0, 0, 0)) is none
 }
