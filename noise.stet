@@ -10,7 +10,7 @@ import ./src/decibels { Indicator, level_of }
 import ./src/geometry { Height, Position, Wall }
 import ./src/input { Barrier, Building, Listener, Problem, Segment, check_each }
 import ./src/interiors { Interiors }
-import ./src/propagation { Arrival, Emitter }
+import ./src/propagation { Arrival, Emitter, max_share }
 import ./src/readings { Reading }
 import ./src/shielding { Obstacles }
 
@@ -134,13 +134,13 @@ fn Scene.arrivals(self, listener: Position) -> List<Arrival> {
 }
 
 spec fn Scene.energy_at(self, listener: Position, indicator: Indicator) -> Int {
-  claim 0 <= result <= @emitters.size * Int.max_value()
+  claim 0 <= result <= @emitters.size * max_share
 
   proof sum_bounds(
     @emitters,
     emitter => energy_from(emitter, listener, indicator, @reach, @obstacles),
     0,
-    Int.max_value(),
+    max_share,
   )
 
   @emitters.sum(emitter => energy_from(emitter, listener, indicator, @reach, @obstacles))
@@ -154,7 +154,7 @@ spec fn energy_from(
   reach: Height,
   obstacles: Obstacles,
 ) -> Int {
-  claim 0 <= result <= Int.max_value()
+  claim 0 <= result <= max_share
 
   if not emitter.bounds().is_near(listener.spot, reach) { return 0 }
   arrival = emitter.arrival(listener, reach, obstacles) else return 0

@@ -4,8 +4,9 @@
 // A sound level in tenths of a dB(A), so 553 is 55.3 dB. 0 stands for 0 dB or anything quieter.
 pub type Level = Int
 
-// Energy is counted in units of which this many make 0 dB.
-pub const energy_at_0_db = 10_000
+// Energy is counted in units of which this many make 0 dB. They're so small that a faint street
+// keeps its level when each of its segments' shares is rounded, even if they're a millimeter long.
+pub const energy_at_0_db = 10_000_000_000
 
 // Returns how many times the energy of 0 dB a level has.
 pub fn ratio_of(decibels: F64) -> F64 { (10.0).pow(decibels / 10.0) }
@@ -22,10 +23,18 @@ pub proof fn more_energy_is_never_quieter(less: i128, more: i128) {
   claim level_of(less) <= level_of(more)
 
   prove thresholds_rise
+
+  more_passes_no_fewer(thresholds, less, more)
 }
 
-// An i128 has room for 34 tenfold steps above 0 dB.
-const decades = 34
+proof fn more_passes_no_fewer(steps: [i128], less: i128, more: i128) {
+  require steps.is_sorted(), less <= more
+
+  claim steps.partition_point(step => step <= less) <= steps.partition_point(step => step <= more)
+}
+
+// An i128 has room for 28 tenfold steps above 0 dB.
+const decades = 28
 
 // Item n is the least energy that rounds to a level of more than n tenths.
 const thresholds: List<i128> = List.filled_by(decades * 100, threshold_above)
@@ -33,7 +42,7 @@ const thresholds: List<i128> = List.filled_by(decades * 100, threshold_above)
 const thresholds_rise: Bool = thresholds.is_sorted()
 
 fn threshold_above(level: Level) -> i128 {
-  digits = 1_000_000_000_000
+  digits = 1_000_000
   in_decade = ratio_of((F64(level % 100) + 0.5) / 10.0) * F64(energy_at_0_db) * F64(digits)
   var scale: i128 = 1
   for _ in 0..level / 100 { scale *= 10 }

@@ -1,19 +1,19 @@
 test level_of {
-  0                => 0
-  1                => 0
-  10_000           => 0
-  10_115           => 0
-  10_116           => 1
-  20_000           => 30
-  10_000_000_000   => 600
-  20_000_000_000   => 630
-  100_000_000_000  => 700
-  i128.max_value() => 3400
+  0                       => 0
+  1                       => 0
+  10_000_000_000          => 0
+  10_115_794_542          => 0
+  10_115_794_543          => 1
+  20_000_000_000          => 30
+  10_000_000_000_000_000  => 600
+  20_000_000_000_000_000  => 630
+  100_000_000_000_000_000 => 700
+  i128.max_value()        => 2800
 }
 
 test "a level is the logarithm of its energy, to the nearest tenth" (extra: u32, shift: u8) {
-  energy = (10_000 + Int(extra)) << (Int(shift) % 30)
-  exact = 100.0 * (F64(energy) / 10_000.0).log10()
+  energy = i128(10_000_000_000 + Int(extra) * 1000) << (Int(shift) % 40)
+  exact = 100.0 * (F64(energy) / 1e10).log10()
   expect (F64(level_of(energy)) - exact).abs() <= 0.500001
 }
 

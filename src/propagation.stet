@@ -7,7 +7,7 @@ import ./geometry { Bounds, Height, Position, Spot, hypotenuse, meters, meters_b
 import ./shielding { Obstacles }
 
 // The most sound power that a meter of segment can have, in dB. A busy motorway has under 100, and
-// up to this limit the energy that arrives from a segment fits an Int.
+// up to this limit the energy that arrives from a segment fits a Share.
 pub const max_power = 130.0
 
 const air_loss_per_meter = 0.005
@@ -43,8 +43,14 @@ pub data Arrival {
   distance: F64,
 }
 
-// One segment's part of a listener's energy.
-pub type Share = Int where it >= 0
+// One segment's part of a listener's energy. The shares of the longest list add up within an i128.
+pub type Share = i128 where 0 <= it <= max_share
+
+pub const max_share: i128 = 1 << 78
+
+// A share keeps this many binary digits, so that sources which mirror each other tie, whatever the
+// last digits of their floats are.
+const share_digits = 32
 
 // Returns what arrives from the part of the segment that's within `reach` millimeters on the map,
 // or none if no part is.
@@ -131,5 +137,7 @@ fn fraction_arriving(distance: F64) -> F64 {
 }
 
 fn share_of(ratio: F64) -> Share {
-  (ratio * F64(energy_at_0_db)).round().to_int(0) else panic("no power is over max_power")
+  energy = ratio * F64(energy_at_0_db)
+  dropped = max(energy.frexp().1 - share_digits, 0)
+  i128(energy.ldexp(-dropped).round().to_int(0) else panic("the energy is finite")) << dropped
 }

@@ -63,7 +63,7 @@ test "a level is the same when it comes in many small shares" (away: u8, extra: 
   listener = position(0, away, 4)
   share = small.arrival(listener, kilometer, Obstacles.new([])) else panic("none")
   expected = level(whole, listener) else panic("none")
-  expect (level_of(i128(share.heard[0]) * count) - expected).abs() <= 1
+  expect (level_of(share.heard[0] * count) - expected).abs() <= 1
 }
 
 test "a segment with no length makes no sound" {

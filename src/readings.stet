@@ -93,7 +93,7 @@ fn Levels.of(arrivals: [Arrival]) -> Levels {
 }
 
 fn energy_heard(arrivals: [Arrival], indicator: Indicator) -> i128 {
-  arrivals.sum(arrival => i128(arrival.heard[Int(indicator)]))
+  arrivals.sum(arrival => arrival.heard[Int(indicator)])
 }
 
 // The arrivals from all the segments of one source, for one indicator.
@@ -120,7 +120,7 @@ fn SourceTotal.of(source: Int, parts: [Arrival], indicator: Indicator) -> Source
   SourceTotal {
     source,
     emitted: parts.sum(part => part.emitted[Int(indicator)]),
-    unshielded: parts.sum(part => i128(part.unshielded[Int(indicator)])),
+    unshielded: parts.sum(part => part.unshielded[Int(indicator)]),
     heard: energy_heard(parts, indicator),
     distance: parts.map(part => part.distance).min() else panic("a group is never empty"),
   }

@@ -131,3 +131,24 @@ test "how a road is cut moves no level by more than half a decibel" (seed: u32, 
   view = some_view(edit rng, screen)
   expect largest_difference(view.cut(edit rng).levels(), view.levels()) <= 0.5
 }
+
+test "of a road and its mirror image, the lower number leads" (seed: u32, screen: Screen) {
+  var rng = random.new(seed)
+  road = some_road(edit rng, each(0, 1), 1.0)
+  walls = some_walls(edit rng, screen, road, 4.0)
+
+  // The image runs the other way, so its floats are rounded differently.
+  image = Segment {
+    ..road,
+    source: 1 - road.source,
+    start: mirrored(road.end),
+    end: mirrored(road.start),
+  }
+
+  image_walls = walls.map(wall => Barrier { ..wall, points: wall.points.map(mirrored) })
+  window = Listener { at: Point { x: 0.0, y: 0.0 }, height: 4.0 }
+  reading = Scene.new([road, image], [], walls + image_walls, 500.0).listen([window], :day, 2)[0]
+  expect reading.leading.map(leader => leader.source) == [0, 1]
+}
+
+fn mirrored(point: Point) -> Point { Point { x: point.x, y: -point.y } }
