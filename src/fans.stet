@@ -16,8 +16,6 @@ pub type Mark = Int where 0 <= it <= marks
 // The marks from `from` up to `to`, and without it.
 pub data Stretch { from: Mark, to: Mark }
 
-pub const whole_segment = Stretch { from: 0, to: marks }
-
 pub fn Stretch.is_empty(self) -> Bool { @from >= @to }
 
 pub fn Stretch.has(self, mark: Mark) -> Bool { @from <= mark < @to }
@@ -46,6 +44,8 @@ pub fn Fan.hidden_by(self, wall: Wall, within: Stretch) -> Stretch {
   in_front = side(right, left, @listener.spot)
   if in_front == 0 { return Stretch { from: 0, to: 0 } }
 
+  // A path goes through if its source is behind the wall, and it's below the top and between the
+  // ends.
   behind = @ramp(spot => -side(right, left, spot))
   below_top = @ramp(spot => {
     in_front * (wall.height - @height) - side(right, left, spot) * (wall.height - @listener.height)
@@ -105,6 +105,7 @@ fn Stretch.where_positive(self, ramp: Ramp, or_zero: Bool) -> Stretch {
     Int(i128(marks).mul_div(before, before + after, :ceiling) else never)
   }
 
+  // The marks before the edge are all on one side of 0, and the rest are on the other.
   prove every mark: Mark {
     (mark >= edge)
       == if has_start == or_zero {
@@ -113,6 +114,7 @@ fn Stretch.where_positive(self, ramp: Ramp, or_zero: Bool) -> Stretch {
         mark * (before + after) >= marks * before
       }
   } by {
+    // Multiplying keeps a mark on its own side of the edge.
     products_rise(mark, edge - 1, before + after)
     products_rise(edge, mark, before + after)
   }
@@ -146,7 +148,8 @@ pub inline fn Fan.may_touch(self, bounds: Bounds, reach: Height) -> Bool {
 // Up to this length on each axis, a line's products with any distance on the map fit an Int.
 const short_line = 40_000_000
 
-// Most of a city's time goes here, so it does without the i128 of `side`.
+// Is true only if all four corners are to the right of the line from `a` to `b`. Much of a city's
+// time goes here, so it does without the i128 of `side`.
 inline fn is_right_of(a: Spot, b: Spot, bounds: Bounds) -> Bool {
   (dx, dy) = (b.x - a.x, b.y - a.y)
   if dx.abs() > short_line or dy.abs() > short_line { return false }

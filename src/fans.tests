@@ -1,6 +1,6 @@
 import random
 import ./geometry { max_millimeters }
-import ./samples { eastward, path, position, spot, wall }
+import ./samples { eastward, path, position, spot, wall, whole_segment }
 
 fn crosses(one_path: Fan, obstacle: Wall) -> Bool {
   one_path.hidden_by(obstacle, whole_segment) == whole_segment

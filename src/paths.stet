@@ -54,6 +54,7 @@ pub proof fn every_crossing_is_a_meeting(path: Path, wall: Panel) {
     along_wall: side(path.from, path.to, wall.start).abs(),
   })
 
+  // It's the point where their lines meet.
   lines_meet(path.from, path.to, wall.start, wall.end)
 }
 
@@ -69,7 +70,6 @@ pub proof fn every_meeting_is_a_crossing(path: Path, wall: Panel, at: Meeting) {
   skew = source_side - side(wall.start, wall.end, path.to)
 
   // Lines that cross have one point in common, so the meeting is the point that `crosses` tests.
-  lines_meet(path.from, path.to, wall.start, wall.end)
   lines_meet_once(path.from, path.to, wall.start, wall.end, at)
   same_fraction(at.along_path, at.parts, source_side, skew)
   same_fraction(at.along_wall, at.parts, -start_side, skew)

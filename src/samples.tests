@@ -1,6 +1,6 @@
 // Shapes for tests, in whole meters.
 
-import ./fans { Fan }
+import ./fans { Fan, Stretch, marks }
 import ./geometry { Position, Spot, Wall }
 
 pub fn spot(x: Int, y: Int) -> Spot { Spot { x: x * 1000, y: y * 1000 } }
@@ -12,6 +12,8 @@ pub fn position(x: Int, y: Int, height: Int) -> Position {
 pub fn wall(start: (Int, Int), end: (Int, Int), height: Int) -> Wall {
   Wall { start: spot(start.0, start.1), end: spot(end.0, end.1), height: height * 1000 }
 }
+
+pub const whole_segment = Stretch { from: 0, to: marks }
 
 // A segment with no length has just one path.
 pub fn path(source: Position, listener: Position) -> Fan {

@@ -1,7 +1,6 @@
 import random
-import ./fans { whole_segment }
 import ./geometry { Position, Spot, max_millimeters }
-import ./samples { eastward, position, spot, wall }
+import ./samples { eastward, position, spot, wall, whole_segment }
 
 fn across(x: Int, height: Int) -> Wall { wall((x, -50), (x, 50), height) }
 
