@@ -50,17 +50,23 @@ int main(void) {
 
 Lengths go in as meters, and sound powers as dB(A) for each meter of road or track. **Levels, losses and band edges are whole tenths of a dB,** so 553 is 55.3 dB. Give all the segments of a street or a tram line the same `source`, and they're reported as one. Give each outside wall of a home at least one listening point, a little in front of it. Leave `capacity` 0 in your own lists, and free each result with its `noise_drop_` function. Call `new` on a thread that has 2 MB of stack or more. dist/c/noise.h describes every field.
 
-On four cores, a made-up city of 90,000 buildings, 80,000 segments and 360,000 listening points takes a little over 2 minutes and 220 MB, with a reach of 500 m (hosts/c/city.c).
+On four cores, a made-up city of 90,000 buildings, 80,000 segments and 360,000 listening points takes about 3 minutes and 220 MB, with a reach of 500 m (hosts/c/city.c).
 
 ## The model
 
 It's for comparing streets and finding hot spots, and isn't a statutory method. It hasn't been compared with measurements. The ground is flat and hard, roads and trams spread sound alike, and there are no reflections, no weather, no frequency bands and no paths around the ends of a wall. So it tends to be too quiet in narrow streets and courtyards, and too loud across grass.
 
-1. **Pieces.** The part of each segment that's within reach on the map is cut into pieces, each at most about 1/32 as long as it's far away. One straight path runs from the middle of each piece to the listener. So the edge of a shadow is placed to about 2°, and a narrower gap or post may be missed, or count for a whole piece. In 3,000 small random towns, 99% of the levels were within about 0.2 dB of those from much finer pieces, and the worst was 0.6 dB off. Behind a long barrier with one narrow gap, it can be a few dB.
-2. **Distance.** A piece loses `10 log(2π d²) + 0.005 d` dB over `d` meters. A listener within 1 m of a segment's line counts as 1 m from it.
+1. **Paths.** Every point of a segment that's within reach on the map has its own straight path to the listener. So road that's in view loses nothing to shielding, however narrow the gap, and a wall shields only the road that it hides.
+2. **Distance.** A path loses `10 log(2π d²) + 0.005 d` dB over `d` meters. A listener within 1 m of a segment's line counts as 1 m from it.
 3. **Shielding.** A barrier, or a building's wall, interrupts a path that goes through it below its top. The loss is `10 log(3 + 40 δ / 0.68)` dB and at most 20, where `δ` is how many meters longer the way over the top is. That's Maekawa's formula at 500 Hz. Of several walls, only the one with the largest `δ` counts. A path that no wall interrupts loses nothing, however close it comes.
-4. **Sum.** The pieces of all the sources are added as energy, and rounded to 0.1 dB.
+4. **Sum.** The paths of all the sources are added as energy, and rounded to 0.1 dB.
 5. **Lden** is the mean energy of 12 hours of day, 4 of evening plus 5 dB, and 8 of night plus 10 dB.
+
+### Accuracy
+
+The edges of each wall's shadow are solved for exactly. Inside a shadow, one path's loss stands for its neighbors' only while they differ from it by at most 0.17 dB.
+
+In 10,000 random scenes, **every level and every listed source's level was within 0.06 dB** of a sum over 131,072 paths for each segment. Rounding to tenths accounts for 0.05 of that. The scenes were small towns, rows of houses with gaps from 14 cm to 4.5 m, posts and slanting walls before roads as short as 2 cm, and grids where paths run through corners and along walls.
 
 ## What's proved
 
@@ -68,10 +74,10 @@ These hold for every call that returns. A refusal by `new` or `listen` is only t
 
 - Each level comes from the exact sum of the energies that the segments give one by one. The search for nearby segments misses none, and counts none twice.
 - Adding a segment anywhere in the list never lowers any level at any listener.
-- A path loses nothing to shielding unless it really goes through one of the scene's walls, between the source and the listener and below the top. Then it's that one wall's detour that counts. Finding every such wall, turning outlines into walls, and applying each path's loss to its piece are only tested.
+- A stretch of road loses nothing to shielding unless one of the scene's walls hides all of it: the path from each of its points really goes through that wall, between the source and the listener and below the top. Then the detour that counts is that wall's, on one of the paths that it hides. The stretch that's worked out for a wall has exactly the points that it hides, and the stretches cover the road once. Finding every such wall, taking the longest detour, turning outlines into walls, and applying each stretch's loss to its sound are only tested.
 - Each home is counted in exactly one band: the one that holds the level of its loudest listening point. Homes are refused only if they have no listening point or name one that doesn't exist, or if the edges don't rise. Telling that a point is indoors is only tested.
 - The leading sources are listed once each, from the loudest down, and none that's left out is louder. Each one's level is that of all the sound that arrives under its number, and is its power less its two losses. Labeling the sound with the right number is only tested.
 
 ## What's only tested
 
-The model's formulas and the rounding to decibels are tested against hand-worked cases and a slow, separate version (tests/model.tests). So how a source's loss divides between distance and shielding is only tested, as are the level of the sources that aren't listed, the checks on input, the absence of crashes, and the calls from C (test/hosts.sh). Some indexes and conversions are checked at run time. If one failed, or memory ran out, the process would abort, unless the call is inside `noise_TRY`.
+The model's formulas and the rounding to decibels are tested against hand-worked cases and a slow, separate version (tests/model.tests). The accuracy is only tested too, and so is the rule that cutting a street differently moves no level by more than 0.5 dB (tests/views.tests). How a source's loss divides between distance and shielding is only tested, as are the level of the sources that aren't listed, the checks on input, the absence of crashes, and the calls from C (test/hosts.sh). Some indexes and conversions are checked at run time. If one failed, or memory ran out, the process would abort, unless the call is inside `noise_TRY`.
