@@ -74,7 +74,7 @@ These hold for every call that returns. A refusal by `new` or `listen` is only t
 
 - Each level comes from the exact sum of the energies that the segments give one by one. The search for nearby segments misses none, and counts none twice.
 - Adding a segment anywhere in the list never lowers any level at any listener.
-- A stretch of road loses nothing to shielding unless one of the scene's walls hides all of it: the path from each of its points really goes through that wall, between the source and the listener and below the top. Then the detour that counts is that wall's, on one of the paths that it hides. The stretch that's worked out for a wall has exactly the points that it hides, and the stretches cover the road once. Finding every such wall, taking the longest detour, turning outlines into walls, and applying each stretch's loss to its sound are only tested.
+- A stretch of road loses nothing to shielding unless one of the scene's walls hides all of it: the path from each of its points really goes through that wall, between the source and the listener and below the top. Then the detour that counts is that wall's, on one of the paths that it hides. The stretch that's worked out for a wall has exactly the points that it hides, and no point is left out or counted twice. Finding the part of a segment that's within reach, finding every such wall, taking the longest detour, turning outlines into walls, and applying each stretch's loss to its sound are only tested.
 - Each home is counted in exactly one band: the one that holds the level of its loudest listening point. Homes are refused only if they have no listening point or name one that doesn't exist, or if the edges don't rise. Telling that a point is indoors is only tested.
 - The leading sources are listed once each, from the loudest down, and none that's left out is louder. Each one's level is that of all the sound that arrives under its number, and is its power less its two losses. Labeling the sound with the right number is only tested.
 
