@@ -34,9 +34,11 @@ fn decibels(ratio: F64) -> F64 { max(10.0 * ratio.log10(), 0.0) }
 fn Town.edges(self) -> List<Edge> {
   var edges = List<Edge>()
   for building in @buildings {
-    corners = building.outline.corners
-    for at, a in corners {
-      edges.push(Edge { a, b: corners[(at + 1) % corners.size], top: building.height })
+    for outline in [building.outline] + building.courtyards {
+      corners = outline.corners
+      for at, a in corners {
+        edges.push(Edge { a, b: corners[(at + 1) % corners.size], top: building.height })
+      }
     }
   }
 
@@ -52,6 +54,12 @@ fn Town.edges(self) -> List<Edge> {
 fn gain_of(segment: Segment, listener: Listener, edges: [Edge], reach: F64) -> F64 {
   pieces = 2000
   (dx, dy) = (segment.end.x - segment.start.x, segment.end.y - segment.start.y)
+
+  // A listener who's within 1 m of the segment's line is moved straight out to 1 m.
+  aside =
+    (dx * (listener.at.y - segment.start.y) - dy * (listener.at.x - segment.start.x)) / dx.hypot(dy)
+  moved = max(1.0 - aside.powi(2) - (listener.height - segment.height).powi(2), 0.0)
+
   var gain = 0.0
   for piece in 0..pieces {
     fraction = (F64(piece) + 0.5) / F64(pieces)
@@ -59,7 +67,7 @@ fn gain_of(segment: Segment, listener: Listener, edges: [Edge], reach: F64) -> F
     ground = (listener.at.x - from.x).hypot(listener.at.y - from.y)
     if ground > reach { continue }
 
-    distance = ground.hypot(listener.height - segment.height)
+    distance = (ground.powi(2) + (listener.height - segment.height).powi(2) + moved).sqrt()
     shielding = edges.map(edge => shielding_of(edge, from, segment.height, listener)).max() else 0.0
     loss = 10.0 * (2.0 * pi * distance * distance).log10() + 0.005 * distance + shielding
     gain += dx.hypot(dy) / F64(pieces) * energy(-loss)
