@@ -1,7 +1,8 @@
 // A slow version of the model, written from README.md. It works in floats, cuts each segment into
-// 2,000 even pieces, tries every wall, and calls nothing of the library's.
+// 2,000 even pieces or more, tries every wall, and calls nothing of the library's.
 
 import math { pi }
+import /src/decibels { Indicator }
 import /src/input { Barrier, Building, Listener, Point, Segment }
 
 pub data Town {
@@ -13,23 +14,44 @@ pub data Town {
 
 data Edge { a: Point, b: Point, top: F64 }
 
-// Returns the day, evening, night and Lden levels in dB.
-pub fn Town.modeled_levels(self, listener: Listener) -> [F64; 4] {
-  edges = @edges()
-  var day = 0.0, evening = 0.0, night = 0.0
-  for segment in @segments {
-    gain = gain_of(segment, listener, edges, @reach)
-    day += gain * energy(segment.day)
-    evening += gain * energy(segment.evening)
-    night += gain * energy(segment.night)
-  }
+// What one segment gives a listener. `length` is that of its part within reach, and `open` and
+// `heard` are how many meters' worth of its power arrive, without the walls and with them.
+data Gain { segment: Segment, length: F64, open: F64, heard: F64 }
 
-  lden = (12.0 * day + 4.0 * evening * energy(5.0) + 8.0 * night * energy(10.0)) / 24.0
-  [decibels(day), decibels(evening), decibels(night), decibels(lden)]
+pub data Modeled { gains: List<Gain> }
+
+pub fn Town.modeled(self, listener: Listener) -> Modeled {
+  edges = @edges()
+  Modeled { gains: @segments.map(segment => Link { segment, listener, reach: @reach }.gain(edges)) }
+}
+
+pub fn Modeled.only(self, is_wanted: fn(Int) -> Bool) -> Modeled {
+  Modeled { gains: @gains.filter(gain => is_wanted(gain.segment.source)) }
+}
+
+// These three are in dB.
+pub fn Modeled.level(self, indicator: Indicator) -> F64 { @total(indicator, gain => gain.heard) }
+pub fn Modeled.power(self, indicator: Indicator) -> F64 { @total(indicator, gain => gain.length) }
+
+pub fn Modeled.level_with_no_walls(self, indicator: Indicator) -> F64 {
+  @total(indicator, gain => gain.open)
+}
+
+fn Modeled.total(self, indicator: Indicator, meters: fn(Gain) -> F64) -> F64 {
+  max(10.0 * @gains.sum(gain => meters(gain) * power_of(gain.segment, indicator)).log10(), 0.0)
+}
+
+fn power_of(segment: Segment, indicator: Indicator) -> F64 {
+  (day, evening, night) = (segment.day, segment.evening, segment.night)
+  match indicator {
+    :day => energy(day)
+    :evening => energy(evening)
+    :night => energy(night)
+    :lden => (12.0 * energy(day) + 4.0 * energy(evening + 5.0) + 8.0 * energy(night + 10.0)) / 24.0
+  }
 }
 
 fn energy(level: F64) -> F64 { (10.0).pow(level / 10.0) }
-fn decibels(ratio: F64) -> F64 { max(10.0 * ratio.log10(), 0.0) }
 
 fn Town.edges(self) -> List<Edge> {
   var edges = List<Edge>()
@@ -51,29 +73,58 @@ fn Town.edges(self) -> List<Edge> {
   edges
 }
 
-fn gain_of(segment: Segment, listener: Listener, edges: [Edge], reach: F64) -> F64 {
+data Link { segment: Segment, listener: Listener, reach: F64 }
+
+// The path from the point that's `along` of the way along a segment, and the fractions that it
+// passes. `in_reach` is 1 or 0.
+data Sample { along: F64, in_reach: F64, open: F64, heard: F64 }
+
+fn Link.gain(self, edges: [Edge]) -> Gain {
   pieces = 2000
-  (dx, dy) = (segment.end.x - segment.start.x, segment.end.y - segment.start.y)
-
-  // A listener who's within 1 m of the segment's line is moved straight out to 1 m.
-  aside =
-    (dx * (listener.at.y - segment.start.y) - dy * (listener.at.x - segment.start.x)) / dx.hypot(dy)
-  moved = max(1.0 - aside.powi(2) - (listener.height - segment.height).powi(2), 0.0)
-
-  var gain = 0.0
-  for piece in 0..pieces {
-    fraction = (F64(piece) + 0.5) / F64(pieces)
-    from = Point { x: segment.start.x + fraction * dx, y: segment.start.y + fraction * dy }
-    ground = (listener.at.x - from.x).hypot(listener.at.y - from.y)
-    if ground > reach { continue }
-
-    distance = (ground.powi(2) + (listener.height - segment.height).powi(2) + moved).sqrt()
-    shielding = edges.map(edge => shielding_of(edge, from, segment.height, listener)).max() else 0.0
-    loss = 10.0 * (2.0 * pi * distance * distance).log10() + 0.005 * distance + shielding
-    gain += dx.hypot(dy) / F64(pieces) * energy(-loss)
+  var gain = Gain { segment: @segment, length: 0.0, open: 0.0, heard: 0.0 }
+  var last = @sample(0.0, edges)
+  for piece in 1..=pieces {
+    next = @sample(F64(piece) / F64(pieces), edges)
+    @add_piece(edit gain, last, next, edges)
+    last = next
   }
 
   gain
+}
+
+// A piece whose ends differ by over a tenth is halved, so that a shadow's edge costs no accuracy.
+fn Link.add_piece(self, edit gain: Gain, first: Sample, last: Sample, edges: [Edge]) {
+  share = last.along - first.along
+  if share > 1e-8 and max(first.heard, last.heard) > 1.1 * min(first.heard, last.heard) {
+    middle = @sample(first.along + share / 2.0, edges)
+    @add_piece(edit gain, first, middle, edges)
+    @add_piece(edit gain, middle, last, edges)
+    return
+  }
+
+  length = share * (@segment.end.x - @segment.start.x).hypot(@segment.end.y - @segment.start.y)
+  gain.length += length * (first.in_reach + last.in_reach) / 2.0
+  gain.open += length * (first.open + last.open) / 2.0
+  gain.heard += length * (first.heard + last.heard) / 2.0
+}
+
+fn Link.sample(self, along: F64, edges: [Edge]) -> Sample {
+  (start, at) = (@segment.start, @listener.at)
+  (dx, dy) = (@segment.end.x - start.x, @segment.end.y - start.y)
+  from = Point { x: start.x + along * dx, y: start.y + along * dy }
+  ground = (at.x - from.x).hypot(at.y - from.y)
+  if ground > @reach {
+    return Sample { along, in_reach: 0.0, open: 0.0, heard: 0.0 }
+  }
+
+  // A listener who's within 1 m of the segment's line is moved straight out to 1 m.
+  rise = @listener.height - @segment.height
+  aside = (dx * (at.y - start.y) - dy * (at.x - start.x)) / dx.hypot(dy)
+  distance = (ground * ground + rise * rise + max(1.0 - aside * aside - rise * rise, 0.0)).sqrt()
+
+  loss = 10.0 * (2.0 * pi * distance * distance).log10() + 0.005 * distance
+  shielding = edges.map(edge => shielding_of(edge, from, @segment.height, @listener)).max() else 0.0
+  Sample { along, in_reach: 1.0, open: energy(-loss), heard: energy(-loss - shielding) }
 }
 
 fn shielding_of(edge: Edge, from: Point, height: F64, listener: Listener) -> F64 {

@@ -15,7 +15,7 @@ fn levels_at(
 ) -> (Int, Int?) {
   town = Town { segments: [street], buildings, barriers, reach: 500.0 }
   reading = Scene.new([street], buildings, barriers, town.reach).listen([window], :day, 1)[0]
-  (reading.levels.day, (10.0 * town.modeled_levels(window)[0]).round().to_int())
+  (reading.levels.day, (10.0 * town.modeled(window).level(:day)).round().to_int())
 }
 
 // Two meters of road at the origin, which have 83.0 dB and are nearly a point.

@@ -68,8 +68,8 @@ fn reading_in(town: Town, ranked_by: Indicator = :lden, leaders: u32 = 9) -> Rea
 
 // Returns the largest difference from the slow model, in dB.
 fn error_in(town: Town) -> F64 {
-  (levels, modeled) = (reading_in(town).levels, town.modeled_levels(window))
-  errors = Indicator.all.map(one => (F64(levels.at(one)) / 10.0 - modeled[Int(one)]).abs())
+  (levels, modeled) = (reading_in(town).levels, town.modeled(window))
+  errors = Indicator.all.map(one => (F64(levels.at(one)) / 10.0 - modeled.level(one)).abs())
   errors.max() else panic("there are four")
 }
 
@@ -78,9 +78,9 @@ test "with no walls, the levels are the slow model's, rounded" {
   expect error_in(Town { ..some_town(edit rng), buildings: [], barriers: [] }) <= 0.06
 }
 
-test "with walls, the levels are within half a decibel of the slow model's" {
+test "with walls, the levels are within 0.06 dB of the slow model's" {
   var rng = random.new(each(0..40))
-  expect error_in(some_town(edit rng)) <= 0.5
+  expect error_in(some_town(edit rng)) <= 0.06
 }
 
 test "adding a source anywhere in the list never lowers a level" (seed: u32) {

@@ -108,8 +108,9 @@ fn View.levels(self) -> List<F64> {
 }
 
 fn View.modeled_levels(self) -> List<F64> {
-  alone = @town.segments.map(road => Town { ..@town, segments: [road] })
-  ([@town] + alone).map(town => town.modeled_levels(@window)[0])
+  modeled = @town.modeled(@window)
+  alone = @town.segments.map(road => modeled.only(source => source == road.source))
+  ([modeled] + alone).map(part => part.level(:day))
 }
 
 fn largest_difference(ours: [F64], theirs: [F64]) -> F64 {
@@ -118,12 +119,12 @@ fn largest_difference(ours: [F64], theirs: [F64]) -> F64 {
   List.filled_by(ours.size, at => (ours[at] - theirs[at]).abs()).max() else panic("there are three")
 }
 
-test "every level, and each road's, is within half a decibel of the slow model's" {
+test "every level, and each road's, is within 0.06 dB of the slow model's" {
   var rng = random.new(each(0..25))
   view = some_view(edit rng, each(Screen.all))
   modeled = view.modeled_levels()
-  expect largest_difference(view.levels(), modeled) <= 0.5
-  expect largest_difference(view.cut(edit rng).levels(), modeled) <= 0.5
+  expect largest_difference(view.levels(), modeled) <= 0.06
+  expect largest_difference(view.cut(edit rng).levels(), modeled) <= 0.06
 }
 
 test "how a road is cut moves no level by more than half a decibel" (seed: u32, screen: Screen) {
