@@ -3,7 +3,7 @@
 
 import math { pi }
 import /src/decibels { Indicator }
-import /src/input { Barrier, Building, Listener, Point, Segment }
+import /src/input { Barrier, Building, Listener, Outline, Point, Segment }
 
 pub data Town {
   segments: List<Segment>,
@@ -16,7 +16,7 @@ data Edge { a: Point, b: Point, top: F64 }
 
 // What one segment gives a listener. `length` is that of its part within reach, and `open` and
 // `heard` are how many meters' worth of its power arrive, without the walls and with them.
-data Gain { segment: Segment, length: F64, open: F64, heard: F64 }
+data Gain { segment: Segment, length: F64, open: F64, heard: F64, distance: F64 }
 
 pub data Modeled { gains: List<Gain> }
 
@@ -37,6 +37,9 @@ pub fn Modeled.level_with_no_walls(self, indicator: Indicator) -> F64 {
   @total(indicator, gain => gain.open)
 }
 
+// Meters on the map to the nearest point of any segment.
+pub fn Modeled.distance(self) -> F64? { @gains.map(gain => gain.distance).min() }
+
 fn Modeled.total(self, indicator: Indicator, meters: fn(Gain) -> F64) -> F64 {
   max(10.0 * @gains.sum(gain => meters(gain) * power_of(gain.segment, indicator)).log10(), 0.0)
 }
@@ -52,6 +55,26 @@ fn power_of(segment: Segment, indicator: Indicator) -> F64 {
 }
 
 fn energy(level: F64) -> F64 { (10.0).pow(level / 10.0) }
+
+pub fn Town.is_indoors(self, listener: Listener) -> Bool {
+  @buildings.any(building => {
+    listener.height <= building.height
+      and surrounds(building.outline, listener.at)
+      and not building.courtyards.any(courtyard => surrounds(courtyard, listener.at))
+  })
+}
+
+// Someone inside an outline makes a whole turn as they look at each corner in order.
+fn surrounds(outline: Outline, at: Point) -> Bool {
+  var turned = 0.0
+  for index, a in outline.corners {
+    b = outline.corners[(index + 1) % outline.corners.size]
+    (ax, ay, bx, by) = (a.x - at.x, a.y - at.y, b.x - at.x, b.y - at.y)
+    turned += (ax * by - ay * bx).atan2(ax * bx + ay * by)
+  }
+
+  turned.abs() > pi
+}
 
 fn Town.edges(self) -> List<Edge> {
   var edges = List<Edge>()
@@ -81,7 +104,7 @@ data Sample { along: F64, in_reach: F64, open: F64, heard: F64 }
 
 fn Link.gain(self, edges: [Edge]) -> Gain {
   pieces = 2000
-  var gain = Gain { segment: @segment, length: 0.0, open: 0.0, heard: 0.0 }
+  var gain = Gain { segment: @segment, length: 0.0, open: 0.0, heard: 0.0, distance: @distance() }
   var last = @sample(0.0, edges)
   for piece in 1..=pieces {
     next = @sample(F64(piece) / F64(pieces), edges)
@@ -90,6 +113,13 @@ fn Link.gain(self, edges: [Edge]) -> Gain {
   }
 
   gain
+}
+
+fn Link.distance(self) -> F64 {
+  (dx, dy) = (@segment.end.x - @segment.start.x, @segment.end.y - @segment.start.y)
+  (px, py) = (@listener.at.x - @segment.start.x, @listener.at.y - @segment.start.y)
+  along = ((px * dx + py * dy) / (dx * dx + dy * dy)).clamp(0.0, 1.0)
+  (px - along * dx).hypot(py - along * dy)
 }
 
 // A piece whose ends differ by over a tenth is halved, so that a shadow's edge costs no accuracy.
