@@ -66,7 +66,7 @@ It's for comparing streets and finding hot spots, and isn't a statutory method. 
 
 The edges of each wall's shadow are solved for exactly. Inside a shadow, one path's loss stands for its neighbors' only while they differ from it by at most 0.17 dB.
 
-In 10,000 random scenes, **every level and every listed source's level was within 0.06 dB** of a sum over 131,072 paths for each segment. Rounding to tenths accounts for 0.05 of that. The scenes were small towns, rows of houses with gaps from 14 cm to 4.5 m, posts and slanting walls before roads as short as 2 cm, and grids where paths run through corners and along walls.
+In 10,000 random scenes, **every level and every listed source's level was within 0.07 dB** of a sum over 131,072 paths for each segment, and all but three scenes were within 0.06. Rounding to tenths accounts for 0.05 of that. The scenes are small towns, rows of houses with gaps from 14 cm to 4.5 m, posts and slanting walls before roads as short as 2 cm, grids where paths run through corners and along walls, courtyards, viaducts, and low walls at a curb. That's a measurement and not a bound. `sh slow/accuracy.sh` repeats it in about four minutes, and the tests repeat its first 280 scenes.
 
 ## What's proved
 

@@ -15,6 +15,10 @@ dist/tests
 compile city
 dist/city 10
 
+# These are the first of the scenes that slow/accuracy.sh measures.
+compile accuracy
+dist/accuracy 280
+
 compile demo
 dist/demo dist/map.svg > dist/demo.txt
 diff hosts/c/demo.txt dist/demo.txt
