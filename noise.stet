@@ -36,6 +36,23 @@ export fn Scene.new(
   barriers: [Barrier],
   reach: F64,
 ) -> Scene fails Problem {
+  // Good data is always accepted, and bad data never is.
+  claim if are_good(segments, buildings, barriers, reach, 0.0) { succeeds }
+  claim if succeeds {
+    are_good(segments, buildings, barriers, reach, input.rounding)
+  }
+
+  // A refusal names a record that's bad.
+  claim if fails Problem(problem) {
+    match problem.part {
+      :segment => segments.get(problem.index) is some(segment) and not segment.is_good(0.0)
+      :building => buildings.get(problem.index) is some(building) and not building.is_good(0.0)
+      :barrier => barriers.get(problem.index) is some(barrier) and not barrier.is_good(0.0)
+      :reach => not input.is_good_reach(reach, 0.0)
+      :listener | :homes | :edge => false
+    }
+  }
+
   claim if succeeds {
     result.emitters.size == segments.size
       and every at, segment in segments { identical(result.emitters[at], segment.emitter()) }
@@ -54,6 +71,19 @@ export fn Scene.new(
     interiors: Interiors.new(walls_of(buildings)),
     reach: input.checked_reach(reach),
   }
+}
+
+spec fn are_good(
+  segments: [Segment],
+  buildings: [Building],
+  barriers: [Barrier],
+  reach: F64,
+  slack: F64,
+) -> Bool {
+  input.is_good_reach(reach, slack)
+    and every segment in segments { segment.is_good(slack) }
+    and every building in buildings { building.is_good(slack) }
+    and every barrier in barriers { barrier.is_good(slack) }
 }
 
 fn obstacles_of(buildings: [Building], barriers: [Barrier]) -> Obstacles fails Problem {

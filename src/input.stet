@@ -73,6 +73,13 @@ pub fn check_each<T, U>(part: Part, items: [T], check: fn(T) -> U fails Fault) -
     result.size == items.size and every at, item in items { identical(result[at], check(item)) }
   }
 
+  claim if fails Problem(problem) {
+    problem.part == part
+      and 0 <= problem.index < items.size
+      and not (check(items[problem.index]) succeeds)
+      and every item in items[..problem.index] { check(item) succeeds }
+  }
+
   var checked = List<U>()
   for index, item in items {
     checked.push(check(item) catch fault { fail Problem { part, index, fault } })
@@ -82,10 +89,16 @@ pub fn check_each<T, U>(part: Part, items: [T], check: fn(T) -> U fails Fault) -
 }
 
 pub fn checked_reach(meters: F64) -> Height fails Problem {
+  claim if is_good_reach(meters, 0.0) { succeeds }
+  claim if succeeds { is_good_reach(meters, rounding) }
+
   millimeters(meters, at_least: 1) else fail Problem { part: :reach, index: 0, fault: :bad_reach }
 }
 
 pub fn Segment.emitter(self) -> Emitter fails Fault {
+  claim if @is_good(0.0) { succeeds }
+  claim if succeeds { @is_good(rounding) }
+
   (day, evening, night) = (checked_power(@day), checked_power(@evening), checked_power(@night))
   Emitter {
     source: @source,
@@ -97,16 +110,25 @@ pub fn Segment.emitter(self) -> Emitter fails Fault {
 }
 
 pub fn Building.walls(self) -> List<Wall> fails Fault {
+  claim if @is_good(0.0) { succeeds }
+  claim if succeeds { @is_good(rounding) }
+
   height = checked_height(@height)
   @outline.walls(height) + @courtyards.flat_map(courtyard => courtyard.walls(height))
 }
 
 fn Outline.walls(self, height: Height) -> List<Wall> fails Fault {
+  claim if @is_good(0.0) { succeeds }
+  claim if succeeds { @is_good(rounding) }
+
   if @corners.size < 3 { fail :too_few_points }
   walls_through(@corners + @corners[..1], height)
 }
 
 pub fn Barrier.walls(self) -> List<Wall> fails Fault {
+  claim if @is_good(0.0) { succeeds }
+  claim if succeeds { @is_good(rounding) }
+
   if @points.size < 2 { fail :too_few_points }
   walls_through(@points, checked_height(@height))
 }
@@ -122,18 +144,30 @@ fn walls_through(points: [Point], height: Height) -> List<Wall> fails Fault {
 }
 
 pub fn Listener.position(self) -> Position fails Fault {
+  claim if @is_good(0.0) { succeeds }
+  claim if succeeds { @is_good(rounding) }
+
   Position { spot: @at.spot(), height: checked_height(@height) }
 }
 
 fn Point.spot(self) -> Spot fails Fault {
+  claim if @is_good(0.0) { succeeds }
+  claim if succeeds { @is_good(rounding) }
+
   Spot { x: checked_coordinate(@x), y: checked_coordinate(@y) }
 }
 
 fn checked_coordinate(meters: F64) -> Coordinate fails Fault {
+  claim if is_good_coordinate(meters, 0.0) { succeeds }
+  claim if succeeds { is_good_coordinate(meters, rounding) }
+
   millimeters(meters, at_least: -max_millimeters) else fail :bad_point
 }
 
 fn checked_height(meters: F64) -> Height fails Fault {
+  claim if is_good_height(meters, 0.0) { succeeds }
+  claim if succeeds { is_good_height(meters, rounding) }
+
   millimeters(meters, at_least: 0) else fail :bad_height
 }
 
@@ -144,4 +178,51 @@ fn checked_power(level: F64) -> F64 fails Fault {
 
 fn millimeters(meters: F64, at_least: Coordinate) -> Int? {
   (meters * 1000.0).round().to_int(at_least, max_millimeters)
+}
+
+// What good input is, in the caller's own units. A length may be `slack` meters past its limit.
+// Input that's good with no slack is accepted, and input that's bad with this much is refused.
+pub const rounding = 0.0006
+
+pub spec fn Segment.is_good(self, slack: F64) -> Bool {
+  @start.is_good(slack)
+    and @end.is_good(slack)
+    and is_good_height(@height, slack)
+    and @day <= 130.0
+    and @evening <= 130.0
+    and @night <= 130.0
+}
+
+pub spec fn Building.is_good(self, slack: F64) -> Bool {
+  is_good_height(@height, slack)
+    and @outline.is_good(slack)
+    and every courtyard in @courtyards { courtyard.is_good(slack) }
+}
+
+spec fn Outline.is_good(self, slack: F64) -> Bool {
+  @corners.size >= 3 and every corner in @corners { corner.is_good(slack) }
+}
+
+pub spec fn Barrier.is_good(self, slack: F64) -> Bool {
+  is_good_height(@height, slack)
+    and @points.size >= 2
+    and every point in @points { point.is_good(slack) }
+}
+
+pub spec fn Listener.is_good(self, slack: F64) -> Bool {
+  @at.is_good(slack) and is_good_height(@height, slack)
+}
+
+spec fn Point.is_good(self, slack: F64) -> Bool {
+  is_good_coordinate(@x, slack) and is_good_coordinate(@y, slack)
+}
+
+spec fn is_good_coordinate(meters: F64, slack: F64) -> Bool {
+  -1e8 - slack <= meters <= 1e8 + slack
+}
+
+spec fn is_good_height(meters: F64, slack: F64) -> Bool { -slack <= meters <= 1e8 + slack }
+
+pub spec fn is_good_reach(meters: F64, slack: F64) -> Bool {
+  0.001 - slack <= meters <= 1e8 + slack
 }
