@@ -9,7 +9,7 @@ import ./src/census
 import ./src/decibels { Indicator, level_of }
 import ./src/geometry { Height, Position, Wall }
 import ./src/input { Barrier, Building, Listener, Problem, Segment, check_each }
-import ./src/interiors { Interiors }
+import ./src/interiors { Interiors, is_inside }
 import ./src/propagation { Arrival, Emitter, max_share }
 import ./src/readings { Reading }
 import ./src/shielding { Obstacles }
@@ -61,6 +61,7 @@ export fn Scene.new(
   claim if succeeds {
     result.reach == input.checked_reach(reach)
       and identical(result.obstacles, obstacles_of(buildings, barriers))
+      and result.interiors.buildings == walls_of(buildings)
   }
 
   emitters = check_each(:segment, segments, segment => segment.emitter())
@@ -104,6 +105,18 @@ export fn Scene.listen(
   ranked_by: Indicator,
   leaders: u32,
 ) -> List<Reading> fails Problem {
+  // Good points that are outdoors are always accepted, and no others are.
+  claim if every listener in listeners { @is_outdoors(listener, 0.0) } { succeeds }
+  claim if succeeds {
+    every listener in listeners { @is_outdoors(listener, input.rounding) }
+  }
+
+  claim if fails Problem(problem) {
+    problem.part == :listener
+      and listeners.get(problem.index) is some(listener)
+      and not @is_outdoors(listener, 0.0)
+  }
+
   // Each level is that of the sum of the energies that the segments give one by one.
   claim if succeeds {
     result.size == listeners.size and every at, listener in listeners {
@@ -123,8 +136,18 @@ export fn Scene.listen(
 
 // Says whether a point is inside a building or on its outline, as one at a party wall is.
 export fn Scene.is_indoors(self, listener: Listener) -> Bool fails Problem {
+  claim if listener.is_good(0.0) { succeeds }
+  claim if succeeds { result != @is_outdoors(listener, input.rounding) }
+
   position = listener.position() catch fault { fail Problem { part: :listener, index: 0, fault } }
   @interiors.has(position)
+}
+
+spec fn Scene.is_outdoors(self, listener: Listener, slack: F64) -> Bool {
+  listener.is_good(slack)
+    and if listener.position() returns position {
+      every walls in @interiors.buildings { not is_inside(position, walls) }
+    }
 }
 
 fn Scene.reading_at(self, listener: Position, ranked_by: Indicator, leaders: Size) -> Reading {

@@ -29,6 +29,16 @@ pub fn Wall.ends_from(self, spot: Spot) -> (Spot, Spot) {
   if side(@start, @end, spot) > 0 { (@start, @end) } else { (@end, @start) }
 }
 
+// Says that the walls form loops, so that they go south over any line as often as they go north.
+pub spec fn are_closed(walls: [Wall]) -> Bool {
+  walls.size > 0 and every y: Coordinate { walls.sum(wall => wall.northward_over(y)) == 0 }
+}
+
+// Is 1 if the wall goes north over the line that's just north of `y`, and -1 if it goes south.
+pub spec fn Wall.northward_over(self, y: Int) -> Int {
+  (if @end.y > y { 1 } else { 0 }) - (if @start.y > y { 1 } else { 0 })
+}
+
 // A rectangle on the map, with its edges.
 pub data Bounds { west: Coordinate, east: Coordinate, south: Coordinate, north: Coordinate }
 

@@ -2,7 +2,7 @@
 // The types have no ranges, since a C caller that broke one would be aborted and not answered.
 
 import ./decibels { day_evening_night, ratio_of }
-import ./geometry { Coordinate, Height, Position, Spot, Wall, max_millimeters }
+import ./geometry { Coordinate, Height, Position, Spot, Wall, are_closed, max_millimeters }
 import ./propagation { Emitter, max_power }
 
 // A place on the map, in the meters of a projection such as UTM.
@@ -111,7 +111,7 @@ pub fn Segment.emitter(self) -> Emitter fails Fault {
 
 pub fn Building.walls(self) -> List<Wall> fails Fault {
   claim if @is_good(0.0) { succeeds }
-  claim if succeeds { @is_good(rounding) }
+  claim if succeeds { @is_good(rounding) and are_closed(result) }
 
   height = checked_height(@height)
   @outline.walls(height) + @courtyards.flat_map(courtyard => courtyard.walls(height))
@@ -119,7 +119,7 @@ pub fn Building.walls(self) -> List<Wall> fails Fault {
 
 fn Outline.walls(self, height: Height) -> List<Wall> fails Fault {
   claim if @is_good(0.0) { succeeds }
-  claim if succeeds { @is_good(rounding) }
+  claim if succeeds { @is_good(rounding) and are_closed(result) }
 
   if @corners.size < 3 { fail :too_few_points }
   walls_through(@corners + @corners[..1], height)
@@ -134,9 +134,16 @@ pub fn Barrier.walls(self) -> List<Wall> fails Fault {
 }
 
 fn walls_through(points: [Point], height: Height) -> List<Wall> fails Fault {
+  proved require points.size > 0
+
   spots = points.map(point => point.spot())
   var walls = List<Wall>()
   for at in 1..spots.size {
+    invariant every y: Coordinate {
+      walls.sum(wall => wall.northward_over(y))
+        == Wall { start: spots[0], end: spots[at - 1], height }.northward_over(y)
+    }
+
     walls.push(Wall { start: spots[at - 1], end: spots[at], height })
   }
 

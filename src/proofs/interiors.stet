@@ -1,0 +1,26 @@
+part of interiors
+
+spec fn is_around(bounds: Bounds, walls: [Wall]) -> Bool {
+  every wall in walls { bounds.contains(Bounds.around(wall.start, wall.end)) }
+}
+
+// A position that's outside a rectangle around a building is never inside the building.
+pub proof fn what_is_inside_is_among_the_walls(position: Position, walls: [Wall], bounds: Bounds) {
+  require are_closed(walls), is_around(bounds, walls), is_inside(position, walls)
+
+  claim bounds.is_near(position.spot, 0)
+
+  if position.spot.x < bounds.west { crossings_pair_up(walls, position.spot) }
+}
+
+proof fn crossings_pair_up(walls: [Wall], spot: Spot) {
+  require every wall in walls { spot.x < wall.start.x and spot.x < wall.end.x }
+
+  claim walls.count(wall => is_east_of(wall, spot)) + walls.sum(wall => wall.northward_over(spot.y))
+    == 2 * walls.count(wall => wall.northward_over(spot.y) == 1)
+
+  if walls.last() is some(wall) {
+    crossings_pair_up(walls[..walls.size - 1], spot)
+    prove is_east_of(wall, spot) == (wall.northward_over(spot.y) != 0)
+  }
+}
