@@ -11,7 +11,7 @@ import ./src/geometry { Height, Position, Wall }
 import ./src/input { Barrier, Building, Listener, Problem, Segment, check_each }
 import ./src/interiors { Interiors, is_inside }
 import ./src/propagation { Arrival, Emitter, max_share }
-import ./src/readings { Reading }
+import ./src/readings { Reading, total }
 import ./src/shielding { Obstacles }
 
 // What `count_homes` returns. Importing its module puts that function in the header.
@@ -56,6 +56,7 @@ export fn Scene.new(
   claim if succeeds {
     result.emitters.size == segments.size
       and every at, segment in segments { identical(result.emitters[at], segment.emitter()) }
+      and every at, segment in segments { result.emitters[at].source == segment.source }
   }
 
   claim if succeeds {
@@ -121,8 +122,18 @@ export fn Scene.listen(
   claim if succeeds {
     result.size == listeners.size and every at, listener in listeners {
       every indicator: Indicator {
-        result[at].levels.at(indicator) == level_of(@energy_at(listener.position(), indicator))
+        result[at].levels.at(indicator)
+          == level_of(total(@arrivals_one_by_one(listener.position()), indicator))
       }
+    }
+  }
+
+  // The sources that are blamed are the loudest by the indicator that was asked for.
+  claim if succeeds {
+    every at, listener in listeners {
+      arrivals = @arrivals_one_by_one(listener.position())
+      result[at].itemizes(arrivals, ranked_by)
+        and result[at].lists_the_loudest(arrivals, ranked_by, leaders)
     }
   }
 
@@ -152,64 +163,59 @@ spec fn Scene.is_outdoors(self, listener: Listener, slack: F64) -> Bool {
 
 fn Scene.reading_at(self, listener: Position, ranked_by: Indicator, leaders: Size) -> Reading {
   claim every indicator: Indicator {
-    result.levels.at(indicator) == level_of(@energy_at(listener, indicator))
+    result.levels.at(indicator) == level_of(total(@arrivals_one_by_one(listener), indicator))
   }
 
-  Reading.of(@arrivals(listener), ranked_by, leaders)
+  claim result.itemizes(@arrivals_one_by_one(listener), ranked_by)
+  claim result.lists_the_loudest(@arrivals_one_by_one(listener), ranked_by, leaders)
+
+  arrivals = @arrivals(listener)
+  reading = Reading.of(arrivals, ranked_by, leaders)
+  proof readings.order_is_ignored(
+    reading,
+    arrivals,
+    @arrivals_one_by_one(listener),
+    ranked_by,
+    leaders,
+  )
+  reading
 }
 
 fn Scene.arrivals(self, listener: Position) -> List<Arrival> {
-  claim every indicator: Indicator {
-    readings.total(result, indicator) == @energy_at(listener, indicator)
-  }
+  claim is_permutation(result, @arrivals_one_by_one(listener))
 
   nearby = @emitter_tree.near(listener.spot, @reach)
   var arrivals = List<Arrival>()
   for at, item in nearby {
-    invariant every indicator: Indicator {
-      readings.total(arrivals, indicator) == nearby[..at].sum(
-        earlier => energy_from(@emitters[earlier], listener, indicator, @reach, @obstacles)
-      )
-    }
+    invariant identical(
+      arrivals,
+      nearby[..at].filter_map(
+        earlier => arrival_from(@emitters[earlier], listener, @reach, @obstacles)
+      ),
+    )
 
     if @emitters[item].arrival(listener, @reach, @obstacles) is some(arrival) {
       arrivals.push(arrival)
     }
   }
 
-  prove every indicator: Indicator {
-    readings.total(arrivals, indicator) == @energy_at(listener, indicator)
-  } by {
-    tree_loses_no_energy(self, nearby, listener, indicator)
-  }
-
+  proof tree_loses_no_arrival(self, nearby, listener)
   arrivals
 }
 
-spec fn Scene.energy_at(self, listener: Position, indicator: Indicator) -> Int {
-  claim 0 <= result <= @emitters.size * max_share
-
-  proof sum_bounds(
-    @emitters,
-    emitter => energy_from(emitter, listener, indicator, @reach, @obstacles),
-    0,
-    max_share,
-  )
-
-  @emitters.sum(emitter => energy_from(emitter, listener, indicator, @reach, @obstacles))
+spec fn Scene.arrivals_one_by_one(self, listener: Position) -> [Arrival] {
+  @emitters.filter_map(emitter => arrival_from(emitter, listener, @reach, @obstacles))
 }
 
 // What one segment gives, which doesn't depend on any other.
-spec fn energy_from(
+spec fn arrival_from(
   emitter: Emitter,
   listener: Position,
-  indicator: Indicator,
   reach: Height,
   obstacles: Obstacles,
-) -> Int {
-  claim 0 <= result <= max_share
+) -> Arrival? {
+  claim if result is some(arrival) { arrival.source == emitter.source }
 
-  if not emitter.bounds().is_near(listener.spot, reach) { return 0 }
-  arrival = emitter.arrival(listener, reach, obstacles) else return 0
-  arrival.heard[Int(indicator)]
+  if not emitter.bounds().is_near(listener.spot, reach) { return none }
+  emitter.arrival(listener, reach, obstacles)
 }

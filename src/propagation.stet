@@ -55,6 +55,8 @@ const share_digits = 32
 // Returns what arrives from the part of the segment that's within `reach` millimeters on the map,
 // or none if no part is.
 pub fn Emitter.arrival(self, listener: Position, reach: Height, obstacles: Obstacles) -> Arrival? {
+  claim if result is some(arrival) { arrival.source == @source }
+
   view = try @view_from(listener.spot, meters(reach))
   gap = max(hypotenuse(view.offset, meters(listener.height - @height)), min_distance)
   fan = Fan { start: @start, end: @end, height: @height, listener }

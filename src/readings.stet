@@ -1,7 +1,9 @@
 // Adds up what arrives at a listener, and works out which sources are responsible.
 
+part proofs/readings
+
 import ./decibels { Indicator, Level, level_of }
-import ./propagation { Arrival }
+import ./propagation { Arrival, max_share }
 
 // Each is in tenths of a dB(A), so 553 is 55.3 dB. 0 stands for 0 dB or anything quieter.
 pub data Levels { day: Level, evening: Level, night: Level, lden: Level }
@@ -50,25 +52,8 @@ pub fn Reading.of(arrivals: [Arrival], ranked_by: Indicator, leaders: Size) -> R
     result.levels.at(indicator) == level_of(total(arrivals, indicator))
   }
 
-  // A leader's level is that of all its own segments, and its breakdown adds up to that.
-  claim every leader in result.leading {
-    leader.level == level_of(total(from_source(arrivals, leader.source), ranked_by))
-      and leader.level == leader.power - leader.distance_loss - leader.shielding_loss
-  }
-
-  // They're listed once each, from the loudest down, and no source that's left out is louder.
-  claim result.leading.size <= leaders and result.leading.all_distinct(leader => leader.source)
-  claim every at in 1..result.leading.size {
-    result.leading[at - 1].level >= result.leading[at].level
-  }
-
-  claim every arrival in arrivals {
-    if not result.leading.any(leader => leader.source == arrival.source) {
-      level = level_of(total(from_source(arrivals, arrival.source), ranked_by))
-      (level == 0 or result.leading.size == leaders)
-        and result.leading.all(leader => leader.level >= level)
-    }
-  }
+  claim result.itemizes(arrivals, ranked_by)
+  claim result.lists_the_loudest(arrivals, ranked_by, leaders)
 
   ranked = ranked_sources(arrivals, ranked_by)
 
@@ -81,6 +66,38 @@ pub fn Reading.of(arrivals: [Arrival], ranked_by: Indicator, leaders: Size) -> R
     leading: ranked[..count].map(source => source.contribution()),
     others: level_of(ranked[count..].sum(source => source.heard)),
   }
+}
+
+// A leader's level is that of all its own segments, and its breakdown adds up to that. Its
+// shielding loss is what the walls take off those segments.
+pub spec fn Reading.itemizes(self, arrivals: [Arrival], indicator: Indicator) -> Bool {
+  arrivals.size <= Size.max_items() and every leader in @leading {
+    own = from_source(arrivals, leader.source)
+    leader.level == level_of(total(own, indicator))
+      and leader.level + leader.shielding_loss == level_of(total_unshielded(own, indicator))
+      and leader.level == leader.power - leader.distance_loss - leader.shielding_loss
+  }
+}
+
+// The leaders can be heard, and are listed once each, from the loudest down. A source that can be
+// heard is left out only if the list is full, and it's no louder than any of them.
+pub spec fn Reading.lists_the_loudest(
+  self,
+  arrivals: [Arrival],
+  indicator: Indicator,
+  leaders: Int,
+) -> Bool {
+  arrivals.size <= Size.max_items()
+    and @leading.size <= leaders
+    and @leading.all_distinct(leader => leader.source)
+    and every leader in @leading { leader.level > 0 }
+    and every at in 1..@leading.size { @leading[at - 1].level >= @leading[at].level }
+    and every arrival in arrivals {
+      if not @leading.any(leader => leader.source == arrival.source) {
+        level = level_of(total(from_source(arrivals, arrival.source), indicator))
+        (level == 0 or @leading.size == leaders) and @leading.all(leader => leader.level >= level)
+      }
+    }
 }
 
 fn Levels.of(arrivals: [Arrival]) -> Levels {
@@ -103,6 +120,7 @@ data SourceTotal { source: Int, emitted: F64, unshielded: i128, heard: i128, dis
 fn ranked_sources(arrivals: [Arrival], indicator: Indicator) -> List<SourceTotal> {
   claim every one in result {
     one.heard == total(from_source(arrivals, one.source), indicator)
+      and one.unshielded == total_unshielded(from_source(arrivals, one.source), indicator)
   }
 
   claim every arrival in arrivals { result.any(one => one.source == arrival.source) }
@@ -142,19 +160,21 @@ fn SourceTotal.contribution(self) -> Contribution {
 }
 
 pub spec fn total(arrivals: [Arrival], indicator: Indicator) -> Int {
+  claim 0 <= result <= arrivals.size * max_share
+
+  proof sum_bounds(arrivals, arrival => arrival.heard[Int(indicator)], 0, max_share)
+
   arrivals.sum(arrival => arrival.heard[Int(indicator)])
 }
 
-spec fn from_source(arrivals: [Arrival], source: Int) -> [Arrival] {
-  arrivals.filter(arrival => arrival.source == source)
+pub spec fn total_unshielded(arrivals: [Arrival], indicator: Indicator) -> Int {
+  claim 0 <= result <= arrivals.size * max_share
+
+  proof sum_bounds(arrivals, arrival => arrival.unshielded[Int(indicator)], 0, max_share)
+
+  arrivals.sum(arrival => arrival.unshielded[Int(indicator)])
 }
 
-proof fn levels_fall(ranked: [SourceTotal]) {
-  require ranked.sorted((a, b) => a.heard > b.heard)
-
-  claim every later, quieter in ranked {
-    every louder in ranked[..later] { level_of(quieter.heard) <= level_of(louder.heard) }
-  } by {
-    decibels.more_energy_is_never_quieter(quieter.heard, louder.heard)
-  }
+pub spec fn from_source(arrivals: [Arrival], source: Int) -> [Arrival] {
+  arrivals.filter(arrival => arrival.source == source)
 }

@@ -1,20 +1,64 @@
 part of noise
 
-proof fn tree_loses_no_energy(
-  scene: Scene,
-  nearby: [Size],
-  listener: Position,
-  indicator: Indicator,
-) {
+proof fn tree_loses_no_arrival(scene: Scene, nearby: [Size], listener: Position) {
   require is_permutation(
     nearby,
     range_list(0, scene.emitters.size)
       .filter(item => scene.emitter_tree.boxes[item].is_near(listener.spot, scene.reach)),
   )
 
-  claim nearby.sum(
-    item => energy_from(scene.emitters[item], listener, indicator, scene.reach, scene.obstacles)
-  ) == scene.energy_at(listener, indicator)
+  claim is_permutation(
+    nearby.filter_map(
+      item => arrival_from(scene.emitters[item], listener, scene.reach, scene.obstacles)
+    ),
+    scene.arrivals_one_by_one(listener),
+  )
+
+  spec in_order = range_list(0, scene.emitters.size)
+    .filter(item => scene.emitter_tree.boxes[item].is_near(listener.spot, scene.reach))
+  permutation_filter_map(nearby, in_order, item => if scene.emitters.get(item) is some(emitter) {
+    arrival_from(emitter, listener, scene.reach, scene.obstacles)
+  } else {
+    none
+  })
+
+  first_arrivals_are_near(scene, scene.emitters.size, listener)
+}
+
+proof fn first_arrivals_are_near(scene: Scene, count: Int, listener: Position) {
+  require 0 <= count <= scene.emitters.size
+
+  claim identical(
+    range_list(0, count)
+      .filter(item => scene.emitter_tree.boxes[item].is_near(listener.spot, scene.reach))
+      .filter_map(
+        item => arrival_from(scene.emitters[item], listener, scene.reach, scene.obstacles)
+      ),
+    scene.emitters[..count].filter_map(
+      emitter => arrival_from(emitter, listener, scene.reach, scene.obstacles)
+    ),
+  )
+
+  if count > 0 { first_arrivals_are_near(scene, count - 1, listener) }
+}
+
+proof fn permutation_filter_map<T: Exact, U: Exact>(a: [T], b: [T], f: fn(T) -> U?) {
+  require is_permutation(a, b)
+
+  claim is_permutation(a.filter_map(f), b.filter_map(f))
+
+  prove every value in a.filter_map(f) + b.filter_map(f) {
+    a.filter_map(f).count_of(value) == b.filter_map(f).count_of(value)
+  } by {
+    count_of_filter_map(a, f, value)
+    count_of_filter_map(b, f, value)
+  }
+}
+
+proof fn count_of_filter_map<T: Exact, U: Exact>(items: [T], f: fn(T) -> U?, value: U) {
+  claim items.filter_map(f).count_of(value) == items.count(item => identical(f(item), some(value)))
+
+  if items.size > 0 { count_of_filter_map(items[..items.size - 1], f, value) }
 }
 
 // Adding a segment, anywhere in the list, never lowers any level at any listener.
@@ -46,8 +90,8 @@ pub proof fn adding_a_source_never_lowers_a_level(
       and listeners[at].position() returns position {
     prove identical(before.emitters, after.emitters.without(added))
     decibels.more_energy_is_never_quieter(
-      before.energy_at(position, indicator),
-      after.energy_at(position, indicator),
+      total(before.arrivals_one_by_one(position), indicator),
+      total(after.arrivals_one_by_one(position), indicator),
     )
   }
 }
