@@ -134,6 +134,7 @@ export fn Scene.listen(
       arrivals = @arrivals_one_by_one(listener.position())
       result[at].itemizes(arrivals, ranked_by)
         and result[at].lists_the_loudest(arrivals, ranked_by, leaders)
+        and result[at].sums_the_rest(arrivals, ranked_by)
     }
   }
 
@@ -168,6 +169,7 @@ fn Scene.reading_at(self, listener: Position, ranked_by: Indicator, leaders: Siz
 
   claim result.itemizes(@arrivals_one_by_one(listener), ranked_by)
   claim result.lists_the_loudest(@arrivals_one_by_one(listener), ranked_by, leaders)
+  claim result.sums_the_rest(@arrivals_one_by_one(listener), ranked_by)
 
   arrivals = @arrivals(listener)
   reading = Reading.of(arrivals, ranked_by, leaders)

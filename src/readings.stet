@@ -54,16 +54,19 @@ pub fn Reading.of(arrivals: [Arrival], ranked_by: Indicator, leaders: Size) -> R
 
   claim result.itemizes(arrivals, ranked_by)
   claim result.lists_the_loudest(arrivals, ranked_by, leaders)
+  claim result.sums_the_rest(arrivals, ranked_by)
 
   ranked = ranked_sources(arrivals, ranked_by)
 
   // A level stops at 0 dB, so the losses of a source that's quieter couldn't be told.
   audible = ranked.find_where(source => level_of(source.heard) == 0) else ranked.size
   count = min(leaders, audible)
+  leading = ranked[..count].map(source => source.contribution())
   proof levels_fall(ranked)
+  proof the_rest_are_not_listed(ranked, leading, arrivals, ranked_by)
   Reading {
     levels: Levels.of(arrivals),
-    leading: ranked[..count].map(source => source.contribution()),
+    leading,
     others: level_of(ranked[count..].sum(source => source.heard)),
   }
 }
@@ -98,6 +101,12 @@ pub spec fn Reading.lists_the_loudest(
         (level == 0 or @leading.size == leaders) and @leading.all(leader => leader.level >= level)
       }
     }
+}
+
+// `others` has all the sound that the leaders don't.
+pub spec fn Reading.sums_the_rest(self, arrivals: [Arrival], indicator: Indicator) -> Bool {
+  arrivals.size <= Size.max_items()
+    and @others == level_of(total(not_from(arrivals, @leading), indicator))
 }
 
 fn Levels.of(arrivals: [Arrival]) -> Levels {
@@ -177,4 +186,8 @@ pub spec fn total_unshielded(arrivals: [Arrival], indicator: Indicator) -> Int {
 
 pub spec fn from_source(arrivals: [Arrival], source: Int) -> [Arrival] {
   arrivals.filter(arrival => arrival.source == source)
+}
+
+spec fn not_from(arrivals: [Arrival], leading: [Contribution]) -> [Arrival] {
+  arrivals.filter(arrival => not leading.any(leader => leader.source == arrival.source))
 }
