@@ -60,19 +60,33 @@ pub fn Fan.hidden_by(self, wall: Wall, within: Stretch) -> Stretch {
 
 // Says that the straight path from a mark goes through the wall.
 pub spec fn Fan.is_hidden(self, mark: Mark, wall: Wall) -> Bool {
-  source = Place {
-    x: paths.blend(@start.x, @end.x, mark, marks),
-    y: paths.blend(@start.y, @end.y, mark, marks),
-  }
+  @path_from(mark).crosses(panel_of(wall))
+}
 
-  path = Path {
-    from: source,
+// Says that a mark is within `reach` of the listener on both axes, as it is if it's within reach.
+pub spec fn Fan.is_near(self, mark: Mark, reach: Height) -> Bool {
+  (source, listener) = (@source_at(mark), place_of(@listener.spot))
+  (source.x - listener.x).abs() <= reach * marks and (source.y - listener.y).abs() <= reach * marks
+}
+
+spec fn Fan.path_from(self, mark: Mark) -> Path {
+  Path {
+    from: @source_at(mark),
     from_height: @height,
     to: place_of(@listener.spot),
     to_height: @listener.height,
   }
+}
 
-  path.crosses(Panel { start: place_of(wall.start), end: place_of(wall.end), height: wall.height })
+spec fn panel_of(wall: Wall) -> Panel {
+  Panel { start: place_of(wall.start), end: place_of(wall.end), height: wall.height }
+}
+
+spec fn Fan.source_at(self, mark: Mark) -> Place {
+  Place {
+    x: paths.blend(@start.x, @end.x, mark, marks),
+    y: paths.blend(@start.y, @end.y, mark, marks),
+  }
 }
 
 // In a unit that's `marks` times finer than a millimeter, every mark is at whole coordinates.

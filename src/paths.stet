@@ -41,18 +41,21 @@ pub spec fn Path.crosses(self, wall: Panel) -> Bool {
     and after * @from_height + before * @to_height < (before + after) * wall.height
 }
 
+pub spec fn Path.crossing(self, wall: Panel) -> Meeting {
+  before = side(wall.start, wall.end, @from).abs()
+  after = side(wall.start, wall.end, @to).abs()
+  Meeting {
+    parts: before + after,
+    along_path: before,
+    along_wall: side(@from, @to, wall.start).abs(),
+  }
+}
+
 // A path that crosses a wall really does have a point in common with it.
 pub proof fn every_crossing_is_a_meeting(path: Path, wall: Panel) {
   require path.crosses(wall)
 
-  spec before = side(wall.start, wall.end, path.from).abs()
-  spec after = side(wall.start, wall.end, path.to).abs()
-
-  claim path.meets(wall, Meeting {
-    parts: before + after,
-    along_path: before,
-    along_wall: side(path.from, path.to, wall.start).abs(),
-  })
+  claim path.meets(wall, path.crossing(wall))
 
   // It's the point where their lines meet.
   lines_meet(path.from, path.to, wall.start, wall.end)
