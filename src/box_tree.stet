@@ -66,8 +66,25 @@ pub data Hit { item: Size, rest: Size }
 // Returns the next item whose box is wanted. A search starts from 0. If `is_wanted` holds for a
 // box, it has to hold for any box around that one.
 pub inline fn BoxTree.next(self, from: Size, is_wanted: fn(Bounds) -> Bool) -> Hit? {
+  // An item is never passed over if every box around it is wanted.
+  claim every item, box in @boxes {
+    if @is_ahead(item, from) and every outer: Bounds {
+      if outer.contains(box) { is_wanted(outer) }
+    } {
+      result is some(hit) and (hit.item == item or @is_ahead(item, hit.rest))
+    }
+  }
+
   var at = from
   while at < @nodes.size {
+    invariant every item, box in @boxes {
+      if @is_ahead(item, from) and every outer: Bounds {
+        if outer.contains(box) { is_wanted(outer) }
+      } {
+        @is_ahead(item, at)
+      }
+    }
+
     node = @nodes[at]
     if not is_wanted(node.bounds) {
       at += node.size
@@ -79,6 +96,13 @@ pub inline fn BoxTree.next(self, from: Size, is_wanted: fn(Bounds) -> Bool) -> H
   }
 
   none
+}
+
+// Says that a search that goes on from `from` hasn't come to the item yet.
+pub spec fn BoxTree.is_ahead(self, item: Int, from: Int) -> Bool {
+  any at, node in @nodes {
+    from <= at and node.size == 1 and node.item == item and @boxes.get(item) == node.bounds
+  }
 }
 
 // Returns the items whose boxes come within `distance` of the spot on both axes.

@@ -30,7 +30,8 @@ pub fn fraction_passed(detour: Detour?) -> F64 {
 }
 
 // All the walls of a scene.
-pub type Obstacles { walls: List<Wall>, tree: BoxTree }
+pub type Obstacles { pub readonly walls: List<Wall>, tree: BoxTree }
+  claim @tree.boxes == @walls.map(wall => Bounds.around(wall.start, wall.end))
 
 pub fn Obstacles.new(walls: [Wall]) -> Obstacles {
   Obstacles { walls, tree: BoxTree.new(walls.map(wall => Bounds.around(wall.start, wall.end))) }
@@ -51,7 +52,17 @@ pub fn Obstacles.shades(self, fan: Fan, within: Stretch, reach: Height) -> List<
   // causes on one of the paths that it hides.
   claim are_earned(result, @walls, fan)
 
+  // Each point within reach is shielded by every wall that hides it, so the longest detour counts.
+  claim every wall in @walls { is_counted(wall, result, fan, within, reach) }
+
+  proof box_tree.every_item_starts_ahead(@tree)
   var shades: List<Shade> = [Shade { stretch: within, detour: none }]
+
+  prove every wall in @walls {
+    is_counted(wall, shades, fan, within, reach) or is_sought(wall, fan, reach)
+  } by {
+    what_hides_is_sought(wall, fan, reach)
+  }
 
   // The walls that take off the full 20 dB go first, since they leave little to do for the rest.
   var lower = List<(Wall, Stretch)>(), from = 0
@@ -59,6 +70,12 @@ pub fn Obstacles.shades(self, fan: Fan, within: Stretch, reach: Height) -> List<
     invariant divides(shades, within) and are_earned(shades, @walls, fan)
     invariant every (wall, hidden) in lower {
       @walls.has(wall) and not hidden.is_empty() and hides(fan, wall, hidden)
+    }
+
+    invariant every item, wall in @walls {
+      is_counted(wall, shades, fan, within, reach)
+        or is_waiting(wall, lower, fan, within)
+        or (@tree.is_ahead(item, from) and is_sought(wall, fan, reach))
     }
 
     from = hit.rest
@@ -75,8 +92,11 @@ pub fn Obstacles.shades(self, fan: Fan, within: Stretch, reach: Height) -> List<
     }
   }
 
-  for (wall, hidden) in lower {
+  for at, (wall, hidden) in lower {
     invariant divides(shades, within) and are_earned(shades, @walls, fan)
+    invariant every other in @walls {
+      is_counted(other, shades, fan, within, reach) or is_waiting(other, lower[at..], fan, within)
+    }
 
     cast_shadow(edit shades, Screen.new(fan, wall), hidden)
   }
@@ -104,6 +124,34 @@ spec fn are_earned(shades: [Shade], walls: [Wall], fan: Fan) -> Bool {
   }
 }
 
+spec fn is_counted(wall: Wall, shades: [Shade], fan: Fan, within: Stretch, reach: Height) -> Bool {
+  every mark: Mark {
+    if within.has(mark) and fan.is_near(mark, reach) and fan.is_hidden(mark, wall) {
+      Screen.new(fan, wall).is_counted_at(mark, shades)
+    }
+  }
+}
+
+// Says that a mark has the full detour, or at least this wall's, or nearly the most that this wall
+// causes on a stretch around it. That `detour_limits` gives the most is only tested.
+spec fn Screen.is_counted_at(self, mark: Mark, shades: [Shade]) -> Bool {
+  has_at_least(shades, mark, full_detour)
+    or has_at_least(shades, mark, @detour_at(mark))
+    or any around: Stretch {
+      around.has(mark) and has_at_least(shades, mark, nearly(@detour_limits(around).1))
+    }
+}
+
+spec fn has_at_least(shades: [Shade], mark: Mark, detour: Detour) -> Bool {
+  every shade in shades {
+    if shade.stretch.has(mark) { shade.detour is some(found) and found >= detour }
+  }
+}
+
+// The detour that takes off 0.17 dB less. By Maekawa's formula, the energy that passes is in
+// inverse proportion to the detour plus 51 mm.
+spec fn nearly(detour: Detour) -> Detour { max((detour + 51_000) * 10_000 / 10_401 - 51_000, 0) }
+
 spec fn hides(fan: Fan, wall: Wall, stretch: Stretch) -> Bool {
   every mark: Mark {
     if stretch.has(mark) { fan.is_hidden(mark, wall) }
@@ -121,6 +169,11 @@ fn cast_shadow(edit shades: List<Shade>, screen: Screen, stretch: Stretch) {
         and any mark: Mark { stretch.has(mark) and shade.detour == screen.detour_at(mark) })
   }
 
+  claim loses_nothing(shades, old shades)
+  claim every mark: Mark {
+    if stretch.has(mark) { screen.is_counted_at(mark, shades) }
+  }
+
   (shortest, longest) = screen.detour_limits(stretch)
   if is_shaded(shades, stretch, longest) { return }
 
@@ -135,11 +188,19 @@ fn cast_shadow(edit shades: List<Shade>, screen: Screen, stretch: Stretch) {
 }
 
 fn are_alike(shorter: Detour, longer: Detour) -> Bool {
+  claim if result { shorter >= nearly(longer) }
+
   fraction_passed(shorter) <= tolerance * fraction_passed(longer)
 }
 
 // Says whether every path of the stretch has that detour already, or a longer one.
 fn is_shaded(shades: [Shade], stretch: Stretch, detour: Detour) -> Bool {
+  claim if result and is_in_order(shades) {
+    every mark: Mark {
+      if stretch.has(mark) { has_at_least(shades, mark, detour) }
+    }
+  }
+
   first = shades.partition_point(shade => shade.stretch.to <= stretch.from)
   for shade in shades[first..] {
     if shade.stretch.from >= stretch.to { break }
@@ -156,6 +217,11 @@ fn lengthen(edit shades: List<Shade>, stretch: Stretch, detour: Detour) {
   claim divides(shades, span_of(old shades))
   claim every shade in shades {
     is_kept(shade, old shades) or (stretch.contains(shade.stretch) and shade.detour == detour)
+  }
+
+  claim loses_nothing(shades, old shades)
+  claim every mark: Mark {
+    if stretch.has(mark) { has_at_least(shades, mark, detour) }
   }
 
   first = split_at(edit shades, stretch.from)

@@ -88,6 +88,38 @@ test "each path's shade is within the tolerance of what trying each wall gives" 
   expect from == marks
 }
 
+// The proof that the longest detour counts rests on this.
+test "no path that a wall hides has a longer detour than the limit of a stretch around it" (
+  seed: u32,
+) {
+  var rng = random.new(seed)
+  scale = each(1, 100, 1000, 4_000_000)
+  for _ in 0..100 {
+    listener = Position { spot: on_grid(edit rng, scale), height: rng.below(4 * scale) }
+    (start, end) = (on_grid(edit rng, scale), on_grid(edit rng, scale))
+    fan = Fan { start, end, height: rng.below(4 * scale), listener }
+    obstacle = Wall {
+      start: on_grid(edit rng, scale),
+      end: on_grid(edit rng, scale),
+      height: rng.below(5 * scale),
+    }
+
+    hidden = fan.hidden_by(obstacle, whole_segment)
+    if hidden.is_empty() { continue }
+
+    mark = hidden.from + rng.below(hidden.to - hidden.from)
+    width = marks >> rng.below(53)
+    around = Stretch {
+      from: max(mark - rng.below(width), 0),
+      to: min(mark + 1 + rng.below(width), marks),
+    }
+
+    // Each of the two is rounded to the micrometer.
+    screen = Screen.new(fan, obstacle)
+    expect screen.detour_at(mark) <= screen.detour_limits(around).1 + 1
+  }
+}
+
 fn on_grid(edit rng: random.Rng, scale: Int) -> Spot {
   Spot { x: (rng.below(25) - 12) * scale, y: (rng.below(25) - 12) * scale }
 }

@@ -56,3 +56,9 @@ proof fn first_leaves_near(boxes: [Bounds], count: Int, spot: Spot, distance: He
 
   if count > 0 { first_leaves_near(boxes, count - 1, spot, distance) }
 }
+
+pub proof fn every_item_starts_ahead(tree: BoxTree) {
+  claim every item in 0..tree.boxes.size { tree.is_ahead(item, 0) } by {
+    prove tree.nodes.filter(node => node.size == 1).has(leaves_for(tree.boxes)[item])
+  }
+}

@@ -18,3 +18,37 @@ spec fn is_kept(shade: Shade, before: [Shade]) -> Bool {
     earlier.stretch.contains(shade.stretch) and earlier.detour == shade.detour
   }
 }
+
+spec fn loses_nothing(shades: [Shade], before: [Shade]) -> Bool {
+  every mark: Mark {
+    every detour: Detour {
+      if has_at_least(before, mark, detour) { has_at_least(shades, mark, detour) }
+    }
+  }
+}
+
+spec fn is_waiting(wall: Wall, lower: [(Wall, Stretch)], fan: Fan, within: Stretch) -> Bool {
+  any (waiting, hidden) in lower {
+    waiting == wall and every mark: Mark {
+      if within.has(mark) and fan.is_hidden(mark, wall) { hidden.has(mark) }
+    }
+  }
+}
+
+spec fn is_sought(wall: Wall, fan: Fan, reach: Height) -> Bool {
+  every outer: Bounds {
+    if outer.contains(Bounds.around(wall.start, wall.end)) { fan.may_touch(outer, reach) }
+  }
+}
+
+proof fn what_hides_is_sought(wall: Wall, fan: Fan, reach: Height) {
+  claim every mark: Mark {
+    if fan.is_near(mark, reach) and fan.is_hidden(mark, wall) { is_sought(wall, fan, reach) }
+  } by {
+    prove every outer: Bounds {
+      if outer.contains(Bounds.around(wall.start, wall.end)) { fan.may_touch(outer, reach) }
+    } by {
+      fans.what_hides_is_touched(fan, mark, wall, outer, reach)
+    }
+  }
+}
