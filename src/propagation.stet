@@ -4,7 +4,7 @@ import math { tau }
 import ./decibels { energy_at_0_db, ratio_of }
 import ./fans { Fan, Mark, Stretch, marks }
 import ./geometry { Bounds, Height, Position, Spot, hypotenuse, meters, meters_between, side }
-import ./shielding { Obstacles }
+import ./shielding { Obstacles, fraction_passed }
 
 // The most sound power that a meter of segment can have, in dB. A busy motorway has under 100, and
 // up to this limit the energy that arrives from a segment fits a Share.
@@ -55,20 +55,34 @@ const share_digits = 32
 // Returns what arrives from the part of the segment that's within `reach` millimeters on the map,
 // or none if no part is.
 pub fn Emitter.arrival(self, listener: Position, reach: Height, obstacles: Obstacles) -> Arrival? {
+  claim (result is none) == (@view_from(listener, reach) is none)
   claim if result is some(arrival) { arrival.source == @source }
 
-  view = try @view_from(listener.spot, meters(reach))
-  gap = max(hypotenuse(view.offset, meters(listener.height - @height)), min_distance)
-  fan = Fan { start: @start, end: @end, height: @height, listener }
-  in_reach = Stretch { from: view.mark_at(view.near), to: view.mark_at(view.far) }
+  // Each shade's loss is taken off the sound of its own stretch, and off no other.
+  claim if result is some(arrival) and @view_from(listener, reach) is some(view) {
+    shades = obstacles.joined_shades(@fan_to(listener), view.in_reach(), reach)
+    open = shades.sum(shade => view.arriving(shade.stretch))
+    passed = shades.sum(shade => view.arriving(shade.stretch) * fraction_passed(shade.detour))
+    obstacles.cast(shades, @fan_to(listener), view.in_reach(), reach)
+      and every at, power in @power {
+        arrival.unshielded[at] == share_of(power * open)
+          and arrival.heard[at] == share_of(power * passed)
+      }
+  }
 
+  view = try @view_from(listener, reach)
+  shades = obstacles.joined_shades(@fan_to(listener), view.in_reach(), reach)
   var unshielded = 0.0, heard = 0.0
-  shades = obstacles.shades(fan, in_reach, reach)
-  for alike in shades.chunks_by(shade => shade.detour) {
-    (first, last) = (alike[0], alike[alike.size - 1])
-    open = meters_arriving(gap, view.along(first.stretch.from), view.along(last.stretch.to))
+  for at, shade in shades {
+    invariant identical(unshielded, shades[..at].sum(done => view.arriving(done.stretch)))
+    invariant identical(
+      heard,
+      shades[..at].sum(done => view.arriving(done.stretch) * fraction_passed(done.detour)),
+    )
+
+    open = view.arriving(shade.stretch)
     unshielded += open
-    heard += open * shielding.fraction_passed(first.detour)
+    heard += open * fraction_passed(shade.detour)
   }
 
   Arrival {
@@ -80,28 +94,41 @@ pub fn Emitter.arrival(self, listener: Position, reach: Height, obstacles: Obsta
   }
 }
 
+pub fn Emitter.fan_to(self, listener: Position) -> Fan {
+  Fan { start: @start, end: @end, height: @height, listener }
+}
+
 fn Emitter.map_power<T>(self, convert: fn(F64) -> T) -> [T; 4] {
   [convert(@power[0]), convert(@power[1]), convert(@power[2]), convert(@power[3])]
 }
 
 // A segment as a listener sees it on the map, in meters. The line's nearest point is `offset` from
 // the listener and `foot` past the segment's start. The part that's within reach runs from `near`
-// to `far` past that point.
-data View { length: F64, offset: F64, foot: F64, near: F64, far: F64 }
+// to `far` past that point. Through the air, the line counts as `gap` from the listener.
+data View { length: F64, offset: F64, gap: F64, foot: F64, near: F64, far: F64 }
 
-fn Emitter.view_from(self, spot: Spot, reach: F64) -> View? {
+fn Emitter.view_from(self, listener: Position, reach: Height) -> View? {
+  (spot, radius) = (listener.spot, meters(reach))
   if @start == @end { return none }
   length = meters_between(@start, @end)
   offset = F64(side(@start, @end, spot)).abs() / 1e6 / length
-  if offset >= reach { return none }
+  if offset >= radius { return none }
 
   east = meters(spot.x - @start.x) * meters(@end.x - @start.x)
   north = meters(spot.y - @start.y) * meters(@end.y - @start.y)
   foot = (east + north) / length
-  half_chord = (reach * reach - offset * offset).sqrt()
+  half_chord = (radius * radius - offset * offset).sqrt()
   near = max(-foot, -half_chord)
   far = min(length - foot, half_chord)
-  if near < far { View { length, offset, foot, near, far } } else { none }
+  gap = max(hypotenuse(offset, meters(listener.height - @height)), min_distance)
+  if near < far { View { length, offset, gap, foot, near, far } } else { none }
+}
+
+fn View.in_reach(self) -> Stretch { Stretch { from: @mark_at(@near), to: @mark_at(@far) } }
+
+// Returns what would arrive from a stretch with no walls, if a meter of it had a power of 1.
+fn View.arriving(self, stretch: Stretch) -> F64 {
+  meters_arriving(@gap, @along(stretch.from), @along(stretch.to))
 }
 
 // Returns how many meters a mark is past the line's nearest point.

@@ -40,9 +40,72 @@ pub fn Obstacles.new(walls: [Wall]) -> Obstacles {
 // A stretch of a segment, and the longest detour of its paths, or none if they're clear.
 pub data Shade { stretch: Stretch, detour: Detour? }
 
+// Returns the shades, with neighbors that have the same detour joined into one.
+pub fn Obstacles.joined_shades(self, fan: Fan, within: Stretch, reach: Height) -> List<Shade> {
+  require within.from <= within.to
+
+  claim @cast(result, fan, within, reach)
+  claim if @leave_clear(fan) { result == [Shade { stretch: within, detour: none }] }
+
+  joined(@shades(fan, within, reach))
+}
+
+// Says that the shades have each point once. A point has a detour only if a wall hides it, and
+// then it's one that this wall causes. Every wall that hides it is counted.
+pub spec fn Obstacles.cast(
+  self,
+  shades: [Shade],
+  fan: Fan,
+  within: Stretch,
+  reach: Height,
+) -> Bool {
+  divides(shades, within)
+    and every wall in @walls { is_counted(wall, shades, fan, within, reach) }
+    and every shade in shades {
+      every mark: Mark {
+        if shade.stretch.has(mark) and shade.detour is some(detour) {
+          any wall in @walls { fan.is_hidden(mark, wall) and causes(fan, wall, detour) }
+        }
+      }
+    }
+}
+
+// Says that no wall interrupts any of the paths.
+pub spec fn Obstacles.leave_clear(self, fan: Fan) -> Bool {
+  every wall in @walls {
+    every mark: Mark { not fan.is_hidden(mark, wall) }
+  }
+}
+
+fn joined(shades: [Shade]) -> List<Shade> {
+  proved require divides(shades, span_of(shades))
+
+  claim divides(result, span_of(shades)) and has_detours_of(result, shades)
+  claim if every shade in shades { shade.detour is none } {
+    result.size == 1 and result[0].detour is none
+  }
+
+  var runs: List<Shade> = [shades[0]]
+  for at in 1..shades.size {
+    invariant divides(runs, span_of(shades[..at])) and has_detours_of(runs, shades)
+    invariant if every shade in shades { shade.detour is none } {
+      runs.size == 1 and runs[0].detour is none
+    }
+
+    last = runs.size - 1
+    if runs[last].detour == shades[at].detour {
+      runs[last].stretch.to = shades[at].stretch.to
+    } else {
+      runs.push(shades[at])
+    }
+  }
+
+  runs
+}
+
 // Divides `within` into shades, in order. It has to be within `reach` of the listener. The detour
 // that a wall gives a path depends on no other wall, so adding one never makes a path louder.
-pub fn Obstacles.shades(self, fan: Fan, within: Stretch, reach: Height) -> List<Shade> {
+fn Obstacles.shades(self, fan: Fan, within: Stretch, reach: Height) -> List<Shade> {
   require within.from <= within.to
 
   // No point is left out, or counted twice.
@@ -116,11 +179,15 @@ spec fn are_earned(shades: [Shade], walls: [Wall], fan: Fan) -> Bool {
   every shade in shades {
     if shade.detour is some(detour) {
       any wall in walls {
-        hides(fan, wall, shade.stretch) and any mark: Mark {
-          fan.is_hidden(mark, wall) and Screen.new(fan, wall).detour_at(mark) == detour
-        }
+        hides(fan, wall, shade.stretch) and causes(fan, wall, detour)
       }
     }
+  }
+}
+
+spec fn causes(fan: Fan, wall: Wall, detour: Detour) -> Bool {
+  any mark: Mark {
+    fan.is_hidden(mark, wall) and Screen.new(fan, wall).detour_at(mark) == detour
   }
 }
 

@@ -52,3 +52,14 @@ proof fn what_hides_is_sought(wall: Wall, fan: Fan, reach: Height) {
     }
   }
 }
+
+// Says that each point has the detour that it had in `shades`.
+spec fn has_detours_of(runs: [Shade], shades: [Shade]) -> Bool {
+  every run in runs {
+    every mark: Mark {
+      if run.stretch.has(mark) {
+        any shade in shades { shade.stretch.has(mark) and shade.detour == run.detour }
+      }
+    }
+  }
+}
