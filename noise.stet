@@ -65,6 +65,9 @@ export fn Scene.new(
       and result.interiors.buildings == walls_of(buildings)
   }
 
+  // The walls are the sides of the buildings, of their courtyards and of the barriers.
+  claim if succeeds { are_sides_of(result.obstacles.walls, buildings, barriers) }
+
   emitters = check_each(:segment, segments, segment => segment.emitter())
   Scene {
     emitters,
@@ -88,10 +91,21 @@ spec fn are_good(
     and every barrier in barriers { barrier.is_good(slack) }
 }
 
+spec fn are_sides_of(walls: [Wall], buildings: [Building], barriers: [Barrier]) -> Bool {
+  every wall: Wall {
+    walls.has(wall)
+      == (buildings.any(building => building.has_wall(wall))
+        or barriers.any(barrier => barrier.has_wall(wall)))
+  }
+}
+
 fn obstacles_of(buildings: [Building], barriers: [Barrier]) -> Obstacles fails Problem {
+  claim if succeeds { are_sides_of(result.walls, buildings, barriers) }
+
   fronts = walls_of(buildings)
   screens = check_each(:barrier, barriers, barrier => barrier.walls())
-  Obstacles.new((fronts + screens).join([]))
+  proof joining_keeps_the_walls(fronts + screens)
+  Obstacles.new((fronts + screens).flat_map(walls => walls))
 }
 
 fn walls_of(buildings: [Building]) -> List<List<Wall>> fails Problem {

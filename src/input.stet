@@ -112,6 +112,9 @@ pub fn Segment.emitter(self) -> Emitter fails Fault {
 pub fn Building.walls(self) -> List<Wall> fails Fault {
   claim if @is_good(0.0) { succeeds }
   claim if succeeds { @is_good(rounding) and are_closed(result) }
+  claim if succeeds {
+    every wall: Wall { result.has(wall) == @has_wall(wall) }
+  }
 
   height = checked_height(@height)
   @outline.walls(height) + @courtyards.flat_map(courtyard => courtyard.walls(height))
@@ -120,6 +123,11 @@ pub fn Building.walls(self) -> List<Wall> fails Fault {
 fn Outline.walls(self, height: Height) -> List<Wall> fails Fault {
   claim if @is_good(0.0) { succeeds }
   claim if succeeds { @is_good(rounding) and are_closed(result) }
+  claim if succeeds {
+    every wall: Wall {
+      result.has(wall) == (wall.height == height and @has_side(wall))
+    }
+  }
 
   if @corners.size < 3 { fail :too_few_points }
   walls_through(@corners + @corners[..1], height)
@@ -128,6 +136,9 @@ fn Outline.walls(self, height: Height) -> List<Wall> fails Fault {
 pub fn Barrier.walls(self) -> List<Wall> fails Fault {
   claim if @is_good(0.0) { succeeds }
   claim if succeeds { @is_good(rounding) }
+  claim if succeeds {
+    every wall: Wall { result.has(wall) == @has_wall(wall) }
+  }
 
   if @points.size < 2 { fail :too_few_points }
   walls_through(@points, checked_height(@height))
@@ -135,6 +146,12 @@ pub fn Barrier.walls(self) -> List<Wall> fails Fault {
 
 fn walls_through(points: [Point], height: Height) -> List<Wall> fails Fault {
   proved require points.size > 0
+
+  claim if succeeds {
+    result.size == points.size - 1 and every at, wall in result {
+      wall.height == height and joins(wall, points[at], points[at + 1])
+    }
+  }
 
   spots = points.map(point => point.spot())
   var walls = List<Wall>()
@@ -185,6 +202,26 @@ fn checked_power(level: F64) -> F64 fails Fault {
 
 fn millimeters(meters: F64, at_least: Coordinate) -> Int? {
   (meters * 1000.0).round().to_int(at_least, max_millimeters)
+}
+
+pub spec fn Building.has_wall(self, wall: Wall) -> Bool {
+  checked_height(@height) returns height
+    and wall.height == height
+    and (@outline.has_side(wall) or any courtyard in @courtyards { courtyard.has_side(wall) })
+}
+
+spec fn Outline.has_side(self, wall: Wall) -> Bool {
+  any at, corner in @corners { joins(wall, corner, @corners.get(at + 1) else @corners[0]) }
+}
+
+pub spec fn Barrier.has_wall(self, wall: Wall) -> Bool {
+  checked_height(@height) returns height
+    and wall.height == height
+    and any at in 1..@points.size { joins(wall, @points[at - 1], @points[at]) }
+}
+
+spec fn joins(wall: Wall, from: Point, to: Point) -> Bool {
+  from.spot() returns start and to.spot() returns end and wall.start == start and wall.end == end
 }
 
 // What good input is, in the caller's own units. A length may be `slack` meters past its limit.
