@@ -10,7 +10,7 @@ import ./src/decibels { Indicator, level_of }
 import ./src/geometry { Height, Position, Wall }
 import ./src/input { Barrier, Building, Listener, Problem, Segment, check_each }
 import ./src/interiors { Interiors, is_inside }
-import ./src/propagation { Arrival, Emitter, max_share }
+import ./src/propagation { Arrival, Emitter }
 import ./src/readings { Reading, total }
 import ./src/shielding { Obstacles }
 
@@ -135,7 +135,7 @@ export fn Scene.listen(
   // Each level is that of the sum of the energies that the segments give one by one.
   claim if succeeds {
     result.size == listeners.size and every at, listener in listeners {
-      every indicator: Indicator {
+      @hears_all_in_reach(listener.position()) and every indicator: Indicator {
         result[at].levels.at(indicator)
           == level_of(total(@arrivals_one_by_one(listener.position()), indicator))
       }
@@ -150,6 +150,11 @@ export fn Scene.listen(
         and result[at].lists_the_loudest(arrivals, ranked_by, leaders)
         and result[at].sums_the_rest(arrivals, ranked_by)
     }
+  }
+
+  // No wall gets credit for a source that's in full view.
+  claim if succeeds {
+    every at, listener in listeners { @credits_only_what_hides(result[at], listener.position()) }
   }
 
   positions = check_each(:listener, listeners, listener => listener.position())
@@ -176,6 +181,19 @@ spec fn Scene.is_outdoors(self, listener: Listener, slack: F64) -> Bool {
     }
 }
 
+spec fn Scene.credits_only_what_hides(self, reading: Reading, listener: Position) -> Bool {
+  every leader in reading.leading {
+    if @is_in_full_view(leader.source, listener) { leader.shielding_loss == 0 }
+  }
+}
+
+// Says that no wall interrupts the path from any point of the source's segments.
+spec fn Scene.is_in_full_view(self, source: Int, listener: Position) -> Bool {
+  every emitter in @emitters {
+    if emitter.source == source { @obstacles.leave_clear(emitter.fan_to(listener)) }
+  }
+}
+
 fn Scene.reading_at(self, listener: Position, ranked_by: Indicator, leaders: Size) -> Reading {
   claim every indicator: Indicator {
     result.levels.at(indicator) == level_of(total(@arrivals_one_by_one(listener), indicator))
@@ -184,6 +202,7 @@ fn Scene.reading_at(self, listener: Position, ranked_by: Indicator, leaders: Siz
   claim result.itemizes(@arrivals_one_by_one(listener), ranked_by)
   claim result.lists_the_loudest(@arrivals_one_by_one(listener), ranked_by, leaders)
   claim result.sums_the_rest(@arrivals_one_by_one(listener), ranked_by)
+  claim @credits_only_what_hides(result, listener) and @hears_all_in_reach(listener)
 
   arrivals = @arrivals(listener)
   reading = Reading.of(arrivals, ranked_by, leaders)
@@ -194,11 +213,12 @@ fn Scene.reading_at(self, listener: Position, ranked_by: Indicator, leaders: Siz
     ranked_by,
     leaders,
   )
+  proof no_loss_in_full_view(self, reading, listener, ranked_by)
   reading
 }
 
 fn Scene.arrivals(self, listener: Position) -> List<Arrival> {
-  claim is_permutation(result, @arrivals_one_by_one(listener))
+  claim is_permutation(result, @arrivals_one_by_one(listener)) and @hears_all_in_reach(listener)
 
   nearby = @emitter_tree.near(listener.spot, @reach)
   var arrivals = List<Arrival>()
@@ -209,6 +229,8 @@ fn Scene.arrivals(self, listener: Position) -> List<Arrival> {
         earlier => arrival_from(@emitters[earlier], listener, @reach, @obstacles)
       ),
     )
+
+    invariant every earlier in nearby[..at] { @hears(@emitters[earlier], listener) }
 
     if @emitters[item].arrival(listener, @reach, @obstacles) is some(arrival) {
       arrivals.push(arrival)
@@ -221,6 +243,17 @@ fn Scene.arrivals(self, listener: Position) -> List<Arrival> {
 
 spec fn Scene.arrivals_one_by_one(self, listener: Position) -> [Arrival] {
   @emitters.filter_map(emitter => arrival_from(emitter, listener, @reach, @obstacles))
+}
+
+// To a proof, a call of `arrival` that never returned gives none too. This rules that out.
+spec fn Scene.hears_all_in_reach(self, listener: Position) -> Bool {
+  every emitter in @emitters { @hears(emitter, listener) }
+}
+
+spec fn Scene.hears(self, emitter: Emitter, listener: Position) -> Bool {
+  if emitter.bounds().is_near(listener.spot, @reach) and emitter.reaches(listener, @reach) {
+    emitter.arrival(listener, @reach, @obstacles) is not none
+  }
 }
 
 // What one segment gives, which doesn't depend on any other.

@@ -55,7 +55,7 @@ const share_digits = 32
 // Returns what arrives from the part of the segment that's within `reach` millimeters on the map,
 // or none if no part is.
 pub fn Emitter.arrival(self, listener: Position, reach: Height, obstacles: Obstacles) -> Arrival? {
-  claim (result is none) == (@view_from(listener, reach) is none)
+  claim (result is not none) == @reaches(listener, reach)
   claim if result is some(arrival) { arrival.source == @source }
 
   // Each shade's loss is taken off the sound of its own stretch, and off no other.
@@ -70,6 +70,11 @@ pub fn Emitter.arrival(self, listener: Position, reach: Height, obstacles: Obsta
       }
   }
 
+  // Road that no wall hides loses nothing.
+  claim if result is some(arrival) and obstacles.leave_clear(@fan_to(listener)) {
+    arrival.heard == arrival.unshielded
+  }
+
   view = try @view_from(listener, reach)
   shades = obstacles.joined_shades(@fan_to(listener), view.in_reach(), reach)
   var unshielded = 0.0, heard = 0.0
@@ -80,7 +85,11 @@ pub fn Emitter.arrival(self, listener: Position, reach: Height, obstacles: Obsta
       shades[..at].sum(done => view.arriving(done.stretch) * fraction_passed(done.detour)),
     )
 
+    invariant if obstacles.leave_clear(@fan_to(listener)) { identical(heard, unshielded) }
+
     open = view.arriving(shade.stretch)
+    prove identical(open * 1.0, open)
+    prove if shade.detour is none { identical(fraction_passed(shade.detour), 1.0) }
     unshielded += open
     heard += open * fraction_passed(shade.detour)
   }
@@ -92,6 +101,10 @@ pub fn Emitter.arrival(self, listener: Position, reach: Height, obstacles: Obsta
     heard: @map_power(power => share_of(power * heard)),
     distance: hypotenuse(view.offset, (0.0).clamp(view.near, view.far)),
   }
+}
+
+pub spec fn Emitter.reaches(self, listener: Position, reach: Height) -> Bool {
+  @view_from(listener, reach) is not none
 }
 
 pub fn Emitter.fan_to(self, listener: Position) -> Fan {
@@ -169,4 +182,20 @@ fn share_of(ratio: F64) -> Share {
   energy = ratio * F64(energy_at_0_db)
   dropped = max(energy.frexp().1 - share_digits, 0)
   i128(energy.ldexp(-dropped).round().to_int(0) else panic("the energy is finite")) << dropped
+}
+
+pub proof fn walls_that_hide_nothing_are_ignored(
+  emitter: Emitter,
+  listener: Position,
+  reach: Height,
+  walls: Obstacles,
+  other_walls: Obstacles,
+) {
+  require walls.leave_clear(emitter.fan_to(listener)),
+    other_walls.leave_clear(emitter.fan_to(listener))
+
+  claim if emitter.arrival(listener, reach, walls) is some(one)
+      and emitter.arrival(listener, reach, other_walls) is some(other) {
+    one.heard == other.heard
+  }
 }

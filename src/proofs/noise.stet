@@ -103,3 +103,92 @@ pub proof fn adding_a_source_never_lowers_a_level(
     )
   }
 }
+
+proof fn no_loss_in_full_view(
+  scene: Scene,
+  reading: Reading,
+  listener: Position,
+  indicator: Indicator,
+) {
+  require reading.itemizes(scene.arrivals_one_by_one(listener), indicator)
+
+  claim scene.credits_only_what_hides(reading, listener)
+
+  prove every leader in reading.leading {
+    if scene.is_in_full_view(leader.source, listener) { leader.shielding_loss == 0 }
+  } by {
+    spec own = readings.from_source(scene.arrivals_one_by_one(listener), leader.source)
+    prove every arrival in own { arrival.heard == arrival.unshielded }
+    sum_same(
+      own,
+      arrival => arrival.heard[Int(indicator)],
+      arrival => arrival.unshielded[Int(indicator)],
+    )
+  }
+}
+
+// Buildings and barriers that interrupt no path to a listener leave its levels as they'd be with
+// none at all.
+pub proof fn walls_that_interrupt_no_path_change_no_level(
+  segments: [Segment],
+  buildings: [Building],
+  barriers: [Barrier],
+  reach: F64,
+  listeners: [Listener],
+  ranked_by: Indicator,
+  leaders: u32,
+  at: Size,
+  indicator: Indicator,
+) {
+  require at < listeners.size
+
+  claim if Scene.new(segments, [], [], reach) returns open
+      and Scene.new(segments, buildings, barriers, reach) returns built
+      and open.listen(listeners, ranked_by, leaders) returns before
+      and built.listen(listeners, ranked_by, leaders) returns after
+      and every segment in segments {
+        built.is_in_full_view(segment.source, listeners[at].position())
+      } {
+    after[at].levels.at(indicator) == before[at].levels.at(indicator)
+  }
+
+  if Scene.new(segments, [], [], reach) returns open
+      and Scene.new(segments, buildings, barriers, reach) returns built
+      and listeners[at].position() returns position
+      and open.hears_all_in_reach(position)
+      and built.hears_all_in_reach(position)
+      and every segment in segments { built.is_in_full_view(segment.source, position) } {
+    prove identical(open.emitters, built.emitters)
+    clear_segments_sound_alike(open, built, open.emitters, position, indicator)
+  }
+}
+
+proof fn clear_segments_sound_alike(
+  one: Scene,
+  other: Scene,
+  emitters: [Emitter],
+  listener: Position,
+  indicator: Indicator,
+) {
+  require one.reach == other.reach
+  require every emitter in emitters {
+    one.hears(emitter, listener)
+      and other.hears(emitter, listener)
+      and one.obstacles.leave_clear(emitter.fan_to(listener))
+      and other.obstacles.leave_clear(emitter.fan_to(listener))
+  }
+
+  spec in_one =
+    emitters.filter_map(emitter => arrival_from(emitter, listener, one.reach, one.obstacles))
+  spec in_other =
+    emitters.filter_map(emitter => arrival_from(emitter, listener, other.reach, other.obstacles))
+
+  claim total(in_one, indicator) == total(in_other, indicator)
+
+  if emitters.last() is some(last) {
+    propagation.walls_that_hide_nothing_are_ignored(
+      last, listener, one.reach, one.obstacles, other.obstacles,
+    )
+    clear_segments_sound_alike(one, other, emitters[..emitters.size - 1], listener, indicator)
+  }
+}
