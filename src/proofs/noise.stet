@@ -97,10 +97,33 @@ pub proof fn adding_a_source_never_lowers_a_level(
       and Scene.new(more_segments, buildings, barriers, reach) returns after
       and listeners[at].position() returns position {
     prove identical(before.emitters, after.emitters.without(added))
+    a_segment_takes_nothing_away(after, after.emitters, added, position, indicator)
     decibels.more_energy_is_never_quieter(
       total(before.arrivals_one_by_one(position), indicator),
       total(after.arrivals_one_by_one(position), indicator),
     )
+  }
+}
+
+proof fn a_segment_takes_nothing_away(
+  scene: Scene,
+  emitters: [Emitter],
+  added: Size,
+  listener: Position,
+  indicator: Indicator,
+) {
+  require added < emitters.size
+
+  spec fewer = emitters.without(added)
+    .filter_map(emitter => arrival_from(emitter, listener, scene.reach, scene.obstacles))
+  spec more =
+    emitters.filter_map(emitter => arrival_from(emitter, listener, scene.reach, scene.obstacles))
+
+  claim total(fewer, indicator) <= total(more, indicator)
+
+  spec last = emitters.size - 1
+  if added < last {
+    a_segment_takes_nothing_away(scene, emitters[..last], added, listener, indicator)
   }
 }
 
