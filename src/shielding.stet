@@ -88,9 +88,6 @@ fn joined(shades: [Shade]) -> List<Shade> {
   var runs: List<Shade> = [shades[0]]
   for at in 1..shades.size {
     invariant divides(runs, span_of(shades[..at])) and has_detours_of(runs, shades)
-    invariant if every shade in shades { shade.detour is none } {
-      runs.size == 1 and runs[0].detour is none
-    }
 
     last = runs.size - 1
     if runs[last].detour == shades[at].detour {

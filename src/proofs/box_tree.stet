@@ -58,7 +58,5 @@ proof fn first_leaves_near(boxes: [Bounds], count: Int, spot: Spot, distance: He
 }
 
 pub proof fn every_item_starts_ahead(tree: BoxTree) {
-  claim every item in 0..tree.boxes.size { tree.is_ahead(item, 0) } by {
-    prove tree.nodes.filter(node => node.size == 1).has(leaves_for(tree.boxes)[item])
-  }
+  claim every item in 0..tree.boxes.size { tree.is_ahead(item, 0) }
 }

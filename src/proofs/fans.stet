@@ -212,12 +212,12 @@ proof fn mean_is_on_the_left(weights: Weights, a: Spot, b: Spot, c: Spot, bounds
   spec dy = b.y - a.y
   spec most = max(dx * (bounds.south - a.y), dx * (bounds.north - a.y))
   spec least = min(dy * (bounds.west - a.x), dy * (bounds.east - a.x))
+
+  // The point is on c's side of the line, by c's share of it, and some corner is no farther right.
   prove dx * north - dy * east == weights.c * side(a, b, c)
-  products_rise(0, side(a, b, c), weights.c)
   product_is_between(dx, north, bounds.south - a.y, bounds.north - a.y, whole)
   product_is_between(dy, east, bounds.west - a.x, bounds.east - a.x, whole)
   prove least * whole <= most * whole
-  products_rise(most + 1, least, whole)
 }
 
 proof fn product_is_between(factor: Int, value: Int, low: Int, high: Int, parts: Int) {

@@ -21,6 +21,8 @@ proof fn crossings_pair_up(walls: [Wall], spot: Spot) {
 
   if walls.last() is some(wall) {
     crossings_pair_up(walls[..walls.size - 1], spot)
+
+    // From the west, every wall that goes north or south over the spot's line is due east.
     prove is_east_of(wall, spot) == (wall.northward_over(spot.y) != 0)
   }
 }

@@ -58,8 +58,9 @@ proof fn permutation_filter_map<T: Exact, U: Exact>(a: [T], b: [T], f: fn(T) -> 
   prove every value in a.filter_map(f) + b.filter_map(f) {
     a.filter_map(f).count_of(value) == b.filter_map(f).count_of(value)
   } by {
+    // Each side is a count of the items that give the value, which no order changes.
     count_of_filter_map(a, f, value)
-    count_of_filter_map(b, f, value)
+    count_of_filter_map(b, f, value)  // The prover could do without this half.
   }
 }
 
@@ -141,7 +142,6 @@ proof fn no_loss_in_full_view(
     if scene.is_in_full_view(leader.source, listener) { leader.shielding_loss == 0 }
   } by {
     spec own = readings.from_source(scene.arrivals_one_by_one(listener), leader.source)
-    prove every arrival in own { arrival.heard == arrival.unshielded }
     sum_same(
       own,
       arrival => arrival.heard[Int(indicator)],
