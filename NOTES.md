@@ -6,10 +6,10 @@ None.
 ## Rules that must always hold
 1. Sources add up as sound energy, in whatever order they're listed.
 2. Adding a source never lowers a level.
-3. A barrier or a building gets credit only for the stretch of road that it hides from the listener, however narrow the wall or the gap beside it.
+3. A barrier or a building gets credit only for the stretch of road that it hides from the listener, however narrow the wall or the gap beside it. No wall that hides road within reach is overlooked.
 4. Each home is counted in exactly one band, chosen by its loudest outside wall.
 5. The streets that are blamed are the loudest ones, and each one's breakdown adds up to its level.
-6. Bad data is refused with the record at fault. It never crashes the mapping job or turns into a level.
+6. Good data is accepted. Bad data is refused with the record at fault. It never crashes the mapping job or turns into a level.
 7. Every level, and each listed source's, is within 0.5 dB of what README.md's formulas give when every point of the road has its own straight path.
 8. How a street is cut into segments moves no level by more than 0.5 dB.
 

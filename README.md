@@ -70,14 +70,26 @@ In 10,000 random scenes, **every level and every listed source's level was withi
 
 ## What's proved
 
-These hold for every call that returns. A refusal by `new` or `listen` is only tested.
+These hold for every call that returns. `stet prove --list-claims` prints the claims themselves.
 
-- Each level comes from the exact sum of the energies that the segments give one by one. The search for nearby segments misses none, and counts none twice.
-- Adding a segment anywhere in the list never lowers any level at any listener.
-- A stretch of road loses nothing to shielding unless one of the scene's walls hides all of it: the path from each of its points really goes through that wall, between the source and the listener and below the top. Then the detour that counts is that wall's, on one of the paths that it hides. The stretch that's worked out for a wall has exactly the points that it hides, and no point is left out or counted twice. Finding the part of a segment that's within reach, finding every such wall, taking the longest detour, turning outlines into walls, and applying each stretch's loss to its sound are only tested.
-- Each home is counted in exactly one band: the one that holds the level of its loudest listening point. Homes are refused only if they have no listening point or name one that doesn't exist, or if the edges don't rise. Telling that a point is indoors is only tested.
-- The leading sources are listed once each, from the loudest down, and none that's left out is louder. Each one's level is that of all the sound that arrives under its number, and is its power less its two losses. Labeling the sound with the right number is only tested.
+- **Good input is accepted.** `new` accepts any data whose numbers are in range and whose shapes have enough points, and `listen` accepts any such points that are outdoors. They refuse all else, except a length that's within 0.6 mm of its range and rounds into it. A refusal names a record that's bad. The search for a building around a point misses none. That counting the walls to its east tells inside from outside is only tested.
+- **Sources add up as energy.** Each level comes from the exact sum of the energies that the segments give one by one. The search for nearby segments misses none, and counts none twice.
+- **Adding a segment** anywhere in the list never lowers any level at any listener.
+- **A wall gets credit only where it interrupts the path.**
+  - The walls are just the sides of your buildings, courtyards and barriers, each at its own height.
+  - A segment's part within reach is divided into stretches, with no point left out or counted twice. Its energy is the sum of theirs, each less its own loss and no other. Finding the part that's within reach is only tested.
+  - A point of road loses nothing to shielding unless its path really goes through a wall, between the source and the listener and below the top. Then the detour that counts is that wall's, on one of the paths that it hides. That this is no more than 0.17 dB too much for the point's own path is only tested.
+  - A listed source that no wall hides any of has a `shielding_loss` of 0. If no wall interrupts any path to a listener, its levels are exactly what they'd be with no buildings or barriers.
+- **Every wall that interrupts a path is counted,** if the path starts within reach, so that path loses at least 4.7 dB. Its loss is the full 20 dB, or at least what that wall causes on it, or at most 0.171 dB under the ceiling that's worked out for that wall on a stretch around it. So the longest detour counts, given that no path is over its ceiling, which is only tested.
+- **The loudest sources are blamed,** by the indicator that you asked for. They're listed once each, from the loudest down. One that can be heard is left out only if the list is as long as you asked, and it's no louder than any on it. Each one's level is that of all the segments that you gave its number, and is its power less its two losses. Its shielding loss is what the walls take off those segments, and `others` is the level of all the rest. Its power and its distance are only tested, as is the order of a tie.
+- **Each home is counted in exactly one band:** the one that holds the level of its loudest listening point. Homes are refused only if they have no listening point or name one that doesn't exist, or if the edges don't rise.
 
 ## What's only tested
 
-The model's formulas and the rounding to decibels are tested against hand-worked cases and a slow, separate version (tests/model.tests). The accuracy is only tested too, and so is the rule that cutting a street differently moves no level by more than 0.5 dB (tests/views.tests). How a source's loss divides between distance and shielding is only tested, as are the level of the sources that aren't listed, the checks on input, the absence of crashes, and the calls from C (test/hosts.sh). Some indexes and conversions are checked at run time. If one failed, or memory ran out, the process would abort, unless the call is inside `noise_TRY`.
+The model's formulas, the conversion of your meters and decibels, and the rounding of levels are tested against hand-worked cases and a slow, separate version (tests/model.tests). Whole readings have to be within 0.06 dB of it in courtyards, on roofs, at curbs and under viaducts (tests/districts.tests). These are only tested too:
+
+- The accuracy, and that cutting a street differently moves no level by more than 0.5 dB (tests/views.tests).
+- That adding a barrier never raises a level, and that one which interrupts no path changes nothing where other walls do shield (tests/towns.tests).
+- The fault that a refusal gives, the calls from C (test/hosts.sh), and the absence of crashes.
+
+Some indexes and conversions are checked at run time. If one failed, or memory ran out, the process would abort, unless the call is inside `noise_TRY`.
