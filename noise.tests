@@ -129,6 +129,14 @@ test "ties go to the lower number, and the sources that aren't listed are added 
   expect reading_of(streets, leaders: 0).others == reading.levels.lden
 }
 
+test "a tie goes to the lower number when one of the streets is cut in two" {
+  (cut, whole) = each((1, 2), (2, 1))
+  x = each(-49..50)
+  halves: List<Segment> = [road(cut, (-50, 40), (x, 40)), road(cut, (x, 40), (50, 40))]
+  reading = reading_of(halves + [Segment { ..high_street(), source: whole }])
+  expect reading.leading.map(leader => (leader.source, leader.level)) == [(1, 626), (2, 626)]
+}
+
 test "a line that doesn't run at night isn't blamed for the night" {
   day_tram = Segment { ..road(2, (-50, 40), (50, 40)), night: -F64.infinity() }
   expect reading_of([high_street(), day_tram], :night).sources() == [1]

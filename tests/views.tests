@@ -134,6 +134,14 @@ test "how a road is cut moves no level by more than half a decibel" (seed: u32, 
 }
 
 test "of a road and its mirror image, the lower number leads" (seed: u32, screen: Screen) {
+  expect_mirror_image_to_tie(seed, screen)
+}
+
+test "it leads too where the last digits of their energies differ" {
+  expect_mirror_image_to_tie(2_723_738_703, :fence_with_gap)
+}
+
+fn expect_mirror_image_to_tie(seed: u32, screen: Screen) {
   var rng = random.new(seed)
   road = some_road(edit rng, each(0, 1), 1.0)
   walls = some_walls(edit rng, screen, road, 4.0)
