@@ -83,7 +83,7 @@ pub spec fn Reading.itemizes(self, arrivals: [Arrival], indicator: Indicator) ->
 }
 
 // The leaders can be heard, and are listed once each, from the loudest down. A source that can be
-// heard is left out only if the list is full, and it's no louder than any of them.
+// heard is left out only if the list is full, and all of them come before it.
 pub spec fn Reading.lists_the_loudest(
   self,
   arrivals: [Arrival],
@@ -94,13 +94,21 @@ pub spec fn Reading.lists_the_loudest(
     and @leading.size <= leaders
     and @leading.all_distinct(leader => leader.source)
     and every leader in @leading { leader.level > 0 }
-    and every at in 1..@leading.size { @leading[at - 1].level >= @leading[at].level }
+    and every at in 1..@leading.size {
+      @leading[at - 1].comes_before(@leading[at].source, @leading[at].level)
+    }
     and every arrival in arrivals {
       if not @leading.any(leader => leader.source == arrival.source) {
         level = level_of(total(from_source(arrivals, arrival.source), indicator))
-        (level == 0 or @leading.size == leaders) and @leading.all(leader => leader.level >= level)
+        (level == 0 or @leading.size == leaders)
+          and @leading.all(leader => leader.comes_before(arrival.source, level))
       }
     }
+}
+
+// Of two sources that are reported at the same level, the lower number comes first.
+spec fn Contribution.comes_before(self, source: Int, level: Level) -> Bool {
+  @level > level or (@level == level and @source < source)
 }
 
 // `others` has all the sound that the leaders don't.
