@@ -19,7 +19,7 @@ None.
 - One bad record refuses the whole call.
 - A level of 0 stands for 0 dB or anything quieter, including no source within reach. Such a home is still counted, and such a source is never listed as leading.
 - A band is chosen by the level as it's reported, so 54.96 dB is 55.0. A level that's on an edge is in the band above it.
-- Of two sources that tie, the lower number leads. Of two walls that tie, the first that's listed is the loudest.
+- Sources or walls tie if their levels are the same as reported, to 0.1 dB. Of two such sources, the lower number leads. Of two such walls, the first that's listed is the loudest.
 - A source's `power` is that of its part within reach, so a longer reach raises its power and its distance loss together.
 - A path that touches a wall's end is interrupted. One that grazes its top, runs along it, or starts or ends on it isn't.
 - Roofs don't shield. A road that runs through a building is shielded only by the walls.

@@ -81,7 +81,7 @@ These hold for every call that returns. `stet prove --list-claims` prints the cl
   - A point of road loses nothing to shielding unless its path really goes through a wall, between the source and the listener and below the top. Then the detour that counts is that wall's, on one of the paths that it hides. That this is no more than 0.17 dB too much for the point's own path is only tested.
   - A listed source that no wall hides any of has a `shielding_loss` of 0. If no wall interrupts any path to a listener, its levels are exactly what they'd be with no buildings or barriers.
 - **Every wall that interrupts a path is counted,** if the path starts within reach, so that path loses at least 4.7 dB. Its loss is the full 20 dB, or at least what that wall causes on it, or at most 0.171 dB under the ceiling that's worked out for that wall on a stretch around it. So the longest detour counts, given that no path is over its ceiling, which is only tested.
-- **The loudest sources are blamed,** by the indicator that you asked for. They're listed once each, from the loudest down. One that can be heard is left out only if the list is as long as you asked, and it's no louder than any on it. Each one's level is that of all the segments that you gave its number, and is its power less its two losses. Its shielding loss is what the walls take off those segments, and `others` is the level of all the rest. Its power and its distance are only tested, as is the order of a tie.
+- **The loudest sources are blamed,** by the indicator that you asked for. They're listed once each, from the loudest down, and by their numbers where their levels are the same. One that can be heard is left out only if the list is as long as you asked, and it would come after all that are on it. Each one's level is that of all the segments that you gave its number, and is its power less its two losses. Its shielding loss is what the walls take off those segments, and `others` is the level of all the rest. Its power and its distance are only tested.
 - **Each home is counted in exactly one band:** the one that holds the level of its loudest listening point. Homes are refused only if they have no listening point or name one that doesn't exist, or if the edges don't rise.
 
 ## What's only tested

@@ -48,10 +48,6 @@ pub type Share = i128 where 0 <= it <= max_share
 
 pub const max_share: i128 = 1 << 78
 
-// A share keeps this many binary digits, so that sources which mirror each other tie, whatever the
-// last digits of their floats are.
-const share_digits = 32
-
 // Returns what arrives from the part of the segment that's within `reach` millimeters on the map,
 // or none if no part is.
 pub fn Emitter.arrival(self, listener: Position, reach: Height, obstacles: Obstacles) -> Arrival? {
@@ -178,9 +174,10 @@ fn fraction_arriving(distance: F64) -> F64 {
   ratio_of(-air_loss_per_meter * distance) / (tau * distance * distance)
 }
 
+// The energy may be too much for an Int, so the zeros after its 53 binary digits are put back last.
 fn share_of(ratio: F64) -> Share {
   energy = ratio * F64(energy_at_0_db)
-  dropped = max(energy.frexp().1 - share_digits, 0)
+  dropped = max(energy.frexp().1 - 53, 0)
   i128(energy.ldexp(-dropped).round().to_int(0) else panic("the energy is finite")) << dropped
 }
 

@@ -59,10 +59,9 @@ pub fn Reading.of(arrivals: [Arrival], ranked_by: Indicator, leaders: Size) -> R
   ranked = ranked_sources(arrivals, ranked_by)
 
   // A level stops at 0 dB, so the losses of a source that's quieter couldn't be told.
-  audible = ranked.find_where(source => level_of(source.heard) == 0) else ranked.size
+  audible = ranked.find_where(source => source.level == 0) else ranked.size
   count = min(leaders, audible)
   leading = ranked[..count].map(source => source.contribution())
-  proof levels_fall(ranked)
   proof the_rest_are_not_listed(ranked, leading, arrivals, ranked_by)
   Reading {
     levels: Levels.of(arrivals),
@@ -130,33 +129,48 @@ fn energy_heard(arrivals: [Arrival], indicator: Indicator) -> i128 {
   arrivals.sum(arrival => arrival.heard[Int(indicator)])
 }
 
-// The arrivals from all the segments of one source, for one indicator.
-data SourceTotal { source: Int, emitted: F64, unshielded: i128, heard: i128, distance: F64 }
+// The arrivals from all the segments of one source, for one indicator. `level` is that of `heard`.
+data SourceTotal {
+  source: Int,
+  emitted: F64,
+  unshielded: i128,
+  heard: i128,
+  level: Level,
+  distance: F64,
+}
 
-// Returns the sources from the loudest down. Of two that tie, the lower number comes first.
+// It goes by level, since the last digits of an energy depend on how the source is cut.
+fn SourceTotal.outranks(self, other: SourceTotal) -> Bool {
+  if @level == other.level { @source < other.source } else { @level > other.level }
+}
+
+// Returns the sources from the loudest down.
 fn ranked_sources(arrivals: [Arrival], indicator: Indicator) -> List<SourceTotal> {
   claim every one in result {
     one.heard == total(from_source(arrivals, one.source), indicator)
+      and one.level == level_of(one.heard)
       and one.unshielded == total_unshielded(from_source(arrivals, one.source), indicator)
   }
 
   claim every arrival in arrivals { result.any(one => one.source == arrival.source) }
-  claim result.sorted((a, b) => a.heard > b.heard) and result.all_distinct(one => one.source)
+  claim result.sorted((a, b) => a.outranks(b)) and result.all_distinct(one => one.source)
 
   var totals = arrivals
     .group_by(arrival => arrival.source)
     .map((source, parts) => SourceTotal.of(source, parts, indicator))
 
-  totals.sort_with((a, b) => a.heard > b.heard or (a.heard == b.heard and a.source < b.source))
+  totals.sort_with((a, b) => a.outranks(b))
   totals
 }
 
 fn SourceTotal.of(source: Int, parts: [Arrival], indicator: Indicator) -> SourceTotal {
+  heard = energy_heard(parts, indicator)
   SourceTotal {
     source,
     emitted: parts.sum(part => part.emitted[Int(indicator)]),
     unshielded: parts.sum(part => part.unshielded[Int(indicator)]),
-    heard: energy_heard(parts, indicator),
+    heard,
+    level: level_of(heard),
     distance: parts.map(part => part.distance).min() else panic("a group is never empty"),
   }
 }
@@ -165,13 +179,12 @@ fn SourceTotal.of(source: Int, parts: [Arrival], indicator: Indicator) -> Source
 fn SourceTotal.contribution(self) -> Contribution {
   power = (100.0 * @emitted.log10()).round().to_int() else panic("an audible source has power")
   unshielded = level_of(@unshielded)
-  level = level_of(@heard)
   Contribution {
     source: @source,
     power,
     distance_loss: power - unshielded,
-    shielding_loss: unshielded - level,
-    level,
+    shielding_loss: unshielded - @level,
+    level: @level,
     distance: @distance,
   }
 }
