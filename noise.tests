@@ -1,4 +1,4 @@
-import ./src/plans { barrier, block, listener, road }
+import ./src/plans { barrier, block, listener, rectangle, road }
 import ./src/readings { Contribution, Levels }
 
 fn levels_at(
@@ -151,6 +151,19 @@ test "a listening point that isn't on an outside wall is refused" {
     index: 1,
     fault: :indoors,
   }
+}
+
+test "a window in a courtyard is heard the same when the courtyard is listed twice" {
+  yard = rectangle((-20, 30), (20, 60))
+  once = Building { ..block((-30, 20), (30, 70), 6), courtyards: [yard] }
+  twice = Building { ..once, courtyards: [yard, yard] }
+  expect levels_at(listener(0, 40), [high_street()], [twice])
+    == levels_at(listener(0, 40), [high_street()], [once])
+}
+
+test "a courtyard that's drawn past the outline doesn't put the pavement indoors" {
+  house = Building { ..block((-30, 21), (30, 70), 6), courtyards: [rectangle((-5, 19), (5, 40))] }
+  expect levels_at(listener(0, 20), [high_street()], [house]).day == 626
 }
 
 test "any numbers at all give a scene or a problem, and never a panic" (
