@@ -7,7 +7,7 @@ import parallel
 import ./src/box_tree { BoxTree }
 import ./src/census
 import ./src/decibels { Indicator, level_of }
-import ./src/geometry { Height, Position, Wall }
+import ./src/geometry { Block, Height, Position, Wall }
 import ./src/input { Barrier, Building, Listener, Problem, Segment, check_each }
 import ./src/interiors { Interiors, is_inside }
 import ./src/propagation { Arrival, Emitter }
@@ -62,7 +62,7 @@ export fn Scene.new(
   claim if succeeds {
     result.reach == input.checked_reach(reach)
       and identical(result.obstacles, obstacles_of(buildings, barriers))
-      and result.interiors.buildings == walls_of(buildings)
+      and result.interiors.blocks == blocks_of(buildings)
   }
 
   // The walls are the sides of the buildings, of their courtyards and of the barriers.
@@ -73,7 +73,7 @@ export fn Scene.new(
     emitters,
     emitter_tree: BoxTree.new(emitters.map(emitter => emitter.bounds())),
     obstacles: obstacles_of(buildings, barriers),
-    interiors: Interiors.new(walls_of(buildings)),
+    interiors: Interiors.new(blocks_of(buildings)),
     reach: input.checked_reach(reach),
   }
 }
@@ -102,14 +102,14 @@ spec fn are_sides_of(walls: [Wall], buildings: [Building], barriers: [Barrier]) 
 fn obstacles_of(buildings: [Building], barriers: [Barrier]) -> Obstacles fails Problem {
   claim if succeeds { are_sides_of(result.walls, buildings, barriers) }
 
-  fronts = walls_of(buildings)
+  fronts = blocks_of(buildings).map(block => block.walls())
   screens = check_each(:barrier, barriers, barrier => barrier.walls())
   proof joining_keeps_the_walls(fronts + screens)
   Obstacles.new((fronts + screens).flat_map(walls => walls))
 }
 
-fn walls_of(buildings: [Building]) -> List<List<Wall>> fails Problem {
-  check_each(:building, buildings, building => building.walls())
+fn blocks_of(buildings: [Building]) -> List<Block> fails Problem {
+  check_each(:building, buildings, building => building.block())
 }
 
 // Returns a reading for each listener, in their order, with up to `leaders` of its loudest sources
@@ -177,7 +177,7 @@ export fn Scene.is_indoors(self, listener: Listener) -> Bool fails Problem {
 spec fn Scene.is_outdoors(self, listener: Listener, slack: F64) -> Bool {
   listener.is_good(slack)
     and if listener.position() returns position {
-      every walls in @interiors.buildings { not is_inside(position, walls) }
+      every block in @interiors.blocks { not is_inside(position, block) }
     }
 }
 

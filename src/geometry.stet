@@ -17,6 +17,11 @@ pub data Position { spot: Spot, height: Height }
 // An upright rectangle that stands on the ground: one side of a building, or a stretch of barrier.
 pub data Wall { start: Spot, end: Spot, height: Height }
 
+// The walls of a building, which all have its height.
+pub data Block { outline: List<Wall>, courtyards: List<List<Wall>> }
+
+pub fn Block.walls(self) -> List<Wall> { @outline + @courtyards.flat_map(walls => walls) }
+
 // Is positive if `spot` is to the left of the line from `start` to `end`, and 0 if it's on the
 // line. Its size is in proportion to the distance from the line.
 pub fn side(start: Spot, end: Spot, spot: Spot) -> i128 {

@@ -2,7 +2,7 @@
 // The types have no ranges, since a C caller that broke one would be aborted and not answered.
 
 import ./decibels { day_evening_night, ratio_of }
-import ./geometry { Coordinate, Height, Position, Spot, Wall, are_closed, max_millimeters }
+import ./geometry { Block, Coordinate, Height, Position, Spot, Wall, are_closed, max_millimeters }
 import ./propagation { Emitter, max_power }
 
 // A place on the map, in the meters of a projection such as UTM.
@@ -109,15 +109,18 @@ pub fn Segment.emitter(self) -> Emitter fails Fault {
   }
 }
 
-pub fn Building.walls(self) -> List<Wall> fails Fault {
+pub fn Building.block(self) -> Block fails Fault {
   claim if @is_good(0.0) { succeeds }
-  claim if succeeds { @is_good(rounding) and are_closed(result) }
+  claim if succeeds { @is_good(rounding) and are_closed(result.outline) }
   claim if succeeds {
-    every wall: Wall { result.has(wall) == @has_wall(wall) }
+    every wall: Wall { result.walls().has(wall) == @has_wall(wall) }
   }
 
   height = checked_height(@height)
-  @outline.walls(height) + @courtyards.flat_map(courtyard => courtyard.walls(height))
+  Block {
+    outline: @outline.walls(height),
+    courtyards: @courtyards.map(courtyard => courtyard.walls(height)),
+  }
 }
 
 fn Outline.walls(self, height: Height) -> List<Wall> fails Fault {

@@ -31,7 +31,8 @@ test "a sound power may be silence, but not too loud or unknown" {
 }
 
 test "an outline is closed, and a barrier isn't" {
-  walls = Building { ..block((0, 0), (9, 9), 5), courtyards: [rectangle((3, 3), (6, 6))] }.walls()
+  walls =
+    Building { ..block((0, 0), (9, 9), 5), courtyards: [rectangle((3, 3), (6, 6))] }.block().walls()
   expect walls.size == 8
   expect walls[3] == wall((0, 9), (0, 0), 5) and walls[7] == wall((3, 6), (3, 3), 5)
 
@@ -41,8 +42,8 @@ test "an outline is closed, and a barrier isn't" {
 
 test "a shape needs enough points" {
   line = Outline { corners: [point(0, 0), point(1, 0)] }
-  expect Building { outline: line, height: 5.0 }.walls() fails :too_few_points
-  expect Building { ..block((0, 0), (9, 9), 5), courtyards: [line] }.walls() fails :too_few_points
+  expect Building { outline: line, height: 5.0 }.block() fails :too_few_points
+  expect Building { ..block((0, 0), (9, 9), 5), courtyards: [line] }.block() fails :too_few_points
   expect Barrier { points: [point(0, 0)], height: 2.0 }.walls() fails :too_few_points
 }
 

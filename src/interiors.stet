@@ -3,20 +3,20 @@
 part proofs/interiors
 
 import ./box_tree { BoxTree }
-import ./geometry { Bounds, Position, Spot, Wall, are_closed, side }
+import ./geometry { Block, Bounds, Position, Spot, Wall, are_closed, side }
 
-// Each building is the walls of its outline and its courtyards, which all have its height.
-pub type Interiors { pub readonly buildings: List<List<Wall>>, tree: BoxTree }
-  claim @tree.boxes.size == @buildings.size
-    and every at, walls in @buildings { are_closed(walls) and is_around(@tree.boxes[at], walls) }
+pub type Interiors { pub readonly blocks: List<Block>, tree: BoxTree }
+  claim @tree.boxes.size == @blocks.size and every at, block in @blocks {
+    are_closed(block.outline) and is_around(@tree.boxes[at], block.outline)
+  }
 
-pub fn Interiors.new(take buildings: List<List<Wall>>) -> Interiors {
-  proved require every walls in buildings { are_closed(walls) }
+pub fn Interiors.new(take blocks: List<Block>) -> Interiors {
+  proved require every block in blocks { are_closed(block.outline) }
 
-  claim result.buildings == old buildings
+  claim result.blocks == old blocks
 
-  tree = BoxTree.new(buildings.map(walls => bounds_of(walls)))
-  Interiors { buildings, tree }
+  tree = BoxTree.new(blocks.map(block => bounds_of(block.outline)))
+  Interiors { blocks, tree }
 }
 
 fn bounds_of(walls: [Wall]) -> Bounds {
@@ -31,31 +31,42 @@ fn bounds_of(walls: [Wall]) -> Bounds {
 // A position on a wall or a roof counts as inside.
 pub fn Interiors.has(self, position: Position) -> Bool {
   // The search by boxes misses no building.
-  claim result == any walls in @buildings { is_inside(position, walls) }
+  claim result == any block in @blocks { is_inside(position, block) }
 
-  prove every at, walls in @buildings {
-    if is_inside(position, walls) { @tree.boxes[at].is_near(position.spot, 0) }
+  prove every at, block in @blocks {
+    if is_inside(position, block) { @tree.boxes[at].is_near(position.spot, 0) }
   } by {
-    what_is_inside_is_among_the_walls(position, walls, @tree.boxes[at])
+    what_is_inside_is_among_the_walls(position, block, @tree.boxes[at])
   }
 
-  @tree.near(position.spot, 0).any(item => encloses(@buildings[item], position))
+  @tree.near(position.spot, 0).any(item => encloses(@blocks[item], position))
 }
 
-// Says that a position is no higher than the roof, and is on a wall or has an odd number of them
-// due east of it.
-pub spec fn is_inside(position: Position, walls: [Wall]) -> Bool {
-  walls.size > 0
-    and position.height <= walls[0].height
-    and (walls.any(wall => is_on(wall, position.spot))
-      or walls.count(wall => is_east_of(wall, position.spot)) % 2 == 1)
+// Says that a position is no higher than the roof and is on the outline, or is within it and in no
+// courtyard, unless it's on that courtyard's wall.
+pub spec fn is_inside(position: Position, block: Block) -> Bool {
+  spot = position.spot
+  block.outline.size > 0
+    and position.height <= block.outline[0].height
+    and (block.outline.any(wall => is_on(wall, spot))
+      or (surround(block.outline, spot) and every walls in block.courtyards {
+        if surround(walls, spot) { walls.any(wall => is_on(wall, spot)) }
+      }))
 }
 
-// A line due east from a spot that's inside goes through an odd number of walls.
-fn encloses(walls: [Wall], position: Position) -> Bool {
-  if position.height > walls[0].height { return false }
-  walls.any(wall => is_on(wall, position.spot))
-    or walls.count(wall => is_east_of(wall, position.spot)) % 2 == 1
+fn encloses(block: Block, position: Position) -> Bool {
+  spot = position.spot
+  if position.height > block.outline[0].height { return false }
+  if block.outline.any(wall => is_on(wall, spot)) { return true }
+  surround(block.outline, spot)
+    and block.courtyards.all(
+      walls => not surround(walls, spot) or walls.any(wall => is_on(wall, spot))
+    )
+}
+
+// A line due east from a spot that's inside a loop goes through an odd number of its walls.
+fn surround(walls: [Wall], spot: Spot) -> Bool {
+  walls.count(wall => is_east_of(wall, spot)) % 2 == 1
 }
 
 fn is_on(wall: Wall, spot: Spot) -> Bool {

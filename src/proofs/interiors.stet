@@ -5,12 +5,16 @@ spec fn is_around(bounds: Bounds, walls: [Wall]) -> Bool {
 }
 
 // A position that's outside a rectangle around a building is never inside the building.
-pub proof fn what_is_inside_is_among_the_walls(position: Position, walls: [Wall], bounds: Bounds) {
-  require are_closed(walls), is_around(bounds, walls), is_inside(position, walls)
+pub proof fn what_is_inside_is_among_the_walls(position: Position, block: Block, bounds: Bounds) {
+  require are_closed(block.outline), is_around(bounds, block.outline), is_inside(position, block)
 
   claim bounds.is_near(position.spot, 0)
 
-  if position.spot.x < bounds.west { crossings_pair_up(walls, position.spot) }
+  if position.spot.x < bounds.west {
+    crossings_pair_up(block.outline, position.spot)
+  } else if not bounds.is_near(position.spot, 0) {
+    prove every wall in block.outline { not is_east_of(wall, position.spot) }
+  }
 }
 
 proof fn crossings_pair_up(walls: [Wall], spot: Spot) {
