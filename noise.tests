@@ -161,9 +161,13 @@ test "a window in a courtyard is heard the same when the courtyard is listed twi
     == levels_at(listener(0, 40), [high_street()], [once])
 }
 
-test "a courtyard that's drawn past the outline doesn't put the pavement indoors" {
+test "a courtyard that's drawn past the outline is refused, and doesn't wall in the pavement" {
   house = Building { ..block((-30, 21), (30, 70), 6), courtyards: [rectangle((-5, 19), (5, 40))] }
-  expect levels_at(listener(0, 20), [high_street()], [house]).day == 626
+  expect levels_at(listener(0, 20), [high_street()], [house]) fails Problem {
+    part: :building,
+    index: 0,
+    ..,
+  }
 }
 
 test "any numbers at all give a scene or a problem, and never a panic" (

@@ -1,31 +1,84 @@
-// Tries which points are indoors against the slow model, with courtyards that lie anywhere.
+// Tries buildings whose courtyards lie anywhere, against the slow model. They're drawn on a grid,
+// so that sides often meet or run together, and then turned, so that rounding pulls those apart.
 
+import math { tau }
 import random
 import /noise { Scene }
-import /src/input { Building, Outline }
-import /src/plans { listener, rectangle }
-import ./model { Town }
+import /src/input { Building, Listener, Outline, Point, Problem }
+import /src/plans { point, rectangle }
+import ./model { Town, surrounds }
 
 // Corners are at even meters and listeners at odd ones, since the model knows no point on a wall.
-fn some_rectangle(edit rng: random.Rng) -> Outline {
-  rectangle((2 * rng.below(6), 2 * rng.below(6)), (2 * rng.below(6), 2 * rng.below(6)))
+fn some_courtyard(edit rng: random.Rng) -> Outline {
+  (x, y) = (2 * rng.below(6), 2 * rng.below(6))
+  rectangle((x, y), (x + 2 + 2 * rng.below(3), y + 2 + 2 * rng.below(3)))
 }
 
-test "a point is indoors just if it's in a building's outline and in none of its courtyards" (
+// It's shaped like a U.
+fn some_building(edit rng: random.Rng) -> Building {
+  corners = [(0, 0), (14, 0), (14, 14), (8, 14), (8, 10), (6, 10), (6, 14), (0, 14)]
+  var courtyards = List.filled_by(1 + rng.below(3), _ => some_courtyard(edit rng))
+  if rng.below(4) == 0 {
+    courtyards.push(Outline { corners: courtyards[0].corners.reversed() })
+  }
+
+  Building {
+    outline: Outline { corners: corners.map(((x, y)) => point(x, y)) },
+    courtyards,
+    height: 9.0,
+  }
+}
+
+fn turned(at: Point, angle: F64) -> Point {
+  Point {
+    x: 500_000.0 + at.x * angle.cos() - at.y * angle.sin(),
+    y: 5_800_000.0 + at.x * angle.sin() + at.y * angle.cos(),
+  }
+}
+
+fn turned_outline(outline: Outline, angle: F64) -> Outline {
+  Outline { corners: outline.corners.map(corner => turned(corner, angle)) }
+}
+
+fn scene_of(building: Building, angle: F64) -> Scene {
+  outline = turned_outline(building.outline, angle)
+  courtyards = building.courtyards.map(courtyard => turned_outline(courtyard, angle))
+  Scene.new([], [Building { outline, courtyards, height: building.height }], [], 500.0)
+}
+
+// The middles of the grid's squares.
+const squares: List<Point> = List.filled_by(100, at => point(at % 10 * 2 - 1, at / 10 * 2 - 1))
+
+// Says whether a courtyard's side parts two squares that are both outside the outline, or both in
+// another courtyard.
+fn parts_open_air(building: Building, a: Point, b: Point) -> Bool {
+  building.courtyards.any(yard => surrounds(yard, a) != surrounds(yard, b))
+    and (not (surrounds(building.outline, a) or surrounds(building.outline, b))
+      or building.courtyards.any(yard => surrounds(yard, a) and surrounds(yard, b)))
+}
+
+fn has_wall_in_open_air(building: Building) -> Bool {
+  squares.any(at => {
+    parts_open_air(building, at, Point { ..at, x: at.x + 2.0 })
+      or parts_open_air(building, at, Point { ..at, y: at.y + 2.0 })
+  })
+}
+
+test "a building with a wall in open air is refused, and any other has the model's indoors" (
   seed: u32,
 ) {
   var rng = random.new(seed)
-  buildings = List.filled_by(2, _ => Building {
-    outline: some_rectangle(edit rng),
-    courtyards: List.filled_by(rng.below(4), _ => some_rectangle(edit rng)),
-    height: F64(3 + rng.below(5)),
-  })
+  building = some_building(edit rng)
+  angle = each(0.0, tau) * rng.float()
+  if has_wall_in_open_air(building) {
+    expect scene_of(building, angle) fails Problem { part: :building, index: 0, .. }
+    return
+  }
 
-  town = Town { segments: [], buildings, barriers: [], reach: 500.0 }
-  scene = Scene.new([], buildings, [], town.reach)
-  for x in -1..=11 by 2 {
-    for y in -1..=11 by 2 {
-      expect scene.is_indoors(listener(x, y, 4)) == town.is_indoors(listener(x, y, 4))
-    }
+  scene = scene_of(building, angle)
+  town = Town { segments: [], buildings: [building], barriers: [], reach: 500.0 }
+  for at in squares {
+    expect scene.is_indoors(Listener { at: turned(at, angle), height: 4.0 })
+      == town.is_indoors(Listener { at, height: 4.0 })
   }
 }

@@ -65,7 +65,7 @@ pub fn Town.is_indoors(self, listener: Listener) -> Bool {
 }
 
 // Someone inside an outline makes a whole turn as they look at each corner in order.
-fn surrounds(outline: Outline, at: Point) -> Bool {
+pub fn surrounds(outline: Outline, at: Point) -> Bool {
   var turned = 0.0
   for index, a in outline.corners {
     b = outline.corners[(index + 1) % outline.corners.size]
