@@ -23,5 +23,6 @@ None.
 - A source's `power` is that of its part within reach, so a longer reach raises its power and its distance loss together.
 - A path that touches a wall's end is interrupted. One that grazes its top, runs along it, or starts or ends on it isn't.
 - Roofs don't shield. A road that runs through a building is shielded only by the walls.
+- A building is refused if a courtyard goes outside its outline or into another courtyard, by more than the few millimeters that are allowed for rounding. One that only touches, or is listed twice, is accepted.
 - A point in a courtyard or above a roof is outdoors. One that's on a wall or a roof is indoors.
 - A segment with no length makes no sound.

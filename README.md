@@ -72,7 +72,7 @@ In 10,000 random scenes, **every level and every listed source's level was withi
 
 These hold for every call that returns. `stet prove --list-claims` prints the claims themselves.
 
-- **Good input is accepted.** `new` accepts any data whose numbers are in range and whose shapes have enough points, and `listen` accepts any such points that are outdoors. They refuse all else, except a length that's within 0.6 mm of its range and rounds into it. A refusal names a record that's bad. The search for a building around a point misses none. That counting the walls to its east tells inside from outside is only tested.
+- **Good input is accepted.** `new` accepts any data whose numbers are in range, whose shapes have enough points and whose courtyards stay within their outlines and out of each other, and `listen` accepts any such points that are outdoors. They refuse all else, except a length that's within 0.6 mm of its range and rounds into it. A refusal names a record that's bad. The search for a building around a point misses none. That counting the walls to its east tells inside from outside is only tested, as is finding a courtyard that strays.
 - **Sources add up as energy.** Each level comes from the exact sum of the energies that the segments give one by one. The search for nearby segments misses none, and counts none twice.
 - **Adding a segment** anywhere in the list never lowers any level at any listener.
 - **A wall gets credit only where it interrupts the path.**

@@ -166,7 +166,7 @@ test "a courtyard that's drawn past the outline is refused, and doesn't wall in 
   expect levels_at(listener(0, 20), [high_street()], [house]) fails Problem {
     part: :building,
     index: 0,
-    ..,
+    fault: :bad_courtyard,
   }
 }
 

@@ -34,6 +34,22 @@ pub fn Wall.ends_from(self, spot: Spot) -> (Spot, Spot) {
   if side(@start, @end, spot) > 0 { (@start, @end) } else { (@end, @start) }
 }
 
+// A line due east from a spot that's inside a loop goes through an odd number of its walls.
+pub fn surround(walls: [Wall], spot: Spot) -> Bool {
+  walls.count(wall => is_east_of(wall, spot)) % 2 == 1
+}
+
+// A wall has its southern end and not its northern one, so that a corner isn't counted twice.
+pub fn is_east_of(wall: Wall, spot: Spot) -> Bool {
+  (south, north) = if wall.start.y < wall.end.y {
+    (wall.start, wall.end)
+  } else {
+    (wall.end, wall.start)
+  }
+
+  south.y <= spot.y < north.y and side(south, north, spot) > 0
+}
+
 // Says that the walls form loops, so that they go south over any line as often as they go north.
 pub spec fn are_closed(walls: [Wall]) -> Bool {
   walls.size > 0 and every y: Coordinate { walls.sum(wall => wall.northward_over(y)) == 0 }
@@ -67,6 +83,23 @@ pub spec fn Bounds.contains(self, inner: Bounds) -> Bool {
 pub fn Bounds.is_near(self, spot: Spot, distance: Height) -> Bool {
   @west - distance <= spot.x <= @east + distance
     and @south - distance <= spot.y <= @north + distance
+}
+
+pub fn Bounds.overlaps(self, other: Bounds) -> Bool {
+  @west <= other.east and other.west <= @east and @south <= other.north and other.south <= @north
+}
+
+pub fn bounds_of(walls: [Wall]) -> Bounds {
+  claim is_around(result, walls)
+
+  first = walls.first() else panic("a building has walls")
+  var bounds = Bounds.around(first.start, first.end)
+  for wall in walls { bounds = bounds.joined(Bounds.around(wall.start, wall.end)) }
+  bounds
+}
+
+pub spec fn is_around(bounds: Bounds, walls: [Wall]) -> Bool {
+  every wall in walls { bounds.contains(Bounds.around(wall.start, wall.end)) }
 }
 
 pub fn meters(millimeters: Int) -> F64 { F64(millimeters) / 1000.0 }

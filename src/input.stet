@@ -1,6 +1,7 @@
 // What the caller passes in, in meters and decibels, and the checks that turn it into exact shapes.
 // The types have no ranges, since a C caller that broke one would be aborted and not answered.
 
+import ./courtyards { has_stray_wall }
 import ./decibels { day_evening_night, ratio_of }
 import ./geometry { Block, Coordinate, Height, Position, Spot, Wall, are_closed, max_millimeters }
 import ./propagation { Emitter, max_power }
@@ -28,7 +29,8 @@ pub data Segment {
 // The corners of a closed shape, in either direction. The first needn't be repeated at the end.
 pub data Outline { corners: List<Point> }
 
-// A block with a flat roof that's `height` meters above the ground.
+// A block with a flat roof that's `height` meters above the ground. A courtyard may touch the
+// outline or another courtyard, but not cross it.
 pub data Building { outline: Outline, courtyards: List<Outline> = [], height: F64 }
 
 // A thin screen that runs through two or more points, and is `height` meters high.
@@ -52,6 +54,7 @@ pub table Fault    | words: Str {
   no_listeners     | "has no listening point"
   unknown_listener | "has a listening point with no reading"
   not_rising       | "isn't above the one before it"
+  bad_courtyard    | "has a courtyard that goes outside its outline or into another"
 }
 
 // Returns a sentence such as "building 7 has too few points".
@@ -112,6 +115,18 @@ pub fn Segment.emitter(self) -> Emitter fails Fault {
 pub fn Building.block(self) -> Block fails Fault {
   claim if @is_good(0.0) { succeeds }
   claim if succeeds { @is_good(rounding) and are_closed(result.outline) }
+  claim if succeeds {
+    every wall: Wall { result.walls().has(wall) == @has_wall(wall) }
+  }
+
+  block = @as_drawn()
+  if has_stray_wall(block) { fail :bad_courtyard }
+  block
+}
+
+fn Building.as_drawn(self) -> Block fails Fault {
+  claim if @is_in_range(0.0) { succeeds }
+  claim if succeeds { @is_in_range(rounding) and are_closed(result.outline) }
   claim if succeeds {
     every wall: Wall { result.walls().has(wall) == @has_wall(wall) }
   }
@@ -241,6 +256,10 @@ pub spec fn Segment.is_good(self, slack: F64) -> Bool {
 }
 
 pub spec fn Building.is_good(self, slack: F64) -> Bool {
+  @is_in_range(slack) and if @as_drawn() returns block { not has_stray_wall(block) }
+}
+
+spec fn Building.is_in_range(self, slack: F64) -> Bool {
   is_good_height(@height, slack)
     and @outline.is_good(slack)
     and every courtyard in @courtyards { courtyard.is_good(slack) }

@@ -47,6 +47,21 @@ test "a shape needs enough points" {
   expect Barrier { points: [point(0, 0)], height: 2.0 }.walls() fails :too_few_points
 }
 
+test "a courtyard may touch the outline, and may not be a centimeter over it" {
+  expect with_courtyard_to(0.0).block() succeeds
+  expect with_courtyard_to(-0.01).block() fails :bad_courtyard
+}
+
+fn with_courtyard_to(y: F64) -> Building {
+  yard = Outline { corners: [point(3, 6), Point { x: 4.0, y }, point(6, 6)] }
+  Building { ..block((0, 0), (9, 9), 5), courtyards: [yard] }
+}
+
+test "an outline and its courtyard can't be swapped" {
+  swapped = Building { ..block((3, 3), (6, 6), 5), courtyards: [rectangle((0, 0), (9, 9))] }
+  expect swapped.block() fails :bad_courtyard
+}
+
 test "a problem names the first bad record" {
   barriers = [barrier((0, 0), (1, 0), 2), barrier((0, 0), (1, 0), -2), barrier((0, 0), (1, 0), -3)]
   expect check_each(:barrier, barriers, screen => screen.walls()) fails Problem {

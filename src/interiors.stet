@@ -3,7 +3,9 @@
 part proofs/interiors
 
 import ./box_tree { BoxTree }
-import ./geometry { Block, Bounds, Position, Spot, Wall, are_closed, side }
+import ./geometry {
+  Block, Bounds, Position, Spot, Wall, are_closed, bounds_of, is_around, is_east_of, side, surround,
+}
 
 pub type Interiors { pub readonly blocks: List<Block>, tree: BoxTree }
   claim @tree.boxes.size == @blocks.size and every at, block in @blocks {
@@ -17,15 +19,6 @@ pub fn Interiors.new(take blocks: List<Block>) -> Interiors {
 
   tree = BoxTree.new(blocks.map(block => bounds_of(block.outline)))
   Interiors { blocks, tree }
-}
-
-fn bounds_of(walls: [Wall]) -> Bounds {
-  claim is_around(result, walls)
-
-  first = walls.first() else panic("a building has walls")
-  var bounds = Bounds.around(first.start, first.end)
-  for wall in walls { bounds = bounds.joined(Bounds.around(wall.start, wall.end)) }
-  bounds
 }
 
 // A position on a wall or a roof counts as inside.
@@ -64,22 +57,6 @@ fn encloses(block: Block, position: Position) -> Bool {
     )
 }
 
-// A line due east from a spot that's inside a loop goes through an odd number of its walls.
-fn surround(walls: [Wall], spot: Spot) -> Bool {
-  walls.count(wall => is_east_of(wall, spot)) % 2 == 1
-}
-
 fn is_on(wall: Wall, spot: Spot) -> Bool {
   side(wall.start, wall.end, spot) == 0 and Bounds.around(wall.start, wall.end).is_near(spot, 0)
-}
-
-// A wall has its southern end and not its northern one, so that a corner isn't counted twice.
-fn is_east_of(wall: Wall, spot: Spot) -> Bool {
-  (south, north) = if wall.start.y < wall.end.y {
-    (wall.start, wall.end)
-  } else {
-    (wall.end, wall.start)
-  }
-
-  south.y <= spot.y < north.y and side(south, north, spot) > 0
 }

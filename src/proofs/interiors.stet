@@ -1,9 +1,5 @@
 part of interiors
 
-spec fn is_around(bounds: Bounds, walls: [Wall]) -> Bool {
-  every wall in walls { bounds.contains(Bounds.around(wall.start, wall.end)) }
-}
-
 // A position that's outside a rectangle around a building is never inside the building.
 pub proof fn what_is_inside_is_among_the_walls(position: Position, block: Block, bounds: Bounds) {
   require are_closed(block.outline), is_around(bounds, block.outline), is_inside(position, block)

@@ -1,0 +1,61 @@
+// Finds a courtyard's side that stands in open air, where it would shield as if it were a wall.
+
+import ./geometry { Block, Bounds, Spot, Wall, bounds_of, meters_between, side, surround }
+
+// Shapes may touch. Rounding them, and then a point between two corners, can pull them this many
+// millimeters apart on each axis.
+const slack = 2
+
+// Says whether a courtyard goes outside the outline, or into another courtyard.
+pub fn has_stray_wall(block: Block) -> Bool {
+  boxes = block.courtyards.map(walls => bounds_of(walls))
+  for at, walls in block.courtyards {
+    if walls.any(wall => goes(wall, :outside, block.outline)) { return true }
+    for other, box in boxes {
+      if other == at or not box.overlaps(boxes[at]) { continue }
+      if walls.any(wall => goes(wall, :inside, block.courtyards[other])) { return true }
+    }
+  }
+
+  false
+}
+
+type Zone = inside | edge | outside
+
+// Says whether any part of a wall is in that zone of a loop.
+fn goes(wall: Wall, zone: Zone, ring: [Wall]) -> Bool {
+  if ring.any(other => straddles(wall, other) and straddles(other, wall)) { return true }
+
+  // Since it crosses no side, it can only change zones at a corner.
+  corners = ring.filter(other => touches(wall, other.start)).map(other => other.start)
+  stops =
+    [wall.start] + corners.sorted_by(corner => meters_between(wall.start, corner)) + [wall.end]
+  for at in 1..stops.size {
+    if zone_of(halfway(stops[at - 1], stops[at]), ring) == zone { return true }
+  }
+
+  false
+}
+
+fn halfway(a: Spot, b: Spot) -> Spot { Spot { x: (a.x + b.x) / 2, y: (a.y + b.y) / 2 } }
+
+fn zone_of(spot: Spot, ring: [Wall]) -> Zone {
+  if ring.any(wall => touches(wall, spot)) { return :edge }
+  if surround(ring, spot) { :inside } else { :outside }
+}
+
+fn touches(wall: Wall, spot: Spot) -> Bool {
+  Bounds.around(wall.start, wall.end).is_near(spot, slack) and clear_side(wall, spot) == 0
+}
+
+// Says whether a wall's ends are clearly on opposite sides of another's line.
+fn straddles(wall: Wall, other: Wall) -> Bool {
+  clear_side(other, wall.start) * clear_side(other, wall.end) < 0
+}
+
+// Is 1 to the left of a wall's line, -1 to the right, and 0 within the slack of it.
+fn clear_side(wall: Wall, spot: Spot) -> Int {
+  margin = slack * ((wall.end.x - wall.start.x).abs() + (wall.end.y - wall.start.y).abs())
+  offset = side(wall.start, wall.end, spot)
+  if offset > margin { 1 } else if offset < -margin { -1 } else { 0 }
+}
