@@ -15,6 +15,9 @@ dist/tests
 compile city
 dist/city 10
 
+compile growth
+dist/growth
+
 # These are the first of the scenes that slow/accuracy.sh measures.
 compile accuracy
 dist/accuracy 280
