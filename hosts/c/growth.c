@@ -58,4 +58,14 @@ static bool grows_in_step(Fence fence) {
   return slowdown <= MAX_SLOWDOWN;
 }
 
-int main(void) { return !grows_in_step((Fence){.height = 8, .cover = 1, .angle = 4}); }
+// A high fence takes off the full 20 dB, and a low one less. The angle decides which end is found first.
+int main(void) {
+  int failures = 0;
+  for (int height = 2; height <= 8; height += 6) {
+    for (int halves = 1; halves <= 2; halves++) {
+      for (int angle = 0; angle < 6; angle += 2) failures += !grows_in_step((Fence){height, halves / 2.0, angle});
+    }
+  }
+
+  return failures > 0;
+}
