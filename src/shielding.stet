@@ -17,6 +17,9 @@ const full_detour = 1_649_000
 // what it passes, which is 0.17 dB.
 const tolerance = 1.04
 
+// Up to this many shades, it's quick to search them all or to put one in anywhere.
+const few_shades = 256
+
 // How much farther sound goes over a wall than straight through it, in micrometers.
 pub type Detour = Int where 0 <= it <= full_detour
 
@@ -124,17 +127,18 @@ fn Obstacles.shades(self, fan: Fan, within: Stretch, reach: Height) -> List<Shad
     what_hides_is_sought(wall, fan, reach)
   }
 
-  // The walls that take off the full 20 dB go first, since they leave little to do for the rest.
-  var lower = List<(Wall, Stretch)>(), from = 0
+  // While the shades are few, the walls that take off the full 20 dB go first, since they leave
+  // little to do for the rest.
+  var waiting = List<(Wall, Stretch)>(), from = 0
   while @tree.next(from, bounds => fan.may_touch(bounds, reach)) is some(hit) {
     invariant divides(shades, within) and are_earned(shades, @walls, fan)
-    invariant every (wall, hidden) in lower {
+    invariant every (wall, hidden) in waiting {
       @walls.has(wall) and not hidden.is_empty() and hides(fan, wall, hidden)
     }
 
     invariant every item, wall in @walls {
       is_counted(wall, shades, fan, within, reach)
-        or is_waiting(wall, lower, fan, within)
+        or is_waiting(wall, waiting, fan, within)
         or (@tree.is_ahead(item, from) and is_sought(wall, fan, reach))
     }
 
@@ -144,18 +148,20 @@ fn Obstacles.shades(self, fan: Fan, within: Stretch, reach: Height) -> List<Shad
     if hidden.is_empty() or is_shaded(shades, hidden, full_detour) { continue }
 
     screen = Screen.new(fan, wall)
-    if screen.detour_at(hidden.middle()) < full_detour {
-      lower.push((wall, hidden))
+    if shades.size > few_shades or screen.detour_at(hidden.middle()) < full_detour {
+      waiting.push((wall, hidden))
     } else {
       cast_shadow(edit shades, screen, hidden)
       if is_shaded(shades, within, full_detour) { break }
     }
   }
 
-  for at, (wall, hidden) in lower {
+  // In this order, each new shade goes near the end of the list, and few have to move for it.
+  waiting.sort_by_int(((_, hidden)) => hidden.from)
+  for at, (wall, hidden) in waiting {
     invariant divides(shades, within) and are_earned(shades, @walls, fan)
     invariant every other in @walls {
-      is_counted(other, shades, fan, within, reach) or is_waiting(other, lower[at..], fan, within)
+      is_counted(other, shades, fan, within, reach) or is_waiting(other, waiting[at..], fan, within)
     }
 
     cast_shadow(edit shades, Screen.new(fan, wall), hidden)

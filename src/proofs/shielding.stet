@@ -27,9 +27,9 @@ spec fn loses_nothing(shades: [Shade], before: [Shade]) -> Bool {
   }
 }
 
-spec fn is_waiting(wall: Wall, lower: [(Wall, Stretch)], fan: Fan, within: Stretch) -> Bool {
-  any (waiting, hidden) in lower {
-    waiting == wall and every mark: Mark {
+spec fn is_waiting(wall: Wall, waiting: [(Wall, Stretch)], fan: Fan, within: Stretch) -> Bool {
+  any (other, hidden) in waiting {
+    other == wall and every mark: Mark {
       if within.has(mark) and fan.is_hidden(mark, wall) { hidden.has(mark) }
     }
   }
