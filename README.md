@@ -76,7 +76,7 @@ These hold for every call that returns. `stet prove --list-claims` prints the cl
 - **Sources add up as energy.** Each level comes from the exact sum of the energies that the segments give one by one. The search for nearby segments misses none, and counts none twice.
 - **Adding a segment** anywhere in the list never lowers any level at any listener.
 - **A wall gets credit only where it interrupts the path.**
-  - The walls are just the sides of your buildings, courtyards and barriers, each at its own height.
+  - The walls are just the sides of your buildings, courtyards and barriers, each at its own height. The paths run from your segments to your listening points. Every place and height is yours, to within 0.6 mm.
   - A segment's part within reach is divided into stretches, with no point left out or counted twice. Its energy is the sum of theirs, each less its own loss and no other. Finding the part that's within reach is only tested.
   - A point of road loses nothing to shielding unless its path really goes through a wall, between the source and the listener and below the top. Then the detour that counts is that wall's, on one of the paths that it hides. That this is no more than 0.17 dB too much for the point's own path is only tested.
   - A listed source that no wall hides any of has a `shielding_loss` of 0. If no wall interrupts any path to a listener, its levels are exactly what they'd be with no buildings or barriers.
@@ -86,7 +86,7 @@ These hold for every call that returns. `stet prove --list-claims` prints the cl
 
 ## What's only tested
 
-The model's formulas, the conversion of your meters and decibels, and the rounding of levels are tested against hand-worked cases and a slow, separate version (tests/model.tests). Whole readings have to be within 0.06 dB of it in courtyards, on roofs, at curbs and under viaducts (tests/districts.tests). These are only tested too:
+The model's formulas, the conversion of your decibels, and the rounding of levels are tested against hand-worked cases and a slow, separate version (tests/model.tests). Whole readings have to be within 0.06 dB of it in courtyards, on roofs, at curbs and under viaducts (tests/districts.tests). These are only tested too:
 
 - The accuracy, and that cutting a street differently moves no level by more than 0.5 dB (tests/views.tests).
 - That adding a barrier never raises a level, and that one which interrupts no path changes nothing where other walls do shield (tests/towns.tests).

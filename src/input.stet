@@ -93,7 +93,9 @@ pub fn check_each<T, U>(part: Part, items: [T], check: fn(T) -> U fails Fault) -
 
 pub fn checked_reach(meters: F64) -> Height fails Problem {
   claim if is_good_reach(meters, 0.0) { succeeds }
-  claim if succeeds { is_good_reach(meters, rounding) }
+  claim if succeeds {
+    is_good_reach(meters, rounding) and rounds_to(meters, result)
+  }
 
   millimeters(meters, at_least: 1) else fail Problem { part: :reach, index: 0, fault: :bad_reach }
 }
@@ -194,21 +196,25 @@ pub fn Listener.position(self) -> Position fails Fault {
 
 fn Point.spot(self) -> Spot fails Fault {
   claim if @is_good(0.0) { succeeds }
-  claim if succeeds { @is_good(rounding) }
+  claim if succeeds { @is_good(rounding) and @rounds_to(result) }
 
   Spot { x: checked_coordinate(@x), y: checked_coordinate(@y) }
 }
 
 fn checked_coordinate(meters: F64) -> Coordinate fails Fault {
   claim if is_good_coordinate(meters, 0.0) { succeeds }
-  claim if succeeds { is_good_coordinate(meters, rounding) }
+  claim if succeeds {
+    is_good_coordinate(meters, rounding) and rounds_to(meters, result)
+  }
 
   millimeters(meters, at_least: -max_millimeters) else fail :bad_point
 }
 
 fn checked_height(meters: F64) -> Height fails Fault {
   claim if is_good_height(meters, 0.0) { succeeds }
-  claim if succeeds { is_good_height(meters, rounding) }
+  claim if succeeds {
+    is_good_height(meters, rounding) and rounds_to(meters, result)
+  }
 
   millimeters(meters, at_least: 0) else fail :bad_height
 }
@@ -219,7 +225,29 @@ fn checked_power(level: F64) -> F64 fails Fault {
 }
 
 fn millimeters(meters: F64, at_least: Coordinate) -> Int? {
+  claim if result is some(whole) { rounds_to(meters, whole) }
+
   (meters * 1000.0).round().to_int(at_least, max_millimeters)
+}
+
+// The paths that are traced run from the caller's segment to the caller's listener.
+pub proof fn paths_are_where_the_caller_put_them(segment: Segment, listener: Listener) {
+  claim if segment.emitter() returns emitter and listener.position() returns position {
+    fan = emitter.fan_to(position)
+    segment.start.rounds_to(fan.start)
+      and segment.end.rounds_to(fan.end)
+      and rounds_to(segment.height, fan.height)
+      and listener.at.rounds_to(fan.listener.spot)
+      and rounds_to(listener.height, fan.listener.height)
+  }
+}
+
+spec fn Point.rounds_to(self, spot: Spot) -> Bool {
+  rounds_to(@x, spot.x) and rounds_to(@y, spot.y)
+}
+
+spec fn rounds_to(meters: F64, whole_millimeters: Int) -> Bool {
+  (meters * 1000.0 - F64(whole_millimeters)).abs() <= 0.6
 }
 
 pub spec fn Building.has_wall(self, wall: Wall) -> Bool {

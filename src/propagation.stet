@@ -181,6 +181,18 @@ fn share_of(ratio: F64) -> Share {
   i128(energy.ldexp(-dropped).round().to_int(0) else panic("the energy is finite")) << dropped
 }
 
+// The search by boxes never passes over a segment that has a point within reach.
+pub proof fn what_is_in_reach_is_found(
+  emitter: Emitter,
+  mark: Mark,
+  listener: Position,
+  reach: Height,
+) {
+  require emitter.fan_to(listener).is_near(mark, reach)
+
+  claim emitter.bounds().is_near(listener.spot, reach)
+}
+
 pub proof fn walls_that_hide_nothing_are_ignored(
   emitter: Emitter,
   listener: Position,

@@ -26,6 +26,7 @@ pub type Detour = Int where 0 <= it <= full_detour
 // Returns the fraction of the energy that arrives. `detour` is none for a clear path.
 pub fn fraction_passed(detour: Detour?) -> F64 {
   claim if detour is none { result == 1.0 } else { 0.00999 <= result <= 0.334 }
+  claim if detour == full_detour { result <= 0.01001 }
 
   micrometers = detour else return 1.0
   fresnel_number = 2.0 * F64(micrometers) / F64(wavelength)
