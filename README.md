@@ -89,7 +89,7 @@ These hold for every call that returns. `stet prove --list-claims` prints the cl
 The model's formulas, the conversion of your decibels, and the rounding of levels are tested against hand-worked cases and a slow, separate version (tests/model.tests). Whole readings have to be within 0.06 dB of it in courtyards, on roofs, at curbs and under viaducts (tests/districts.tests). These are only tested too:
 
 - The accuracy, and that cutting a street differently moves no level by more than 0.5 dB (tests/views.tests).
-- That adding a barrier never raises a level, and that one which interrupts no path changes nothing where other walls do shield (tests/towns.tests).
+- That adding a barrier doesn't raise a level, and that one which interrupts no path changes nothing where other walls do shield (tests/towns.tests). The first has an exception. A barrier that hides next to nothing can add up to a ten-millionth to the energy (src/propagation.tests), and so tip a level that's right on a rounding edge up by 0.1 dB.
 - The fault that a refusal gives, the calls from C (test/hosts.sh), and the absence of crashes.
 
 Some indexes and conversions are checked at run time. If one failed, or memory ran out, the process would abort, unless the call is inside `noise_TRY`.

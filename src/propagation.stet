@@ -19,7 +19,7 @@ const min_distance = 1.0
 const pieces_per_distance = 16.0
 
 // Where a piece is sampled, by Gauss's rule. It's so exact that cutting a stretch at the edge of a
-// shadow doesn't change its sum, as that could let a wall raise a level.
+// shadow changes its sum by only a few billionths, since by that much a wall can add energy.
 const sample_points = [0.5 - 0.5 / (3.0).sqrt(), 0.5 + 0.5 / (3.0).sqrt()]
 
 // A segment that has passed its checks. `power` has the energy of one meter for each Indicator, as

@@ -46,6 +46,18 @@ test "a barrier in front of half of a road leaves the other half alone" {
   expect level(street, position(0, 20, 0), [wall((-60, -5), (60, -5), 30)]) == 626
 }
 
+// A post's shadow cuts a stretch in two, and the two sums have another error than the one.
+test "a thin post on a barrier adds less than a ten-millionth to the energy" (x: i16, away: u8) {
+  (street, listener) = (road((-400, 0), (400, 0)), position(0, 6 + Int(away), 4))
+  barrier = wall((-500, 5), (500, 5), 3)
+  foot = Spot { x: 10 * Int(x), y: 5000 }
+  post = Wall { start: foot, end: Spot { ..foot, x: foot.x + 1 }, height: 3001 }
+
+  before = street.arrival(listener, kilometer, Obstacles.new([barrier])) else panic("none")
+  after = street.arrival(listener, kilometer, Obstacles.new([barrier, post])) else panic("none")
+  expect after.heard[0] - before.heard[0] < before.heard[0] / 10_000_000
+}
+
 test "only the part that's within reach counts" {
   arrival = road((-5000, 0), (5000, 0)).arrival(position(0, 600, 0), kilometer, Obstacles.new([]))
     else panic("none")
