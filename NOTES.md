@@ -1,7 +1,11 @@
 # Notes
 
 ## Open questions
-None.
+1. **Should a barrier be able to start above the ground?** Each stands on the ground, so a screen along a viaduct also takes up to 20 dB off a street beneath it, whose paths really pass under it. A base height would mend that, and would add a field for the C job to fill.
+2. **Should roofs shield?** They don't. From a window 12 m up and 5 m from a deck that's 6 m high, a road under the deck is as loud as in the open. For now, leave covered road out. The alternative is to treat a roof as a wall, or to silence road that's indoors.
+3. **Is it right to refuse a building whose courtyard strays?** One such building stops the whole call. Accepting it would put walls in open air, and make windows up to 20 dB too quiet. The alternative is to cut the courtyard to fit, which guesses at what was meant.
+4. **Should an outline that crosses or retraces itself be refused too?** It's accepted, all its sides shield, and ground that it goes around twice counts as outdoors.
+5. **Must adding a barrier never raise a level, even on a rounding edge?** README.md gives the exception. Ruling it out means summing each segment's paths in whole numbers.
 
 ## Rules that must always hold
 1. Sources add up as sound energy, in whatever order they're listed.
@@ -16,6 +20,7 @@ None.
 ## Other rules
 - Coordinates, heights and the reach are rounded to the millimeter, and are at most 100,000 km. A sound power is at most 130 dB a meter, which keeps the energy exact, and is -INFINITY for no traffic.
 - The accuracy and the rule about cuts are for the rounded coordinates. A cut point that rounds off a slanting street's line bends the street by under a millimeter.
+- They also leave out a source that has under a millimeter of road within reach, whose level may be several dB off or 0.
 - One bad record refuses the whole call.
 - A level of 0 stands for 0 dB or anything quieter, including no source within reach. Such a home is still counted, and such a source is never listed as leading.
 - A band is chosen by the level as it's reported, so 54.96 dB is 55.0. A level that's on an edge is in the band above it.

@@ -48,7 +48,7 @@ int main(void) {
 | `noise_count_homes` | Counts each home in the band of its loudest listening point, and says which point that is. It takes the readings, so counting by both Lden and night traces nothing twice. |
 | `noise_Problem_message` | Words a refusal, such as "building 7 has too few points". |
 
-Lengths go in as meters, and sound powers as dB(A) for each meter of road or track. **Levels, losses and band edges are whole tenths of a dB,** so 553 is 55.3 dB. Give all the segments of a street or a tram line the same `source`, and they're reported as one. Give each outside wall of a home at least one listening point, a little in front of it. Leave `capacity` 0 in your own lists, and free each result with its `noise_drop_` function. Call `new` on a thread that has 2 MB of stack or more. dist/c/noise.h describes every field.
+Lengths go in as meters, and sound powers as dB(A) for each meter of road or track. **Levels, losses and band edges are whole tenths of a dB,** so 553 is 55.3 dB. Give all the segments of a street or a tram line the same `source`, and they're reported as one. Give each outside wall of a home at least one listening point, a little in front of it. Leave `capacity` 0 in your own lists, and free each result with its `noise_drop_` function. Call `new` and `listen` on a thread that has 2 MB of stack or more. dist/c/noise.h describes every field.
 
 On four cores, a made-up city of 90,000 buildings, 80,000 segments and 360,000 listening points takes about 3 minutes and 220 MB, with a reach of 500 m (hosts/c/city.c).
 
@@ -58,7 +58,7 @@ It's for comparing streets and finding hot spots, and isn't a statutory method. 
 
 1. **Paths.** Every point of a segment that's within reach on the map has its own straight path to the listener. So road that's in view loses nothing to shielding, however narrow the gap, and a wall shields only the road that it hides.
 2. **Distance.** A path loses `10 log(2π d²) + 0.005 d` dB over `d` meters. A listener within 1 m of a segment's line counts as 1 m from it.
-3. **Shielding.** A barrier, or a building's wall, interrupts a path that goes through it below its top. The loss is `10 log(3 + 40 δ / 0.68)` dB and at most 20, where `δ` is how many meters longer the way over the top is. That's Maekawa's formula at 500 Hz. Of several walls, only the one with the largest `δ` counts. A path that no wall interrupts loses nothing, however close it comes.
+3. **Shielding.** A barrier, or a building's wall, stands on the ground, and interrupts a path that goes through it below its top. The loss is `10 log(3 + 40 δ / 0.68)` dB and at most 20, where `δ` is how many meters longer the way over the top is. That's Maekawa's formula at 500 Hz. Of several walls, only the one with the largest `δ` counts. A path that no wall interrupts loses nothing, however close it comes.
 4. **Sum.** The paths of all the sources are added as energy, and rounded to 0.1 dB.
 5. **Lden** is the mean energy of 12 hours of day, 4 of evening plus 5 dB, and 8 of night plus 10 dB.
 
@@ -92,4 +92,4 @@ The model's formulas, the conversion of your decibels, and the rounding of level
 - That adding a barrier doesn't raise a level, and that one which interrupts no path changes nothing where other walls do shield (tests/towns.tests). The first has an exception. A barrier that hides next to nothing can add up to a ten-millionth to the energy (src/propagation.tests), and so tip a level that's right on a rounding edge up by 0.1 dB.
 - The fault that a refusal gives, the calls from C (test/hosts.sh), and the absence of crashes.
 
-Some indexes and conversions are checked at run time. If one failed, or memory ran out, the process would abort, unless the call is inside `noise_TRY`.
+Some indexes and conversions are checked at run time. If one failed, or memory or stack ran out, or you passed an indicator that isn't one of the four, the process would abort, unless the call is inside `noise_TRY`.

@@ -33,7 +33,8 @@ pub data Outline { corners: List<Point> }
 // outline or another courtyard, but not cross it.
 pub data Building { outline: Outline, courtyards: List<Outline> = [], height: F64 }
 
-// A thin screen that runs through two or more points, and is `height` meters high.
+// A thin screen that runs through two or more points, and is `height` meters high. It stands on
+// the ground, so one that's drawn along a bridge also shields a street that runs beneath.
 pub data Barrier { points: List<Point>, height: F64 }
 
 // A listening point, `height` meters above the ground. Put it a little in front of its wall.
