@@ -1,11 +1,7 @@
 # Notes
 
 ## Open questions
-1. **Should a barrier be able to start above the ground?** Each stands on the ground, so a screen along a viaduct also takes up to 20 dB off a street beneath it, whose paths really pass under it. A base height would mend that, and would add a field for the C job to fill.
-2. **Should roofs shield?** They don't. From a window 12 m up and 5 m from a deck that's 6 m high, a road under the deck is as loud as in the open. For now, leave covered road out. The alternative is to treat a roof as a wall, or to silence road that's indoors.
-3. **Is it right to refuse a building whose courtyard strays?** One such building stops the whole call. Accepting it would put walls in open air, and make windows up to 20 dB too quiet. The alternative is to cut the courtyard to fit, which guesses at what was meant.
-4. **Should an outline that crosses or retraces itself be refused too?** It's accepted, all its sides shield, and ground that it goes around twice counts as outdoors.
-5. **Must adding a barrier never raise a level, even on a rounding edge?** README.md gives the exception. Ruling it out means summing each segment's paths in whole numbers.
+None.
 
 ## Rules that must always hold
 1. Sources add up as sound energy, in whatever order they're listed.
@@ -16,6 +12,9 @@
 6. Good data is accepted. Bad data is refused with the record at fault. It never crashes the mapping job or turns into a level.
 7. Every level, and each listed source's, is within 0.5 dB of what README.md's formulas give when every point of the road has its own straight path.
 8. How a street is cut into segments moves no level by more than 0.5 dB.
+9. Relief that's promised is real. Each count and level in an action plan is what lowering those sources in the data, building the scene again and counting would give, except where a level is within 0.001 dB of rounding the other way.
+10. Each home that's over the limit is blamed on exactly one source, and is either brought under by exactly one step or still over.
+11. A plan never spends more than its budget.
 
 ## Other rules
 - Coordinates, heights and the reach are rounded to the millimeter, and are at most 100,000 km. A sound power is at most 130 dB a meter, which keeps the energy exact, and is -INFINITY for no traffic.
@@ -27,7 +26,12 @@
 - Sources or walls tie if their levels are the same as reported, to 0.1 dB. Of two such sources, the lower number leads. Of two such walls, the first that's listed is the loudest.
 - A source's `power` is that of its part within reach, so a longer reach raises its power and its distance loss together.
 - A path that touches a wall's end is interrupted. One that grazes its top, runs along it, or starts or ends on it isn't.
-- Roofs don't shield. A road that runs through a building is shielded only by the walls.
+- A road that runs through a building is shielded only by the walls.
+- An outline that crosses or retraces itself is accepted. All its sides shield, and ground that it goes around twice is outdoors.
 - A building is refused if a courtyard goes outside its outline or into another courtyard, by more than the few millimeters that are allowed for rounding. One that only touches, or is listed twice, is accepted.
 - A point in a courtyard or above a roof is outdoors. One that's on a wall or a roof is indoors.
 - A segment with no length makes no sound.
+- If no source at a home's loudest wall is loud enough to be listed, the home is blamed on the lowest number whose sound arrives. A source's sound doesn't arrive if it's out of reach, has no traffic by that indicator, or gives under about -103 dB from each segment, which counts as no energy.
+- A group of 0 homes gets its loudest point and level, but blames no source and earns no step.
+- A measure may name a source twice, or one that no listening point hears.
+- `plan` checks all its input before it traces anything: the points, the homes, the limit, the measures and then the budget. It refuses a bad point that no home has, and a bad measure that the budget doesn't cover.

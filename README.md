@@ -62,6 +62,11 @@ It's for comparing streets and finding hot spots, and isn't a statutory method. 
 4. **Sum.** The paths of all the sources are added as energy, and rounded to 0.1 dB.
 5. **Lden** is the mean energy of 12 hours of day, 4 of evening plus 5 dB, and 8 of night plus 10 dB.
 
+Two kinds of data need care:
+
+- **Screens on viaducts.** Every barrier stands on the ground. So a screen along a viaduct also takes up to 20 dB off a street beneath it, whose sound really passes under it, and homes there come out too quiet.
+- **Covered roads.** Roofs don't shield. So from a window above, a road in a tunnel or under a deck can be as loud as in the open. Leave covered road out.
+
 ### Accuracy
 
 The edges of each wall's shadow are solved for exactly. Inside a shadow, one path's loss stands for its neighbors' only while they differ from it by at most 0.17 dB.
