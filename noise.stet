@@ -1,18 +1,21 @@
 // Estimates the noise that reaches building fronts from roads and tram lines. Build a Scene,
-// listen at points in it, and count homes from the readings. README.md states the model.
+// listen at points in it, and count homes from the readings, or plan which streets to quiet.
+// README.md states the model.
 
 part src/proofs/noise
 
 import parallel
+import ./src/action_plan { ActionPlan }
 import ./src/box_tree { BoxTree }
-import ./src/census
-import ./src/decibels { Indicator, level_of }
+import ./src/census { Homes }
+import ./src/decibels { Indicator, Level, level_of, max_tenths }
 import ./src/geometry { Block, Height, Position, Wall }
 import ./src/input { Barrier, Building, Listener, Problem, Segment, check_each }
 import ./src/interiors { Interiors, is_inside }
 import ./src/propagation { Arrival, Emitter }
-import ./src/readings { Reading, total }
+import ./src/readings { Reading, mix_of, total }
 import ./src/shielding { Obstacles }
+import ./src/survey { Survey }
 
 // What `count_homes` returns. Importing its module puts that function in the header.
 pub type Census = census.Census
@@ -49,7 +52,7 @@ export fn Scene.new(
       :building => buildings.get(problem.index) is some(building) and not building.is_good(0.0)
       :barrier => barriers.get(problem.index) is some(barrier) and not barrier.is_good(0.0)
       :reach => not input.is_good_reach(reach, 0.0)
-      :listener | :homes | :edge => false
+      :listener | :homes | :edge | :limit => false
     }
   }
 
@@ -157,12 +160,33 @@ export fn Scene.listen(
     every at, listener in listeners { @credits_only_what_hides(result[at], listener.position()) }
   }
 
+  parallel.map(@outdoor_positions(listeners), position => @reading_at(position, ranked_by, leaders))
+}
+
+// Says which sources put homes at or above `limit`, which is in tenths of a dB. It traces each
+// listener once, and uses every core.
+export fn Scene.plan(
+  self,
+  listeners: [Listener],
+  homes: [Homes],
+  indicator: Indicator,
+  limit: Level,
+) -> ActionPlan fails Problem {
+  positions = @outdoor_positions(listeners)
+  _ = check_each(:homes, homes, group => group.check(listeners.size))
+  if not 1 <= limit <= max_tenths { fail Problem { part: :limit, index: 0, fault: :bad_limit } }
+
+  mixes = parallel.map(positions, position => mix_of(@arrivals(position), indicator))
+  ActionPlan.of(Survey { mixes, homes, limit })
+}
+
+fn Scene.outdoor_positions(self, listeners: [Listener]) -> List<Position> fails Problem {
   positions = check_each(:listener, listeners, listener => listener.position())
   if positions.find_where(position => @interiors.has(position)) is some(index) {
     fail Problem { part: :listener, index, fault: :indoors }
   }
 
-  parallel.map(positions, position => @reading_at(position, ranked_by, leaders))
+  positions
 }
 
 // Says whether a point is inside a building or on its outline, as one at a party wall is.

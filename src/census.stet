@@ -5,11 +5,15 @@ import ./input { Fault, Problem }
 import ./readings { Reading }
 
 // `count` homes that have the same outside walls, such as one flat, or all the flats of a building.
-// `listeners` has the positions, among the readings, of the listening points on those walls.
+// `listeners` has the positions, among the listeners or their readings, of the points on those
+// walls.
 pub data Homes { count: u32, listeners: List<Int> }
 
 // The loudest wall of some homes: its listener, its level, and the band that it puts them in.
 pub data Exposure { listener: Int, level: Level, band: Int }
+
+// The loudest listening point of some homes, and its level.
+pub data Loudest { listener: Int, level: Level }
 
 pub data Census {
   // One more count than there are edges. Band 0 is below the first edge, and band n starts at edge
@@ -66,12 +70,20 @@ export fn count_homes(
 
 fn Homes.exposure(self, readings: [Reading], indicator: Indicator, edges: [Level]) -> Exposure
     fails Fault {
-  if not @listeners.all(listener => 0 <= listener < readings.size) { fail :unknown_listener }
-  listener =
-    @listeners.max_by(each_one => readings[each_one].levels.at(indicator)) else fail :no_listeners
-
-  level = readings[listener].levels.at(indicator)
+  @check(readings.size)
+  Loudest { listener, level } = @loudest(each_one => readings[each_one].levels.at(indicator))
   Exposure { listener, level, band: edges.partition_point(edge => edge <= level) }
+}
+
+pub fn Homes.check(self, listener_count: Size) fails Fault {
+  if not @listeners.all(listener => 0 <= listener < listener_count) { fail :unknown_listener }
+  if @listeners.is_empty() { fail :no_listeners }
+}
+
+// Of two listening points at the same level, it returns the first that's listed.
+pub fn Homes.loudest(self, level_at: fn(Int) -> Level) -> Loudest {
+  listener = @listeners.max_by(each_one => level_at(each_one)) else panic("the homes were checked")
+  Loudest { listener, level: level_at(listener) }
 }
 
 spec fn is_rising(edges: [Level]) -> Bool {

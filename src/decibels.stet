@@ -4,6 +4,9 @@
 // A sound level in tenths of a dB(A), so 553 is 55.3 dB. 0 stands for 0 dB or anything quieter.
 pub type Level = Int
 
+// The highest limit that a plan can have, in tenths of a dB.
+pub const max_tenths = 1300
+
 // Energy is counted in units of which this many make 0 dB. They're so small that a faint street
 // keeps its level when each of its segments' shares is rounded, even if they're a millimeter long.
 pub const energy_at_0_db = 10_000_000_000

@@ -129,6 +129,17 @@ fn energy_heard(arrivals: [Arrival], indicator: Indicator) -> i128 {
   arrivals.sum(arrival => arrival.heard[Int(indicator)])
 }
 
+// The energy that one source brings to a listener. A list of all that a listener gets is its *mix*.
+pub data Sound { source: Int, energy: i128 }
+
+// Returns the sources whose sound arrives, in the order in which they lead. Those that are too
+// quiet to be listed in a reading tie at 0, so they go by number.
+pub fn mix_of(arrivals: [Arrival], indicator: Indicator) -> List<Sound> {
+  ranked_sources(arrivals, indicator)
+    .filter(one => one.heard > 0)
+    .map(one => Sound { source: one.source, energy: one.heard })
+}
+
 // The arrivals from all the segments of one source, for one indicator. `level` is that of `heard`.
 data SourceTotal {
   source: Int,
