@@ -4,8 +4,11 @@
 // A sound level in tenths of a dB(A), so 553 is 55.3 dB. 0 stands for 0 dB or anything quieter.
 pub type Level = Int
 
-// The highest limit that a plan can have, in tenths of a dB.
+// The highest limit and the largest cut that a plan can have, in tenths of a dB.
 pub const max_tenths = 1300
+
+// How much a source is lowered by, in tenths of a dB.
+pub type Cut = Int where 0 <= it <= max_tenths
 
 // Energy is counted in units of which this many make 0 dB. They're so small that a faint street
 // keeps its level when each of its segments' shares is rounded, even if they're a millimeter long.
@@ -52,6 +55,19 @@ fn threshold_above(level: Level) -> i128 {
   scale.mul_div(in_decade.round().to_int() else panic("under 10^17"), digits, :ceiling)
     else panic("the last decade fits an i128")
 }
+
+// Returns what's left of an energy after a cut.
+pub fn lowered(energy: i128, cut: Cut) -> i128 {
+  energy.mul_div(parts_left[cut], all_parts, :floor) else panic("a cut adds no energy")
+}
+
+// Item n is how many of `all_parts` a cut of n tenths leaves. The parts are so small that even the
+// largest cut is right to 0.00001 dB.
+const parts_left: List<Int> = List.filled_by(max_tenths + 1, cut => {
+  (ratio_of(-F64(cut) / 10.0) * F64(all_parts)).round().to_int() else panic("at most all_parts")
+})
+
+const all_parts = 1 << 62
 
 // What a level is taken over. `lden` is the whole day, with the evening and the night weighted up.
 pub type Indicator = day | evening | night | lden

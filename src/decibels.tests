@@ -29,3 +29,12 @@ test lden {
   -F64.infinity(), 60.0, -F64.infinity() => "57.2"
   -F64.infinity(), -F64.infinity(), 60.0 => "65.2"
 }
+
+test "every cut takes off its own decibels, to within 0.00001 dB" {
+  energy: i128 = each(10_000_000_000 << 44, i128.max_value())
+  expect lowered(energy, 0) == energy
+  for cut in 1..=max_tenths {
+    taken_off = 10.0 * (F64(energy) / F64(lowered(energy, cut))).log10()
+    expect (taken_off - F64(cut) / 10.0).abs() <= 0.00001
+  }
+}

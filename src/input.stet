@@ -43,7 +43,7 @@ pub data Listener { at: Point, height: F64 }
 // Why a call was refused. `index` counts from 0 in the list that `part` names.
 pub data Problem { part: Part, index: Int, fault: Fault }
 
-pub type Part = segment | building | barrier | listener | reach | homes | edge | limit
+pub type Part = segment | building | barrier | listener | reach | homes | edge | limit | measure
 
 pub table Fault    | words: Str {
   bad_point        | "has a coordinate that isn't a number from -1e8 to 1e8 meters"
@@ -57,6 +57,10 @@ pub table Fault    | words: Str {
   not_rising       | "isn't above the one before it"
   bad_courtyard    | "has a courtyard that goes outside its outline or into another"
   bad_limit        | "isn't from 1 to 1300 tenths of a dB"
+  no_sources       | "has no source"
+  unknown_source   | "names a source that no segment has"
+  bad_cut          | "has a cut that isn't from 1 to 1300 tenths of a dB"
+  bad_cost         | "has a cost that isn't from 1 to 1e12"
 }
 
 // Returns a sentence such as "building 7 has too few points".
@@ -64,7 +68,7 @@ export fn Problem.message(self) -> Text {
   subject = match @part {
     :reach | :limit => "the {@part.name}"
     :homes => "group of homes {@index}"
-    :segment | :building | :barrier | :listener | :edge => "{@part.name} {@index}"
+    :segment | :building | :barrier | :listener | :edge | :measure => "{@part.name} {@index}"
   }
 
   "{subject} {@fault.words}"

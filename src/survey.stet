@@ -1,7 +1,9 @@
 // Works out which homes are over a limit from what was traced once, without tracing again.
 
+import parallel
 import ./census { Homes, Loudest }
 import ./decibels { Level, level_of }
+import ./measures { Catalog, Cuts }
 import ./readings { Sound }
 
 // `mixes` has what each listening point hears.
@@ -10,8 +12,8 @@ pub data Survey { mixes: [List<Sound>], homes: [Homes], limit: Level }
 // A source, and how many of the homes that are over the limit are blamed on it.
 pub data Blame { source: Int, homes: Int }
 
-pub fn Survey.loudest(self, group: Homes) -> Loudest {
-  group.loudest(listener => level_of(@mixes[listener].sum(sound => sound.energy)))
+pub fn Survey.loudest(self, group: Homes, cuts: Cuts) -> Loudest {
+  group.loudest(listener => level_of(cuts.energy_left(@mixes[listener])))
 }
 
 // Returns the sources that are blamed for any homes, most first and then by lower number.
@@ -30,8 +32,40 @@ pub fn Survey.blame(self) -> List<Blame> {
 
 // Returns the source that leads at the homes' loudest wall, or none if they aren't over.
 fn Survey.culprit(self, group: Homes) -> Int? {
-  loudest = @loudest(group)
+  loudest = @loudest(group, Cuts.new())
   if loudest.level < @limit { return none }
   leader = @mixes[loudest.listener].first() else panic("silence is under every limit")
   leader.source
+}
+
+// Returns how many homes each measure would bring under, on top of the cuts.
+pub fn Survey.gains(self, catalog: Catalog, cuts: Cuts) -> List<Int> {
+  cures = parallel.map(@homes, group => @cures(group, catalog, cuts))
+  var gains = List.filled(catalog.remedies.size, 0)
+  for at, group in @homes {
+    for measure in cures[at] { gains[measure] += group.count }
+  }
+
+  gains
+}
+
+// Returns the measures that would bring all the homes' walls under, if any wall is still over.
+fn Survey.cures(self, group: Homes, catalog: Catalog, cuts: Cuts) -> Set<Size> {
+  var cures = Set<Size>(), is_over = false
+  for listener in group.listeners {
+    energy = cuts.energy_left(@mixes[listener])
+    if level_of(energy) < @limit { continue }
+
+    var kept = Set<Size>()
+    for measure, saving in catalog.savings(@mixes[listener], cuts) {
+      if (not is_over or cures.has(measure)) and level_of(energy - saving) < @limit {
+        kept.add(measure)
+      }
+    }
+
+    (cures, is_over) = (kept, true)
+    if cures.is_empty() { break }
+  }
+
+  cures
 }

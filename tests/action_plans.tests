@@ -5,6 +5,7 @@ import /src/action_plan { ActionPlan }
 import /src/census { Homes }
 import /src/decibels { Indicator }
 import /src/input { Building, Listener, Problem, Segment }
+import /src/measures { Measure }
 import /src/plans { block, listener, road }
 
 data Job {
@@ -14,10 +15,11 @@ data Job {
   homes: List<Homes>,
   indicator: Indicator = :night,
   limit: Int = 500,
+  measures: List<Measure> = [],
 }
 
 fn Job.plan(self) -> ActionPlan {
-  Scene.new(@streets, @buildings, [], 500.0).plan(@points, @homes, @indicator, @limit)
+  Scene.new(@streets, @buildings, [], 500.0).plan(@points, @homes, @indicator, @limit, @measures)
 }
 
 fn Job.refusal(self) -> Text {
@@ -32,6 +34,8 @@ fn street(source: Int, y: Int, night: F64 = 70.0, x: Int = 0) -> Segment {
 fn window(y: Int, x: Int = 0) -> Listener { listener(x, y, 4) }
 
 fn homes_at(count: u32, listeners: [Int]) -> Homes { Homes { count, listeners } }
+
+fn measure(sources: [Int], cut: Int, cost: Int) -> Measure { Measure { sources, cut, cost } }
 
 fn blame_in(plan: ActionPlan) -> List<(Int, Int)> { plan.blame.map(one => (one.source, one.homes)) }
 
@@ -99,6 +103,43 @@ test "if no street is loud enough to be listed, the lowest number that arrives i
   expect blame_in(job.plan()) == [(3, 10)]
 }
 
+test "a measure that ends on the limit, as reported, is worth nothing" {
+  (indicator, limit) = each((Indicator.night, 500), (Indicator.lden, 600))
+  job = Job {
+    ..one_street(),
+    indicator,
+    limit,
+    measures: [measure([1], 13, 1), measure([1], 14, 5)],
+  }
+
+  plan = job.plan()
+  expect plan.homes_over == 10 and blame_in(plan) == [(1, 10)] and plan.worths == [0, 10]
+}
+
+test "a home is only brought under when its other wall is too" {
+  job = Job { ..terrace(), measures: [measure([1], 60, 1), measure([2], 60, 1)] }
+  expect job.plan().worths == [4, 0]
+}
+
+test "streets that help only together have to be in one measure" {
+  apart = Job { ..between_two_streets(), measures: [measure([1], 60, 1), measure([2], 60, 1)] }
+  expect apart.plan().worths == [0, 0]
+
+  together = Job { ..apart, measures: apart.measures + [measure([2, 1], 60, 2)] }.plan()
+  expect together.worths == [0, 0, 8]
+}
+
+test "cuts to one street don't add up" {
+  plan = Job {
+    streets: [street(1, 0)],
+    points: [window(25), window(15)],
+    homes: [homes_at(10, [0]), homes_at(2, [1])],
+    measures: [measure([1], 30, 1), measure([1, 1], 30, 1), measure([1], 50, 4)],
+  }.plan()
+
+  expect plan.worths == [10, 10, 12]
+}
+
 test "points and homes are refused as they are for a census" {
   expect Job { ..terrace(), points: [window(25), window(37), window(30)] }.refusal()
     == "listener 2 is inside a building, or on its outline"
@@ -114,4 +155,20 @@ test "a limit is from 1 to 1300 tenths" {
   expect Job { ..one_street(), limit: each(1, 1300) }.refusal() == "accepted"
   expect Job { ..one_street(), limit: each(Int.min_value(), 0, 1301) }.refusal()
     == "the limit isn't from 1 to 1300 tenths of a dB"
+}
+
+fn refusal_of_second(second: Measure) -> Text {
+  Job { ..one_street(), measures: [measure([1], 13, 1), second] }.refusal()
+}
+
+test refusal_of_second {
+  measure([1], 1, 1)                    => "accepted"
+  measure([1], 1300, 1_000_000_000_000) => "accepted"
+  measure([9], 14, 5)                   => "measure 1 names a source that no segment has"
+  measure([1, 9], 14, 5)                => "measure 1 names a source that no segment has"
+  measure([], 14, 5)                    => "measure 1 has no source"
+  measure([1], 0, 5)                    => "measure 1 has a cut that isn't from 1 to 1300 tenths of a dB"
+  measure([1], 1301, 5)                 => "measure 1 has a cut that isn't from 1 to 1300 tenths of a dB"
+  measure([1], 14, 0)                   => "measure 1 has a cost that isn't from 1 to 1e12"
+  measure([1], 14, 1_000_000_000_001)   => "measure 1 has a cost that isn't from 1 to 1e12"
 }

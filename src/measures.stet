@@ -1,0 +1,69 @@
+// Measures that quiet sources, and what they take off the energy at a listening point.
+
+import ./decibels { Cut, lowered, max_tenths }
+import ./input { Fault }
+import ./readings { Sound }
+import ./source_index { SourceIndex }
+
+// The most that a measure can cost.
+pub const max_money = 1_000_000_000_000
+
+// Something that can be done about noise, such as laying quiet asphalt.
+pub data Measure {
+  // One or more of the numbers that your segments have as their `source`.
+  sources: List<Int>,
+
+  // What it takes off their sound power in every period, from 1 to 1300 tenths of a dB.
+  cut: Int,
+
+  // From 1 to 10^12, in a unit of your own.
+  cost: Int,
+}
+
+// A measure that has passed its checks.
+pub data Remedy { sources: List<Int>, cut: Cut, cost: Int where 1 <= it <= max_money }
+
+pub fn Measure.remedy(self, known_sources: Set<Int>) -> Remedy fails Fault {
+  if @sources.is_empty() { fail :no_sources }
+  if not @sources.all(source => known_sources.has(source)) { fail :unknown_source }
+  if not 1 <= @cut <= max_tenths { fail :bad_cut }
+  if not 1 <= @cost <= max_money { fail :bad_cost }
+  Remedy { sources: @sources, cut: @cut, cost: @cost }
+}
+
+// How far each source is lowered by the measures that have been taken.
+pub type Cuts { by_source: Map<Int, Cut> }
+
+pub fn Cuts.new() -> Cuts { Cuts { by_source: Map() } }
+
+fn Cuts.on(self, source: Int) -> Cut { @by_source.get(source) else 0 }
+
+pub fn Cuts.energy_left(self, mix: [Sound]) -> i128 {
+  mix.sum(sound => lowered(sound.energy, @on(sound.source)))
+}
+
+// The measures that a plan can choose from.
+pub type Catalog { pub readonly remedies: List<Remedy>, by_source: SourceIndex }
+
+pub fn Catalog.new(take remedies: List<Remedy>) -> Catalog {
+  by_source = SourceIndex.of(remedies, remedy => remedy.sources)
+  Catalog { remedies, by_source }
+}
+
+// Returns the energy that each measure would take off a mix, on top of the cuts. One that's left
+// out would take nothing off.
+pub fn Catalog.savings(self, mix: [Sound], cuts: Cuts) -> Map<Size, i128> {
+  var savings = Map<Size, i128>()
+  for sound in mix {
+    measures = @by_source.at(sound.source) else continue
+    cut = cuts.on(sound.source)
+    left = lowered(sound.energy, cut)
+    for measure in measures {
+      if @remedies[measure].cut > cut {
+        savings.get_or_insert(measure, 0) += left - lowered(sound.energy, @remedies[measure].cut)
+      }
+    }
+  }
+
+  savings
+}
