@@ -12,7 +12,7 @@ import ./src/decibels { Indicator, Level, level_of, max_tenths }
 import ./src/geometry { Block, Height, Position, Wall }
 import ./src/input { Barrier, Building, Listener, Problem, Segment, check_each }
 import ./src/interiors { Interiors, is_inside }
-import ./src/measures { Catalog, Measure }
+import ./src/measures { Catalog, Measure, max_money }
 import ./src/propagation { Arrival, Emitter }
 import ./src/readings { Reading, mix_of, total }
 import ./src/shielding { Obstacles }
@@ -53,7 +53,7 @@ export fn Scene.new(
       :building => buildings.get(problem.index) is some(building) and not building.is_good(0.0)
       :barrier => barriers.get(problem.index) is some(barrier) and not barrier.is_good(0.0)
       :reach => not input.is_good_reach(reach, 0.0)
-      :listener | :homes | :edge | :limit | :measure => false
+      :listener | :homes | :edge | :limit | :measure | :budget => false
     }
   }
 
@@ -164,8 +164,9 @@ export fn Scene.listen(
   parallel.map(@outdoor_positions(listeners), position => @reading_at(position, ranked_by, leaders))
 }
 
-// Says which sources put homes at or above `limit`, which is in tenths of a dB, and what each
-// measure is worth. It traces each listener once, and uses every core.
+// Says which sources put homes at or above `limit`, which is in tenths of a dB, what each
+// measure is worth, and what to spend `budget` on. The plan needn't be the best possible. It traces
+// each listener once, and uses every core.
 export fn Scene.plan(
   self,
   listeners: [Listener],
@@ -173,15 +174,17 @@ export fn Scene.plan(
   indicator: Indicator,
   limit: Level,
   measures: [Measure],
+  budget: Int,
 ) -> ActionPlan fails Problem {
   positions = @outdoor_positions(listeners)
   _ = check_each(:homes, homes, group => group.check(listeners.size))
   if not 1 <= limit <= max_tenths { fail Problem { part: :limit, index: 0, fault: :bad_limit } }
   sources = Set.of(@emitters.map(emitter => emitter.source))
   remedies = check_each(:measure, measures, measure => measure.remedy(sources))
+  if not 0 <= budget <= max_money { fail Problem { part: :budget, index: 0, fault: :bad_budget } }
 
   mixes = parallel.map(positions, position => mix_of(@arrivals(position), indicator))
-  ActionPlan.of(Survey { mixes, homes, limit }, Catalog.new(remedies))
+  ActionPlan.of(Survey { mixes, homes, limit }, Catalog.new(remedies), budget)
 }
 
 fn Scene.outdoor_positions(self, listeners: [Listener]) -> List<Position> fails Problem {

@@ -1,6 +1,7 @@
 // Says which streets to quiet first.
 
-import ./measures { Catalog, Cuts }
+import ./census { Loudest }
+import ./measures { Catalog, Cuts, Remedy }
 import ./survey { Blame, Survey }
 
 pub data ActionPlan {
@@ -12,13 +13,59 @@ pub data ActionPlan {
 
   // For each measure, in their order, the homes that it alone would bring under.
   worths: List<Int>,
+
+  // The measures to take, in order.
+  steps: List<Step>,
+
+  // What the steps cost together, and the homes that are over after them.
+  spent: Int,
+  homes_still_over: Int,
+
+  // For each group of homes, in their order, its loudest listening point after the steps.
+  loudest_after: List<Loudest>,
 }
 
-pub fn ActionPlan.of(survey: Survey, catalog: Catalog) -> ActionPlan {
+// A measure's position in your list, and the homes that it brings under on top of earlier steps.
+pub data Step { measure: Int, homes: Int }
+
+pub fn ActionPlan.of(survey: Survey, catalog: Catalog, budget: Int) -> ActionPlan {
   blame = survey.blame()
-  ActionPlan {
-    homes_over: blame.sum(one => one.homes),
-    blame,
-    worths: survey.gains(catalog, Cuts.new()),
+  homes_over = blame.sum(one => one.homes)
+  worths = survey.gains(catalog, Cuts.new())
+
+  var cuts = Cuts.new(), gains = copy worths, steps = List<Step>(), spent = 0
+  while best_buy(catalog.remedies, gains, budget - spent) is some(measure) {
+    remedy = catalog.remedies[measure]
+    steps.push(Step { measure, homes: gains[measure] })
+    spent += remedy.cost
+    cuts.apply(remedy)
+    gains = survey.gains(catalog, cuts)
   }
+
+  ActionPlan {
+    homes_over,
+    blame,
+    worths,
+    steps,
+    spent,
+    homes_still_over: homes_over - steps.sum(step => step.homes),
+    loudest_after: survey.homes.map(group => survey.loudest(group, cuts)),
+  }
+}
+
+// Of the measures that the money covers, returns the one that gains the most homes for its cost, or
+// none if none of them gains any. A tie goes to more homes, and then to the first.
+fn best_buy(remedies: [Remedy], gains: [Int], money: Int) -> Size? {
+  var best: Size? = none
+  for measure, remedy in remedies {
+    if remedy.cost > money or gains[measure] <= 0 { continue }
+    if best is some(rival) {
+      lead = i128(gains[measure]) * remedies[rival].cost - i128(gains[rival]) * remedy.cost
+      if lead < 0 or (lead == 0 and gains[measure] <= gains[rival]) { continue }
+    }
+
+    best = measure
+  }
+
+  best
 }

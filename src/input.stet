@@ -43,7 +43,17 @@ pub data Listener { at: Point, height: F64 }
 // Why a call was refused. `index` counts from 0 in the list that `part` names.
 pub data Problem { part: Part, index: Int, fault: Fault }
 
-pub type Part = segment | building | barrier | listener | reach | homes | edge | limit | measure
+pub type Part =
+  | segment
+  | building
+  | barrier
+  | listener
+  | reach
+  | homes
+  | edge
+  | limit
+  | measure
+  | budget
 
 pub table Fault    | words: Str {
   bad_point        | "has a coordinate that isn't a number from -1e8 to 1e8 meters"
@@ -61,12 +71,13 @@ pub table Fault    | words: Str {
   unknown_source   | "names a source that no segment has"
   bad_cut          | "has a cut that isn't from 1 to 1300 tenths of a dB"
   bad_cost         | "has a cost that isn't from 1 to 1e12"
+  bad_budget       | "isn't from 0 to 1e12"
 }
 
 // Returns a sentence such as "building 7 has too few points".
 export fn Problem.message(self) -> Text {
   subject = match @part {
-    :reach | :limit => "the {@part.name}"
+    :reach | :limit | :budget => "the {@part.name}"
     :homes => "group of homes {@index}"
     :segment | :building | :barrier | :listener | :edge | :measure => "{@part.name} {@index}"
   }

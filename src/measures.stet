@@ -5,7 +5,7 @@ import ./input { Fault }
 import ./readings { Sound }
 import ./source_index { SourceIndex }
 
-// The most that a measure can cost.
+// The most that a measure can cost, and the largest budget.
 pub const max_money = 1_000_000_000_000
 
 // Something that can be done about noise, such as laying quiet asphalt.
@@ -37,6 +37,11 @@ pub type Cuts { by_source: Map<Int, Cut> }
 pub fn Cuts.new() -> Cuts { Cuts { by_source: Map() } }
 
 fn Cuts.on(self, source: Int) -> Cut { @by_source.get(source) else 0 }
+
+// Cuts don't add up: a source's largest alone counts.
+pub fn Cuts.apply(edit self, remedy: Remedy) {
+  for source in remedy.sources { @by_source[source] = max(@on(source), remedy.cut) }
+}
 
 pub fn Cuts.energy_left(self, mix: [Sound]) -> i128 {
   mix.sum(sound => lowered(sound.energy, @on(sound.source)))

@@ -4,7 +4,7 @@ import /noise { Scene }
 import /src/action_plan { ActionPlan }
 import /src/census { Homes }
 import /src/decibels { Indicator }
-import /src/input { Building, Listener, Problem, Segment }
+import /src/input { Building, Listener, Segment }
 import /src/measures { Measure }
 import /src/plans { block, listener, road }
 
@@ -16,10 +16,12 @@ data Job {
   indicator: Indicator = :night,
   limit: Int = 500,
   measures: List<Measure> = [],
+  budget: Int = 9,
 }
 
 fn Job.plan(self) -> ActionPlan {
-  Scene.new(@streets, @buildings, [], 500.0).plan(@points, @homes, @indicator, @limit, @measures)
+  Scene.new(@streets, @buildings, [], 500.0)
+    .plan(@points, @homes, @indicator, @limit, @measures, @budget)
 }
 
 fn Job.refusal(self) -> Text {
@@ -38,6 +40,14 @@ fn homes_at(count: u32, listeners: [Int]) -> Homes { Homes { count, listeners } 
 fn measure(sources: [Int], cut: Int, cost: Int) -> Measure { Measure { sources, cut, cost } }
 
 fn blame_in(plan: ActionPlan) -> List<(Int, Int)> { plan.blame.map(one => (one.source, one.homes)) }
+
+fn steps_in(plan: ActionPlan) -> List<(Int, Int)> {
+  plan.steps.map(step => (step.measure, step.homes))
+}
+
+fn ends_in(plan: ActionPlan) -> List<(Int, Int)> {
+  plan.loudest_after.map(loudest => (loudest.listener, loudest.level))
+}
 
 // Its window has 51.3 dB at night.
 fn one_street() -> Job {
@@ -110,23 +120,40 @@ test "a measure that ends on the limit, as reported, is worth nothing" {
     indicator,
     limit,
     measures: [measure([1], 13, 1), measure([1], 14, 5)],
+    budget: 5,
   }
 
   plan = job.plan()
   expect plan.homes_over == 10 and blame_in(plan) == [(1, 10)] and plan.worths == [0, 10]
+  expect steps_in(plan) == [(1, 10)] and plan.spent == 5 and plan.homes_still_over == 0
+  expect ends_in(plan) == [(0, limit - 1)]
+}
+
+test "a measure that the budget doesn't cover has its worth, and isn't taken" {
+  measures: List<Measure> = [measure([1], 13, 1), measure([1], 14, 5)]
+  plan = Job { ..one_street(), measures, budget: each(0, 4) }.plan()
+  expect plan.worths == [0, 10] and plan.steps == [] and plan.spent == 0
+  expect plan.homes_still_over == 10 and ends_in(plan) == [(0, 513)]
 }
 
 test "a home is only brought under when its other wall is too" {
   job = Job { ..terrace(), measures: [measure([1], 60, 1), measure([2], 60, 1)] }
-  expect job.plan().worths == [4, 0]
+  one = Job { ..job, budget: 1 }.plan()
+  expect one.worths == [4, 0] and steps_in(one) == [(0, 4)]
+  expect ends_in(one) == [(1, 513), (0, 473)]
+
+  both = Job { ..job, budget: 2 }.plan()
+  expect steps_in(both) == [(0, 4), (1, 10)] and ends_in(both) == [(0, 473), (0, 473)]
 }
 
 test "streets that help only together have to be in one measure" {
   apart = Job { ..between_two_streets(), measures: [measure([1], 60, 1), measure([2], 60, 1)] }
-  expect apart.plan().worths == [0, 0]
+  expect apart.plan().worths == [0, 0] and apart.plan().steps == []
+  expect ends_in(apart.plan()) == [(0, 543)]
 
   together = Job { ..apart, measures: apart.measures + [measure([2, 1], 60, 2)] }.plan()
-  expect together.worths == [0, 0, 8]
+  expect together.worths == [0, 0, 8] and steps_in(together) == [(2, 8)]
+  expect together.spent == 2 and ends_in(together) == [(0, 483)]
 }
 
 test "cuts to one street don't add up" {
@@ -137,7 +164,52 @@ test "cuts to one street don't add up" {
     measures: [measure([1], 30, 1), measure([1, 1], 30, 1), measure([1], 50, 4)],
   }.plan()
 
-  expect plan.worths == [10, 10, 12]
+  expect plan.worths == [10, 10, 12] and steps_in(plan) == [(0, 10), (2, 2)]
+  expect plan.spent == 5 and ends_in(plan) == [(0, 463), (1, 491)]
+}
+
+test "each step takes the most homes for the cost that the rest of the budget covers" {
+  measures = [(1, 10), (2, 4), (3, 3), (4, 2)].map(((source, cost)) => measure([source], 30, cost))
+  plan = Job { ..far_apart([30, 20, 12, 3]), measures, budget: 10 }.plan()
+  expect plan.homes_over == 65 and plan.worths == [30, 20, 12, 3]
+  expect steps_in(plan) == [(1, 20), (2, 12), (3, 3)]
+  expect plan.spent == 9 and plan.homes_still_over == 30
+  expect ends_in(plan) == [(0, 513), (1, 483), (2, 483), (3, 483)]
+}
+
+test "a tie goes to more homes, and then to the first measure" {
+  measures = [(1, 1), (3, 2), (2, 2), (4, 1)].map(((source, cost)) => measure([source], 30, cost))
+  plan = Job { ..far_apart([5, 10, 10, 0]), measures }.plan()
+  expect steps_in(plan) == [(1, 10), (2, 10), (0, 5)]
+  expect plan.spent == 5 and plan.homes_still_over == 0 and ends_in(plan)[3] == (3, 513)
+}
+
+test "homes for the cost are compared exactly, where floats would tie" {
+  most = Int(u32.max_value())
+  measures: List<Measure> = [measure([1], 30, 232 * most - 1), measure([2], 30, 232 * most - 233)]
+  job = Job { ..far_apart([u32(most), u32(most - 1)]), measures, budget: 1_000_000_000_000 }
+  expect F64(most) / F64(measures[0].cost) == F64(most - 1) / F64(measures[1].cost)
+  expect steps_in(job.plan()) == [(1, most - 1)]
+}
+
+test "the largest cut to the loudest street leaves a faint one's share exact" {
+  job = Job { ..one_street(), points: [window(0)], measures: [measure([1], 1300, 1)] }
+  (loudest, faint) = (Segment { ..street(1, 0), night: 130.0 }, street(2, 0, 10.0))
+  plan = Job { ..job, streets: List.filled(20, loudest) + [faint] }.plan()
+  rebuilt = Job { ..job, streets: List.filled(20, street(1, 0, 0.0)) + [faint] }.plan()
+  expect steps_in(plan) == [(0, 10)] and rebuilt.steps == []
+  expect ends_in(plan) == [(0, 61)] and ends_in(rebuilt) == [(0, 61)]
+}
+
+test "a plan can have no measures, no homes or no streets" {
+  idle = one_street().plan()
+  expect idle.worths == [] and idle.homes_still_over == 10 and ends_in(idle) == [(0, 513)]
+
+  empty = Job { ..one_street(), homes: [], measures: [measure([1], 30, 1)] }.plan()
+  expect empty.homes_over == 0 and empty.worths == [0] and empty.steps == []
+
+  silent = Job { ..one_street(), streets: [], limit: 1 }.plan()
+  expect silent.homes_over == 0 and ends_in(silent) == [(0, 0)]
 }
 
 test "points and homes are refused as they are for a census" {
@@ -155,6 +227,12 @@ test "a limit is from 1 to 1300 tenths" {
   expect Job { ..one_street(), limit: each(1, 1300) }.refusal() == "accepted"
   expect Job { ..one_street(), limit: each(Int.min_value(), 0, 1301) }.refusal()
     == "the limit isn't from 1 to 1300 tenths of a dB"
+}
+
+test "a budget is from 0 to 10^12" {
+  expect Job { ..one_street(), budget: each(0, 1_000_000_000_000) }.refusal() == "accepted"
+  expect Job { ..one_street(), budget: each(-1, 1_000_000_000_001) }.refusal()
+    == "the budget isn't from 0 to 1e12"
 }
 
 fn refusal_of_second(second: Measure) -> Text {
