@@ -1,4 +1,5 @@
-// Maps a made-up city of BLOCKS by BLOCKS blocks, and prints how long each call took.
+// Maps a made-up city of BLOCKS by BLOCKS blocks, plans how to quiet it, and prints how long each
+// call took.
 // Usage: city BLOCKS
 #include "noise.h"
 #include <assert.h>
@@ -28,6 +29,25 @@ static double lap(void) {
   double seconds = now.tv_sec + now.tv_nsec / 1e9, elapsed = seconds - before;
   before = seconds;
   return elapsed;
+}
+
+// Each street can have any of three measures, and the budget covers them all.
+static noise_ActionPlan plan_for(const noise_Scene *scene, noise_ListenerSlice listeners, noise_HomesSlice homes,
+                                 int64_t limit, size_t street_count) {
+  int64_t *streets = calloc(street_count, sizeof *streets);
+  noise_Measure *measures = calloc(street_count * 3, sizeof *measures);
+  assert(streets && measures);
+  for (size_t at = 0; at < street_count * 3; at++) {
+    static const int64_t cuts[] = {20, 40, 70}, costs[] = {100, 400, 1500};
+    streets[at / 3] = at / 3;
+    measures[at] = (noise_Measure){.sources = {&streets[at / 3], 1, 0}, .cut = cuts[at % 3], .cost = costs[at % 3]};
+  }
+
+  noise_ActionPlanOrProblem plan = noise_Scene_plan(scene, listeners, homes, noise_Indicator_lden, limit,
+                                                    (noise_MeasureSlice){measures, street_count * 3}, 1000000000000);
+  assert(plan.kind == noise_ActionPlanOrProblem_ok);
+  free(streets), free(measures);
+  return plan.ok;
 }
 
 int main(int argc, char **argv) {
@@ -75,9 +95,11 @@ int main(int argc, char **argv) {
   assert(scene.kind == noise_SceneOrProblem_ok);
   printf("%zu segments and %zu buildings: %.2f s\n", segment_count, house_count, lap());
 
+  clock_t start = clock();
   noise_ReadingListOrProblem readings = noise_Scene_listen(
       &scene.ok, (noise_ListenerSlice){listeners, house_count * 4}, noise_Indicator_lden, 3);
   assert(readings.kind == noise_ReadingListOrProblem_ok);
+  clock_t listening = clock() - start;
   printf("%zu listening points: %.2f s\n", readings.ok.size, lap());
 
   int64_t edges[] = {500, 550, 600, 650, 700}, counted = 0, level_sum = 0;
@@ -93,6 +115,18 @@ int main(int argc, char **argv) {
   for (size_t at = 0; at < readings.ok.size; at++) level_sum += readings.ok.data[at].levels.lden;
   printf("Sum of the levels: %lld\n", (long long)level_sum);
 
+  start = clock();
+  noise_ActionPlan plan = plan_for(&scene.ok, (noise_ListenerSlice){listeners, house_count * 4},
+                                   (noise_HomesSlice){homes, house_count}, edges[0], 2 * blocks);
+  clock_t planning = clock() - start;
+  printf("%zu steps that bring %lld of %lld homes under: %.2f s\n", plan.steps.size,
+         (long long)(plan.homes_over - plan.homes_still_over), (long long)plan.homes_over, lap());
+  assert(plan.homes_over == counted - census.ok.homes_per_band.data[0]);
+
+  // These are processor times, so that a busy machine doesn't matter.
+  assert(planning <= 1.5 * listening);
+
+  noise_drop_ActionPlan(&plan);
   noise_drop_Census(&census.ok);
   noise_drop_ReadingList(&readings.ok);
   noise_drop_Scene(&scene.ok);
