@@ -1,7 +1,8 @@
 // Says which streets to quiet first.
 
 import ./census { Loudest }
-import ./measures { Catalog, Cuts, Remedy }
+import ./measures { Catalog, Remedy }
+import ./outlook { Outlook }
 import ./survey { Blame, Survey }
 
 pub data ActionPlan {
@@ -31,15 +32,14 @@ pub data Step { measure: Int, homes: Int }
 pub fn ActionPlan.of(survey: Survey, catalog: Catalog, budget: Int) -> ActionPlan {
   blame = survey.blame()
   homes_over = blame.sum(one => one.homes)
-  worths = survey.gains(catalog, Cuts.new())
+  var outlook = Outlook.new(survey, catalog)
+  worths = copy outlook.gains
 
-  var cuts = Cuts.new(), gains = copy worths, steps = List<Step>(), spent = 0
-  while best_buy(catalog.remedies, gains, budget - spent) is some(measure) {
-    remedy = catalog.remedies[measure]
-    steps.push(Step { measure, homes: gains[measure] })
-    spent += remedy.cost
-    cuts.apply(remedy)
-    gains = survey.gains(catalog, cuts)
+  var steps = List<Step>(), spent = 0
+  while best_buy(catalog.remedies, outlook.gains, budget - spent) is some(measure) {
+    steps.push(Step { measure, homes: outlook.gains[measure] })
+    spent += catalog.remedies[measure].cost
+    outlook.apply(survey, catalog, catalog.remedies[measure])
   }
 
   ActionPlan {
@@ -49,7 +49,7 @@ pub fn ActionPlan.of(survey: Survey, catalog: Catalog, budget: Int) -> ActionPla
     steps,
     spent,
     homes_still_over: homes_over - steps.sum(step => step.homes),
-    loudest_after: survey.homes.map(group => survey.loudest(group, cuts)),
+    loudest_after: survey.homes.map(group => survey.loudest(group, outlook.cuts)),
   }
 }
 

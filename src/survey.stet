@@ -1,6 +1,5 @@
 // Works out which homes are over a limit from what was traced once, without tracing again.
 
-import parallel
 import ./census { Homes, Loudest }
 import ./decibels { Level, level_of }
 import ./measures { Catalog, Cuts }
@@ -38,19 +37,8 @@ fn Survey.culprit(self, group: Homes) -> Int? {
   leader.source
 }
 
-// Returns how many homes each measure would bring under, on top of the cuts.
-pub fn Survey.gains(self, catalog: Catalog, cuts: Cuts) -> List<Int> {
-  cures = parallel.map(@homes, group => @cures(group, catalog, cuts))
-  var gains = List.filled(catalog.remedies.size, 0)
-  for at, group in @homes {
-    for measure in cures[at] { gains[measure] += group.count }
-  }
-
-  gains
-}
-
 // Returns the measures that would bring all the homes' walls under, if any wall is still over.
-fn Survey.cures(self, group: Homes, catalog: Catalog, cuts: Cuts) -> Set<Size> {
+pub fn Survey.cures(self, group: Homes, catalog: Catalog, cuts: Cuts) -> Set<Size> {
   var cures = Set<Size>(), is_over = false
   for listener in group.listeners {
     energy = cuts.energy_left(@mixes[listener])
@@ -68,4 +56,8 @@ fn Survey.cures(self, group: Homes, catalog: Catalog, cuts: Cuts) -> Set<Size> {
   }
 
   cures
+}
+
+pub fn Survey.sources_heard(self, group: Homes) -> List<Int> {
+  group.listeners.flat_map(listener => @mixes[listener].map(sound => sound.source))
 }
