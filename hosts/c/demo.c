@@ -1,4 +1,5 @@
-// A small mapping job. It prints which streets keep a neighborhood awake, and can draw the map.
+// A small mapping job. It prints which streets keep a neighborhood awake and which to quiet first,
+// and can draw the map.
 // Usage: demo [MAP.svg]
 #include "noise.h"
 #include <math.h>
@@ -35,6 +36,20 @@ static noise_Point screen[] = {{-20, 86}, {64, 86}};
 static const int64_t edges[] = {500, 550, 600};
 static const char *const band_names[] = {"under 50", "50 to 54.9", "55 to 59.9", "60 and over"};
 static const char *const band_colors[] = {"#4daf7c", "#f2c230", "#ef7d22", "#b5173a"};
+
+// The night limit is in tenths of a dB, as the cuts are. Money is in thousands.
+enum { LIMIT = 550, BUDGET = 400 };
+static struct {
+  const char *name;
+  int64_t sources[2];
+  size_t source_count;
+  int64_t cut, cost;
+} options[] = {
+    {"30 km/h on both streets", {HIGH_STREET, MILL_LANE}, 2, 25, 20},
+    {"Quiet asphalt on High Street", {HIGH_STREET}, 1, 40, 300},
+    {"Buses only on High Street", {HIGH_STREET}, 1, 90, 900},
+    {"Grass track for Tram 4", {TRAM}, 1, 40, 250},
+};
 
 // Each wall gets this many points, 4 m up and 10 cm in front of it.
 enum { PER_WALL = 5, MAX_LISTENERS = COUNT(houses) * 4 * PER_WALL };
@@ -84,6 +99,43 @@ static void print_report(noise_ReadingList readings, const noise_Census *census)
   puts("\nHomes by night level");
   for (size_t band = 0; band < census->homes_per_band.size; band++) {
     printf("  %-12s %3lld\n", band_names[band], (long long)census->homes_per_band.data[band]);
+  }
+}
+
+static noise_ActionPlan make_plan(const noise_Scene *scene, noise_HomesSlice homes) {
+  noise_Measure measures[COUNT(options)];
+  for (size_t at = 0; at < COUNT(options); at++) {
+    measures[at] = (noise_Measure){
+        .sources = {options[at].sources, options[at].source_count, 0}, .cut = options[at].cut, .cost = options[at].cost};
+  }
+
+  noise_ActionPlanOrProblem plan =
+      noise_Scene_plan(scene, (noise_ListenerSlice){listeners, listener_count}, homes, noise_Indicator_night, LIMIT,
+                       (noise_MeasureSlice){measures, COUNT(measures)}, BUDGET);
+  if (plan.kind != noise_ActionPlanOrProblem_ok) refuse(plan.failed);
+  return plan.ok;
+}
+
+static void print_option(size_t option, int64_t homes) {
+  printf("  %-30s %5lld %6lld\n", options[option].name, (long long)options[option].cost, (long long)homes);
+}
+
+static void print_plan(const noise_ActionPlan *plan) {
+  printf("\nBlame for the %lld homes at %.1f or over\n", (long long)plan->homes_over, LIMIT / 10.0);
+  for (size_t at = 0; at < plan->blame.size; at++) {
+    printf("  %-12s %3lld\n", source_names[plan->blame.data[at].source], (long long)plan->blame.data[at].homes);
+  }
+
+  printf("\n%-32s %5s %6s\n", "Each measure alone", "cost", "homes");
+  for (size_t at = 0; at < plan->worths.size; at++) print_option(at, plan->worths.data[at]);
+
+  printf("\nPlan for a budget of %-11d %5s %6s\n", BUDGET, "cost", "homes");
+  for (size_t at = 0; at < plan->steps.size; at++) print_option(plan->steps.data[at].measure, plan->steps.data[at].homes);
+  printf("It spends %lld, and leaves %lld homes over.\n", (long long)plan->spent, (long long)plan->homes_still_over);
+
+  puts("\nLoudest wall after the plan");
+  for (size_t house = 0; house < COUNT(houses); house++) {
+    printf("  %-15s %6.1f\n", houses[house].name, plan->loudest_after.data[house].level / 10.0);
   }
 }
 
@@ -158,6 +210,8 @@ int main(int argc, char **argv) {
   if (census.kind != noise_CensusOrProblem_ok) refuse(census.failed);
 
   print_report(readings.ok, &census.ok);
+  noise_ActionPlan plan = make_plan(&scene.ok, (noise_HomesSlice){homes, COUNT(homes)});
+  print_plan(&plan);
   if (argc > 1) {
     FILE *svg = fopen(argv[1], "w");
     if (!svg) return perror(argv[1]), 1;
@@ -165,6 +219,7 @@ int main(int argc, char **argv) {
     if (fclose(svg) != 0) return perror(argv[1]), 1;
   }
 
+  noise_drop_ActionPlan(&plan);
   noise_drop_Census(&census.ok);
   noise_drop_ReadingList(&readings.ok);
   noise_drop_Scene(&scene.ok);

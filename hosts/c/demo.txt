@@ -29,3 +29,26 @@ Homes by night level
   50 to 54.9    14
   55 to 59.9    14
   60 and over   21
+
+Blame for the 35 homes at 55.0 or over
+  High Street   27
+  Tram 4         8
+
+Each measure alone                cost  homes
+  30 km/h on both streets           20      6
+  Quiet asphalt on High Street     300      6
+  Buses only on High Street        900     27
+  Grass track for Tram 4           250      8
+
+Plan for a budget of 400          cost  homes
+  30 km/h on both streets           20      6
+  Grass track for Tram 4           250      8
+It spends 270, and leaves 21 homes over.
+
+Loudest wall after the plan
+  1 High Street     60.9
+  3 High Street     60.9
+  Garden House      49.2
+  2 Mill Lane       53.6
+  Depot Court       49.0
+  Tram View         54.5

@@ -72,6 +72,42 @@ static void test_census(const noise_Scene *scene) {
   noise_drop_ReadingList(&readings.ok);
 }
 
+// Eight homes face both ways, and three only face the back.
+static noise_ActionPlanOrProblem plan_for(const noise_Scene *scene, int64_t limit, int64_t source, int64_t budget) {
+  int64_t both_sides[] = {1, 0}, back_only[] = {1}, sources[] = {7, source};
+  noise_Homes homes[] = {{.count = 8, .listeners = {both_sides, 2, 0}}, {.count = 3, .listeners = {back_only, 1, 0}}};
+  noise_Measure measures[] = {{.sources = {&sources[0], 1, 0}, .cut = 20, .cost = 1},
+                              {.sources = {&sources[1], 1, 0}, .cut = 30, .cost = 5}};
+  return noise_Scene_plan(scene, (noise_ListenerSlice){windows, COUNT(windows)}, (noise_HomesSlice){homes, COUNT(homes)},
+                          noise_Indicator_night, limit, (noise_MeasureSlice){measures, COUNT(measures)}, budget);
+}
+
+static void test_plan(const noise_Scene *scene) {
+  noise_ActionPlanOrProblem result = plan_for(scene, 500, 7, 9);
+  assert(result.kind == noise_ActionPlanOrProblem_ok);
+
+  noise_ActionPlan plan = result.ok;
+  assert(plan.homes_over == 8 && plan.spent == 5 && plan.homes_still_over == 0);
+  assert(plan.blame.size == 1 && plan.blame.data[0].source == 7 && plan.blame.data[0].homes == 8);
+  assert(plan.worths.size == 2 && plan.worths.data[0] == 0 && plan.worths.data[1] == 8);
+  assert(plan.steps.size == 1 && plan.steps.data[0].measure == 1 && plan.steps.data[0].homes == 8);
+  assert(plan.loudest_after.size == 2);
+  assert(plan.loudest_after.data[0].listener == 0 && plan.loudest_after.data[0].level == 496);
+  assert(plan.loudest_after.data[1].listener == 1 && plan.loudest_after.data[1].level == 266);
+  noise_drop_ActionPlan(&plan);
+}
+
+static void expect_refused(noise_ActionPlanOrProblem result, noise_Part part, const char *message) {
+  assert(result.kind == noise_ActionPlanOrProblem_failed && result.failed.part == part);
+  expect_message(result.failed, message);
+}
+
+static void test_plan_refusals(const noise_Scene *scene) {
+  expect_refused(plan_for(scene, 0, 7, 9), noise_Part_limit, "the limit isn't from 1 to 1300 tenths of a dB");
+  expect_refused(plan_for(scene, 500, 9, 9), noise_Part_measure, "measure 1 names a source that no segment has");
+  expect_refused(plan_for(scene, 500, 7, -1), noise_Part_budget, "the budget isn't from 0 to 1e12");
+}
+
 static void test_refusals(const noise_Scene *scene) {
   noise_Segment unmeasured = high_street;
   unmeasured.night = NAN;
@@ -92,14 +128,15 @@ static void test_refusals(const noise_Scene *scene) {
   expect_message(readings.failed, "listener 0 is inside a building, or on its outline");
 }
 
-static void *listen_repeatedly(void *scene) {
-  for (int round = 0; round < 100; round++) test_levels(scene);
+// No thread's plan may change the levels or the plans that come after it.
+static void *listen_and_plan_repeatedly(void *scene) {
+  for (int round = 0; round < 100; round++) test_levels(scene), test_plan(scene);
   return NULL;
 }
 
 static void test_threads_share_a_scene(noise_Scene *scene) {
   pthread_t threads[4];
-  for (size_t at = 0; at < COUNT(threads); at++) assert(pthread_create(&threads[at], NULL, listen_repeatedly, scene) == 0);
+  for (size_t at = 0; at < COUNT(threads); at++) assert(pthread_create(&threads[at], NULL, listen_and_plan_repeatedly, scene) == 0);
   for (size_t at = 0; at < COUNT(threads); at++) assert(pthread_join(threads[at], NULL) == 0);
 }
 
@@ -109,6 +146,8 @@ int main(void) {
   test_levels(&scene.ok);
   test_census(&scene.ok);
   test_refusals(&scene.ok);
+  test_plan(&scene.ok);
+  test_plan_refusals(&scene.ok);
   test_threads_share_a_scene(&scene.ok);
   noise_drop_Scene(&scene.ok);
   puts("The C tests passed.");
