@@ -5,7 +5,7 @@
 part src/proofs/noise
 
 import parallel
-import ./src/action_plan { ActionPlan }
+import ./src/action_plan { ActionPlan, taken_by }
 import ./src/box_tree { BoxTree }
 import ./src/census { Homes }
 import ./src/decibels { Indicator, Level, level_of, max_tenths }
@@ -176,6 +176,36 @@ export fn Scene.plan(
   measures: [Measure],
   budget: Int,
 ) -> ActionPlan fails Problem {
+  spec is_rest_good = every group in homes { group.is_among(listeners.size) }
+    and 1 <= limit <= 1300
+    and every measure in measures { @can_have(measure) }
+    and 0 <= budget <= 1_000_000_000_000
+
+  // Good input is always accepted, and bad input never is.
+  claim if is_rest_good and every listener in listeners { @is_outdoors(listener, 0.0) } { succeeds }
+  claim if succeeds {
+    is_rest_good and every listener in listeners { @is_outdoors(listener, input.rounding) }
+  }
+
+  // A refusal names what's bad.
+  claim if fails Problem(problem) {
+    match problem.part {
+      :listener =>
+        listeners.get(problem.index) is some(listener) and not @is_outdoors(listener, 0.0)
+      :homes => homes.get(problem.index) is some(group) and not group.is_among(listeners.size)
+      :limit => not 1 <= limit <= 1300
+      :measure => measures.get(problem.index) is some(measure) and not @can_have(measure)
+      :budget => not 0 <= budget <= 1_000_000_000_000
+      :segment | :building | :barrier | :reach | :edge => false
+    }
+  }
+
+  // The steps never cost more than the budget.
+  claim if succeeds {
+    result.spent == taken_by(result.steps, measures).sum(measure => measure.cost)
+      and result.spent <= budget
+  }
+
   positions = @outdoor_positions(listeners)
   _ = check_each(:homes, homes, group => group.check(listeners.size))
   if not 1 <= limit <= max_tenths { fail Problem { part: :limit, index: 0, fault: :bad_limit } }
@@ -185,6 +215,13 @@ export fn Scene.plan(
 
   mixes = parallel.map(positions, position => mix_of(@arrivals(position), indicator))
   ActionPlan.of(Survey { mixes, homes, limit }, Catalog.new(remedies), budget)
+}
+
+spec fn Scene.can_have(self, measure: Measure) -> Bool {
+  measure.sources.size > 0
+    and every source in measure.sources { @emitters.any(emitter => emitter.source == source) }
+    and 1 <= measure.cut <= 1300
+    and 1 <= measure.cost <= 1_000_000_000_000
 }
 
 fn Scene.outdoor_positions(self, listeners: [Listener]) -> List<Position> fails Problem {

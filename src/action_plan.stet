@@ -1,7 +1,7 @@
 // Says which streets to quiet first.
 
 import ./census { Loudest }
-import ./measures { Catalog, Remedy }
+import ./measures { Catalog, Measure, Remedy }
 import ./outlook { Outlook }
 import ./survey { Blame, Survey }
 
@@ -30,6 +30,11 @@ pub data ActionPlan {
 pub data Step { measure: Int, homes: Int }
 
 pub fn ActionPlan.of(survey: Survey, catalog: Catalog, budget: Int) -> ActionPlan {
+  proved require budget >= 0
+
+  claim result.spent == taken_by(result.steps, catalog.remedies).sum(measure => measure.cost)
+  claim result.spent <= budget
+
   blame = survey.blame()
   homes_over = blame.sum(one => one.homes)
   var outlook = Outlook.new(survey, catalog)
@@ -37,6 +42,8 @@ pub fn ActionPlan.of(survey: Survey, catalog: Catalog, budget: Int) -> ActionPla
 
   var steps = List<Step>(), spent = 0
   while best_buy(catalog.remedies, outlook.gains, budget - spent) is some(measure) {
+    invariant spent == taken_by(steps, catalog.remedies).sum(one => one.cost) and spent <= budget
+
     steps.push(Step { measure, homes: outlook.gains[measure] })
     spent += catalog.remedies[measure].cost
     outlook.apply(survey, catalog, catalog.remedies[measure])
@@ -68,4 +75,9 @@ fn best_buy(remedies: [Remedy], gains: [Int], money: Int) -> Size? {
   }
 
   best
+}
+
+// The measures that some steps take.
+pub spec fn taken_by(steps: [Step], measures: [Measure]) -> [Measure] {
+  steps.filter_map(step => measures.get(step.measure))
 }

@@ -90,8 +90,10 @@ spec fn is_rising(edges: [Level]) -> Bool {
   every at in 1..edges.size { edges[at - 1] < edges[at] }
 }
 
-spec fn Homes.is_heard_in(self, readings: [Reading]) -> Bool {
-  @listeners.size > 0 and every listener in @listeners { 0 <= listener < readings.size }
+spec fn Homes.is_heard_in(self, readings: [Reading]) -> Bool { @is_among(readings.size) }
+
+pub spec fn Homes.is_among(self, listener_count: Int) -> Bool {
+  @listeners.size > 0 and every listener in @listeners { 0 <= listener < listener_count }
 }
 
 spec fn Exposure.is_loudest_of(

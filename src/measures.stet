@@ -21,14 +21,14 @@ pub data Measure {
 }
 
 // A measure that has passed its checks.
-pub data Remedy { sources: List<Int>, cut: Cut, cost: Int where 1 <= it <= max_money }
+pub type Remedy = Measure where 1 <= it.cut <= max_tenths and 1 <= it.cost <= max_money
 
 pub fn Measure.remedy(self, known_sources: Set<Int>) -> Remedy fails Fault {
   if @sources.is_empty() { fail :no_sources }
   if not @sources.all(source => known_sources.has(source)) { fail :unknown_source }
   if not 1 <= @cut <= max_tenths { fail :bad_cut }
   if not 1 <= @cost <= max_money { fail :bad_cost }
-  Remedy { sources: @sources, cut: @cut, cost: @cost }
+  self
 }
 
 // How far each source is lowered by the measures that have been taken.
