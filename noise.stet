@@ -14,7 +14,7 @@ import ./src/input { Barrier, Building, Listener, Problem, Segment, check_each }
 import ./src/interiors { Interiors, is_inside }
 import ./src/measures { Catalog, Measure, max_money }
 import ./src/propagation { Arrival, Emitter }
-import ./src/readings { Reading, mix_of, total }
+import ./src/readings { Reading, Sound, is_mix_of, mix_of, total }
 import ./src/shielding { Obstacles }
 import ./src/survey { Survey }
 
@@ -200,6 +200,16 @@ export fn Scene.plan(
     }
   }
 
+  // The plan is made from what each listener really hears.
+  claim if succeeds {
+    mixes = @mixes_at(@outdoor_positions(listeners), indicator)
+    result.is_plan_for(Survey { mixes, homes, limit }, measures)
+      and every at, listener in listeners {
+        @hears_all_in_reach(listener.position())
+          and is_mix_of(mixes[at], @arrivals_one_by_one(listener.position()), indicator)
+      }
+  }
+
   // The steps never cost more than the budget.
   claim if succeeds {
     result.spent == taken_by(result.steps, measures).sum(measure => measure.cost)
@@ -213,7 +223,7 @@ export fn Scene.plan(
   remedies = check_each(:measure, measures, measure => measure.remedy(sources))
   if not 0 <= budget <= max_money { fail Problem { part: :budget, index: 0, fault: :bad_budget } }
 
-  mixes = parallel.map(positions, position => mix_of(@arrivals(position), indicator))
+  mixes = @mixes_at(positions, indicator)
   ActionPlan.of(Survey { mixes, homes, limit }, Catalog.new(remedies), budget)
 }
 
@@ -222,6 +232,20 @@ spec fn Scene.can_have(self, measure: Measure) -> Bool {
     and every source in measure.sources { @emitters.any(emitter => emitter.source == source) }
     and 1 <= measure.cut <= 1300
     and 1 <= measure.cost <= 1_000_000_000_000
+}
+
+fn Scene.mixes_at(self, listeners: [Position], indicator: Indicator) -> List<List<Sound>> {
+  parallel.map(listeners, listener => @mix_at(listener, indicator))
+}
+
+fn Scene.mix_at(self, listener: Position, indicator: Indicator) -> List<Sound> {
+  claim is_mix_of(result, @arrivals_one_by_one(listener), indicator)
+  claim @hears_all_in_reach(listener)
+
+  arrivals = @arrivals(listener)
+  mix = mix_of(arrivals, indicator)
+  proof readings.a_mix_ignores_order(mix, arrivals, @arrivals_one_by_one(listener), indicator)
+  mix
 }
 
 fn Scene.outdoor_positions(self, listeners: [Listener]) -> List<Position> fails Problem {

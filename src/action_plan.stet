@@ -34,6 +34,7 @@ pub fn ActionPlan.of(survey: Survey, catalog: Catalog, budget: Int) -> ActionPla
 
   claim result.spent == taken_by(result.steps, catalog.remedies).sum(measure => measure.cost)
   claim result.spent <= budget
+  claim result.is_plan_for(survey, catalog.remedies)
 
   blame = survey.blame()
   homes_over = blame.sum(one => one.homes)
@@ -43,6 +44,7 @@ pub fn ActionPlan.of(survey: Survey, catalog: Catalog, budget: Int) -> ActionPla
   var steps = List<Step>(), spent = 0
   while best_buy(catalog.remedies, outlook.gains, budget - spent) is some(measure) {
     invariant spent == taken_by(steps, catalog.remedies).sum(one => one.cost) and spent <= budget
+    invariant identical(outlook.cuts.taken, taken_by(steps, catalog.remedies))
 
     steps.push(Step { measure, homes: outlook.gains[measure] })
     spent += catalog.remedies[measure].cost
@@ -75,6 +77,17 @@ fn best_buy(remedies: [Remedy], gains: [Int], money: Int) -> Size? {
   }
 
   best
+}
+
+pub spec fn ActionPlan.is_plan_for(self, survey: Survey, measures: [Measure]) -> Bool {
+  taken = taken_by(@steps, measures)
+  @homes_over == survey.homes_over([])
+    and survey.has_blame(@blame)
+    and @loudest_after.size == survey.homes.size
+    and every at, loudest in @loudest_after {
+      survey.is_loudest(loudest.listener, survey.homes[at], taken)
+        and loudest.level == survey.level_after(loudest.listener, taken)
+    }
 }
 
 // The measures that some steps take.

@@ -58,16 +58,45 @@ fn threshold_above(level: Level) -> i128 {
 
 // Returns what's left of an energy after a cut.
 pub fn lowered(energy: i128, cut: Cut) -> i128 {
-  energy.mul_div(parts_left[cut], all_parts, :floor) else panic("a cut adds no energy")
+  claim result == left_after(energy, cut)
+
+  energy.mul_div(parts_left[max_tenths - cut], all_parts, :floor) else panic("a cut adds no energy")
 }
 
-// Item n is how many of `all_parts` a cut of n tenths leaves. The parts are so small that even the
-// largest cut is right to 0.00001 dB.
-const parts_left: List<Int> = List.filled_by(max_tenths + 1, cut => {
-  (ratio_of(-F64(cut) / 10.0) * F64(all_parts)).round().to_int() else panic("at most all_parts")
-})
+pub spec fn left_after(energy: Int, cut: Cut) -> Int {
+  (energy * parts_left[max_tenths - cut]).floor_div(all_parts)
+}
+
+pub proof fn a_larger_cut_leaves_no_more(energy: Int, smaller: Cut, larger: Cut) {
+  require energy >= 0, smaller <= larger
+
+  claim 0 <= left_after(energy, larger) <= left_after(energy, smaller)
+  claim left_after(energy, 0) == energy
+
+  prove parts_rise
+
+  later_is_no_smaller(parts_left, 0, max_tenths - larger)
+  later_is_no_smaller(parts_left, max_tenths - larger, max_tenths - smaller)
+  prove energy * parts_left[max_tenths - larger] <= energy * parts_left[max_tenths - smaller]
+}
+
+proof fn later_is_no_smaller(rising: [Int], earlier: Size, later: Size) {
+  require rising.is_sorted(), earlier <= later < rising.size
+
+  claim rising[earlier] <= rising[later]
+}
+
+// How many of `all_parts` each cut leaves, from the largest cut to none. The parts are so small
+// that every cut is right to 0.00001 dB.
+const parts_left: List<Int> = List.filled_by(max_tenths + 1, at => parts_after(max_tenths - at))
+
+const parts_rise: Bool = parts_left.is_sorted()
 
 const all_parts = 1 << 62
+
+fn parts_after(cut: Cut) -> Int {
+  (ratio_of(-F64(cut) / 10.0) * F64(all_parts)).round().to_int() else panic("at most all_parts")
+}
 
 // What a level is taken over. `lden` is the whole day, with the evening and the night weighted up.
 pub type Indicator = day | evening | night | lden

@@ -1,6 +1,6 @@
 // Measures that quiet sources, and what they take off the energy at a listening point.
 
-import ./decibels { Cut, lowered, max_tenths }
+import ./decibels { Cut, left_after, lowered, max_tenths }
 import ./input { Fault }
 import ./readings { Sound }
 import ./source_index { SourceIndex }
@@ -32,19 +32,48 @@ pub fn Measure.remedy(self, known_sources: Set<Int>) -> Remedy fails Fault {
 }
 
 // How far each source is lowered by the measures that have been taken.
-pub type Cuts { by_source: Map<Int, Cut> }
+pub type Cuts { by_source: Map<Int, Cut>, pub readonly taken: ProofOnly<List<Measure>> }
+  claim every source: Int {
+    (@by_source.get(source) else 0) == largest_cut(@taken, source)
+  }
 
-pub fn Cuts.new() -> Cuts { Cuts { by_source: Map() } }
+pub fn Cuts.new() -> Cuts { Cuts { by_source: Map(), taken: proof_only([]) } }
 
 fn Cuts.on(self, source: Int) -> Cut { @by_source.get(source) else 0 }
 
 // Cuts don't add up: a source's largest alone counts.
 pub fn Cuts.apply(edit self, remedy: Remedy) {
-  for source in remedy.sources { @by_source[source] = max(@on(source), remedy.cut) }
+  claim identical(@taken, old @taken + [remedy])
+
+  for at, source in remedy.sources {
+    invariant every other: Int {
+      earlier = largest_cut(@taken, other)
+      (@by_source.get(other) else 0)
+        == if remedy.sources[..at].has(other) { max(earlier, remedy.cut) } else { earlier }
+    }
+
+    edit cut = @by_source.get_or_insert(source, 0)
+    cut = max(cut, remedy.cut)
+  }
+
+  @taken = proof_only(@taken + [remedy])
 }
 
 pub fn Cuts.energy_left(self, mix: [Sound]) -> i128 {
+  claim result == energy_after(mix, @taken)
+
   mix.sum(sound => lowered(sound.energy, @on(sound.source)))
+}
+
+// What's left of a mix when each source is lowered by the largest cut of a measure that names it.
+pub spec fn energy_after(mix: [Sound], taken: [Measure]) -> Int {
+  mix.sum(sound => left_after(sound.energy, largest_cut(taken, sound.source)))
+}
+
+spec fn largest_cut(taken: [Measure], source: Int) -> Cut {
+  last = taken.last() else return 0
+  earlier = largest_cut(taken[..taken.size - 1], source)
+  if last.sources.has(source) and earlier < last.cut <= max_tenths { last.cut } else { earlier }
 }
 
 // The measures that a plan can choose from.

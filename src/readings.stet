@@ -130,14 +130,28 @@ fn energy_heard(arrivals: [Arrival], indicator: Indicator) -> i128 {
 }
 
 // The energy that one source brings to a listener. A list of all that a listener gets is its *mix*.
-pub data Sound { source: Int, energy: i128 }
+pub data Sound { source: Int, energy: i128 where it > 0 }
 
 // Returns the sources whose sound arrives, in the order in which they lead. Those that are too
 // quiet to be listed in a reading tie at 0, so they go by number.
 pub fn mix_of(arrivals: [Arrival], indicator: Indicator) -> List<Sound> {
-  ranked_sources(arrivals, indicator)
-    .filter(one => one.heard > 0)
-    .map(one => Sound { source: one.source, energy: one.heard })
+  claim is_mix_of(result, arrivals, indicator)
+
+  ranked = ranked_sources(arrivals, indicator)
+  proof the_sources_that_arrive_bring_all(ranked, arrivals, indicator)
+  ranked.filter(one => one.heard > 0).map(one => Sound { source: one.source, energy: one.heard })
+}
+
+// Each source whose sound arrives is there once, with the energy of all its segments. The first is
+// the loudest as reported, and has the lowest number of those that tie.
+pub spec fn is_mix_of(mix: [Sound], arrivals: [Arrival], indicator: Indicator) -> Bool {
+  mix.sum(sound => sound.energy) == total(arrivals, indicator)
+    and mix.all_distinct(sound => sound.source)
+    and every sound in mix {
+      (first, level) = (level_of(mix[0].energy), level_of(sound.energy))
+      sound.energy == total(from_source(arrivals, sound.source), indicator)
+        and (first > level or (first == level and mix[0].source <= sound.source))
+    }
 }
 
 // The arrivals from all the segments of one source, for one indicator. `level` is that of `heard`.

@@ -2,7 +2,7 @@
 
 import ./census { Homes, Loudest }
 import ./decibels { Level, level_of }
-import ./measures { Catalog, Cuts }
+import ./measures { Catalog, Cuts, Measure, energy_after }
 import ./readings { Sound }
 
 // `mixes` has what each listening point hears.
@@ -11,14 +11,80 @@ pub data Survey { mixes: [List<Sound>], homes: [Homes], limit: Level }
 // A source, and how many of the homes that are over the limit are blamed on it.
 pub data Blame { source: Int, homes: Int }
 
+// The level at a listening point once some measures are taken.
+pub spec fn Survey.level_after(self, listener: Int, taken: [Measure]) -> Level {
+  mix = @mixes.get(listener) else return 0
+  level_of(i128.of(energy_after(mix, taken)) else i128.max_value())
+}
+
+pub spec fn Survey.is_over(self, group: Homes, taken: [Measure]) -> Bool {
+  any listener in group.listeners { @level_after(listener, taken) >= @limit }
+}
+
+pub spec fn Survey.homes_over(self, taken: [Measure]) -> Int {
+  @homes.sum(group => if @is_over(group, taken) { Int(group.count) } else { 0 })
+}
+
+// Of two listening points at the same level, the first that's listed is the loudest.
+pub spec fn Survey.is_loudest(self, listener: Int, group: Homes, taken: [Measure]) -> Bool {
+  level = @level_after(listener, taken)
+  every other in group.listeners { @level_after(other, taken) <= level }
+    and any at, listed in group.listeners {
+      listed == listener
+        and every earlier in group.listeners[..at] { @level_after(earlier, taken) < level }
+    }
+}
+
+// Says that the homes are over, and that the source leads at their loudest wall.
+spec fn Survey.is_blamed(self, source: Int, group: Homes) -> Bool {
+  any listener in group.listeners {
+    @is_loudest(listener, group, [])
+      and @level_after(listener, []) >= @limit
+      and @mixes.get(listener) is some(mix)
+      and mix.first() is some(leader)
+      and leader.source == source
+  }
+}
+
+spec fn Survey.homes_blamed_on(self, source: Int, homes: [Homes]) -> Int {
+  homes.sum(group => if @is_blamed(source, group) { Int(group.count) } else { 0 })
+}
+
+// Every home that's over is counted under one source, and the sources are in order.
+pub spec fn Survey.has_blame(self, blame: [Blame]) -> Bool {
+  blame.sum(one => one.homes) == @homes_over([])
+    and blame.all_distinct(one => one.source)
+    and every one in blame {
+      one.homes > 0 and one.homes == @homes_blamed_on(one.source, @homes)
+    }
+    and every at in 1..blame.size {
+      (earlier, later) = (blame[at - 1], blame[at])
+      earlier.homes > later.homes
+        or (earlier.homes == later.homes and earlier.source < later.source)
+    }
+}
+
 pub fn Survey.loudest(self, group: Homes, cuts: Cuts) -> Loudest {
+  claim @is_loudest(result.listener, group, cuts.taken)
+  claim result.level == @level_after(result.listener, cuts.taken)
+
   group.loudest(listener => level_of(cuts.energy_left(@mixes[listener])))
 }
 
 // Returns the sources that are blamed for any homes, most first and then by lower number.
 pub fn Survey.blame(self) -> List<Blame> {
+  claim @has_blame(result)
+
   var counts = Map<Int, Int>()
-  for group in @homes {
+  for at, group in @homes {
+    invariant every source: Int {
+      (counts.get(source) else 0) == @homes_blamed_on(source, @homes[..at])
+    }
+
+    invariant every _, count in counts { count > 0 }
+    invariant counts.values().sum()
+      == @homes[..at].sum(done => if @is_over(done, []) { Int(done.count) } else { 0 })
+
     if group.count > 0 and @culprit(group) is some(source) {
       counts.get_or_insert(source, 0) += group.count
     }
@@ -31,6 +97,9 @@ pub fn Survey.blame(self) -> List<Blame> {
 
 // Returns the source that leads at the homes' loudest wall, or none if they aren't over.
 fn Survey.culprit(self, group: Homes) -> Int? {
+  claim (result is not none) == @is_over(group, [])
+  claim every source: Int { @is_blamed(source, group) == (result == source) }
+
   loudest = @loudest(group, Cuts.new())
   if loudest.level < @limit { return none }
   leader = @mixes[loudest.listener].first() else panic("silence is under every limit")

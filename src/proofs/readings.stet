@@ -17,6 +17,17 @@ pub proof fn order_is_ignored(
   claim reading.sums_the_rest(reordered, indicator)
 }
 
+pub proof fn a_mix_ignores_order(
+  mix: [Sound],
+  arrivals: [Arrival],
+  reordered: [Arrival],
+  indicator: Indicator,
+) {
+  require is_permutation(arrivals, reordered), is_mix_of(mix, arrivals, indicator)
+
+  claim is_mix_of(mix, reordered, indicator)
+}
+
 proof fn the_rest_are_not_listed(
   ranked: [SourceTotal],
   leading: [Contribution],
@@ -42,6 +53,25 @@ proof fn the_rest_are_not_listed(
     arrival => rest.any(one => one.source == arrival.source),
     arrival => not leading.any(leader => leader.source == arrival.source),
   )
+}
+
+proof fn the_sources_that_arrive_bring_all(
+  ranked: [SourceTotal],
+  arrivals: [Arrival],
+  indicator: Indicator,
+) {
+  require every one in ranked {
+    one.heard == total(from_source(arrivals, one.source), indicator)
+  }
+
+  require every arrival in arrivals { ranked.any(one => one.source == arrival.source) }
+  require ranked.all_distinct(one => one.source)
+
+  claim ranked.filter(one => one.heard > 0).sum(one => one.heard) == total(arrivals, indicator)
+
+  totals_add_up(ranked, arrivals, indicator)
+  prove identical(from_any(arrivals, ranked), arrivals)
+  prove ranked.filter(one => one.heard > 0).sum(one => one.heard) == ranked.sum(one => one.heard)
 }
 
 proof fn totals_add_up(totals: [SourceTotal], arrivals: [Arrival], indicator: Indicator) {
