@@ -78,6 +78,10 @@ spec fn largest_cut(taken: [Measure], source: Int) -> Cut {
 
 // The measures that a plan can choose from.
 pub type Catalog { pub readonly remedies: List<Remedy>, by_source: SourceIndex }
+  claim every source: Int, measure: Size {
+    @by_source.has(source, measure)
+      == (measure < @remedies.size and @remedies[measure].sources.has(source))
+  }
 
 pub fn Catalog.new(take remedies: List<Remedy>) -> Catalog {
   by_source = SourceIndex.of(remedies, remedy => remedy.sources)
@@ -87,17 +91,65 @@ pub fn Catalog.new(take remedies: List<Remedy>) -> Catalog {
 // Returns the energy that each measure would take off a mix, on top of the cuts. One that's left
 // out would take nothing off.
 pub fn Catalog.savings(self, mix: [Sound], cuts: Cuts) -> Map<Size, i128> {
+  claim every measure, _ in result { measure < @remedies.size }
+  claim every measure, remedy in @remedies {
+    (result.get(measure) else 0)
+      == energy_after(mix, cuts.taken) - energy_after(mix, cuts.taken + [remedy])
+  }
+
   var savings = Map<Size, i128>()
-  for sound in mix {
-    measures = @by_source.at(sound.source) else continue
-    cut = cuts.on(sound.source)
-    left = lowered(sound.energy, cut)
-    for measure in measures {
-      if @remedies[measure].cut > cut {
-        savings.get_or_insert(measure, 0) += left - lowered(sound.energy, @remedies[measure].cut)
-      }
+  for at, sound in mix {
+    invariant every measure, _ in savings { measure < @remedies.size }
+    invariant every measure, remedy in @remedies {
+      (savings.get(measure) else 0)
+        == energy_after(mix[..at], cuts.taken) - energy_after(mix[..at], cuts.taken + [remedy])
     }
+
+    @add_savings(edit savings, sound, cuts.on(sound.source))
   }
 
   savings
+}
+
+// Adds what each measure would take off a sound that already has a cut.
+fn Catalog.add_savings(self, edit savings: Map<Size, i128>, sound: Sound, cut: Cut) {
+  claim every measure, _ in savings { measure < @remedies.size or (old savings).has(measure) }
+  claim every measure, remedy in @remedies {
+    (savings.get(measure) else 0)
+      == ((old savings).get(measure) else 0) + saving(remedy, sound, cut)
+  }
+
+  measures = @by_source.at(sound.source) else return
+  left = lowered(sound.energy, cut)
+  for measure in measures {
+    invariant every at, remedy in @remedies {
+      added = if _rest.has(at) { 0 } else { saving(remedy, sound, cut) }
+      (savings.get(at) else 0) == ((old savings).get(at) else 0) + added
+    }
+
+    if @remedies[measure].cut > cut {
+      savings.get_or_insert(measure, 0) += left - lowered(sound.energy, @remedies[measure].cut)
+    }
+  }
+}
+
+spec fn saving(remedy: Remedy, sound: Sound, cut: Cut) -> Int {
+  if not remedy.sources.has(sound.source) or remedy.cut <= cut { return 0 }
+  left_after(sound.energy, cut) - left_after(sound.energy, remedy.cut)
+}
+
+pub proof fn a_measure_adds_no_energy(mix: [Sound], taken: [Measure], next: Measure) {
+  claim 0 <= energy_after(mix, taken + [next]) <= energy_after(mix, taken)
+  claim if not mix.any(sound => next.sources.has(sound.source)) {
+    energy_after(mix, taken + [next]) == energy_after(mix, taken)
+  }
+
+  if mix.last() is some(last) {
+    a_measure_adds_no_energy(mix[..mix.size - 1], taken, next)
+    decibels.a_larger_cut_leaves_no_more(
+      last.energy,
+      largest_cut(taken, last.source),
+      largest_cut(taken + [next], last.source),
+    )
+  }
 }

@@ -3,12 +3,32 @@
 pub type SourceIndex { positions: Map<Int, Set<Size>> }
 
 pub fn SourceIndex.of<T>(items: [T], sources_of: fn(T) -> List<Int>) -> SourceIndex {
-  var positions = Map<Int, Set<Size>>()
-  for at, item in items {
-    for source in sources_of(item) { positions.get_or_insert(source, Set()).add(at) }
+  claim every source: Int, at: Size {
+    result.has(source, at) == (at < items.size and sources_of(items[at]).has(source))
   }
 
-  SourceIndex { positions }
+  var index = SourceIndex { positions: Map() }
+  for at, item in items {
+    invariant every source: Int, done: Size {
+      index.has(source, done) == (done < at and sources_of(items[done]).has(source))
+    }
+
+    index.add(sources_of(item), at)
+  }
+
+  index
+}
+
+fn SourceIndex.add(edit self, sources: [Int], position: Size) {
+  claim every source: Int, at: Size {
+    @has(source, at) == ((old self).has(source, at) or (at == position and sources.has(source)))
+  }
+
+  for source in sources { @positions.get_or_insert(source, Set()).add(position) }
+}
+
+pub spec fn SourceIndex.has(self, source: Int, position: Size) -> Bool {
+  @positions.get(source) is some(positions) and positions.has(position)
 }
 
 // Returns the positions of a source's items, once each.
@@ -16,6 +36,8 @@ pub fn SourceIndex.at(self, source: Int) -> read Set<Size>? { @positions.get(sou
 
 // Returns the positions of the items that have any of the sources, once each.
 pub fn SourceIndex.at_any(self, sources: [Int]) -> List<Size> {
+  claim every at: Size { result.has(at) == sources.any(source => @has(source, at)) }
+
   var found = Set<Size>()
   for source in sources {
     if @at(source) is some(positions) { found.add_all(positions) }

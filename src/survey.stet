@@ -108,23 +108,85 @@ fn Survey.culprit(self, group: Homes) -> Int? {
 
 // Returns the measures that would bring all the homes' walls under, if any wall is still over.
 pub fn Survey.cures(self, group: Homes, catalog: Catalog, cuts: Cuts) -> Set<Size> {
-  var cures = Set<Size>(), is_over = false
-  for listener in group.listeners {
-    energy = cuts.energy_left(@mixes[listener])
-    if level_of(energy) < @limit { continue }
+  claim @are_cures(result, group, catalog.remedies, cuts.taken)
 
-    var kept = Set<Size>()
-    for measure, saving in catalog.savings(@mixes[listener], cuts) {
-      if (not is_over or cures.has(measure)) and level_of(energy - saving) < @limit {
-        kept.add(measure)
-      }
+  prove every remedy in catalog.remedies {
+    every listener: Int {
+      @level_after(listener, cuts.taken + [remedy]) <= @level_after(listener, cuts.taken)
+    }
+  } by {
+    a_measure_raises_no_level(self, cuts.taken, remedy)
+  }
+
+  var cures = Set<Size>(), is_over = false
+  for at, listener in group.listeners {
+    invariant is_over
+      == any done in group.listeners[..at] { @level_after(done, cuts.taken) >= @limit }
+    invariant every measure: Size {
+      cures.has(measure)
+        == (is_over
+          and catalog.remedies.get(measure) is some(remedy)
+          and every done in group.listeners[..at] {
+            @level_after(done, cuts.taken + [remedy]) < @limit
+          })
     }
 
-    (cures, is_over) = (kept, true)
+    own = @cures_at(listener, catalog, cuts) else continue
+    cures = if is_over { cures.intersection(own) } else { own }
+    is_over = true
     if cures.is_empty() { break }
   }
 
   cures
+}
+
+// Returns the measures that would bring one listening point under, or none if it's under already.
+fn Survey.cures_at(self, listener: Int, catalog: Catalog, cuts: Cuts) -> Set<Size>? {
+  claim (result is none) == (@level_after(listener, cuts.taken) < @limit)
+  claim if result is some(cures) {
+    every measure: Size {
+      cures.has(measure)
+        == (catalog.remedies.get(measure) is some(remedy)
+          and @level_after(listener, cuts.taken + [remedy]) < @limit)
+    }
+  }
+
+  energy = cuts.energy_left(@mixes[listener])
+  if level_of(energy) < @limit { return none }
+
+  var savings = catalog.savings(@mixes[listener], cuts)
+  savings.retain((_, saving) => level_of(energy - saving) < @limit)
+  Set.of(savings.keys())
+}
+
+pub spec fn Survey.are_cures(
+  self,
+  cures: Set<Size>,
+  group: Homes,
+  measures: [Measure],
+  taken: [Measure],
+) -> Bool {
+  every at: Size {
+    cures.has(at)
+      == (measures.get(at) is some(next)
+        and @is_over(group, taken)
+        and not @is_over(group, taken + [next]))
+  }
+}
+
+// No measure makes any point louder, so a home that's been brought under stays under.
+pub proof fn a_measure_raises_no_level(survey: Survey, taken: [Measure], next: Measure) {
+  claim every listener: Int {
+    survey.level_after(listener, taken + [next]) <= survey.level_after(listener, taken)
+  } by {
+    if survey.mixes.get(listener) is some(mix) {
+      measures.a_measure_adds_no_energy(mix, taken, next)
+      decibels.more_energy_is_never_quieter(
+        i128.of(energy_after(mix, taken + [next])) else i128.max_value(),
+        i128.of(energy_after(mix, taken)) else i128.max_value(),
+      )
+    }
+  }
 }
 
 pub fn Survey.sources_heard(self, group: Homes) -> List<Int> {
