@@ -5,7 +5,7 @@
 part src/proofs/noise
 
 import parallel
-import ./src/action_plan { ActionPlan, taken_by }
+import ./src/action_plan { ActionPlan, cost_of, taken_by }
 import ./src/box_tree { BoxTree }
 import ./src/census { Homes }
 import ./src/decibels { Indicator, Level, level_of, max_tenths }
@@ -203,17 +203,22 @@ export fn Scene.plan(
   // The plan is made from what each listener really hears.
   claim if succeeds {
     mixes = @mixes_at(@outdoor_positions(listeners), indicator)
-    result.is_plan_for(Survey { mixes, homes, limit }, measures)
+    result.is_plan_for(Survey { mixes, homes, limit }, measures, budget)
       and every at, listener in listeners {
         @hears_all_in_reach(listener.position())
           and is_mix_of(mixes[at], @arrivals_one_by_one(listener.position()), indicator)
       }
   }
 
+  // Each home that's over is blamed once, and is brought under by one step or is still over.
+  claim if succeeds {
+    result.homes_over == result.blame.sum(one => one.homes)
+      and result.homes_over == result.steps.sum(step => step.homes) + result.homes_still_over
+  }
+
   // The steps never cost more than the budget.
   claim if succeeds {
-    result.spent == taken_by(result.steps, measures).sum(measure => measure.cost)
-      and result.spent <= budget
+    result.spent == cost_of(taken_by(result.steps, measures)) and result.spent <= budget
   }
 
   positions = @outdoor_positions(listeners)

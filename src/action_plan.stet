@@ -32,9 +32,10 @@ pub data Step { measure: Int, homes: Int }
 pub fn ActionPlan.of(survey: Survey, catalog: Catalog, budget: Int) -> ActionPlan {
   proved require budget >= 0
 
-  claim result.spent == taken_by(result.steps, catalog.remedies).sum(measure => measure.cost)
+  claim result.spent == cost_of(taken_by(result.steps, catalog.remedies))
   claim result.spent <= budget
-  claim result.is_plan_for(survey, catalog.remedies)
+  claim result.homes_over == result.steps.sum(step => step.homes) + result.homes_still_over
+  claim result.is_plan_for(survey, catalog.remedies, budget)
 
   blame = survey.blame()
   homes_over = blame.sum(one => one.homes)
@@ -43,8 +44,11 @@ pub fn ActionPlan.of(survey: Survey, catalog: Catalog, budget: Int) -> ActionPla
 
   var steps = List<Step>(), spent = 0
   while best_buy(catalog.remedies, outlook.gains, budget - spent) is some(measure) {
-    invariant spent == taken_by(steps, catalog.remedies).sum(one => one.cost) and spent <= budget
+    invariant spent == cost_of(outlook.cuts.taken) and spent <= budget
     invariant identical(outlook.cuts.taken, taken_by(steps, catalog.remedies))
+    invariant outlook.is_up_to_date(survey, catalog)
+    invariant are_best_buys(steps, survey, catalog.remedies, budget)
+    invariant homes_over - steps.sum(step => step.homes) == survey.homes_over(outlook.cuts.taken)
 
     steps.push(Step { measure, homes: outlook.gains[measure] })
     spent += catalog.remedies[measure].cost
@@ -65,8 +69,14 @@ pub fn ActionPlan.of(survey: Survey, catalog: Catalog, budget: Int) -> ActionPla
 // Of the measures that the money covers, returns the one that gains the most homes for its cost, or
 // none if none of them gains any. A tie goes to more homes, and then to the first.
 fn best_buy(remedies: [Remedy], gains: [Int], money: Int) -> Size? {
+  proved require gains.size == remedies.size
+
+  claim is_best_of(result, remedies, gains, money)
+
   var best: Size? = none
   for measure, remedy in remedies {
+    invariant is_best_of(best, remedies[..measure], gains, money)
+
     if remedy.cost > money or gains[measure] <= 0 { continue }
     if best is some(rival) {
       lead = i128(gains[measure]) * remedies[rival].cost - i128(gains[rival]) * remedy.cost
@@ -79,16 +89,75 @@ fn best_buy(remedies: [Remedy], gains: [Int], money: Int) -> Size? {
   best
 }
 
-pub spec fn ActionPlan.is_plan_for(self, survey: Survey, measures: [Measure]) -> Bool {
+spec fn is_best_of(best: Size?, remedies: [Remedy], gains: [Int], money: Int) -> Bool {
+  if gains.size < remedies.size { return false }
+  chosen = best else return every at, other in remedies { other.cost > money or gains[at] <= 0 }
+  chosen < remedies.size
+    and gains[chosen] > 0
+    and remedies[chosen].cost <= money
+    and every at, other in remedies {
+      other.cost > money
+        or is_no_worse(gains[chosen], remedies[chosen].cost, chosen, gains[at], other.cost, at)
+    }
+}
+
+pub spec fn ActionPlan.is_plan_for(self, survey: Survey, measures: [Measure], budget: Int) -> Bool {
   taken = taken_by(@steps, measures)
   @homes_over == survey.homes_over([])
     and survey.has_blame(@blame)
+    and @worths.size == measures.size
+    and every at, measure in measures { @worths[at] == survey.gain([], measure) }
+    and are_best_buys(@steps, survey, measures, budget)
+    and every other in measures {
+      other.cost > budget - cost_of(taken) or survey.gain(taken, other) <= 0
+    }
+    and @homes_still_over == survey.homes_over(taken)
     and @loudest_after.size == survey.homes.size
     and every at, loudest in @loudest_after {
       survey.is_loudest(loudest.listener, survey.homes[at], taken)
         and loudest.level == survey.level_after(loudest.listener, taken)
     }
 }
+
+spec fn are_best_buys(steps: [Step], survey: Survey, measures: [Measure], budget: Int) -> Bool {
+  last = steps.last() else return true
+  earlier = steps[..steps.size - 1]
+  are_best_buys(earlier, survey, measures, budget)
+    and last.is_best_buy(survey, measures, taken_by(earlier, measures), budget)
+}
+
+// The step brings under the homes that it says, and no measure that the money covers beats it.
+spec fn Step.is_best_buy(
+  self,
+  survey: Survey,
+  measures: [Measure],
+  taken: [Measure],
+  budget: Int,
+) -> Bool {
+  chosen = measures.get(@measure) else return false
+  money = budget - cost_of(taken)
+  0 < @homes
+    and @homes == survey.gain(taken, chosen)
+    and chosen.cost <= money
+    and every at, other in measures {
+      other.cost > money
+        or is_no_worse(@homes, chosen.cost, @measure, survey.gain(taken, other), other.cost, at)
+    }
+}
+
+spec fn is_no_worse(
+  homes: Int,
+  cost: Int,
+  at: Int,
+  other_homes: Int,
+  other_cost: Int,
+  other_at: Int,
+) -> Bool {
+  if homes * other_cost != other_homes * cost { return homes * other_cost > other_homes * cost }
+  if homes != other_homes { homes > other_homes } else { at <= other_at }
+}
+
+pub spec fn cost_of(taken: [Measure]) -> Int { taken.sum(measure => measure.cost) }
 
 // The measures that some steps take.
 pub spec fn taken_by(steps: [Step], measures: [Measure]) -> [Measure] {

@@ -84,7 +84,15 @@ pub type Catalog { pub readonly remedies: List<Remedy>, by_source: SourceIndex }
   }
 
 pub fn Catalog.new(take remedies: List<Remedy>) -> Catalog {
-  by_source = SourceIndex.of(remedies, remedy => remedy.sources)
+  var by_source = SourceIndex.new()
+  for at, remedy in remedies {
+    invariant every source: Int, done: Size {
+      by_source.has(source, done) == (done < at and remedies[done].sources.has(source))
+    }
+
+    by_source.add(remedy.sources, at)
+  }
+
   Catalog { remedies, by_source }
 }
 
@@ -140,9 +148,6 @@ spec fn saving(remedy: Remedy, sound: Sound, cut: Cut) -> Int {
 
 pub proof fn a_measure_adds_no_energy(mix: [Sound], taken: [Measure], next: Measure) {
   claim 0 <= energy_after(mix, taken + [next]) <= energy_after(mix, taken)
-  claim if not mix.any(sound => next.sources.has(sound.source)) {
-    energy_after(mix, taken + [next]) == energy_after(mix, taken)
-  }
 
   if mix.last() is some(last) {
     a_measure_adds_no_energy(mix[..mix.size - 1], taken, next)
@@ -151,5 +156,18 @@ pub proof fn a_measure_adds_no_energy(mix: [Sound], taken: [Measure], next: Meas
       largest_cut(taken, last.source),
       largest_cut(taken + [next], last.source),
     )
+  }
+}
+
+pub proof fn unheard_cuts_change_no_energy(mix: [Sound], taken: [Measure], unheard: Measure) {
+  require every sound in mix { not unheard.sources.has(sound.source) }
+
+  claim energy_after(mix, taken + [unheard]) == energy_after(mix, taken)
+  claim every next: Measure {
+    energy_after(mix, taken + [unheard] + [next]) == energy_after(mix, taken + [next])
+  }
+
+  if mix.size > 0 {
+    unheard_cuts_change_no_energy(mix[..mix.size - 1], taken, unheard)
   }
 }

@@ -2,24 +2,9 @@
 
 pub type SourceIndex { positions: Map<Int, Set<Size>> }
 
-pub fn SourceIndex.of<T>(items: [T], sources_of: fn(T) -> List<Int>) -> SourceIndex {
-  claim every source: Int, at: Size {
-    result.has(source, at) == (at < items.size and sources_of(items[at]).has(source))
-  }
+pub fn SourceIndex.new() -> SourceIndex { SourceIndex { positions: Map() } }
 
-  var index = SourceIndex { positions: Map() }
-  for at, item in items {
-    invariant every source: Int, done: Size {
-      index.has(source, done) == (done < at and sources_of(items[done]).has(source))
-    }
-
-    index.add(sources_of(item), at)
-  }
-
-  index
-}
-
-fn SourceIndex.add(edit self, sources: [Int], position: Size) {
+pub fn SourceIndex.add(edit self, sources: [Int], position: Size) {
   claim every source: Int, at: Size {
     @has(source, at) == ((old self).has(source, at) or (at == position and sources.has(source)))
   }

@@ -21,8 +21,15 @@ pub spec fn Survey.is_over(self, group: Homes, taken: [Measure]) -> Bool {
   any listener in group.listeners { @level_after(listener, taken) >= @limit }
 }
 
-pub spec fn Survey.homes_over(self, taken: [Measure]) -> Int {
-  @homes.sum(group => if @is_over(group, taken) { Int(group.count) } else { 0 })
+pub spec fn Survey.homes_over(self, taken: [Measure]) -> Int { @over_among(@homes, taken) }
+
+pub spec fn Survey.over_among(self, homes: [Homes], taken: [Measure]) -> Int {
+  homes.sum(group => if @is_over(group, taken) { Int(group.count) } else { 0 })
+}
+
+// How many fewer homes are over with one more measure.
+pub spec fn Survey.gain(self, taken: [Measure], next: Measure) -> Int {
+  @homes_over(taken) - @homes_over(taken + [next])
 }
 
 // Of two listening points at the same level, the first that's listed is the loudest.
@@ -82,8 +89,7 @@ pub fn Survey.blame(self) -> List<Blame> {
     }
 
     invariant every _, count in counts { count > 0 }
-    invariant counts.values().sum()
-      == @homes[..at].sum(done => if @is_over(done, []) { Int(done.count) } else { 0 })
+    invariant counts.values().sum() == @over_among(@homes[..at], [])
 
     if group.count > 0 and @culprit(group) is some(source) {
       counts.get_or_insert(source, 0) += group.count
@@ -190,5 +196,15 @@ pub proof fn a_measure_raises_no_level(survey: Survey, taken: [Measure], next: M
 }
 
 pub fn Survey.sources_heard(self, group: Homes) -> List<Int> {
+  claim every source: Int {
+    if @hears(group, source) { result.has(source) }
+  }
+
   group.listeners.flat_map(listener => @mixes[listener].map(sound => sound.source))
+}
+
+pub spec fn Survey.hears(self, group: Homes, source: Int) -> Bool {
+  any listener in group.listeners {
+    @mixes.get(listener) is some(mix) and any sound in mix { sound.source == source }
+  }
 }
