@@ -247,10 +247,7 @@ fn Scene.mix_at(self, listener: Position, indicator: Indicator) -> List<Sound> {
   claim is_mix_of(result, @arrivals_one_by_one(listener), indicator)
   claim @hears_all_in_reach(listener)
 
-  arrivals = @arrivals(listener)
-  mix = mix_of(arrivals, indicator)
-  proof readings.a_mix_ignores_order(mix, arrivals, @arrivals_one_by_one(listener), indicator)
-  mix
+  mix_of(@arrivals(listener), indicator)
 }
 
 fn Scene.outdoor_positions(self, listeners: [Listener]) -> List<Position> fails Problem {

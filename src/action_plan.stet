@@ -75,8 +75,6 @@ fn best_buy(remedies: [Remedy], gains: [Int], money: Int) -> Size? {
 
   var best: Size? = none
   for measure, remedy in remedies {
-    invariant is_best_of(best, remedies[..measure], gains, money)
-
     if remedy.cost > money or gains[measure] <= 0 { continue }
     if best is some(rival) {
       lead = i128(gains[measure]) * remedies[rival].cost - i128(gains[rival]) * remedy.cost

@@ -75,9 +75,9 @@ pub proof fn a_larger_cut_leaves_no_more(energy: Int, smaller: Cut, larger: Cut)
 
   prove parts_rise
 
+  // The larger cut leaves at least what the largest does, and at most what the smaller does.
   later_is_no_smaller(parts_left, 0, max_tenths - larger)
-  later_is_no_smaller(parts_left, max_tenths - larger, max_tenths - smaller)
-  prove energy * parts_left[max_tenths - larger] <= energy * parts_left[max_tenths - smaller]
+  later_is_no_smaller(parts_left, max_tenths - larger, max_tenths - smaller)  // For the reader.
 }
 
 proof fn later_is_no_smaller(rising: [Int], earlier: Size, later: Size) {

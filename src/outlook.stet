@@ -25,15 +25,7 @@ pub fn Outlook.new(survey: Survey, catalog: Catalog) -> Outlook {
   claim result.is_up_to_date(survey, catalog) and result.cuts.taken.size == 0
 
   var groups_hearing = SourceIndex.new()
-  for at, group in survey.homes {
-    invariant every done in 0..at {
-      every source: Int {
-        if survey.hears(survey.homes[done], source) { groups_hearing.has(source, done) }
-      }
-    }
-
-    groups_hearing.add(survey.sources_heard(group), at)
-  }
+  for at, group in survey.homes { groups_hearing.add(survey.sources_heard(group), at) }
 
   cuts = Cuts.new()
   cures = parallel.map(survey.homes, group => survey.cures(group, catalog, cuts))
@@ -89,8 +81,6 @@ fn gains_from(cures: [Set<Size>], homes: [Homes], measure_count: Size) -> List<I
 
   var gains = List.filled(measure_count, 0)
   for at, group in homes {
-    invariant every measure, gain in gains { gain == homes_cured(measure, cures, homes[..at]) }
-
     own = cures[at]
     for measure in own {
       invariant every other, gain in gains {

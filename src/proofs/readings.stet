@@ -17,17 +17,6 @@ pub proof fn order_is_ignored(
   claim reading.sums_the_rest(reordered, indicator)
 }
 
-pub proof fn a_mix_ignores_order(
-  mix: [Sound],
-  arrivals: [Arrival],
-  reordered: [Arrival],
-  indicator: Indicator,
-) {
-  require is_permutation(arrivals, reordered), is_mix_of(mix, arrivals, indicator)
-
-  claim is_mix_of(mix, reordered, indicator)
-}
-
 proof fn the_rest_are_not_listed(
   ranked: [SourceTotal],
   leading: [Contribution],
