@@ -1,6 +1,6 @@
 # Street Noise Breakdown
 
-A library for C that estimates the noise reaching building fronts from roads and tram lines. You pass in segments with sound levels, building outlines, barriers and listening points. It returns each point's day, evening, night and Lden levels, its leading sources itemized by power, distance and shielding, and the number of homes in each noise band. You draw the maps.
+A library for C that estimates the noise reaching building fronts from roads and tram lines. You pass in segments with sound levels, building outlines, barriers and listening points. It returns each point's day, evening, night and Lden levels, its leading sources itemized by power, distance and shielding, and the number of homes in each noise band. It also says which streets put homes over a limit, and which to quiet first. You draw the maps.
 
 ## Try it
 
@@ -15,6 +15,15 @@ To ship the library, write `release` in place of `build`. The demo maps six hous
       Tram 4           13 m away   99.0     -41.7       -7.2   50.1
       High Street      77 m away  103.0     -50.2       -6.7   46.1
       Mill Lane        20 m away   85.0     -39.9       -0.5   44.6
+
+    Blame for the 35 homes at 55.0 or over
+      High Street   27
+      Tram 4         8
+
+    Plan for a budget of 400          cost  homes
+      30 km/h on both streets           20      6
+      Grass track for Tram 4           250      8
+    It spends 270, and leaves 21 homes over.
 
 ## Call it
 
@@ -46,11 +55,50 @@ int main(void) {
 | `noise_Scene_is_indoors` | Says whether a point is inside a building or on its outline. Leave out such points, as at a party wall, since `listen` refuses them. |
 | `noise_Scene_listen` | Gives each listening point's levels and leading sources. It uses every core, unless you call `noise_limit_threads`. |
 | `noise_count_homes` | Counts each home in the band of its loudest listening point, and says which point that is. It takes the readings, so counting by both Lden and night traces nothing twice. |
+| `noise_Scene_plan` | Says which sources put homes over a limit, and what to spend a budget on (below). It uses every core too. |
 | `noise_Problem_message` | Words a refusal, such as "building 7 has too few points". |
 
-Lengths go in as meters, and sound powers as dB(A) for each meter of road or track. **Levels, losses and band edges are whole tenths of a dB,** so 553 is 55.3 dB. Give all the segments of a street or a tram line the same `source`, and they're reported as one. Give each outside wall of a home at least one listening point, a little in front of it. Leave `capacity` 0 in your own lists, and free each result with its `noise_drop_` function. Call `new` and `listen` on a thread that has 2 MB of stack or more. dist/c/noise.h describes every field.
+Lengths go in as meters, and sound powers as dB(A) for each meter of road or track. **Levels, losses, band edges, limits and cuts are whole tenths of a dB,** so 553 is 55.3 dB. Give all the segments of a street or a tram line the same `source`, and they're reported as one. Give each outside wall of a home at least one listening point, a little in front of it. Leave `capacity` 0 in your own lists, and free each result with its `noise_drop_` function. Call `new`, `listen` and `plan` on a thread that has 2 MB of stack or more. dist/c/noise.h describes every field.
 
-On four cores, a made-up city of 90,000 buildings, 80,000 segments and 360,000 listening points takes about 3 minutes and 220 MB, with a reach of 500 m (hosts/c/city.c).
+On four cores, a made-up city of 90,000 buildings, 80,000 segments and 360,000 listening points takes about 3 minutes and 220 MB to listen to, with a reach of 500 m (hosts/c/city.c). A plan with three measures for each of its 200 streets takes about 5% longer than that, and listening and planning together take under 500 MB. A plan keeps 32 bytes for each source that each point hears, and its time grows with the square of the measures within reach of a home.
+
+## Plan which streets to quiet
+
+This goes in the example above, before the scene is dropped.
+
+```c
+int64_t walls[] = {0}, streets[] = {7};
+noise_Homes flats = {.count = 10, .listeners = {walls, 1, 0}};
+noise_Measure asphalt = {.sources = {streets, 1, 0}, .cut = 30, .cost = 80000};
+int64_t limit = 500, budget = 100000;
+noise_ActionPlanOrProblem plan =
+    noise_Scene_plan(&scene.ok, (noise_ListenerSlice){&window, 1}, (noise_HomesSlice){&flats, 1},
+                     noise_Indicator_night, limit, (noise_MeasureSlice){&asphalt, 1}, budget);
+if (plan.kind != noise_ActionPlanOrProblem_ok) return 1;
+
+for (size_t at = 0; at < plan.ok.steps.size; at++) {
+  noise_Step step = plan.ok.steps.data[at];
+  printf("Measure %lld: %lld homes\n", (long long)step.measure, (long long)step.homes);  // Measure 0: 10 homes
+}
+
+noise_drop_ActionPlan(&plan.ok);
+```
+
+A *measure* lowers the sound power of all its sources' segments by its cut, in every period. Cuts don't add up: where the measures taken name a source more than once, its largest cut alone counts. The limit and the cuts are from 1 to 1300 tenths of a dB, costs from 1 to 10^12, and the budget from 0 to 10^12. A home is *over* if its loudest wall's level, as reported, is at or above the limit. The scene isn't changed.
+
+| Field | What it holds |
+|-|-|
+| `homes_over` | How many homes are over. |
+| `blame` | Each source that leads at the loudest wall of any of those homes, with their count, most first and then by lower number. |
+| `worths` | For each measure, the homes that it alone would bring under, whatever the budget. |
+| `steps` | Each step's measure, and the further homes that it brings under. |
+| `spent`, `homes_still_over` | What the steps cost, and the homes that they leave over. |
+| `loudest_after` | For each group of homes, over or not, its loudest listening point and its level after the plan. |
+
+Of the measures that the remaining budget covers, each step takes the one that brings the most further homes under per unit of cost. A tie goes to more homes, and then to the first listed. The plan ends when no such measure brings a home under.
+
+- **The plan needn't be the best possible.** Another choice of measures may bring more homes under, or cost less. It can even pay for a small cut to a street, and later for a larger one that makes the first needless.
+- **Sources that help only together belong in one measure.** If a home stays over until two streets are both quieter, neither street's own measure is taken for its sake.
 
 ## The model
 
@@ -88,6 +136,11 @@ These hold for every call that returns. `stet prove --list-claims` prints the cl
 - **Every wall that interrupts a path is counted,** if the path starts within reach, so that path loses at least 4.7 dB. Its loss is the full 20 dB, or at least what that wall causes on it, or at most 0.171 dB under the ceiling that's worked out for that wall on a stretch around it. So the longest detour counts, given that no path is over its ceiling, which is only tested.
 - **The loudest sources are blamed,** by the indicator that you asked for. They're listed once each, from the loudest down, and by their numbers where their levels are the same. One that can be heard is left out only if the list is as long as you asked, and it would come after all that are on it. Each one's level is that of all the segments that you gave its number, and is its power less its two losses. Its shielding loss is what the walls take off those segments, and `others` is the level of all the rest. Its power and its distance are only tested.
 - **Each home is counted in exactly one band:** the one that holds the level of its loudest listening point. Homes are refused only if they have no listening point or name one that doesn't exist, or if the edges don't rise.
+- **A plan follows the rules above.** It starts from the same energies as `listen`, and scales each source's by a factor for its largest cut. That the factors match the cuts' decibels is only tested.
+  - Each home that's over is blamed on exactly one source, the one that leads at its loudest wall. No measure raises a level, and the steps' homes and those still over add up to the homes that were over.
+  - Each worth, each step's homes, the homes still over and each level after the plan are what counting afresh with the scaled energies gives.
+  - Each step is the best buy that the remaining budget covers, and the plan ends only when there's none. It never spends more than the budget.
+  - `plan` refuses points and homes as `listen` and `count_homes` do. Otherwise it refuses just a number that's out of range, and a measure with no source or an unknown one. A refusal names something that's bad.
 
 ## What's only tested
 
@@ -95,6 +148,8 @@ The model's formulas, the conversion of your decibels, and the rounding of level
 
 - The accuracy, and that cutting a street differently moves no level by more than 0.5 dB (tests/views.tests).
 - That adding a barrier doesn't raise a level, and that one which interrupts no path changes nothing where other walls do shield (tests/towns.tests). The first has an exception. A barrier that hides next to nothing can add up to a ten-millionth to the energy (src/propagation.tests), and so tip a level that's right on a rounding edge up by 0.1 dB.
+- That a plan's relief is real: its counts and levels are what you'd get by lowering those sources in your data, building the scene again and counting, except where a level is within 0.001 dB of rounding the other way. In 300 random jobs, the whole plan is the same as one that's made that way (tests/rebuilding.tests), and every cut's factor is right to 0.00001 dB (src/decibels.tests).
+- That planning for the made-up city takes at most one and a half times as long as listening. test/hosts.sh tests that on 10 by 10 blocks, and `dist/city 30` then tests it on 30 by 30.
 - The fault that a refusal gives, the calls from C (test/hosts.sh), and the absence of crashes.
 
 Some indexes and conversions are checked at run time. If one failed, or memory or stack ran out, or you passed an indicator that isn't one of the four, the process would abort, unless the call is inside `noise_TRY`.
