@@ -1,7 +1,7 @@
 # Notes
 
 ## Open questions
-None.
+1. **Should a step for several streets be replaced when a later step matches its cut on only some of them?** The ticket "Don't pay twice for one street" says that one street is enough, and none of its cases has such a step. But leaving the step out would take the cut off its other streets, so homes that the plan counts as under would be over again, against rules 9 and 10. So it stays, and is paid for in full, until none of its streets needs it. If such a measure can be bought a street at a time, list each street as a measure too.
 
 ## Rules that must always hold
 1. Sources add up as sound energy, in whatever order they're listed.
@@ -12,9 +12,10 @@ None.
 6. Good data is accepted. Bad data is refused with the record at fault. It never crashes the mapping job or turns into a level.
 7. Every level, and each listed source's, is within 0.5 dB of what README.md's formulas give when every point of the road has its own straight path.
 8. How a street is cut into segments moves no level by more than 0.5 dB.
-9. Relief that's promised is real. Each count and level in an action plan is what lowering those sources in the data, building the scene again and counting would give, except where a level is within 0.001 dB of rounding the other way.
+9. Relief that's promised is real. Each count and level in an action plan is what lowering those sources in the data, building the scene again and counting would give, except where a level is within 0.001 dB of rounding the other way. The homes still over and the levels after the plan need only the steps that aren't replaced.
 10. Each home that's over the limit is blamed on exactly one source, and is either brought under by exactly one step or still over.
-11. A plan never spends more than its budget.
+11. A plan never spends more than its budget. What it spends is the cost of just the steps that aren't replaced.
+12. Replacing steps changes neither the homes over, the blame nor any measure's worth.
 
 ## Other rules
 - Coordinates, heights and the reach are rounded to the millimeter, and are at most 100,000 km. A sound power is at most 130 dB a meter, which keeps the energy exact, and is -INFINITY for no traffic.
@@ -34,4 +35,7 @@ None.
 - If no source at a home's loudest wall is loud enough to be listed, the home is blamed on the lowest number whose sound arrives. A source's sound doesn't arrive if it's out of reach, has no traffic by that indicator, or gives under about -103 dB from each segment, which counts as no energy.
 - A group of 0 homes gets its loudest point and level, but blames no source and earns no step.
 - A measure may name a source twice, or one that no listening point hears.
+- A step is replaced as soon as each of its sources has at least as large a cut from another step that isn't replaced, whether that's earlier or later. Its cost goes back into the budget once, and it's never brought back.
+- If a new step makes either of two steps needless, but not both, the earlier is replaced, whatever they cost.
+- The budget covers a measure if what remains, with what taking it would give back, is at least its cost. Measures are compared by their full cost.
 - `plan` checks all its input before it traces anything: the points, the homes, the limit, the measures and then the budget. It refuses a bad point that no home has, and a bad measure that the budget doesn't cover.
