@@ -5,7 +5,7 @@
 part src/proofs/noise
 
 import parallel
-import ./src/action_plan { ActionPlan, cost_of, taken_by }
+import ./src/action_plan { ActionPlan, cost_of, kept_by }
 import ./src/box_tree { BoxTree }
 import ./src/census { Homes }
 import ./src/decibels { Indicator, Level, level_of, max_tenths }
@@ -216,9 +216,9 @@ export fn Scene.plan(
       and result.homes_over == result.steps.sum(step => step.homes) + result.homes_still_over
   }
 
-  // The steps never cost more than the budget.
+  // Just the steps that aren't replaced are paid for, and they never cost more than the budget.
   claim if succeeds {
-    result.spent == cost_of(taken_by(result.steps, measures)) and result.spent <= budget
+    result.spent == cost_of(kept_by(result.steps, measures)) and result.spent <= budget
   }
 
   positions = @outdoor_positions(listeners)

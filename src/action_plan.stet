@@ -1,6 +1,7 @@
 // Says which streets to quiet first.
 
 import ./census { Loudest }
+import ./ledger { Ledger }
 import ./measures { Catalog, Measure, Remedy }
 import ./outlook { Outlook }
 import ./survey { Blame, Survey }
@@ -15,10 +16,10 @@ pub data ActionPlan {
   // For each measure, in their order, the homes that it alone would bring under.
   worths: List<Int>,
 
-  // The measures to take, in order.
+  // The steps, in order. Carry out those that aren't replaced.
   steps: List<Step>,
 
-  // What the steps cost together, and the homes that are over after them.
+  // What the steps that aren't replaced cost together, and the homes that are over after them.
   spent: Int,
   homes_still_over: Int,
 
@@ -26,13 +27,20 @@ pub data ActionPlan {
   loudest_after: List<Loudest>,
 }
 
-// A measure's position in your list, and the homes that it brings under on top of earlier steps.
-pub data Step { measure: Int, homes: Int }
+pub data Step {
+  // The measure's position in your list, and the homes that it brings under on top of earlier
+  // steps.
+  measure: Int,
+  homes: Int,
+
+  // Whether a later step made this one needless. It isn't paid for then, but its homes still count.
+  is_replaced: Bool,
+}
 
 pub fn ActionPlan.of(survey: Survey, catalog: Catalog, budget: Int) -> ActionPlan {
   proved require budget >= 0
 
-  claim result.spent == cost_of(taken_by(result.steps, catalog.remedies))
+  claim result.spent == cost_of(kept_by(result.steps, catalog.remedies))
   claim result.spent <= budget
   claim result.homes_over == result.steps.sum(step => step.homes) + result.homes_still_over
   claim result.is_plan_for(survey, catalog.remedies, budget)
@@ -42,25 +50,27 @@ pub fn ActionPlan.of(survey: Survey, catalog: Catalog, budget: Int) -> ActionPla
   var outlook = Outlook.new(survey, catalog)
   worths = copy outlook.gains
 
-  var steps = List<Step>(), spent = 0
-  while best_buy(catalog.remedies, outlook.gains, budget - spent) is some(measure) {
-    invariant spent == cost_of(outlook.cuts.taken) and spent <= budget
+  var steps = List<Step>(), ledger = Ledger.new()
+  while best_buy(catalog.remedies, outlook.gains, budget - ledger.spent) is some(measure) {
+    invariant ledger.spent <= budget
     invariant identical(outlook.cuts.taken, taken_by(steps, catalog.remedies))
     invariant outlook.is_up_to_date(survey, catalog)
     invariant are_best_buys(steps, survey, catalog.remedies, budget)
     invariant homes_over - steps.sum(step => step.homes) == survey.homes_over(outlook.cuts.taken)
 
-    steps.push(Step { measure, homes: outlook.gains[measure] })
-    spent += catalog.remedies[measure].cost
+    steps.push(Step { measure, homes: outlook.gains[measure], is_replaced: false })
+    ledger.add(catalog.remedies[measure])
     outlook.apply(survey, catalog, catalog.remedies[measure])
   }
+
+  for at, edit step in steps { step.is_replaced = ledger.is_replaced[at] }
 
   ActionPlan {
     homes_over,
     blame,
     worths,
     steps,
-    spent,
+    spent: ledger.spent,
     homes_still_over: homes_over - steps.sum(step => step.homes),
     loudest_after: survey.homes.map(group => survey.loudest(group, outlook.cuts)),
   }
@@ -160,4 +170,9 @@ pub spec fn cost_of(taken: [Measure]) -> Int { taken.sum(measure => measure.cost
 // The measures that some steps take.
 pub spec fn taken_by(steps: [Step], measures: [Measure]) -> [Measure] {
   steps.filter_map(step => measures.get(step.measure))
+}
+
+// The measures that are carried out.
+pub spec fn kept_by(steps: [Step], measures: [Measure]) -> [Measure] {
+  steps.filter_map(step => if step.is_replaced { none } else { measures.get(step.measure) })
 }

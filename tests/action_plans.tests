@@ -45,6 +45,10 @@ fn steps_in(plan: ActionPlan) -> List<(Int, Int)> {
   plan.steps.map(step => (step.measure, step.homes))
 }
 
+fn replaced_in(plan: ActionPlan) -> List<Int> {
+  plan.steps.filter(step => step.is_replaced).map(step => step.measure)
+}
+
 fn ends_in(plan: ActionPlan) -> List<(Int, Int)> {
   plan.loudest_after.map(loudest => (loudest.listener, loudest.level))
 }
@@ -75,6 +79,25 @@ fn far_apart(counts: [u32]) -> Job {
     points: List.filled_by(counts.size, at => window(25, at * 2000)),
     homes: List.filled_by(counts.size, at => homes_at(counts[at], [at])),
   }
+}
+
+// Gives each (street, distance, count) its own window. Streets 1 to 4 are 2 km apart, and a window
+// has 51.3 dB at 25 m, 54.1 dB at 15 m and 56.0 dB at 10 m.
+fn district(groups: [(Int, Int, u32)], measures: [Measure], budget: Int) -> Job {
+  Job {
+    streets: List.filled_by(4, at => street(at + 1, 0, x: at * 2000)),
+    points: groups.map(((source, distance, _)) => window(distance, (source - 1) * 2000)),
+    homes: List.filled_by(groups.size, at => homes_at(groups[at].2, [at])),
+    measures,
+    budget,
+  }
+}
+
+// A small cut brings ten homes on street 1 under, and a large one two more.
+fn two_cuts(budget: Int, groups: [(Int, Int, u32)] = [], measures: [Measure] = []) -> Job {
+  (own_groups, own_measures): (List<(Int, Int, u32)>, List<Measure>) =
+    ([(1, 25, 10), (1, 15, 2)], [measure([1], 30, 1), measure([1], 50, 4)])
+  district(own_groups + groups, own_measures + measures, budget)
 }
 
 test "a home is over if its level, as reported, is at or above the limit" {
@@ -165,7 +188,67 @@ test "cuts to one street don't add up" {
   }.plan()
 
   expect plan.worths == [10, 10, 12] and steps_in(plan) == [(0, 10), (2, 2)]
-  expect plan.spent == 5 and ends_in(plan) == [(0, 463), (1, 491)]
+  expect replaced_in(plan) == [0] and plan.spent == 4 and ends_in(plan) == [(0, 463), (1, 491)]
+}
+
+test "a larger cut replaces a smaller one, which stays in the list with its homes" {
+  plan = two_cuts(9).plan()
+  expect plan.homes_over == 12 and blame_in(plan) == [(1, 12)] and plan.worths == [10, 12]
+  expect steps_in(plan) == [(0, 10), (1, 2)] and replaced_in(plan) == [0]
+  expect plan.spent == 4 and plan.homes_still_over == 0 and ends_in(plan) == [(0, 463), (1, 491)]
+}
+
+test "a replaced step's cost is spent again" {
+  job = two_cuts(7, [(2, 25, 1)], [measure([2], 30, 3)])
+  plan = job.plan()
+  expect steps_in(plan) == [(0, 10), (1, 2), (2, 1)] and replaced_in(plan) == [0]
+  expect plan.spent == 7 and plan.homes_still_over == 0
+
+  short = Job { ..job, budget: 6 }.plan()
+  expect steps_in(short) == [(0, 10), (1, 2)] and replaced_in(short) == [0]
+  expect short.spent == 4 and short.homes_still_over == 1
+}
+
+test "a smaller cut replaces nothing" {
+  job = district([(1, 25, 10), (2, 25, 2)], [measure([1], 50, 1), measure([1, 2], 30, 4)], 5)
+  plan = job.plan()
+  expect steps_in(plan) == [(0, 10), (1, 2)] and replaced_in(plan) == []
+  expect plan.spent == 5 and ends_in(plan) == [(0, 463), (1, 483)]
+
+  short = Job { ..job, budget: 4 }.plan()
+  expect steps_in(short) == [(0, 10)] and replaced_in(short) == []
+  expect short.spent == 1 and short.homes_still_over == 2
+}
+
+test "a step for two streets stays until neither needs it" {
+  measures: List<Measure> = [measure([1, 2], 30, 1), measure([1], 50, 4), measure([2], 50, 5)]
+  job = district([(1, 25, 10), (2, 25, 10), (1, 15, 2), (2, 15, 1)], measures, 5)
+  one = job.plan()
+  expect steps_in(one) == [(0, 20), (1, 2)] and replaced_in(one) == []
+  expect one.spent == 5 and ends_in(one) == [(0, 463), (1, 483), (2, 491), (3, 511)]
+
+  both = Job { ..job, budget: 10 }.plan()
+  expect steps_in(both) == [(0, 20), (1, 2), (2, 1)] and replaced_in(both) == [0]
+  expect both.spent == 9 and both.homes_still_over == 0
+}
+
+test "a step for two streets is replaced if an earlier step does its work on the other" {
+  measures: List<Measure> = [measure([1, 3], 30, 1), measure([1, 2], 30, 2), measure([2], 50, 9)]
+  plan = district([(3, 25, 10), (2, 25, 5), (2, 15, 1)], measures, 12).plan()
+  expect steps_in(plan) == [(0, 10), (1, 5), (2, 1)] and replaced_in(plan) == [1]
+  expect plan.spent == 10 and plan.homes_still_over == 0
+}
+
+test "of two steps that a street needs one of, only the earlier is replaced" {
+  measures: List<Measure> = [
+    measure([1, 2], 30, 1),
+    measure([1, 3], 30, 2),
+    measure([4, 3, 2], 30, 9),
+  ]
+
+  plan = district([(1, 25, 3), (2, 25, 10), (3, 25, 5), (4, 25, 1)], measures, 12).plan()
+  expect steps_in(plan) == [(0, 13), (1, 5), (2, 1)] and replaced_in(plan) == [0]
+  expect plan.spent == 11 and plan.homes_still_over == 0
 }
 
 test "each step takes the most homes for the cost that the rest of the budget covers" {

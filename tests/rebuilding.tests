@@ -43,12 +43,17 @@ fn Job.readings_of(self, segments: [Segment]) -> List<Reading> {
   Scene.new(segments, @buildings, [], reach).listen(@points, @indicator, 1)
 }
 
-fn Job.census_after(self, taken: [Measure]) -> Census {
-  segments = @segments.map(segment => {
+// Returns each segment's cut.
+fn Job.cuts_from(self, taken: [Measure]) -> List<Int> {
+  @segments.map(segment => {
     cuts = taken.filter(measure => measure.sources.has(segment.source)).map(measure => measure.cut)
-    changed_by(segment, -F64(cuts.max() else 0) / 10.0)
+    cuts.max() else 0
   })
+}
 
+fn Job.census_after(self, taken: [Measure]) -> Census {
+  cuts = @cuts_from(taken)
+  segments = List.filled_by(cuts.size, at => changed_by(@segments[at], -F64(cuts[at]) / 10.0))
   count_homes(@homes, @readings_of(segments), @indicator, [@limit])
 }
 
@@ -79,10 +84,34 @@ fn Job.slow_blame(self) -> List<Blame> {
 // Every cost divides this, so homes for the cost is a whole number of its parts.
 const common_cost = 12
 
-fn Job.slow_step(self, taken: [Measure]) -> Step? {
-  (over, money) = (@over_after(taken), @budget - taken.sum(measure => measure.cost))
+// The measures that are carried out.
+fn Job.kept(self, steps: [Step]) -> List<Measure> {
+  steps.filter(step => not step.is_replaced).map(step => @measures[step.measure])
+}
+
+fn Job.cost_of(self, steps: [Step]) -> Int { @kept(steps).sum(measure => measure.cost) }
+
+// Adds a step, and strikes out by hand each earlier one whose cut it matches on some street. One
+// is put back if any street would get a smaller cut without it.
+fn Job.with_step(self, earlier: [Step], next: Step) -> List<Step> {
+  var steps = earlier + [next]
+  for at, step in earlier {
+    (before, after) = (@measures[step.measure], @measures[next.measure])
+    if after.cut >= before.cut and before.sources.any(source => after.sources.has(source)) {
+      cuts = @cuts_from(@kept(steps))
+      steps[at].is_replaced = true
+      if @cuts_from(@kept(steps)) != cuts { steps[at].is_replaced = false }
+    }
+  }
+
+  steps
+}
+
+fn Job.slow_step(self, earlier: [Step]) -> Step? {
+  (taken, money) = (@kept(earlier), @budget - @cost_of(earlier))
+  over = @over_after(taken)
   steps = List.filled_by(@measures.size, measure => {
-    Step { measure, homes: over - @over_after(taken + [@measures[measure]]) }
+    Step { measure, homes: over - @over_after(taken + [@measures[measure]]), is_replaced: false }
   })
 
   steps
@@ -93,19 +122,16 @@ fn Job.slow_step(self, taken: [Measure]) -> Step? {
 }
 
 fn Job.slow_plan(self) -> ActionPlan {
-  var steps = List<Step>(), taken = List<Measure>()
-  while @slow_step(taken) is some(step) {
-    steps.push(step)
-    taken.push(@measures[step.measure])
-  }
+  var steps = List<Step>()
+  while @slow_step(steps) is some(step) { steps = @with_step(steps, step) }
 
-  homes_over = @over_after([])
+  (homes_over, taken) = (@over_after([]), @kept(steps))
   ActionPlan {
     homes_over,
     blame: @slow_blame(),
     worths: @measures.map(measure => homes_over - @over_after([measure])),
     steps,
-    spent: taken.sum(measure => measure.cost),
+    spent: @cost_of(steps),
     homes_still_over: @over_after(taken),
     loudest_after: @census_after(taken).exposures
       .map(exposure => Loudest { listener: exposure.listener, level: exposure.level }),
