@@ -51,7 +51,7 @@ pub fn ActionPlan.of(survey: Survey, catalog: Catalog, budget: Int) -> ActionPla
   worths = copy outlook.gains
 
   var steps = List<Step>(), ledger = Ledger.new()
-  while best_buy(catalog.remedies, outlook.gains, budget - ledger.spent) is some(measure) {
+  while best_buy(catalog.remedies, outlook.gains, ledger, budget) is some(measure) {
     invariant ledger.spent <= budget
     invariant identical(outlook.cuts.taken, taken_by(steps, catalog.remedies))
     invariant outlook.is_up_to_date(survey, catalog)
@@ -76,25 +76,36 @@ pub fn ActionPlan.of(survey: Survey, catalog: Catalog, budget: Int) -> ActionPla
   }
 }
 
-// Of the measures that the money covers, returns the one that gains the most homes for its cost, or
-// none if none of them gains any. A tie goes to more homes, and then to the first.
-fn best_buy(remedies: [Remedy], gains: [Int], money: Int) -> Size? {
+// Of the measures that the budget covers, returns the one that gains the most homes for its full
+// cost, or none if none of them gains any.
+fn best_buy(remedies: [Remedy], gains: [Int], ledger: Ledger, budget: Int) -> Size? {
   proved require gains.size == remedies.size
 
-  claim is_best_of(result, remedies, gains, money)
+  claim is_best_of(result, remedies, gains, budget - ledger.spent)
 
+  money = budget - ledger.spent
   var best: Size? = none
   for measure, remedy in remedies {
-    if remedy.cost > money or gains[measure] <= 0 { continue }
-    if best is some(rival) {
-      lead = i128(gains[measure]) * remedies[rival].cost - i128(gains[rival]) * remedy.cost
-      if lead < 0 or (lead == 0 and gains[measure] <= gains[rival]) { continue }
-    }
+    if remedy.cost <= money and beats(measure, best, remedies, gains) { best = measure }
+  }
 
-    best = measure
+  // A refund takes longer to work out, so these come last, when few of them can still win.
+  for measure, remedy in remedies {
+    if remedy.cost > money and beats(measure, best, remedies, gains) {
+      if remedy.cost <= money + ledger.refund(remedy) { best = measure }
+    }
   }
 
   best
+}
+
+// A tie goes to more homes, and then to the first.
+fn beats(measure: Size, best: Size?, remedies: [Remedy], gains: [Int]) -> Bool {
+  if gains[measure] <= 0 { return false }
+  rival = best else return true
+  lead = i128(gains[measure]) * remedies[rival].cost - i128(gains[rival]) * remedies[measure].cost
+  if lead != 0 { return lead > 0 }
+  if gains[measure] != gains[rival] { gains[measure] > gains[rival] } else { measure < rival }
 }
 
 spec fn is_best_of(best: Size?, remedies: [Remedy], gains: [Int], money: Int) -> Bool {

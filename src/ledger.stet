@@ -30,6 +30,11 @@ pub fn Ledger.add(edit self, next: Remedy) {
   @spent += next.cost
 }
 
+// Returns what one more step would give back.
+pub fn Ledger.refund(self, next: Remedy) -> Int {
+  @replaced_by(next).sum(step => @taken[step].cost)
+}
+
 // Returns the steps that one more would replace. A step stays while any of its sources needs it,
 // or homes that the plan counts as under would be over again. Two steps may each be needless only
 // beside the other, so they're struck out one at a time, from the earliest.

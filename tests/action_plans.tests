@@ -192,10 +192,17 @@ test "cuts to one street don't add up" {
 }
 
 test "a larger cut replaces a smaller one, which stays in the list with its homes" {
-  plan = two_cuts(9).plan()
+  // A budget of 4 only covers the larger cut with what it gives back.
+  plan = two_cuts(each(9, 4)).plan()
   expect plan.homes_over == 12 and blame_in(plan) == [(1, 12)] and plan.worths == [10, 12]
   expect steps_in(plan) == [(0, 10), (1, 2)] and replaced_in(plan) == [0]
   expect plan.spent == 4 and plan.homes_still_over == 0 and ends_in(plan) == [(0, 463), (1, 491)]
+}
+
+test "a larger cut isn't taken if the budget is short even with what it gives back" {
+  plan = two_cuts(3).plan()
+  expect plan.worths == [10, 12] and steps_in(plan) == [(0, 10)] and replaced_in(plan) == []
+  expect plan.spent == 1 and plan.homes_still_over == 2 and ends_in(plan) == [(0, 483), (1, 511)]
 }
 
 test "a replaced step's cost is spent again" {
@@ -207,6 +214,47 @@ test "a replaced step's cost is spent again" {
   short = Job { ..job, budget: 6 }.plan()
   expect steps_in(short) == [(0, 10), (1, 2)] and replaced_in(short) == [0]
   expect short.spent == 4 and short.homes_still_over == 1
+}
+
+test "a step is replaced in its turn, and each cost comes back once" {
+  job = two_cuts(9, [(1, 10, 1)], [measure([1], 70, 9)])
+  plan = job.plan()
+  expect steps_in(plan) == [(0, 10), (1, 2), (2, 1)] and replaced_in(plan) == [0, 1]
+  expect plan.spent == 9 and ends_in(plan) == [(0, 443), (1, 471), (2, 490)]
+
+  short = Job { ..job, budget: 8 }.plan()
+  expect steps_in(short) == [(0, 10), (1, 2)] and replaced_in(short) == [0]
+  expect short.spent == 4 and short.homes_still_over == 1
+}
+
+test "an equal cut replaces two steps at once" {
+  measures: List<Measure> = [measure([1], 30, 1), measure([2], 30, 1), measure([1, 2, 3], 30, 5)]
+  plan = district([(1, 25, 10), (2, 25, 8), (3, 25, 2)], measures, 5).plan()
+  expect steps_in(plan) == [(0, 10), (1, 8), (2, 2)] and replaced_in(plan) == [0, 1]
+  expect plan.spent == 5 and ends_in(plan) == [(0, 483), (1, 483), (2, 483)]
+}
+
+test "a step's cost comes back once, however many of its streets are named, and however often" {
+  measures: List<Measure> = [measure([1, 2, 1], 30, 2), measure([2, 1, 2], 50, 6)]
+  job = district([(1, 25, 10), (1, 15, 2)], measures, 6)
+  expect replaced_in(job.plan()) == [0] and job.plan().spent == 6
+  expect steps_in(Job { ..job, budget: 5 }.plan()) == [(0, 10)]
+}
+
+test "measures are compared by their full cost, whatever they give back" {
+  plan = two_cuts(6, [(2, 25, 3)], [measure([2], 30, 5)]).plan()
+  expect steps_in(plan) == [(0, 10), (2, 3)] and replaced_in(plan) == []
+  expect plan.spent == 6 and plan.homes_still_over == 2
+}
+
+test "a tie goes to more homes and then to the first, even if it needs what it gives back" {
+  (small, large, other) = (measure([1], 30, 1), measure([1], 50, 4), measure([2], 30, 2))
+  fewer = district([(1, 25, 10), (1, 15, 2), (2, 25, 1)], [small, other, large], 4)
+  expect steps_in(fewer.plan()) == [(0, 10), (2, 2)]
+
+  // Both of these are covered only with a refund.
+  same = Job { ..fewer, measures: [small, measure([1], 60, 4), large] }
+  expect steps_in(same.plan()) == [(0, 10), (1, 2)]
 }
 
 test "a smaller cut replaces nothing" {
@@ -227,7 +275,10 @@ test "a step for two streets stays until neither needs it" {
   expect steps_in(one) == [(0, 20), (1, 2)] and replaced_in(one) == []
   expect one.spent == 5 and ends_in(one) == [(0, 463), (1, 483), (2, 491), (3, 511)]
 
-  both = Job { ..job, budget: 10 }.plan()
+  // While street 2 needs the first step, that gives nothing back.
+  expect steps_in(Job { ..job, budget: 4 }.plan()) == [(0, 20)]
+
+  both = Job { ..job, budget: 9 }.plan()
   expect steps_in(both) == [(0, 20), (1, 2), (2, 1)] and replaced_in(both) == [0]
   expect both.spent == 9 and both.homes_still_over == 0
 }
@@ -246,7 +297,10 @@ test "of two steps that a street needs one of, only the earlier is replaced" {
     measure([4, 3, 2], 30, 9),
   ]
 
-  plan = district([(1, 25, 3), (2, 25, 10), (3, 25, 5), (4, 25, 1)], measures, 12).plan()
+  job = district([(1, 25, 3), (2, 25, 10), (3, 25, 5), (4, 25, 1)], measures, 11)
+  expect steps_in(Job { ..job, budget: 10 }.plan()) == [(0, 13), (1, 5)]
+
+  plan = job.plan()
   expect steps_in(plan) == [(0, 13), (1, 5), (2, 1)] and replaced_in(plan) == [0]
   expect plan.spent == 11 and plan.homes_still_over == 0
 }

@@ -82,7 +82,7 @@ fn Job.slow_blame(self) -> List<Blame> {
 }
 
 // Every cost divides this, so homes for the cost is a whole number of its parts.
-const common_cost = 12
+const common_cost = 840
 
 // The measures that are carried out.
 fn Job.kept(self, steps: [Step]) -> List<Measure> {
@@ -108,14 +108,14 @@ fn Job.with_step(self, earlier: [Step], next: Step) -> List<Step> {
 }
 
 fn Job.slow_step(self, earlier: [Step]) -> Step? {
-  (taken, money) = (@kept(earlier), @budget - @cost_of(earlier))
+  taken = @kept(earlier)
   over = @over_after(taken)
   steps = List.filled_by(@measures.size, measure => {
     Step { measure, homes: over - @over_after(taken + [@measures[measure]]), is_replaced: false }
   })
 
   steps
-    .filter(step => step.homes > 0 and @measures[step.measure].cost <= money)
+    .filter(step => step.homes > 0 and @cost_of(@with_step(earlier, step)) <= @budget)
     .max_by(
       step => (step.homes * common_cost / @measures[step.measure].cost, step.homes, -step.measure)
     )
@@ -206,6 +206,61 @@ test "those jobs have long plans, measures that gain from earlier steps, and unl
     job.census_after([]).exposures
       .any(one => one.band == 1 and readings[one.listener].leading == [])
   })
+}
+
+// Five streets that are out of each other's reach, each with homes at four distances. The measures
+// overlap, and cost more for a larger cut, so steps are often replaced.
+fn overlapping_job(seed: Int) -> Job {
+  var rng = random.new(seed)
+  Job {
+    segments: List.filled_by(5, at => road(at, (at * 500 - 50, 0), (at * 500 + 50, 0))),
+    buildings: [],
+    points: List.filled_by(20, at => listener(at / 4 * 500, [25, 20, 15, 10][at % 4], 4)),
+    homes: List.filled_by(20, at => Homes {
+      count: u32(rng.below([40, 9, 4, 3][at % 4])),
+      listeners: [at],
+    }),
+    indicator: :night,
+    limit: 500,
+    measures: List.filled_by(12, _ => {
+      size = 1 + rng.below(4)
+      Measure {
+        sources: List.filled_by(1 + rng.below(3), _ => rng.below(5)),
+        cut: 2 + size * 15,
+        cost: size * 2 - rng.below(2),
+      }
+    }),
+    budget: rng.below(25),
+  }
+}
+
+test "a plan whose measures overlap is what striking out steps by hand gives" {
+  job = overlapping_job(each(0..300))
+  expect job.plan() == job.slow_plan()
+}
+
+test "a plan pays for no step that its streets could do without" {
+  job = overlapping_job(each(0..300))
+  kept = job.kept(job.plan().steps)
+  for at in 0..kept.size {
+    expect job.cuts_from(kept[..at] + kept[at + 1..]) != job.cuts_from(kept)
+  }
+}
+
+test "overlapping measures replace many steps, and some are covered only by what they give back" {
+  var replaced = 0, refunded = 0
+  for seed in 0..300 {
+    job = overlapping_job(seed)
+    var steps = List<Step>()
+    for step in job.plan().steps {
+      if job.cost_of(steps) + job.measures[step.measure].cost > job.budget { refunded += 1 }
+      steps = job.with_step(steps, Step { ..step, is_replaced: false })
+    }
+
+    replaced += steps.count(step => step.is_replaced)
+  }
+
+  expect replaced >= 200 and refunded >= 50
 }
 
 test "any homes, limit, measure and budget give a plan or a problem, and never a panic" (
