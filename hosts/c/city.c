@@ -31,9 +31,9 @@ static double lap(void) {
   return elapsed;
 }
 
-// Each street can have any of three measures, and the budget covers them all.
+// Each street can have any of three measures.
 static noise_ActionPlan plan_for(const noise_Scene *scene, noise_ListenerSlice listeners, noise_HomesSlice homes,
-                                 int64_t limit, size_t street_count) {
+                                 int64_t limit, size_t street_count, int64_t budget) {
   int64_t *streets = calloc(street_count, sizeof *streets);
   noise_Measure *measures = calloc(street_count * 3, sizeof *measures);
   assert(streets && measures);
@@ -44,7 +44,7 @@ static noise_ActionPlan plan_for(const noise_Scene *scene, noise_ListenerSlice l
   }
 
   noise_ActionPlanOrProblem plan = noise_Scene_plan(scene, listeners, homes, noise_Indicator_lden, limit,
-                                                    (noise_MeasureSlice){measures, street_count * 3}, 1000000000000);
+                                                    (noise_MeasureSlice){measures, street_count * 3}, budget);
   assert(plan.kind == noise_ActionPlanOrProblem_ok);
   free(streets), free(measures);
   return plan.ok;
@@ -115,18 +115,24 @@ int main(int argc, char **argv) {
   for (size_t at = 0; at < readings.ok.size; at++) level_sum += readings.ok.data[at].levels.lden;
   printf("Sum of the levels: %lld\n", (long long)level_sum);
 
-  start = clock();
-  noise_ActionPlan plan = plan_for(&scene.ok, (noise_ListenerSlice){listeners, house_count * 4},
-                                   (noise_HomesSlice){homes, house_count}, edges[0], 2 * blocks);
-  clock_t planning = clock() - start;
-  printf("%zu steps that bring %lld of %lld homes under: %.2f s\n", plan.steps.size,
-         (long long)(plan.homes_over - plan.homes_still_over), (long long)plan.homes_over, lap());
-  assert(plan.homes_over == counted - census.ok.homes_per_band.data[0]);
+  // The first budget covers every measure. The second runs short, so refunds have to be worked out.
+  int64_t budget = 1000000000000;
+  for (int round = 0; round < 2; round++) {
+    start = clock();
+    noise_ActionPlan plan = plan_for(&scene.ok, (noise_ListenerSlice){listeners, house_count * 4},
+                                     (noise_HomesSlice){homes, house_count}, edges[0], 2 * blocks, budget);
+    clock_t planning = clock() - start;
+    printf("%zu steps that bring %lld of %lld homes under for %lld: %.2f s\n", plan.steps.size,
+           (long long)(plan.homes_over - plan.homes_still_over), (long long)plan.homes_over, (long long)plan.spent, lap());
+    assert(plan.homes_over == counted - census.ok.homes_per_band.data[0] && plan.spent <= budget);
 
-  // These are processor times, so that a busy machine doesn't matter.
-  assert(planning <= 1.5 * listening);
+    // These are processor times, so that a busy machine doesn't matter.
+    assert(planning <= 1.5 * listening);
 
-  noise_drop_ActionPlan(&plan);
+    budget = plan.spent / 2;
+    noise_drop_ActionPlan(&plan);
+  }
+
   noise_drop_Census(&census.ok);
   noise_drop_ReadingList(&readings.ok);
   noise_drop_Scene(&scene.ok);

@@ -130,7 +130,11 @@ static void print_plan(const noise_ActionPlan *plan) {
   for (size_t at = 0; at < plan->worths.size; at++) print_option(at, plan->worths.data[at]);
 
   printf("\nPlan for a budget of %-11d %5s %6s\n", BUDGET, "cost", "homes");
-  for (size_t at = 0; at < plan->steps.size; at++) print_option(plan->steps.data[at].measure, plan->steps.data[at].homes);
+  for (size_t at = 0; at < plan->steps.size; at++) {
+    noise_Step step = plan->steps.data[at];
+    if (!step.is_replaced) print_option(step.measure, step.homes);
+  }
+
   printf("It spends %lld, and leaves %lld homes over.\n", (long long)plan->spent, (long long)plan->homes_still_over);
 
   puts("\nLoudest wall after the plan");

@@ -97,6 +97,24 @@ static void test_plan(const noise_Scene *scene) {
   noise_drop_ActionPlan(&plan);
 }
 
+// A small cut brings the back under, and the larger one that the front needs replaces it.
+static void test_replaced_step(const noise_Scene *scene) {
+  int64_t front[] = {0}, back[] = {1}, source = 7;
+  noise_Homes homes[] = {{.count = 2, .listeners = {front, 1, 0}}, {.count = 10, .listeners = {back, 1, 0}}};
+  noise_Measure measures[] = {{.sources = {&source, 1, 0}, .cut = 20, .cost = 1},
+                              {.sources = {&source, 1, 0}, .cut = 250, .cost = 4}};
+  noise_ActionPlanOrProblem result =
+      noise_Scene_plan(scene, (noise_ListenerSlice){windows, COUNT(windows)}, (noise_HomesSlice){homes, COUNT(homes)},
+                       noise_Indicator_night, 290, (noise_MeasureSlice){measures, COUNT(measures)}, 4);
+  assert(result.kind == noise_ActionPlanOrProblem_ok);
+
+  noise_ActionPlan plan = result.ok;
+  assert(plan.steps.size == 2 && plan.spent == 4 && plan.homes_still_over == 0);
+  assert(plan.steps.data[0].measure == 0 && plan.steps.data[0].homes == 10 && plan.steps.data[0].is_replaced);
+  assert(plan.steps.data[1].measure == 1 && plan.steps.data[1].homes == 2 && !plan.steps.data[1].is_replaced);
+  noise_drop_ActionPlan(&plan);
+}
+
 static void expect_refused(noise_ActionPlanOrProblem result, noise_Part part, const char *message) {
   assert(result.kind == noise_ActionPlanOrProblem_failed && result.failed.part == part);
   expect_message(result.failed, message);
@@ -147,6 +165,7 @@ int main(void) {
   test_census(&scene.ok);
   test_refusals(&scene.ok);
   test_plan(&scene.ok);
+  test_replaced_step(&scene.ok);
   test_plan_refusals(&scene.ok);
   test_threads_share_a_scene(&scene.ok);
   noise_drop_Scene(&scene.ok);
