@@ -221,6 +221,11 @@ export fn Scene.plan(
     result.spent == cost_of(kept_by(result.steps, measures)) and result.spent <= budget
   }
 
+  // Skipping the replaced steps loses no relief, and skipping any other would lose a cut.
+  claim if succeeds {
+    result.loses_no_cut(measures) and result.wastes_no_step(measures)
+  }
+
   positions = @outdoor_positions(listeners)
   _ = check_each(:homes, homes, group => group.check(listeners.size))
   if not 1 <= limit <= max_tenths { fail Problem { part: :limit, index: 0, fault: :bad_limit } }

@@ -1,8 +1,10 @@
 // Says which streets to quiet first.
 
+part proofs/action_plan
+
 import ./census { Loudest }
-import ./ledger { Ledger }
-import ./measures { Catalog, Measure, Remedy }
+import ./ledger { Ledger, are_all_needed, no_refund_is_negative, replaced_among, spent_on }
+import ./measures { Catalog, Measure, Remedy, largest_cut }
 import ./outlook { Outlook }
 import ./survey { Blame, Survey }
 
@@ -44,6 +46,7 @@ pub fn ActionPlan.of(survey: Survey, catalog: Catalog, budget: Int) -> ActionPla
   claim result.spent <= budget
   claim result.homes_over == result.steps.sum(step => step.homes) + result.homes_still_over
   claim result.is_plan_for(survey, catalog.remedies, budget)
+  claim result.loses_no_cut(catalog.remedies) and result.wastes_no_step(catalog.remedies)
 
   blame = survey.blame()
   homes_over = blame.sum(one => one.homes)
@@ -52,18 +55,25 @@ pub fn ActionPlan.of(survey: Survey, catalog: Catalog, budget: Int) -> ActionPla
 
   var steps = List<Step>(), ledger = Ledger.new()
   while best_buy(catalog.remedies, outlook.gains, ledger, budget) is some(measure) {
-    invariant ledger.spent <= budget
+    invariant ledger.spent <= budget and identical(ledger.taken, outlook.cuts.taken)
+    invariant ledger.taken.size == steps.size
+    invariant every step in steps { 0 <= step.measure < catalog.remedies.size }
     invariant identical(outlook.cuts.taken, taken_by(steps, catalog.remedies))
     invariant outlook.is_up_to_date(survey, catalog)
     invariant are_best_buys(steps, survey, catalog.remedies, budget)
     invariant homes_over - steps.sum(step => step.homes) == survey.homes_over(outlook.cuts.taken)
 
+    proof a_gain_needs_a_further_cut(survey, ledger.taken, catalog.remedies[measure])
     steps.push(Step { measure, homes: outlook.gains[measure], is_replaced: false })
     ledger.add(catalog.remedies[measure])
     outlook.apply(survey, catalog, catalog.remedies[measure])
   }
 
+  spec unmarked = steps
   for at, edit step in steps { step.is_replaced = ledger.is_replaced[at] }
+  proof marks_change_no_step(steps, unmarked, survey, catalog.remedies, budget)
+  proof kept_steps_cost(steps, catalog.remedies, ledger.is_replaced)
+  proof kept_steps_give_every_cut(steps, catalog.remedies)
 
   ActionPlan {
     homes_over,
@@ -81,16 +91,42 @@ pub fn ActionPlan.of(survey: Survey, catalog: Catalog, budget: Int) -> ActionPla
 fn best_buy(remedies: [Remedy], gains: [Int], ledger: Ledger, budget: Int) -> Size? {
   proved require gains.size == remedies.size
 
-  claim is_best_of(result, remedies, gains, budget - ledger.spent)
+  claim is_best_of(result, remedies, gains, ledger.taken, budget)
+
+  prove every remedy in remedies {
+    if remedy.cost <= budget - ledger.spent { is_covered(remedy, ledger.taken, budget) }
+  } by {
+    no_refund_is_negative(ledger, remedy)
+  }
 
   money = budget - ledger.spent
   var best: Size? = none
   for measure, remedy in remedies {
+    invariant if best is some(chosen) {
+      chosen < remedies.size and gains[chosen] > 0 and remedies[chosen].cost <= money
+    }
+
+    invariant every at, other in remedies[..measure] {
+      other.cost > money or is_no_better(at, best, remedies, gains)
+    }
+
     if remedy.cost <= money and beats(measure, best, remedies, gains) { best = measure }
   }
 
   // A refund takes longer to work out, so these come last, when few of them can still win.
   for measure, remedy in remedies {
+    invariant if best is some(chosen) {
+      chosen < remedies.size
+        and gains[chosen] > 0
+        and is_covered(remedies[chosen], ledger.taken, budget)
+    }
+
+    invariant every at, other in remedies {
+      if other.cost <= money or (at < measure and is_covered(other, ledger.taken, budget)) {
+        is_no_better(at, best, remedies, gains)
+      }
+    }
+
     if remedy.cost > money and beats(measure, best, remedies, gains) {
       if remedy.cost <= money + ledger.refund(remedy) { best = measure }
     }
@@ -108,16 +144,27 @@ fn beats(measure: Size, best: Size?, remedies: [Remedy], gains: [Int]) -> Bool {
   if gains[measure] != gains[rival] { gains[measure] > gains[rival] } else { measure < rival }
 }
 
-spec fn is_best_of(best: Size?, remedies: [Remedy], gains: [Int], money: Int) -> Bool {
+spec fn is_best_of(
+  best: Size?,
+  remedies: [Remedy],
+  gains: [Int],
+  taken: [Measure],
+  budget: Int,
+) -> Bool {
   if gains.size < remedies.size { return false }
-  chosen = best else return every at, other in remedies { other.cost > money or gains[at] <= 0 }
-  chosen < remedies.size
-    and gains[chosen] > 0
-    and remedies[chosen].cost <= money
-    and every at, other in remedies {
-      other.cost > money
-        or is_no_worse(gains[chosen], remedies[chosen].cost, chosen, gains[at], other.cost, at)
+  every at, other in remedies {
+    not is_covered(other, taken, budget) or is_no_better(at, best, remedies, gains)
+  }
+    and if best is some(chosen) {
+      chosen < remedies.size and gains[chosen] > 0 and is_covered(remedies[chosen], taken, budget)
     }
+}
+
+spec fn is_no_better(at: Int, best: Size?, remedies: [Remedy], gains: [Int]) -> Bool {
+  if not 0 <= at < remedies.size <= gains.size { return false }
+  chosen = best else return gains[at] <= 0
+  chosen < remedies.size
+    and is_no_worse(gains[chosen], remedies[chosen].cost, chosen, gains[at], remedies[at].cost, at)
 }
 
 pub spec fn ActionPlan.is_plan_for(self, survey: Survey, measures: [Measure], budget: Int) -> Bool {
@@ -127,8 +174,9 @@ pub spec fn ActionPlan.is_plan_for(self, survey: Survey, measures: [Measure], bu
     and @worths.size == measures.size
     and every at, measure in measures { @worths[at] == survey.gain([], measure) }
     and are_best_buys(@steps, survey, measures, budget)
+    and @steps.map(step => step.is_replaced) == replaced_among(taken)
     and every other in measures {
-      other.cost > budget - cost_of(taken) or survey.gain(taken, other) <= 0
+      not is_covered(other, taken, budget) or survey.gain(taken, other) <= 0
     }
     and @homes_still_over == survey.homes_over(taken)
     and @loudest_after.size == survey.homes.size
@@ -138,6 +186,24 @@ pub spec fn ActionPlan.is_plan_for(self, survey: Survey, measures: [Measure], bu
     }
 }
 
+// The steps that are carried out give each source the cut that the plan's counts and levels assume.
+pub spec fn ActionPlan.loses_no_cut(self, measures: [Measure]) -> Bool {
+  every source: Int {
+    largest_cut(kept_by(@steps, measures), source)
+      == largest_cut(taken_by(@steps, measures), source)
+  }
+}
+
+// Each step that's paid for gives some source a larger cut than any other such step does.
+pub spec fn ActionPlan.wastes_no_step(self, measures: [Measure]) -> Bool {
+  are_all_needed(taken_by(@steps, measures), @steps.map(step => step.is_replaced))
+}
+
+// What remains and what the measure gives back are together at least its cost.
+spec fn is_covered(next: Measure, taken: [Measure], budget: Int) -> Bool {
+  spent_on(taken + [next]) <= budget
+}
+
 spec fn are_best_buys(steps: [Step], survey: Survey, measures: [Measure], budget: Int) -> Bool {
   last = steps.last() else return true
   earlier = steps[..steps.size - 1]
@@ -145,7 +211,7 @@ spec fn are_best_buys(steps: [Step], survey: Survey, measures: [Measure], budget
     and last.is_best_buy(survey, measures, taken_by(earlier, measures), budget)
 }
 
-// The step brings under the homes that it says, and no measure that the money covers beats it.
+// The step brings under the homes that it says, and no measure that the budget covers beats it.
 spec fn Step.is_best_buy(
   self,
   survey: Survey,
@@ -154,12 +220,11 @@ spec fn Step.is_best_buy(
   budget: Int,
 ) -> Bool {
   chosen = measures.get(@measure) else return false
-  money = budget - cost_of(taken)
   0 < @homes
     and @homes == survey.gain(taken, chosen)
-    and chosen.cost <= money
+    and is_covered(chosen, taken, budget)
     and every at, other in measures {
-      other.cost > money
+      not is_covered(other, taken, budget)
         or is_no_worse(@homes, chosen.cost, @measure, survey.gain(taken, other), other.cost, at)
     }
 }

@@ -1,6 +1,8 @@
 // Keeps track of what a plan's steps cost, and of which ones it no longer has to pay for.
 
-import ./measures { Remedy }
+part proofs/ledger
+
+import ./measures { Measure, Remedy }
 import ./source_index { SourceIndex }
 
 pub type Ledger {
@@ -12,6 +14,12 @@ pub type Ledger {
   pub readonly spent: Int,
   steps_by_source: SourceIndex,
 }
+  claim @is_replaced.size == @taken.size and @is_replaced == replaced_among(@taken)
+  claim @spent == cost_without(@taken, @is_replaced)
+  claim are_all_needed(@taken, @is_replaced)
+  claim every source: Int, step: Size {
+    @steps_by_source.has(source, step) == (step < @taken.size and @taken[step].sources.has(source))
+  }
 
 pub fn Ledger.new() -> Ledger {
   Ledger { taken: [], is_replaced: [], spent: 0, steps_by_source: SourceIndex.new() }
@@ -19,7 +27,20 @@ pub fn Ledger.new() -> Ledger {
 
 // Adds a step, and gets back the cost of those that it replaces.
 pub fn Ledger.add(edit self, next: Remedy) {
-  for step in @replaced_by(next) {
+  proved require cuts_further(next, @taken)
+
+  claim identical(@taken, old @taken + [next])
+
+  replaced = @replaced_by(next)
+  proof a_step_leaves_all_needed(@taken, next)
+  for at, step in replaced {
+    invariant @is_replaced.size == @taken.size
+    invariant every other, is_replaced in @is_replaced {
+      is_replaced == ((old @is_replaced)[other] or replaced[..at].has(other))
+    }
+
+    invariant @spent == old @spent - replaced[..at].sum(done => @taken[done].cost)
+
     @is_replaced[step] = true
     @spent -= @taken[step].cost
   }
@@ -32,6 +53,8 @@ pub fn Ledger.add(edit self, next: Remedy) {
 
 // Returns what one more step would give back.
 pub fn Ledger.refund(self, next: Remedy) -> Int {
+  claim spent_on(@taken + [next]) == @spent + next.cost - result
+
   @replaced_by(next).sum(step => @taken[step].cost)
 }
 
@@ -39,9 +62,30 @@ pub fn Ledger.refund(self, next: Remedy) -> Int {
 // or homes that the plan counts as under would be over again. Two steps may each be needless only
 // beside the other, so they're struck out one at a time, from the earliest.
 fn Ledger.replaced_by(self, next: Remedy) -> List<Size> {
+  claim @lists(result, replaced_among(@taken + [next]), next)
+
+  spec all = @taken + [next]
+  spec before = @is_replaced + [false]
+  spec var done = 0
+  proof later_marks_cost_nothing(@taken, @is_replaced)
+
   named = Set.of(next.sources)
+  sharing = @steps_by_source.at_any(next.sources).sorted()
+  prove every step, earlier in @taken {
+    sharing.has(step) or every source in next.sources { not earlier.sources.has(source) }
+  }
+
   var replaced = List<Size>()
-  for step in @steps_by_source.at_any(next.sources).sorted() {
+  for at, step in sharing {
+    invariant 0 <= done <= @taken.size
+    invariant every place, other in sharing { (place < at) == (other < done) }
+    invariant @lists(replaced, struck_out(all, before, done), next)
+
+    prove every other in done..step { not sharing.has(other) }
+    proof unshared_steps_stay(@taken, @is_replaced, next, done, step)
+    proof one_strike(self, next, replaced, step)
+    spec done = step + 1
+
     earlier = @taken[step]
     if @is_replaced[step] or earlier.cut > next.cut { continue }
     if earlier.sources.all(source => named.has(source) or @has_stand_in(step, source, replaced)) {
@@ -49,11 +93,14 @@ fn Ledger.replaced_by(self, next: Remedy) -> List<Size> {
     }
   }
 
+  proof unshared_steps_stay(@taken, @is_replaced, next, done, @taken.size)
   replaced
 }
 
 // Says whether another step gives the source as large a cut, and is neither replaced nor `leaving`.
 fn Ledger.has_stand_in(self, step: Size, source: Int, leaving: [Size]) -> Bool {
+  claim result == @stands_in(step, source, leaving)
+
   others = @steps_by_source.at(source) else panic("each step is listed under its sources")
   others.any(other => {
     other != step
@@ -61,4 +108,58 @@ fn Ledger.has_stand_in(self, step: Size, source: Int, leaving: [Size]) -> Bool {
       and @taken[other].cut >= @taken[step].cut
       and not leaving.has(other)
   })
+}
+
+// Says for each step whether it has been replaced, once all of them are taken.
+pub spec fn replaced_among(taken: [Measure]) -> [Bool] {
+  claim result.size == taken.size
+
+  if taken.size == 0 { return [] }
+  struck_out(taken, replaced_among(taken[..taken.size - 1]) + [false], taken.size - 1)
+}
+
+// Goes through the first `count` steps in order, and replaces each that no source needs.
+spec fn struck_out(taken: [Measure], is_replaced: [Bool], count: Int) -> [Bool] {
+  claim result.size == is_replaced.size
+
+  if not 0 < count <= is_replaced.size { return is_replaced }
+  so_far = struck_out(taken, is_replaced, count - 1)
+  if is_needed(count - 1, taken, so_far) { so_far } else { so_far.with_item_at(count - 1, true) }
+}
+
+// Some source of the step gets as large a cut from no other step that's carried out.
+spec fn is_needed(step: Int, taken: [Measure], is_replaced: [Bool]) -> Bool {
+  own = taken.get(step) else return false
+  any source in own.sources {
+    every at, other in taken {
+      at == step or is_replaced.get(at) == true or not gives(other, source, own.cut)
+    }
+  }
+}
+
+pub spec fn gives(measure: Measure, source: Int, cut: Int) -> Bool {
+  measure.sources.has(source) and measure.cut >= cut
+}
+
+pub spec fn still_gives(taken: [Measure], is_replaced: [Bool], source: Int, cut: Int) -> Bool {
+  any at, measure in taken { is_replaced.get(at) == false and gives(measure, source, cut) }
+}
+
+pub spec fn are_all_needed(taken: [Measure], is_replaced: [Bool]) -> Bool {
+  every step, is_out in is_replaced { is_out or is_needed(step, taken, is_replaced) }
+}
+
+pub spec fn cuts_further(next: Measure, taken: [Measure]) -> Bool {
+  any source in next.sources {
+    every other in taken { not gives(other, source, next.cut) }
+  }
+}
+
+// What a plan of these steps pays.
+pub spec fn spent_on(taken: [Measure]) -> Int { cost_without(taken, replaced_among(taken)) }
+
+pub spec fn cost_without(taken: [Measure], is_replaced: [Bool]) -> Int {
+  last = taken.last() else return 0
+  earlier = cost_without(taken[..taken.size - 1], is_replaced)
+  if is_replaced.get(taken.size - 1) == true { earlier } else { earlier + last.cost }
 }

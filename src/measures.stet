@@ -70,7 +70,14 @@ pub spec fn energy_after(mix: [Sound], taken: [Measure]) -> Int {
   mix.sum(sound => left_after(sound.energy, largest_cut(taken, sound.source)))
 }
 
-spec fn largest_cut(taken: [Measure], source: Int) -> Cut {
+pub spec fn largest_cut(taken: [Measure], source: Int) -> Cut {
+  claim every measure in taken {
+    if measure.sources.has(source) and measure.cut <= max_tenths { measure.cut <= result }
+  }
+
+  claim result == 0
+    or any measure in taken { measure.sources.has(source) and measure.cut == result }
+
   last = taken.last() else return 0
   earlier = largest_cut(taken[..taken.size - 1], source)
   if last.sources.has(source) and earlier < last.cut <= max_tenths { last.cut } else { earlier }

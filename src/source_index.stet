@@ -22,6 +22,7 @@ pub fn SourceIndex.at(self, source: Int) -> read Set<Size>? { @positions.get(sou
 // Returns the positions of the items that have any of the sources, once each.
 pub fn SourceIndex.at_any(self, sources: [Int]) -> List<Size> {
   claim every at: Size { result.has(at) == sources.any(source => @has(source, at)) }
+  claim result.all_distinct(at => at)
 
   var found = Set<Size>()
   for source in sources {
