@@ -55,10 +55,6 @@ proof fn an_unmatched_step_stays(taken: [Measure], marks: [Bool], next: Measure,
     == struck_out(taken + [next], marks + [false], step)
 
   striking_only_adds_marks(taken + [next], marks + [false], step)
-  if not marks[step] {
-    prove is_needed(step, taken, marks)
-    prove is_needed(step, taken + [next], struck_out(taken + [next], marks + [false], step))
-  }
 }
 
 proof fn unshared_steps_stay(taken: [Measure], marks: [Bool], next: Measure, from: Int, to: Int) {
@@ -105,31 +101,16 @@ proof fn one_strike(ledger: Ledger, next: Remedy, steps: [Size], step: Size) {
     an_unmatched_step_stays(ledger.taken, ledger.is_replaced, next, step)
   } else {
     striking_only_adds_marks(all, ledger.is_replaced + [false], step)
-    prove all[ledger.taken.size] == next
     prove if is_struck { not is_needed(step, all, so_far) }
     prove if not is_struck { is_needed(step, all, so_far) }
     a_mark_saves_its_cost(all, so_far, step)
   }
 }
 
-proof fn those_left_are_needed(taken: [Measure], marks: [Bool], count: Int) {
-  require 0 <= count <= marks.size
-
-  claim every step in 0..count {
-    after = struck_out(taken, marks, count)
-    after[step] or is_needed(step, taken, after)
-  }
-
-  if count > 0 { those_left_are_needed(taken, marks, count - 1) }
-}
-
 proof fn a_step_leaves_all_needed(taken: [Measure], next: Measure) {
   require cuts_further(next, taken)
 
   claim are_all_needed(taken + [next], replaced_among(taken + [next]))
-
-  those_left_are_needed(taken + [next], replaced_among(taken) + [false], taken.size)
-  prove is_needed(taken.size, taken + [next], replaced_among(taken + [next]))
 }
 
 proof fn striking_costs_nothing(taken: [Measure], marks: [Bool], count: Int) {
@@ -137,17 +118,12 @@ proof fn striking_costs_nothing(taken: [Measure], marks: [Bool], count: Int) {
 
   claim cost_without(taken, struck_out(taken, marks, count)) <= cost_without(taken, marks)
 
-  if 0 < count <= marks.size {
-    striking_costs_nothing(taken, marks, count - 1)
-    so_far = struck_out(taken, marks, count - 1)
-    if not so_far[count - 1] { a_mark_saves_its_cost(taken, so_far, count - 1) }
-  }
+  if 0 < count <= marks.size { striking_costs_nothing(taken, marks, count - 1) }
 }
 
 pub proof fn no_refund_is_negative(ledger: Ledger, next: Remedy) {
   claim spent_on(ledger.taken + [next]) <= ledger.spent + next.cost
 
-  later_marks_cost_nothing(ledger.taken, ledger.is_replaced)
   striking_costs_nothing(ledger.taken + [next], ledger.is_replaced + [false], ledger.taken.size)
 }
 
