@@ -234,7 +234,13 @@ export fn Scene.plan(
   if not 0 <= budget <= max_money { fail Problem { part: :budget, index: 0, fault: :bad_budget } }
 
   mixes = @mixes_at(positions, indicator)
-  ActionPlan.of(Survey { mixes, homes, limit }, Catalog.new(remedies), budget)
+  catalog = Catalog.new(remedies)
+
+  // Checking changes no measure. Saying so saves the prover a long search.
+  prove identical(catalog.remedies, measures)
+  plan = ActionPlan.of(Survey { mixes, homes, limit }, catalog, budget)
+  prove plan.is_plan_for(Survey { mixes, homes, limit }, measures, budget)
+  plan
 }
 
 spec fn Scene.can_have(self, measure: Measure) -> Bool {
