@@ -78,6 +78,7 @@ if (plan.kind != noise_ActionPlanOrProblem_ok) return 1;
 
 for (size_t at = 0; at < plan.ok.steps.size; at++) {
   noise_Step step = plan.ok.steps.data[at];
+  if (step.is_replaced) continue;
   printf("Measure %lld: %lld homes\n", (long long)step.measure, (long long)step.homes);  // Measure 0: 10 homes
 }
 
@@ -91,13 +92,16 @@ A *measure* lowers the sound power of all its sources' segments by its cut, in e
 | `homes_over` | How many homes are over. |
 | `blame` | Each source that leads at the loudest wall of any of those homes, with their count, most first and then by lower number. |
 | `worths` | For each measure, the homes that it alone would bring under, whatever the budget. |
-| `steps` | Each step's measure, and the further homes that it brings under. |
-| `spent`, `homes_still_over` | What the steps cost, and the homes that they leave over. |
+| `steps` | Each step's measure, the further homes that it brings under, and whether it `is_replaced`. |
+| `spent`, `homes_still_over` | What the steps that aren't replaced cost, and the homes that they leave over. |
 | `loudest_after` | For each group of homes, over or not, its loudest listening point and its level after the plan. |
 
-Of the measures that the remaining budget covers, each step takes the one that brings the most further homes under per unit of cost. A tie goes to more homes, and then to the first listed. The plan ends when no such measure brings a home under.
+Of the measures that the budget covers, each step takes the one that brings the most further homes under per unit of its full cost. A tie goes to more homes, and then to the first listed. The plan ends when no such measure brings a home under.
 
-- **The plan needn't be the best possible.** Another choice of measures may bring more homes under, or cost less. It can even pay for a small cut to a street, and later for a larger one that makes the first needless.
+When a step gives a street at least as large a cut as an earlier step gave it, the earlier step is *replaced*. Don't carry it out. Its cost goes back into the budget, once, and the budget *covers* a measure if what remains, with what taking it would give back, is at least its cost. One step may replace several, and may be replaced in its turn. A replaced step stays in the list, in its place and with its homes, so add up the homes of all the steps to get those that the plan brings under.
+
+- **A step for several streets stays while any of them needs it.** It's replaced, and its cost comes back, only once each of them has at least as large a cut from another step that isn't replaced. If either of two steps could go, but not both, the earlier does.
+- **The plan needn't be the best possible.** Another choice of measures may bring more homes under, or cost less.
 - **Sources that help only together belong in one measure.** If a home stays over until two streets are both quieter, neither street's own measure is taken for its sake.
 
 ## The model
@@ -139,7 +143,8 @@ These hold for every call that returns. `stet prove --list-claims` prints the cl
 - **A plan follows the rules above.** It starts from the same energies as `listen`, and scales each source's by a factor for its largest cut. That the factors match the cuts' decibels is only tested.
   - Each home that's over is blamed on exactly one source, the one that leads at its loudest wall. No measure raises a level, and the steps' homes and those still over add up to the homes that were over.
   - Each worth, each step's homes, the homes still over and each level after the plan are what counting afresh with the scaled energies gives.
-  - Each step is the best buy that the remaining budget covers, and the plan ends only when there's none. It never spends more than the budget.
+  - Each step is the best buy that the budget covers, counting what each measure would give back, and the plan ends only when there's none. It spends the cost of just the steps that aren't replaced, and never more than the budget.
+  - Just the steps that the rule names are replaced. Skipping them takes no cut off any source, and each of the rest gives some source a larger cut than any other of them does.
   - `plan` refuses points and homes as `listen` and `count_homes` do. Otherwise it refuses just a number that's out of range, and a measure with no source or an unknown one. A refusal names something that's bad.
 
 ## What's only tested
@@ -148,8 +153,8 @@ The model's formulas, the conversion of your decibels, and the rounding of level
 
 - The accuracy, and that cutting a street differently moves no level by more than 0.5 dB (tests/views.tests).
 - That adding a barrier doesn't raise a level, and that one which interrupts no path changes nothing where other walls do shield (tests/towns.tests). The first has an exception. A barrier that hides next to nothing can add up to a ten-millionth to the energy (src/propagation.tests), and so tip a level that's right on a rounding edge up by 0.1 dB.
-- That a plan's relief is real: its counts and levels are what you'd get by lowering those sources in your data, building the scene again and counting, except where a level is within 0.001 dB of rounding the other way. In 300 random jobs, the whole plan is the same as one that's made that way (tests/rebuilding.tests), and every cut's factor is right to 0.00001 dB (src/decibels.tests).
-- That planning for the made-up city takes at most one and a half times as long as listening. test/hosts.sh tests that on 10 by 10 blocks, and `dist/city 30` then tests it on 30 by 30.
+- That a plan's relief is real: its counts and levels are what you'd get by lowering those sources in your data, building the scene again and counting, except where a level is within 0.001 dB of rounding the other way. In 600 random jobs, the whole plan is the same as one that's made that way, with its replaced steps left out of the data (tests/rebuilding.tests), and every cut's factor is right to 0.00001 dB (src/decibels.tests).
+- That planning for the made-up city takes at most one and a half times as long as listening, whether or not the budget runs short. test/hosts.sh tests that on 10 by 10 blocks, and `dist/city 30` then tests it on 30 by 30.
 - The fault that a refusal gives, the calls from C (test/hosts.sh), and the absence of crashes.
 
 Some indexes and conversions are checked at run time. If one failed, or memory or stack ran out, or you passed an indicator that isn't one of the four, the process would abort, unless the call is inside `noise_TRY`.
