@@ -129,22 +129,28 @@ In 10,000 random scenes, **every level and every listed source's level was withi
 
 These hold for every call that returns. `stet prove --list-claims` prints the claims themselves.
 
-- **Good input is accepted.** `new` accepts any data whose numbers are in range, whose shapes have enough points and whose courtyards stay within their outlines and out of each other, and `listen` accepts any such points that are outdoors. They refuse all else, except a length that's within 0.6 mm of its range and rounds into it. A refusal names a record that's bad. The search for a building around a point misses none. That counting the walls to its east tells inside from outside is only tested, as is finding a courtyard that strays.
+The proofs are about which sound and which walls are counted, and what's made of them. **That a level is the right number of decibels is only tested.** Every rule about levels takes three things on trust: converting your sound powers, finding the part of a segment that's within reach, and the model's formulas, including the length of the way over a wall.
+
+- **Good input is accepted, and bad input is refused.** `new` accepts data whose numbers are in range, whose shapes have enough points and whose courtyards stay within their outlines and out of each other. `listen` accepts points that are in range and outdoors. They refuse all else, except a length that's within 0.6 mm of its range and rounds into it. A refusal names a record that's bad. No building around a point is overlooked, but telling whether the point is in it or on its wall is only tested. So is telling whether a courtyard strays.
 - **Sources add up as energy.** Each level comes from the exact sum of the energies that the segments give one by one. The search for nearby segments misses none, and counts none twice.
 - **Adding a segment** anywhere in the list never lowers any level at any listener.
 - **A wall gets credit only where it interrupts the path.**
   - The walls are just the sides of your buildings, courtyards and barriers, each at its own height. The paths run from your segments to your listening points. Every place and height is yours, to within 0.6 mm.
-  - A segment's part within reach is divided into stretches, with no point left out or counted twice. Its energy is the sum of theirs, each less its own loss and no other. Finding the part that's within reach is only tested.
-  - A point of road loses nothing to shielding unless its path really goes through a wall, between the source and the listener and below the top. Then the detour that counts is that wall's, on one of the paths that it hides. That this is no more than 0.17 dB too much for the point's own path is only tested.
-  - A listed source that no wall hides any of has a `shielding_loss` of 0. If no wall interrupts any path to a listener, its levels are exactly what they'd be with no buildings or barriers.
-- **Every wall that interrupts a path is counted,** if the path starts within reach, so that path loses at least 4.7 dB. Its loss is the full 20 dB, or at least what that wall causes on it, or at most 0.171 dB under the ceiling that's worked out for that wall on a stretch around it. So the longest detour counts, given that no path is over its ceiling, which is only tested.
-- **The loudest sources are blamed,** by the indicator that you asked for. They're listed once each, from the loudest down, and by their numbers where their levels are the same. One that can be heard is left out only if the list is as long as you asked, and it would come after all that are on it. Each one's level is that of all the segments that you gave its number, and is its power less its two losses. Its shielding loss is what the walls take off those segments, and `others` is the level of all the rest. Its power and its distance are only tested.
+  - Each point of road within reach is counted once. It loses nothing to shielding unless its path goes through a wall, between the source and the listener and below the top.
+  - A point that's hidden loses what a wall that hides it takes off one of the paths in its shadow. That this is at most 0.17 dB too much for the point's own path is only tested.
+  - A listed source has a `shielding_loss` of 0 if no wall hides any of it, within reach or beyond. If that's so of every source, the listener's levels are exactly what they'd be with no buildings or barriers.
+- **Every wall that interrupts a path is counted,** if the path starts within reach, so that path loses at least 4.7 dB. That it loses as much as its most effective wall should take off, to within 0.17 dB, rests on an estimate that's only tested.
+- **The loudest sources are blamed,** by the indicator that you asked for.
+  - They're listed once each, from the loudest down, and by their numbers where their levels are the same. One that's above 0 dB is left out only if the list is full and it would come after all that are on it.
+  - Each one's level is that of all the segments that you gave its number, and its shielding loss is what the walls take off them. `others` is the level of all the rest.
+  - Each one's level is its power less its two losses. The power, the distance loss and the distance themselves are only tested.
 - **Each home is counted in exactly one band:** the one that holds the level of its loudest listening point. Homes are refused only if they have no listening point or name one that doesn't exist, or if the edges don't rise.
-- **A plan follows the rules above.** It starts from the same energies as `listen`, and scales each source's by a factor for its largest cut. That the factors match the cuts' decibels is only tested.
-  - Each home that's over is blamed on exactly one source, the one that leads at its loudest wall. No measure raises a level, and the steps' homes and those still over add up to the homes that were over.
+- **A plan follows the rules under "Plan which streets to quiet".** It starts from the same energies as `listen`, and scales each source's by a factor for its largest cut. That the factors match the cuts' decibels is only tested.
+  - Each home that's over is blamed on exactly one source, the one that leads at its loudest wall. No measure raises a level. The homes of all the steps, replaced or not, and those still over add up to the homes that were over.
   - Each worth, each step's homes, the homes still over and each level after the plan are what counting afresh with the scaled energies gives.
   - Each step is the best buy that the budget covers, counting what each measure would give back, and the plan ends only when there's none. It spends the cost of just the steps that aren't replaced, and never more than the budget.
-  - Just the steps that the rule names are replaced. Skipping them takes no cut off any source, and each of the rest gives some source a larger cut than any other of them does.
+  - Steps are replaced just as those rules say, and skipping them takes no cut off any source.
+  - Each step that's paid for gives some source a larger cut than any other such step does. It doesn't follow that any home still needs that cut, so a plan may pay for a step that it could do without.
   - `plan` refuses points and homes as `listen` and `count_homes` do. Otherwise it refuses just a number that's out of range, and a measure with no source or an unknown one. A refusal names something that's bad.
 
 ## What's only tested
