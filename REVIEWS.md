@@ -56,3 +56,49 @@ These follow README.md or NOTES.md, but could hurt a user.
 6. **The example's reach of 500 m can put homes by a motorway far under the limit.** A road 4 km long with 88 dB gives 41.6 dB at 499 m, and 0 at 500 m. With a reach of 5 km, both have 53.6 dB. Only the header hints at this. Should README.md say how to choose a reach?
 
 A screen that stands on the ground, a covered road, an outline that goes around twice and sources that help only together all behave as documented, and the owner has settled them.
+
+## 2027-01-08, a second review, at c8acb43
+
+Two more bugs, both in time. I found no crash, and no level or count that breaks the rules in NOTES.md. But question 1 is a gap in those rules that can hide 8.5 dB, and it matters more than either bug.
+
+The code is as the first review found it, so that one's bugs and questions still stand. Cases are written as they are there.
+
+### What I tried
+
+It all went through the C interface of a release build.
+
+- 28,660 points in 3,000 random scenes, for the fields that are only tested. Each listed source's `power` and `distance` matched a separate calculation. Asking for 0, 1, 2 or 2^32 - 1 leaders gave the same levels and order, and `others` added up. Source numbers ran to both ends of int64.
+- Cutting those streets at random, off the millimeter grid, which moved no level by more than 0.1 dB. `count_homes` matched a separate count in every scene, with ties and levels on edges.
+- Hosts that change the rounding mode, flush to zero, trap floating-point errors, take timer signals, limit the threads or have a 2 MB stack. All got the same answers. Under `noise_TRY`, 195 calls with a memory cap each returned or said that memory ran out, and the scene still worked afterward.
+- The time of `new` and `listen`, changing the heights, the corners of a house, the reach, the source numbers and the order. Also a million short segments, streets of 80 km, stray records at (0, 0), and 50,000 copies of one house. Only checking courtyards grew with the square, and it took 32,000 corners in both an outline and its courtyard to reach 22 s.
+- Many small calls against one large one, and plans with many steps. The made-up city of 30 by 30 blocks kept within its limit on time with five different limits.
+
+### Bugs
+
+**1. A plan's time grows with the square of the number of streets, even if no home hears more than one.**
+
+Input: streets 1 to N each have 10 groups of one home, whose points are at y = 25, 15, 10, 25 and so on in turn. Each street k has the measures (k; 2; 100), (k; 5; 400) and (k; 7; 1500). The budget is 10^12. Unlike the first review's bug 1, no source is shared, and the budget covers everything.
+
+Right answer: a second or so. README.md says that the time grows with the square of the measures within reach of a home, and here that's always three. Planning the same streets 200 at a time gives the same steps.
+
+| N | Listening | Planning 200 streets at a time, in all | Planning in one call |
+|-|-|-|-|
+| 5,000 | 0.06 s | 0.2 s | 4 s |
+| 10,000 | 0.13 s | 0.4 s | 17 s |
+| 20,000 | 0.21 s | 0.8 s | 75 s |
+
+A user with one budget for a whole region can't split the call like that. In a dense city, tracing hides most of it. With each block's side as its own source and a limit of 55.0 dB Lden, planning for the made-up city took about twice as long as listening at 30, 60 and 100 blocks a side.
+
+**2. Each call of `count_homes` takes time for all the readings, however few homes it counts.**
+
+Input: the 360,000 readings of the made-up city of 100 by 100 blocks, with a reach of 30 m and three leaders. A job that wants the bands for each block, or each house, calls `count_homes` with just those groups and the whole list of readings, which their positions refer to.
+
+Right answer: well under a second in all. One call for all 90,000 groups takes 0.008 s, and 90,000 calls that each get just their own four readings take 0.005 s.
+
+A call for each block took 9 s in all, and a call for each house 81 s. The counts were right. A caller can avoid it by making one call and adding up `exposures`, but nothing says to.
+
+### For the owner to decide
+
+1. **With a barrier drawn on a street's own line, how the street is cut can move a level by 8.5 dB.** That's how a central barrier on a two-way road would be drawn. A street runs from (0, 0) to (100, 50), and a barrier 1 m high has the same two points. Ten homes at (70, 50) have 54.5 dB and are over, as with no barrier. Cut the street into three equal segments, and they have 46.0 dB and none is over. Rounding puts the cut points under a millimeter behind the barrier, which then gets full credit. NOTES.md exempts such cuts, but reads as if they did no harm, and README.md gives the 0.5 dB with no exception. Should road within a few millimeters of a wall count as on it?
+2. **A source's `distance` can be to road that makes no sound in that period.** One source has a segment at y = 0 with no night traffic, and another at y = 300 with 70 dB. At night, a point at y = 10 lists it as 10 m away with a distance loss of 58.7 dB, though all its sound comes from 290 m. The header does say "its nearest point". Should that be its nearest point with traffic?
+3. **Nothing warns against Web Mercator, whose meters aren't meters on the ground.** The header asks for "the meters of a projection such as UTM". At 52.5° north, Web Mercator stretches lengths 1.64 times, so a home 25 m from a street has 49.0 dB in place of 51.3, and is under the limit. Should README.md say that the projection has to keep distances true?
