@@ -1,5 +1,7 @@
 // Streets that are drawn along a wall. Rounding puts their cut points to either side of it.
 
+import math { tau }
+import random
 import /noise { Scene }
 import /src/input { Barrier, Building, Listener, Outline, Point, Segment }
 import /src/plans { barrier, listener, point, road }
@@ -60,4 +62,76 @@ test "a barrier that's just beside the street shields its far side" {
   segments = slanting_street().cut_into(each(1, 3))
   expect heard_at(listener(70, 50, 4), segments, [], [beside]) == (404, 141)
   expect heard_at(listener(82, 26, 4), segments, [], [beside]) == (545, 0)
+}
+
+fn between(edit rng: random.Rng, low: F64, high: F64) -> F64 { low + (high - low) * rng.float() }
+
+// It's from 10 m to 400 m long, runs in any direction, and is off the millimeter grid.
+fn some_street(edit rng: random.Rng) -> Segment {
+  start = Point { x: between(edit rng, 4e5, 6e5), y: between(edit rng, 5e6, 6e6) }
+  (length, angle) = (between(edit rng, 2.3, 6.0).exp(), between(edit rng, 0.0, tau))
+  end = Point { x: start.x + length * angle.cos(), y: start.y + length * angle.sin() }
+  Segment { ..slanting_street(), start, end }
+}
+
+// Returns the point that's `aside` meters to the left of the one at that fraction of the street.
+fn Segment.beside(self, fraction: F64, aside: F64) -> Point {
+  (dx, dy, foot) = (@end.x - @start.x, @end.y - @start.y, @point_at(fraction))
+  Point { x: foot.x - aside * dy / dx.hypot(dy), y: foot.y + aside * dx / dx.hypot(dy) }
+}
+
+// Returns up to nine points of a line along all or part of the street. It may run past the ends.
+fn Segment.some_line(self, edit rng: random.Rng, aside: F64) -> List<Point> {
+  (from, to) = (between(edit rng, -0.3, 0.4), between(edit rng, 0.6, 1.3))
+  walls = 1 + rng.below(8)
+  List.filled_by(walls + 1, at => @beside(from + (to - from) * F64(at) / F64(walls), aside))
+}
+
+// It's from 1 m to 50 m to the left of the street's line if `direction` is 1, or else to the right.
+fn Segment.some_window(self, edit rng: random.Rng, direction: F64) -> Listener {
+  (fraction, aside) = (between(edit rng, -0.5, 1.5), between(edit rng, 0.0, 3.9).exp())
+  Listener { at: @beside(fraction, direction * aside), height: between(edit rng, 1.0, 9.0) }
+}
+
+fn some_count(edit rng: random.Rng) -> Size { 2 + rng.below(1 << rng.below(8)) }
+
+test "however a street is cut, a barrier along it takes nothing off" (seed: u32) {
+  var rng = random.new(seed)
+  street = some_street(edit rng)
+  screen = Barrier { points: street.some_line(edit rng, 0.0), height: between(edit rng, 1.0, 9.0) }
+  window = street.some_window(edit rng, each(1.0, -1.0))
+  segments = street.cut_into(each(1, some_count(edit rng)))
+  expect heard_at(window, segments, [], [screen]) == heard_at(window, segments, [], [])
+}
+
+test "how a street along a building is cut moves no level by more than half a decibel" (seed: u32) {
+  var rng = random.new(seed)
+  street = some_street(edit rng)
+  back: List<Point> = [street.beside(0.6, -0.9), street.beside(0.4, -0.9)]
+  outline = Outline { corners: street.some_line(edit rng, 0.0) + back }
+  house = Building { outline, height: between(edit rng, 3.0, 20.0) }
+  window = street.some_window(edit rng, each(1.0, -1.0))
+
+  (whole, _) = heard_at(window, [street], [house], [])
+  (cut, _) = heard_at(window, street.cut_into(some_count(edit rng)), [house], [])
+  expect (cut - whole).abs() <= 5
+}
+
+test "a high wall takes the full 20 dB off a street that's a centimeter behind it" (seed: u32) {
+  var rng = random.new(seed)
+  street = some_street(edit rng)
+  screen = Barrier { points: [street.beside(-1.0, 0.01), street.beside(2.0, 0.01)], height: 50.0 }
+  (window, segments) = (street.some_window(edit rng, 1.0), street.cut_into(some_count(edit rng)))
+  expect heard_at(window, segments, [], [screen]).1 == 200
+}
+
+test "it takes as much off a street that ends at it, right up to the wall" {
+  dead_end = road(1, (each(0, 50, -100), -50), (0, 0))
+  screen = barrier((-200, 0), (200, 0), 50)
+  expect heard_at(listener(0, 1), dead_end.cut_into(each(1, 7)), [], [screen]).1 == 200
+}
+
+test "a central barrier takes nothing off a street that's cut every centimeter" {
+  segments = slanting_street().cut_into(11_111)
+  expect heard_at(listener(70, 50, 4), segments, [], [barrier((0, 0), (100, 50), 1)]) == (545, 0)
 }
