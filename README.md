@@ -111,8 +111,9 @@ It's for comparing streets and finding hot spots, and isn't a statutory method. 
 1. **Paths.** Every point of a segment that's within reach on the map has its own straight path to the listener. So road that's in view loses nothing to shielding, however narrow the gap, and a wall shields only the road that it hides.
 2. **Distance.** A path loses `10 log(2π d²) + 0.005 d` dB over `d` meters. A listener within 1 m of a segment's line counts as 1 m from it.
 3. **Shielding.** A barrier, or a building's wall, stands on the ground, and interrupts a path that goes through it below its top. The loss is `10 log(3 + 40 δ / 0.68)` dB and at most 20, where `δ` is how many meters longer the way over the top is. That's Maekawa's formula at 500 Hz. Of several walls, only the one with the largest `δ` counts. A path that no wall interrupts loses nothing, however close it comes.
-4. **Sum.** The paths of all the sources are added as energy, and rounded to 0.1 dB.
-5. **Lden** is the mean energy of 12 hours of day, 4 of evening plus 5 dB, and 8 of night plus 10 dB.
+4. **Road on a wall.** Road that runs along a wall, as at a central barrier, counts as on that wall, and its paths aren't interrupted by it. That's each point **within 2 mm on each axis** of the wall's line, on a segment whose slant to the wall is under 1 in 3 (18°). It's measured after coordinates are rounded to the millimeter, so road that you draw 5 mm or more behind a wall's line is never on it.
+5. **Sum.** The paths of all the sources are added as energy, and rounded to 0.1 dB.
+6. **Lden** is the mean energy of 12 hours of day, 4 of evening plus 5 dB, and 8 of night plus 10 dB.
 
 Two kinds of data need care:
 
@@ -157,7 +158,7 @@ The proofs are about which sound and which walls are counted, and what's made of
 
 The model's formulas, the conversion of your decibels, and the rounding of levels are tested against hand-worked cases and a slow, separate version (tests/model.tests). Whole readings have to be within 0.06 dB of it in courtyards, on roofs, at curbs and under viaducts (tests/districts.tests). These are only tested too:
 
-- The accuracy, and that cutting a street differently moves no level by more than 0.5 dB (tests/views.tests).
+- The accuracy, and that cutting a street differently moves no level by more than 0.5 dB (tests/views.tests). For a street that's drawn along a wall, that's so even where the cut points round off its line (tests/alongside.tests). Rounding them can still matter for road that's drawn 1 to 5 mm from a wall, and at a listening point within a few centimeters of the street's own line, which sees its walls end on.
 - That adding a barrier doesn't raise a level, and that one which interrupts no path changes nothing where other walls do shield (tests/towns.tests). The first has an exception. A barrier that hides next to nothing can add up to a ten-millionth to the energy (src/propagation.tests), and so tip a level that's right on a rounding edge up by 0.1 dB.
 - That a plan's relief is real: its counts and levels are what you'd get by lowering those sources in your data, building the scene again and counting, except where a level is within 0.001 dB of rounding the other way. In 600 random jobs, the whole plan is the same as one that's made that way, with its replaced steps left out of the data (tests/rebuilding.tests), and every cut's factor is right to 0.00001 dB (src/decibels.tests).
 - That planning for the made-up city takes at most one and a half times as long as listening, whether or not the budget runs short. test/hosts.sh tests that on 10 by 10 blocks, and `dist/city 30` then tests it on 30 by 30.

@@ -1,10 +1,6 @@
 // Finds a courtyard's side that stands in open air, where it would shield as if it were a wall.
 
-import ./geometry { Block, Bounds, Spot, Wall, bounds_of, meters_between, side, surround }
-
-// Shapes may touch. Rounding them, and then a point between two corners, can pull them this many
-// millimeters apart on each axis.
-const slack = 2
+import ./geometry { Block, Bounds, Spot, Wall, bounds_of, meters_between, side, slack, surround }
 
 // Says whether a courtyard goes outside the outline, or into another courtyard.
 pub fn has_stray_wall(block: Block) -> Bool {
@@ -55,7 +51,7 @@ fn straddles(wall: Wall, other: Wall) -> Bool {
 
 // Is 1 to the left of a wall's line, -1 to the right, and 0 within the slack of it.
 fn clear_side(wall: Wall, spot: Spot) -> Int {
-  margin = slack * ((wall.end.x - wall.start.x).abs() + (wall.end.y - wall.start.y).abs())
+  margin = wall.margin()
   offset = side(wall.start, wall.end, spot)
   if offset > margin { 1 } else if offset < -margin { -1 } else { 0 }
 }

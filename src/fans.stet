@@ -31,7 +31,7 @@ pub data Fan { start: Spot, end: Spot, height: Height, listener: Position }
 
 // Returns the part of `within` whose paths go through the wall. A wall's ends count, so that no
 // sound leaks through a joint. Its top doesn't, and nor does a path that starts or ends on it, or
-// that runs along it.
+// that runs along it. Road that runs along the wall is on it if it's within the slack.
 pub fn Fan.hidden_by(self, wall: Wall, within: Stretch) -> Stretch {
   // A wall hides the points whose own paths go through it, and no others.
   claim every mark: Mark {
@@ -46,7 +46,8 @@ pub fn Fan.hidden_by(self, wall: Wall, within: Stretch) -> Stretch {
 
   // A path goes through if its source is behind the wall, and it's below the top and between the
   // ends.
-  behind = @ramp(spot => -side(right, left, spot))
+  margin = if @runs_along(wall) { wall.margin() } else { 0 }
+  behind = @ramp(spot => -side(right, left, spot) - margin)
   below_top = @ramp(spot => {
     in_front * (wall.height - @height) - side(right, left, spot) * (wall.height - @listener.height)
   })
@@ -58,9 +59,27 @@ pub fn Fan.hidden_by(self, wall: Wall, within: Stretch) -> Stretch {
     .where_positive(@ramp(spot => side(@listener.spot, spot, left)), or_zero: true)
 }
 
-// Says that the straight path from a mark goes through the wall.
+// Says whether the segment's slant to the wall is under 1 in 3. Rounding can't turn them that far
+// apart if each is a centimeter long. It goes by direction and not by where the segment ends, so
+// that how a street is cut doesn't matter.
+fn Fan.runs_along(self, wall: Wall) -> Bool {
+  (dx, dy) = (i128(@end.x - @start.x), i128(@end.y - @start.y))
+  (wall_dx, wall_dy) = (wall.end.x - wall.start.x, wall.end.y - wall.start.y)
+  3 * (dx * wall_dy - dy * wall_dx).abs() < (dx * wall_dx + dy * wall_dy).abs()
+}
+
+// Says that the straight path from a mark goes through the wall, and that the mark isn't on it.
 pub spec fn Fan.is_hidden(self, mark: Mark, wall: Wall) -> Bool {
-  @path_from(mark).crosses(panel_of(wall))
+  @path_from(mark).crosses(panel_of(wall)) and not @is_on(mark, wall)
+}
+
+spec fn Fan.is_on(self, mark: Mark, wall: Wall) -> Bool {
+  @runs_along(wall) and @offset_at(mark, wall).abs() <= wall.margin() * marks
+}
+
+// `marks` times the mark's `side` of the wall.
+spec fn Fan.offset_at(self, mark: Mark, wall: Wall) -> Int {
+  paths.blend(side(wall.start, wall.end, @start), side(wall.start, wall.end, @end), mark, marks)
 }
 
 // Says that a mark is within `reach` of the listener on both axes, as it is if it's within reach.

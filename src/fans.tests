@@ -70,6 +70,21 @@ test hidden {
   (30, 10), (40, 10), 9  => "none"              // It's beside the fan.
 }
 
+// Returns the share of a road that a long wall on the x axis hides. Its ends are in millimeters.
+fn share_hidden(start: (Int, Int), end: (Int, Int)) -> Text {
+  fan = Fan { ..street(), start: Spot { x: start.0, y: start.1 }, end: Spot { x: end.0, y: end.1 } }
+  stretch = fan.hidden_by(wall((-90, 0), (90, 0), 9), whole_segment)
+  (F64(stretch.to - stretch.from) / F64(marks)).to_fixed(2)
+}
+
+test share_hidden {
+  (0, -2), (9000, -2) => "0.00"
+  (0, -3), (9000, -3) => "1.00"
+  (0, 0), (9000, -10) => "0.80"
+  (31, -10), (0, 0)   => "0.80"
+  (30, -10), (0, 0)   => "1.00"  // It's too steep to run along the wall.
+}
+
 test "walls that share an end leave no path between them" (joint: Spot) {
   on_the_way = Spot { x: joint.x % 5000, y: 10_000 + joint.y % 5000 }
   [west, east] = [spot(-90, 10), spot(90, 10)].map(end => {
@@ -112,7 +127,9 @@ test "the hidden stretch has just the points whose own paths cross the wall" (se
       }
 
       own = path(Position { spot: on_road, height: fan.height }, listener)
-      expect stretch.has(marks / 8 * eighth) == crosses(own, obstacle)
+      is_on_it = fan.runs_along(obstacle)
+        and side(obstacle.start, obstacle.end, on_road).abs() <= obstacle.margin()
+      expect stretch.has(marks / 8 * eighth) == (crosses(own, obstacle) and not is_on_it)
     }
   }
 }

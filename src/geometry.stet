@@ -28,6 +28,15 @@ pub fn side(start: Spot, end: Spot, spot: Spot) -> i128 {
   i128(end.x - start.x) * (spot.y - start.y) - i128(end.y - start.y) * (spot.x - start.x)
 }
 
+// Shapes that are drawn to touch can be this many millimeters apart on each axis, after rounding
+// them and then a point between two corners.
+pub const slack = 2
+
+// A spot is within the slack of the wall's line if its `side` is no farther from 0 than this.
+pub fn Wall.margin(self) -> Int {
+  slack * ((@end.x - @start.x).abs() + (@end.y - @start.y).abs())
+}
+
 // Returns the end that's on the right for someone who faces the wall from `spot`, and then the
 // left.
 pub fn Wall.ends_from(self, spot: Spot) -> (Spot, Spot) {

@@ -153,11 +153,12 @@ fn Link.sample(self, along: F64, edges: [Edge]) -> Sample {
   distance = (ground * ground + rise * rise + max(1.0 - aside * aside - rise * rise, 0.0)).sqrt()
 
   loss = 10.0 * (2.0 * pi * distance * distance).log10() + 0.005 * distance
-  shielding = edges.map(edge => shielding_of(edge, from, @segment.height, @listener)).max() else 0.0
+  shielding = edges.map(edge => shielding_of(edge, from, @segment, @listener)).max() else 0.0
   Sample { along, in_reach: 1.0, open: energy(-loss), heard: energy(-loss - shielding) }
 }
 
-fn shielding_of(edge: Edge, from: Point, height: F64, listener: Listener) -> F64 {
+fn shielding_of(edge: Edge, from: Point, segment: Segment, listener: Listener) -> F64 {
+  height = segment.height
   (px, py) = (listener.at.x - from.x, listener.at.y - from.y)
   (ex, ey) = (edge.b.x - edge.a.x, edge.b.y - edge.a.y)
   (ax, ay) = (edge.a.x - from.x, edge.a.y - from.y)
@@ -165,6 +166,7 @@ fn shielding_of(edge: Edge, from: Point, height: F64, listener: Listener) -> F64
   on_edge = (ax * py - ay * px) / (px * ey - py * ex)
   if not (0.0 < on_path < 1.0 and 0.0 <= on_edge <= 1.0) { return 0.0 }
   if height + on_path * (listener.height - height) >= edge.top { return 0.0 }
+  if is_on(edge, from, segment) { return 0.0 }
 
   ground = px.hypot(py)
   over = (on_path * ground).hypot(edge.top - height)
@@ -172,4 +174,13 @@ fn shielding_of(edge: Edge, from: Point, height: F64, listener: Listener) -> F64
 
   detour = over - ground.hypot(listener.height - height)
   min(10.0 * (3.0 + 40.0 * detour / 0.68).log10(), 20.0)
+}
+
+// The segment slants by under 1 in 3, and moving the point 2 mm on each axis would reach the line.
+fn is_on(edge: Edge, from: Point, segment: Segment) -> Bool {
+  heading = (edge.b.y - edge.a.y).atan2(edge.b.x - edge.a.x)
+  slant = (segment.end.y - segment.start.y).atan2(segment.end.x - segment.start.x) - heading
+  aside = (from.y - edge.a.y) * heading.cos() - (from.x - edge.a.x) * heading.sin()
+  slant.tan().abs() < 1.0 / 3.0
+    and aside.abs() <= 0.002 * (heading.cos().abs() + heading.sin().abs())
 }

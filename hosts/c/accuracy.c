@@ -173,6 +173,13 @@ static double passed(Wall wall, double x, double y, double height, double eye) {
   return fmax(1 / (3 + 40 * (over - hypot(ground, eye - height)) / 0.68), 0.01);
 }
 
+// Says whether the road runs along the wall, and its point (x, y) is within 2 mm on each axis of the wall's line.
+static bool is_on(Wall wall, noise_Segment road, double x, double y) {
+  double ex = wall.b.x - wall.a.x, ey = wall.b.y - wall.a.y, dx = road.end.x - road.start.x, dy = road.end.y - road.start.y;
+  return 3 * fabs(dx * ey - dy * ex) < fabs(dx * ex + dy * ey) &&
+         fabs((x - wall.a.x) * ey - (y - wall.a.y) * ex) <= 0.002 * (fabs(ex) + fabs(ey));
+}
+
 // Returns how many meters' worth of the segment's power arrive.
 static double meters_heard(const Plan *plan, noise_Segment road) {
   double dx = road.end.x - road.start.x, dy = road.end.y - road.start.y, length = hypot(dx, dy);
@@ -187,7 +194,7 @@ static double meters_heard(const Plan *plan, noise_Segment road) {
     double square = x * x + y * y + rise * rise + moved_out, least = 1;
     for (size_t at = 0; at < plan->wall_count; at++) {
       double fraction = passed(plan->walls[at], x, y, road.height, plan->window.height);
-      if (fraction < least) least = fraction;
+      if (fraction < least && !is_on(plan->walls[at], road, x, y)) least = fraction;
     }
 
     sum += least * energy(-0.005 * sqrt(square)) / (2 * M_PI * square);

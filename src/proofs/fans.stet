@@ -7,7 +7,7 @@ proof fn four_ramps_decide(fan: Fan, mark: Mark, wall: Wall) {
   spec in_front = side(right, left, eye)
   spec behind = paths.blend(-side(right, left, fan.start), -side(right, left, fan.end), mark, marks)
 
-  claim fan.is_hidden(mark, wall)
+  claim fan.path_from(mark).crosses(panel_of(wall))
     == (in_front != 0
       and behind > 0
       and in_front * marks * (wall.height - fan.height)
@@ -17,7 +17,7 @@ proof fn four_ramps_decide(fan: Fan, mark: Mark, wall: Wall) {
       and paths.blend(side(eye, fan.start, left), side(eye, fan.end, left), mark, marks) >= 0)
 
   spec facing = Wall { ..wall, start: right, end: left }
-  prove fan.is_hidden(mark, wall) == fan.is_hidden(mark, facing)
+  prove fan.path_from(mark).crosses(panel_of(wall)) == fan.path_from(mark).crosses(panel_of(facing))
   sides_are_ramps(fan, mark, right, left)
 }
 
