@@ -1,4 +1,5 @@
-import ./src/plans { barrier, block, listener, rectangle, road }
+import ./src/input { Outline, Point }
+import ./src/plans { barrier, block, listener, point, rectangle, road }
 import ./src/readings { Contribution, Levels }
 
 fn levels_at(
@@ -168,6 +169,40 @@ test "a courtyard that's drawn past the outline is refused, and doesn't wall in 
     index: 0,
     fault: :bad_courtyard,
   }
+}
+
+fn house_with(yard: Outline) -> Building {
+  Building { ..block((-20, 10), (20, 40), 12), courtyards: [yard] }
+}
+
+fn turned(outline: Outline, degrees: F64) -> Outline {
+  (sin, cos) = (degrees.to_radians().sin(), degrees.to_radians().cos())
+  Outline {
+    corners: outline.corners.map(at => Point {
+      x: at.x * cos - at.y * sin,
+      y: at.x * sin + at.y * cos,
+    }),
+  }
+}
+
+test "a yard that's open to the street is refused, and isn't walled off" {
+  (drawn, degrees) = (house_with(rectangle((-10, 10), (10, 30))), each(0.0, 30.0))
+  house = Building {
+    ..drawn,
+    outline: turned(drawn.outline, degrees),
+    courtyards: [turned(drawn.courtyards[0], degrees)],
+  }
+
+  expect outcome([high_street()], [house], [], 500.0, listener(0, 15, 4))
+    == "building 0 has a courtyard that shares a side with its outline"
+}
+
+test "a yard that's behind a thin wall, or touches the outline at a point, is shielded" {
+  behind_wall: List<Point> = [Point { x: -10.0, y: 10.2 }, Point { x: 10.0, y: 10.2 }]
+  front = each(behind_wall, [point(0, 10)])
+  house = house_with(Outline { corners: front + [point(10, 30), point(-10, 30)] })
+  street = Segment { ..high_street(), height: 0.5 }
+  expect levels_at(listener(0, 20, 4), [street], [house]).night == 326
 }
 
 test "any numbers at all give a scene or a problem, and never a panic" (
