@@ -57,11 +57,17 @@ fn parts_open_air(building: Building, a: Point, b: Point) -> Bool {
       or building.courtyards.any(yard => surrounds(yard, a) and surrounds(yard, b)))
 }
 
+// Says whether one square is in a courtyard and the other outside the outline, so that there's no
+// building between them.
+fn parts_yard_from_street(building: Building, a: Point, b: Point) -> Bool {
+  building.courtyards.any(yard => surrounds(yard, a)) and not surrounds(building.outline, b)
+}
+
 fn has_wall_in_open_air(building: Building) -> Bool {
-  squares.any(at => {
-    parts_open_air(building, at, Point { ..at, x: at.x + 2.0 })
-      or parts_open_air(building, at, Point { ..at, y: at.y + 2.0 })
-  })
+  squares.any(at => [(2.0, 0.0), (-2.0, 0.0), (0.0, 2.0), (0.0, -2.0)].any(((east, north)) => {
+    next = Point { x: at.x + east, y: at.y + north }
+    parts_open_air(building, at, next) or parts_yard_from_street(building, at, next)
+  }))
 }
 
 test "a building with a wall in open air is refused, and any other has the model's indoors" (
@@ -81,4 +87,42 @@ test "a building with a wall in open air is refused, and any other has the model
     expect scene.is_indoors(Listener { at: turned(at, angle), height: 4.0 })
       == town.is_indoors(Listener { at, height: 4.0 })
   }
+}
+
+// A house whose front is on the x axis, and may have a corner at the origin. Its yard has the
+// given corners, and one that's far from the front.
+fn house_with_yard(edit rng: random.Rng, front: [Point]) -> Building {
+  var corners: List<Point> = [point(20, 0), point(20, 20), point(-20, 20), point(-20, 0)]
+  if rng.below(2) == 0 { corners.push(point(0, 0)) }
+  Building {
+    outline: drawn_somehow(edit rng, corners),
+    courtyards: [drawn_somehow(edit rng, front + [point(0, 15)])],
+    height: 9.0,
+  }
+}
+
+fn drawn_somehow(edit rng: random.Rng, take corners: List<Point>) -> Outline {
+  if rng.below(2) == 0 { corners.push(corners[0]) }
+  if rng.below(2) == 0 { corners.reverse() }
+  Outline { corners }
+}
+
+test "a yard is refused if a centimeter or more of it is open, and not behind as thin a wall" (
+  seed: u32,
+) {
+  var rng = random.new(seed)
+  (width, angle) = (0.01 * (1000.0).pow(rng.float()), each(0.0, tau) * rng.float())
+  west = -width * each(0.0, rng.float())
+  open = house_with_yard(edit rng, [Point { x: west, y: 0.0 }, Point { x: west + width, y: 0.0 }])
+  expect scene_of(open, angle) fails Problem { part: :building, index: 0, .. }
+
+  shut = house_with_yard(edit rng, [Point { x: west, y: 0.01 }, Point { x: west + width, y: 0.01 }])
+  expect scene_of(shut, angle) succeeds
+}
+
+test "a yard may touch the outline at a point, at however shallow an angle" (seed: u32) {
+  var rng = random.new(seed)
+  far_corner = Point { x: 10.0, y: 0.01 * (1000.0).pow(rng.float()) }
+  house = house_with_yard(edit rng, [point(0, 0), far_corner])
+  expect scene_of(house, each(0.0, tau) * rng.float()) succeeds
 }
