@@ -29,7 +29,7 @@
 - A path that touches a wall's end is interrupted. One that grazes its top, runs along it, or starts or ends on it isn't.
 - A road that runs through a building is shielded only by the walls.
 - An outline that crosses or retraces itself is accepted. All its sides shield, and ground that it goes around twice is outdoors.
-- A building is refused if a courtyard goes outside its outline or into another courtyard, by more than the few millimeters that are allowed for rounding. One that only touches, or is listed twice, is accepted.
+- A building is refused if a courtyard goes outside its outline or into another courtyard, by more than the few millimeters that are allowed for rounding. That's the fault that's given if the building has an open yard too.
 - A point in a courtyard or above a roof is outdoors. One that's on a wall or a roof is indoors.
 - A segment with no length makes no sound.
 - If no source at a home's loudest wall is loud enough to be listed, the home is blamed on the lowest number whose sound arrives. A source's sound doesn't arrive if it's out of reach, has no traffic by that indicator, or gives under about -103 dB from each segment, which counts as no energy.

@@ -115,10 +115,11 @@ It's for comparing streets and finding hot spots, and isn't a statutory method. 
 5. **Sum.** The paths of all the sources are added as energy, and rounded to 0.1 dB.
 6. **Lden** is the mean energy of 12 hours of day, 4 of evening plus 5 dB, and 8 of night plus 10 dB.
 
-Two kinds of data need care:
+Three kinds of data need care:
 
 - **Screens on viaducts.** Every barrier stands on the ground. So a screen along a viaduct also takes up to 20 dB off a street beneath it, whose sound really passes under it, and homes there come out too quiet.
 - **Covered roads.** Roofs don't shield. So from a window above, a road in a tunnel or under a deck can be as loud as in the open. Leave covered road out.
+- **Open yards.** Draw a yard that's open to the street as part of the outline. A building is refused if a courtyard shares a side with its outline, or part of one, since the data can't say whether a wall stands there. Two sides are shared if two of their corners that are over 5 mm apart are each **within 2 mm on each axis** of both sides, after rounding. A courtyard may touch the outline at a point, touch another courtyard, or be listed twice.
 
 ### Accuracy
 
@@ -132,7 +133,7 @@ These hold for every call that returns. `stet prove --list-claims` prints the cl
 
 The proofs are about which sound and which walls are counted, and what's made of them. **That a level is the right number of decibels is only tested.** Every rule about levels takes three things on trust: converting your sound powers, finding the part of a segment that's within reach, and the model's formulas, including the length of the way over a wall.
 
-- **Good input is accepted, and bad input is refused.** `new` accepts data whose numbers are in range, whose shapes have enough points and whose courtyards stay within their outlines and out of each other. `listen` accepts points that are in range and outdoors. They refuse all else, except a length that's within 0.6 mm of its range and rounds into it. A refusal names a record that's bad. No building around a point is overlooked, but telling whether the point is in it or on its wall is only tested. So is telling whether a courtyard strays.
+- **Good input is accepted, and bad input is refused.** `new` accepts data whose numbers are in range, whose shapes have enough points and whose courtyards stay within their outlines, share no side with them and stay out of each other. `listen` accepts points that are in range and outdoors. They refuse all else, except a length that's within 0.6 mm of its range and rounds into it. A refusal names a record that's bad. No building around a point is overlooked, but telling whether the point is in it or on its wall is only tested. So is telling whether a courtyard strays or shares a side.
 - **Sources add up as energy.** Each level comes from the exact sum of the energies that the segments give one by one. The search for nearby segments misses none, and counts none twice.
 - **Adding a segment** anywhere in the list never lowers any level at any listener.
 - **A wall gets credit only where it interrupts the path.**

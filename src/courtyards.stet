@@ -16,6 +16,27 @@ pub fn has_stray_wall(block: Block) -> Bool {
   false
 }
 
+// Says whether a courtyard shares a side, or part of one, with the outline. The data can't say
+// whether a wall stands there.
+pub fn has_open_yard(block: Block) -> Bool {
+  block.courtyards.any(walls => {
+    walls.any(wall => block.outline.any(outer => run_together(wall, outer)))
+  })
+}
+
+// Walls that touch for up to this many meters touch at a point, which the slack can make that wide.
+const point_width = 0.005
+
+// A stretch that two walls share starts and stops at their ends. Going by those tells it from a
+// narrow wedge, whose sides are within the slack for a long way too.
+fn run_together(a: Wall, b: Wall) -> Bool {
+  if clear_side(a, b.start) * clear_side(a, b.end) > 0 { return false }
+
+  ends = [a.start, a.end].filter(end => touches(b, end))
+    + [b.start, b.end].filter(end => touches(a, end))
+  ends.any(one => ends.any(other => meters_between(one, other) > point_width))
+}
+
 type Zone = inside | edge | outside
 
 // Says whether any part of a wall is in that zone of a loop.

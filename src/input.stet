@@ -1,7 +1,7 @@
 // What the caller passes in, in meters and decibels, and the checks that turn it into exact shapes.
 // The types have no ranges, since a C caller that broke one would be aborted and not answered.
 
-import ./courtyards { has_stray_wall }
+import ./courtyards { has_open_yard, has_stray_wall }
 import ./decibels { day_evening_night, ratio_of }
 import ./geometry { Block, Coordinate, Height, Position, Spot, Wall, are_closed, max_millimeters }
 import ./propagation { Emitter, max_power }
@@ -29,8 +29,9 @@ pub data Segment {
 // The corners of a closed shape, in either direction. The first needn't be repeated at the end.
 pub data Outline { corners: List<Point> }
 
-// A block with a flat roof that's `height` meters above the ground. A courtyard may touch the
-// outline or another courtyard, but not cross it.
+// A block with a flat roof that's `height` meters above the ground. A courtyard may touch another
+// courtyard, or the outline at a point, but not cross either. Draw a yard that's open to the street
+// as part of the outline.
 pub data Building { outline: Outline, courtyards: List<Outline> = [], height: F64 }
 
 // A thin screen that runs through two or more points, and is `height` meters high. It stands on
@@ -72,6 +73,7 @@ pub table Fault    | words: Str {
   bad_cut          | "has a cut that isn't from 1 to 1300 tenths of a dB"
   bad_cost         | "has a cost that isn't from 1 to 1e12"
   bad_budget       | "isn't from 0 to 1e12"
+  open_courtyard   | "has a courtyard that shares a side with its outline"
 }
 
 // Returns a sentence such as "building 7 has too few points".
@@ -140,6 +142,7 @@ pub fn Building.block(self) -> Block fails Fault {
 
   block = @as_drawn()
   if has_stray_wall(block) { fail :bad_courtyard }
+  if has_open_yard(block) { fail :open_courtyard }
   block
 }
 
@@ -301,7 +304,8 @@ pub spec fn Segment.is_good(self, slack: F64) -> Bool {
 }
 
 pub spec fn Building.is_good(self, slack: F64) -> Bool {
-  @is_in_range(slack) and if @as_drawn() returns block { not has_stray_wall(block) }
+  @is_in_range(slack)
+    and if @as_drawn() returns block { not has_stray_wall(block) and not has_open_yard(block) }
 }
 
 spec fn Building.is_in_range(self, slack: F64) -> Bool {
