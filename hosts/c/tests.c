@@ -146,6 +146,29 @@ static void test_refusals(const noise_Scene *scene) {
   expect_message(readings.failed, "listener 0 is inside a building, or on its outline");
 }
 
+// Everything else is bad too, so the indicator has to be checked first.
+static void test_bad_indicator(const noise_Scene *scene, noise_Indicator indicator, const char *message) {
+  noise_Listener bedroom = {.at = {0, 25}, .height = 4};
+  noise_Homes unheard = {.count = 10};
+  noise_ListenerSlice points = {&bedroom, 1};
+  noise_HomesSlice homes = {&unheard, 1};
+
+  noise_ReadingListOrProblem readings = noise_Scene_listen(scene, points, indicator, 3);
+  assert(readings.kind == noise_ReadingListOrProblem_failed);
+  expect_message(readings.failed, message);
+
+  noise_CensusOrProblem census =
+      noise_count_homes(homes, (noise_ReadingSlice){NULL, 0}, indicator, (noise_IntSlice){(int64_t[]){500, 450}, 2});
+  assert(census.kind == noise_CensusOrProblem_failed);
+  expect_message(census.failed, message);
+
+  noise_ActionPlanOrProblem plan = noise_Scene_plan(scene, points, homes, indicator, 0, (noise_MeasureSlice){NULL, 0}, -1);
+  assert(plan.kind == noise_ActionPlanOrProblem_failed);
+  expect_message(plan.failed, message);
+
+  test_levels(scene);
+}
+
 // No thread's plan may change the levels or the plans that come after it.
 static void *listen_and_plan_repeatedly(void *scene) {
   for (int round = 0; round < 100; round++) test_levels(scene), test_plan(scene);
@@ -167,6 +190,8 @@ int main(void) {
   test_plan(&scene.ok);
   test_replaced_step(&scene.ok);
   test_plan_refusals(&scene.ok);
+  test_bad_indicator(&scene.ok, 4, "indicator 4 isn't day, evening, night or Lden");
+  test_bad_indicator(&scene.ok, 255, "indicator 255 isn't day, evening, night or Lden");
   test_threads_share_a_scene(&scene.ok);
   noise_drop_Scene(&scene.ok);
   puts("The C tests passed.");
