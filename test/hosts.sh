@@ -12,6 +12,9 @@ compile() {
 compile tests
 dist/tests
 
+compile garbage
+dist/garbage
+
 compile city
 dist/city 10
 
