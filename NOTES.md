@@ -9,7 +9,7 @@
 3. A barrier or a building gets credit only for the stretch of road that it hides from the listener, however narrow the wall or the gap beside it. No wall that hides road within reach is overlooked. A wall hides no road that's on it, by README.md's rule.
 4. Each home is counted in exactly one band, chosen by its loudest outside wall.
 5. The streets that are blamed are the loudest ones, and each one's breakdown adds up to its level.
-6. Good data is accepted. Bad data is refused with the record at fault. It never crashes the mapping job or turns into a level.
+6. Good data is accepted. Bad data, an indicator included, is refused with the record at fault. It never crashes the mapping job or turns into a level.
 7. Every level, and each listed source's, is within 0.5 dB of what README.md's formulas give when every point of the road has its own straight path.
 8. How a street is cut into segments moves no level by more than 0.5 dB. That goes for a street that's drawn along a wall too, even where the cut points round off its line, except as in question 1.
 9. Relief that's promised is real. Each count and level in an action plan is what lowering those sources in the data, building the scene again and counting would give, except where a level is within 0.001 dB of rounding the other way. The homes still over and the levels after the plan need only the steps that aren't replaced.
@@ -38,4 +38,4 @@
 - A step is replaced as soon as each of its sources has at least as large a cut from another step that isn't replaced, whether that's earlier or later. Until then it's paid for in full. Its cost goes back into the budget once, and it's never brought back.
 - If a new step makes either of two steps needless, but not both, the earlier is replaced, whatever they cost.
 - The budget covers a measure if what remains, with what taking it would give back, is at least its cost. Measures are compared by their full cost.
-- `plan` checks all its input before it traces anything: the points, the homes, the limit, the measures and then the budget. It refuses a bad point that no home has, and a bad measure that the budget doesn't cover.
+- `plan` checks all its input before it traces anything: the indicator, the points, the homes, the limit, the measures and then the budget. It refuses a bad point that no home has, and a bad measure that the budget doesn't cover.

@@ -58,7 +58,7 @@ int main(void) {
 | `noise_Scene_plan` | Says which sources put homes over a limit, and what to spend a budget on (below). It uses every core too. |
 | `noise_Problem_message` | Words a refusal, such as "building 7 has too few points". |
 
-Lengths go in as meters, and sound powers as dB(A) for each meter of road or track. **Levels, losses, band edges, limits and cuts are whole tenths of a dB,** so 553 is 55.3 dB. Give all the segments of a street or a tram line the same `source`, and they're reported as one. Give each outside wall of a home at least one listening point, a little in front of it. Leave `capacity` 0 in your own lists, and free each result with its `noise_drop_` function. Call `new`, `listen` and `plan` on a thread that has 2 MB of stack or more. dist/c/noise.h describes every field.
+Lengths go in as meters, and sound powers as dB(A) for each meter of road or track. **Levels, losses, band edges, limits and cuts are whole tenths of a dB,** so 553 is 55.3 dB. An *indicator* is `noise_Indicator_day`, `_evening`, `_night` or `_lden`. Give all the segments of a street or a tram line the same `source`, and they're reported as one. Give each outside wall of a home at least one listening point, a little in front of it. Leave `capacity` 0 in your own lists, and free each result with its `noise_drop_` function. Call `new`, `listen` and `plan` on a thread that has 2 MB of stack or more. dist/c/noise.h describes every field.
 
 On four cores, a made-up city of 90,000 buildings, 80,000 segments and 360,000 listening points takes about 3 minutes and 220 MB to listen to, with a reach of 500 m (hosts/c/city.c). A plan with three measures for each of its 200 streets takes about 5% longer than that, and listening and planning together take under 500 MB. A plan keeps 32 bytes for each source that each point hears, and its time grows with the square of the measures within reach of a home.
 
@@ -133,7 +133,8 @@ These hold for every call that returns. `stet prove --list-claims` prints the cl
 
 The proofs are about which sound and which walls are counted, and what's made of them. **That a level is the right number of decibels is only tested.** Every rule about levels takes three things on trust: converting your sound powers, finding the part of a segment that's within reach, and the model's formulas, including the length of the way over a wall.
 
-- **Good input is accepted, and bad input is refused.** `new` accepts data whose numbers are in range, whose shapes have enough points and whose courtyards stay within their outlines, share no side with them and stay out of each other. `listen` accepts points that are in range and outdoors. They refuse all else, except a length that's within 0.6 mm of its range and rounds into it. A refusal names a record that's bad. No building around a point is overlooked, but telling whether the point is in it or on its wall is only tested. So is telling whether a courtyard strays or shares a side.
+- **Good input is accepted, and bad input is refused.** `new` accepts data whose numbers are in range, whose shapes have enough points and whose courtyards stay within their outlines, share no side with them and stay out of each other. `listen` accepts any of the four indicators, with points that are in range and outdoors. They refuse all else, except a length that's within 0.6 mm of its range and rounds into it. A refusal names a record that's bad. No building around a point is overlooked, but telling whether the point is in it or on its wall is only tested. So is telling whether a courtyard strays or shares a side.
+- **An indicator that isn't one of the four is refused** by `listen`, `count_homes` and `plan`, whatever else is bad. The problem's `index` is the byte that you passed.
 - **Sources add up as energy.** Each level comes from the exact sum of the energies that the segments give one by one. The search for nearby segments misses none, and counts none twice.
 - **Adding a segment** anywhere in the list never lowers any level at any listener.
 - **A wall gets credit only where it interrupts the path.**
@@ -146,14 +147,14 @@ The proofs are about which sound and which walls are counted, and what's made of
   - They're listed once each, from the loudest down, and by their numbers where their levels are the same. One that's above 0 dB is left out only if the list is full and it would come after all that are on it.
   - Each one's level is that of all the segments that you gave its number, and its shielding loss is what the walls take off them. `others` is the level of all the rest.
   - Each one's level is its power less its two losses. The power, the distance loss and the distance themselves are only tested.
-- **Each home is counted in exactly one band:** the one that holds the level of its loudest listening point. Homes are refused only if they have no listening point or name one that doesn't exist, or if the edges don't rise.
+- **Each home is counted in exactly one band:** the one that holds the level of its loudest listening point. Homes are refused only if they have no listening point or name one that doesn't exist, or if the edges don't rise or the indicator is bad.
 - **A plan follows the rules under "Plan which streets to quiet".** It starts from the same energies as `listen`, and scales each source's by a factor for its largest cut. That the factors match the cuts' decibels is only tested.
   - Each home that's over is blamed on exactly one source, the one that leads at its loudest wall. No measure raises a level. The homes of all the steps, replaced or not, and those still over add up to the homes that were over.
   - Each worth, each step's homes, the homes still over and each level after the plan are what counting afresh with the scaled energies gives.
   - Each step is the best buy that the budget covers, counting what each measure would give back, and the plan ends only when there's none. It spends the cost of just the steps that aren't replaced, and never more than the budget.
   - Steps are replaced just as those rules say, and skipping them takes no cut off any source.
   - Each step that's paid for gives some source a larger cut than any other such step does. It doesn't follow that any home still needs that cut, so a plan may pay for a step that it could do without.
-  - `plan` refuses points and homes as `listen` and `count_homes` do. Otherwise it refuses just a number that's out of range, and a measure with no source or an unknown one. A refusal names something that's bad.
+  - `plan` refuses indicators, points and homes as `listen` and `count_homes` do. Otherwise it refuses just a number that's out of range, and a measure with no source or an unknown one. A refusal names something that's bad.
 
 ## What's only tested
 
@@ -163,6 +164,6 @@ The model's formulas, the conversion of your decibels, and the rounding of level
 - That adding a barrier doesn't raise a level, and that one which interrupts no path changes nothing where other walls do shield (tests/towns.tests). The first has an exception. A barrier that hides next to nothing can add up to a ten-millionth to the energy (src/propagation.tests), and so tip a level that's right on a rounding edge up by 0.1 dB.
 - That a plan's relief is real: its counts and levels are what you'd get by lowering those sources in your data, building the scene again and counting, except where a level is within 0.001 dB of rounding the other way. In 600 random jobs, the whole plan is the same as one that's made that way, with its replaced steps left out of the data (tests/rebuilding.tests), and every cut's factor is right to 0.00001 dB (src/decibels.tests).
 - That planning for the made-up city takes at most one and a half times as long as listening, whether or not the budget runs short. test/hosts.sh tests that on 10 by 10 blocks, and `dist/city 30` then tests it on 30 by 30.
-- The fault that a refusal gives, the calls from C (test/hosts.sh), and the absence of crashes.
+- The fault that a refusal gives, the calls from C (test/hosts.sh), and the absence of crashes, for which hosts/c/garbage.c tries every value of every byte of a job's input.
 
-Some indexes and conversions are checked at run time. If one failed, or memory or stack ran out, or you passed an indicator that isn't one of the four, the process would abort, unless the call is inside `noise_TRY`.
+Some indexes and conversions are checked at run time. If one failed, or memory or stack ran out, or you asked for the message of a problem whose part or fault you made up, the process would abort, unless the call is inside `noise_TRY`.

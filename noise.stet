@@ -10,7 +10,9 @@ import ./src/box_tree { BoxTree }
 import ./src/census { Homes }
 import ./src/decibels { Indicator, Level, level_of, max_tenths }
 import ./src/geometry { Block, Height, Position, Wall }
-import ./src/input { Barrier, Building, Listener, Problem, Segment, check_each }
+import ./src/input {
+  Barrier, Building, Listener, Problem, Segment, check_each, checked_indicator, is_good_indicator,
+}
 import ./src/interiors { Interiors, is_inside }
 import ./src/measures { Catalog, Measure, max_money }
 import ./src/propagation { Arrival, Emitter }
@@ -53,7 +55,7 @@ export fn Scene.new(
       :building => buildings.get(problem.index) is some(building) and not building.is_good(0.0)
       :barrier => barriers.get(problem.index) is some(barrier) and not barrier.is_good(0.0)
       :reach => not input.is_good_reach(reach, 0.0)
-      :listener | :homes | :edge | :limit | :measure | :budget => false
+      :listener | :homes | :edge | :limit | :measure | :budget | :indicator => false
     }
   }
 
@@ -118,19 +120,24 @@ fn blocks_of(buildings: [Building]) -> List<Block> fails Problem {
 
 // Returns a reading for each listener, in their order, with up to `leaders` of its loudest sources
 // by the indicator `ranked_by`. It refuses a listener that's indoors. It uses every core.
-export fn Scene.listen(
-  self,
-  listeners: [Listener],
-  ranked_by: Indicator,
-  leaders: u32,
-) -> List<Reading> fails Problem {
+export fn Scene.listen(self, listeners: [Listener], ranked_by: u8, leaders: u32) -> List<Reading>
+    fails Problem {
+  // A bad indicator is refused before anything else.
+  claim if not is_good_indicator(ranked_by) {
+    fails Problem(problem) and problem.names_indicator(ranked_by)
+  }
+
   // Good points that are outdoors are always accepted, and no others are.
-  claim if every listener in listeners { @is_outdoors(listener, 0.0) } { succeeds }
+  claim if is_good_indicator(ranked_by)
+      and every listener in listeners { @is_outdoors(listener, 0.0) } {
+    succeeds
+  }
+
   claim if succeeds {
     every listener in listeners { @is_outdoors(listener, input.rounding) }
   }
 
-  claim if fails Problem(problem) {
+  claim if is_good_indicator(ranked_by) and fails Problem(problem) {
     problem.part == :listener
       and listeners.get(problem.index) is some(listener)
       and not @is_outdoors(listener, 0.0)
@@ -150,9 +157,10 @@ export fn Scene.listen(
   claim if succeeds {
     every at, listener in listeners {
       arrivals = @arrivals_one_by_one(listener.position())
-      result[at].itemizes(arrivals, ranked_by)
-        and result[at].lists_the_loudest(arrivals, ranked_by, leaders)
-        and result[at].sums_the_rest(arrivals, ranked_by)
+      indicator = checked_indicator(ranked_by)
+      result[at].itemizes(arrivals, indicator)
+        and result[at].lists_the_loudest(arrivals, indicator, leaders)
+        and result[at].sums_the_rest(arrivals, indicator)
     }
   }
 
@@ -161,7 +169,8 @@ export fn Scene.listen(
     every at, listener in listeners { @credits_only_what_hides(result[at], listener.position()) }
   }
 
-  parallel.map(@outdoor_positions(listeners), position => @reading_at(position, ranked_by, leaders))
+  period = checked_indicator(ranked_by)
+  parallel.map(@outdoor_positions(listeners), position => @reading_at(position, period, leaders))
 }
 
 // Says which sources put homes at or above `limit`, which is in tenths of a dB, what each
@@ -171,12 +180,13 @@ export fn Scene.plan(
   self,
   listeners: [Listener],
   homes: [Homes],
-  indicator: Indicator,
+  indicator: u8,
   limit: Level,
   measures: [Measure],
   budget: Int,
 ) -> ActionPlan fails Problem {
-  spec is_rest_good = every group in homes { group.is_among(listeners.size) }
+  spec is_rest_good = is_good_indicator(indicator)
+    and every group in homes { group.is_among(listeners.size) }
     and 1 <= limit <= 1300
     and every measure in measures { @can_have(measure) }
     and 0 <= budget <= 1_000_000_000_000
@@ -185,6 +195,11 @@ export fn Scene.plan(
   claim if is_rest_good and every listener in listeners { @is_outdoors(listener, 0.0) } { succeeds }
   claim if succeeds {
     is_rest_good and every listener in listeners { @is_outdoors(listener, input.rounding) }
+  }
+
+  // A bad indicator is refused before anything else.
+  claim if not is_good_indicator(indicator) {
+    fails Problem(problem) and problem.names_indicator(indicator)
   }
 
   // A refusal names what's bad.
@@ -196,17 +211,19 @@ export fn Scene.plan(
       :limit => not 1 <= limit <= 1300
       :measure => measures.get(problem.index) is some(measure) and not @can_have(measure)
       :budget => not 0 <= budget <= 1_000_000_000_000
+      :indicator => not is_good_indicator(indicator)
       :segment | :building | :barrier | :reach | :edge => false
     }
   }
 
   // The plan is made from what each listener really hears.
   claim if succeeds {
-    mixes = @mixes_at(@outdoor_positions(listeners), indicator)
+    period = checked_indicator(indicator)
+    mixes = @mixes_at(@outdoor_positions(listeners), period)
     result.is_plan_for(Survey { mixes, homes, limit }, measures, budget)
       and every at, listener in listeners {
         @hears_all_in_reach(listener.position())
-          and is_mix_of(mixes[at], @arrivals_one_by_one(listener.position()), indicator)
+          and is_mix_of(mixes[at], @arrivals_one_by_one(listener.position()), period)
       }
   }
 
@@ -226,6 +243,7 @@ export fn Scene.plan(
     result.loses_no_cut(measures) and result.wastes_no_step(measures)
   }
 
+  period = checked_indicator(indicator)
   positions = @outdoor_positions(listeners)
   _ = check_each(:homes, homes, group => group.check(listeners.size))
   if not 1 <= limit <= max_tenths { fail Problem { part: :limit, index: 0, fault: :bad_limit } }
@@ -233,7 +251,7 @@ export fn Scene.plan(
   remedies = check_each(:measure, measures, measure => measure.remedy(sources))
   if not 0 <= budget <= max_money { fail Problem { part: :budget, index: 0, fault: :bad_budget } }
 
-  mixes = @mixes_at(positions, indicator)
+  mixes = @mixes_at(positions, period)
   catalog = Catalog.new(remedies)
 
   // Checking changes no measure. Saying so saves the prover a long search.

@@ -1,5 +1,5 @@
 import ./src/input { Outline, Point }
-import ./src/plans { barrier, block, listener, point, rectangle, road }
+import ./src/plans { barrier, block, by_day, by_lden, by_night, listener, point, rectangle, road }
 import ./src/readings { Contribution, Levels }
 
 fn levels_at(
@@ -8,7 +8,7 @@ fn levels_at(
   buildings: [Building] = [],
   barriers: [Barrier] = [],
 ) -> Levels {
-  Scene.new(segments, buildings, barriers, 1000.0).listen([where_heard], :lden, 0)[0].levels
+  Scene.new(segments, buildings, barriers, 1000.0).listen([where_heard], by_lden, 0)[0].levels
 }
 
 fn high_street() -> Segment { road(1, (-50, 0), (50, 0)) }
@@ -72,14 +72,14 @@ test "bad data is refused with the record at fault" {
   }
 
   expect Scene.new([], [], [], 1000.0)
-    .listen([listener(0, 0), listener(0, 0, -1)], :lden, 0) fails Problem {
+    .listen([listener(0, 0), listener(0, 0, -1)], by_lden, 0) fails Problem {
       part: :listener,
       index: 1,
       fault: :bad_height,
     }
 }
 
-fn reading_of(segments: [Segment], ranked_by: Indicator = :lden, leaders: u32 = 9) -> Reading {
+fn reading_of(segments: [Segment], ranked_by: u8 = by_lden, leaders: u32 = 9) -> Reading {
   Scene.new(segments, [], [], 1000.0).listen([listener(0, 20)], ranked_by, leaders)[0]
 }
 
@@ -88,7 +88,7 @@ fn Reading.sources(self) -> List<Int> { @leading.map(leader => leader.source) }
 test "a source's level is itemized by power, distance and shielding" {
   streets = [high_street(), road(2, (-50, 40), (50, 40), 70.0)]
   scene = Scene.new(streets, [], [barrier((-60, 5), (60, 5), 30)], 1000.0)
-  expect scene.listen([listener(0, 20)], :day, 2)[0].leading == [
+  expect scene.listen([listener(0, 20)], by_day, 2)[0].leading == [
     Contribution {
       source: 2,
       power: 900,
@@ -117,8 +117,8 @@ test "a street in many short segments still leads one that's in a single quieter
 
 test "the leader by day needn't be the leader at night" {
   night_tram = Segment { ..road(2, (-50, 40), (50, 40)), day: 70.0, evening: 70.0, night: 72.0 }
-  expect reading_of([high_street(), night_tram], :day).sources() == [1, 2]
-  expect reading_of([high_street(), night_tram], :night).sources() == [2, 1]
+  expect reading_of([high_street(), night_tram], by_day).sources() == [1, 2]
+  expect reading_of([high_street(), night_tram], by_night).sources() == [2, 1]
 }
 
 test "ties go to the lower number, and the sources that aren't listed are added up" {
@@ -140,14 +140,14 @@ test "a tie goes to the lower number when one of the streets is cut in two" {
 
 test "a line that doesn't run at night isn't blamed for the night" {
   day_tram = Segment { ..road(2, (-50, 40), (50, 40)), night: -F64.infinity() }
-  expect reading_of([high_street(), day_tram], :night).sources() == [1]
+  expect reading_of([high_street(), day_tram], by_night).sources() == [1]
 }
 
 test "a listening point that isn't on an outside wall is refused" {
   scene = Scene.new([high_street()], [block((-60, 22), (60, 32), 12)], [], 1000.0)
   expect not scene.is_indoors(listener(0, 21)) and scene.is_indoors(listener(0, 22))
   expect scene.is_indoors(listener(0, 21, -1)) fails Problem { fault: :bad_height, .. }
-  expect scene.listen([listener(0, 21), listener(0, each(22, 25))], :lden, 0) fails Problem {
+  expect scene.listen([listener(0, 21), listener(0, each(22, 25))], by_lden, 0) fails Problem {
     part: :listener,
     index: 1,
     fault: :indoors,
@@ -222,7 +222,7 @@ fn outcome(
   reach: F64,
   point: Listener,
 ) -> Text {
-  "{Scene.new(segments, buildings, barriers, reach).listen([point], :lden, 3)[0].levels}" catch problem {
+  "{Scene.new(segments, buildings, barriers, reach).listen([point], by_lden, 3)[0].levels}" catch problem {
     problem.message()
   }
 }
@@ -237,7 +237,7 @@ test "the ends of every range give levels" {
   }
 
   scene = Scene.new([loudest], [], [barrier((-far, far), (far, -far), far)], 1e8)
-  reading = scene.listen([listener(far, far, each(0, far))], :lden, u32.max_value())[0]
+  reading = scene.listen([listener(far, far, each(0, far))], by_lden, u32.max_value())[0]
   expect reading.levels.lden <= 1334 and reading.leading.all(leader => leader.shielding_loss >= 0)
 }
 

@@ -1,7 +1,7 @@
 // Counts homes in noise bands.
 
 import ./decibels { Indicator, Level }
-import ./input { Fault, Problem }
+import ./input { Fault, Problem, checked_indicator, is_good_indicator }
 import ./readings { Reading }
 
 // `count` homes that have the same outside walls, such as one flat, or all the flats of a building.
@@ -26,14 +26,18 @@ pub data Census {
 
 // Counts each home in the band of its loudest listening point. `edges` are rising levels in tenths
 // of a dB, such as 550, 600 and 650. A level that's on an edge belongs to the band above it.
-export fn count_homes(
-  homes: [Homes],
-  readings: [Reading],
-  indicator: Indicator,
-  edges: [Level],
-) -> Census fails Problem {
+export fn count_homes(homes: [Homes], readings: [Reading], indicator: u8, edges: [Level]) -> Census
+    fails Problem {
+  // A bad indicator is refused before anything else.
+  claim if not is_good_indicator(indicator) {
+    fails Problem(problem) and problem.names_indicator(indicator)
+  }
+
   // Sound input is never refused, and a home that can't be placed is never left out.
-  claim succeeds == (is_rising(edges) and every group in homes { group.is_heard_in(readings) })
+  claim succeeds
+    == (is_good_indicator(indicator)
+      and is_rising(edges)
+      and every group in homes { group.is_heard_in(readings) })
 
   // Every home is counted once, and in the band of its loudest wall.
   claim if succeeds {
@@ -42,7 +46,7 @@ export fn count_homes(
 
   claim if succeeds {
     result.exposures.size == homes.size and every at, group in homes {
-      result.exposures[at].is_loudest_of(group, readings, indicator)
+      result.exposures[at].is_loudest_of(group, readings, checked_indicator(indicator))
         and result.exposures[at].is_in_band(edges)
     }
   }
@@ -53,11 +57,12 @@ export fn count_homes(
     }
   }
 
+  period = checked_indicator(indicator)
   for index in 1..edges.size {
     if edges[index] <= edges[index - 1] { fail Problem { part: :edge, index, fault: :not_rising } }
   }
 
-  exposures = input.check_each(:homes, homes, group => group.exposure(readings, indicator, edges))
+  exposures = input.check_each(:homes, homes, group => group.exposure(readings, period, edges))
   var homes_per_band = List.filled(edges.size + 1, 0)
   for at, group in homes {
     invariant every band, count in homes_per_band { count == homes_in(band, homes, exposures, at) }

@@ -1,3 +1,4 @@
+import ./plans { by_lden, by_night }
 import ./readings { Levels }
 
 fn reading(lden: Level, night: Level = 0) -> Reading {
@@ -10,7 +11,7 @@ fn band_of(level: Level) -> Int {
   count_homes(
     [Homes { count: 1, listeners: [0] }],
     [reading(level)],
-    :lden,
+    by_lden,
     edges,
   ).exposures[0].band
 }
@@ -29,7 +30,7 @@ test "homes are counted once, at their loudest wall" {
   readings = [reading(480), reading(661), reading(572)]
   through_flats = Homes { count: 8, listeners: [0, 1, 2, 1] }
   back_flats = Homes { count: 3, listeners: [2, 0] }
-  expect count_homes([through_flats, back_flats, back_flats], readings, :lden, edges) == Census {
+  expect count_homes([through_flats, back_flats, back_flats], readings, by_lden, edges) == Census {
     homes_per_band: [0, 6, 0, 8],
     exposures: [
       Exposure { listener: 1, level: 661, band: 3 },
@@ -42,19 +43,19 @@ test "homes are counted once, at their loudest wall" {
 test "the loudest wall at night may be another one" {
   readings = [reading(660, night: 500), reading(640, night: 560)]
   homes = [Homes { count: 1, listeners: [0, 1] }]
-  expect count_homes(homes, readings, :lden, edges).exposures[0].listener == 0
-  expect count_homes(homes, readings, :night, edges).exposures[0].listener == 1
+  expect count_homes(homes, readings, by_lden, edges).exposures[0].listener == 0
+  expect count_homes(homes, readings, by_night, edges).exposures[0].listener == 1
 }
 
 test "of two walls that tie, the first that's listed is chosen" {
   homes = [Homes { count: 1, listeners: [1, 0] }]
-  expect count_homes(homes, [reading(600), reading(600)], :lden, edges).exposures[0].listener == 1
+  expect count_homes(homes, [reading(600), reading(600)], by_lden, edges).exposures[0].listener == 1
 }
 
 test "with no edges there's one band, and with no homes the bands are empty" {
   most = Homes { count: u32.max_value(), listeners: [0] }
-  expect count_homes([most, most], [reading(600)], :lden, []).homes_per_band == [8_589_934_590]
-  expect count_homes([], [], :lden, edges).homes_per_band == [0, 0, 0, 0]
+  expect count_homes([most, most], [reading(600)], by_lden, []).homes_per_band == [8_589_934_590]
+  expect count_homes([], [], by_lden, edges).homes_per_band == [0, 0, 0, 0]
 }
 
 test "homes that can't be placed are refused, and not left out" {
@@ -62,20 +63,20 @@ test "homes that can't be placed are refused, and not left out" {
   expect count_homes(
     [placed, Homes { count: 1, listeners: [] }],
     [reading(600)],
-    :lden,
+    by_lden,
     edges,
   ) fails Problem { part: :homes, index: 1, fault: :no_listeners }
 
   expect count_homes(
     [Homes { count: 1, listeners: [0, each(-1, 1)] }],
     [reading(600)],
-    :lden,
+    by_lden,
     edges,
   ) fails Problem { part: :homes, index: 0, fault: :unknown_listener }
 }
 
 test "edges have to rise" {
-  expect count_homes([], [], :lden, [550, 600, each(600, 500)]) fails Problem {
+  expect count_homes([], [], by_lden, [550, 600, each(600, 500)]) fails Problem {
     part: :edge,
     index: 2,
     fault: :not_rising,

@@ -1,8 +1,8 @@
 // What the caller passes in, in meters and decibels, and the checks that turn it into exact shapes.
-// The types have no ranges, since a C caller that broke one would be aborted and not answered.
+// It has no ranges or variants, since a C caller that broke one would be aborted and not answered.
 
 import ./courtyards { has_open_yard, has_stray_wall }
-import ./decibels { day_evening_night, ratio_of }
+import ./decibels { Indicator, day_evening_night, ratio_of }
 import ./geometry { Block, Coordinate, Height, Position, Spot, Wall, are_closed, max_millimeters }
 import ./propagation { Emitter, max_power }
 
@@ -41,7 +41,12 @@ pub data Barrier { points: List<Point>, height: F64 }
 // A listening point, `height` meters above the ground. Put it a little in front of its wall.
 pub data Listener { at: Point, height: F64 }
 
-// Why a call was refused. `index` counts from 0 in the list that `part` names.
+// Every indicator. A call takes one as a plain byte, so that it can refuse any other. Exporting
+// these keeps their names in the header.
+export const indicators: [Indicator; 4] = [:day, :evening, :night, :lden]
+
+// Why a call was refused. `index` counts from 0 in the list that `part` names. For an indicator,
+// it's the number that was passed.
 pub data Problem { part: Part, index: Int, fault: Fault }
 
 pub type Part =
@@ -55,6 +60,7 @@ pub type Part =
   | limit
   | measure
   | budget
+  | indicator
 
 pub table Fault    | words: Str {
   bad_point        | "has a coordinate that isn't a number from -1e8 to 1e8 meters"
@@ -74,14 +80,16 @@ pub table Fault    | words: Str {
   bad_cost         | "has a cost that isn't from 1 to 1e12"
   bad_budget       | "isn't from 0 to 1e12"
   open_courtyard   | "has a courtyard that shares a side with its outline"
+  bad_indicator    | "isn't day, evening, night or Lden"
 }
 
-// Returns a sentence such as "building 7 has too few points".
+// Returns a sentence such as "building 7 has too few points", for a problem that a call returned.
 export fn Problem.message(self) -> Text {
   subject = match @part {
     :reach | :limit | :budget => "the {@part.name}"
     :homes => "group of homes {@index}"
-    :segment | :building | :barrier | :listener | :edge | :measure => "{@part.name} {@index}"
+    :segment | :building | :barrier | :listener | :edge | :measure | :indicator =>
+      "{@part.name} {@index}"
   }
 
   "{subject} {@fault.words}"
@@ -117,6 +125,14 @@ pub fn checked_reach(meters: F64) -> Height fails Problem {
   }
 
   millimeters(meters, at_least: 1) else fail Problem { part: :reach, index: 0, fault: :bad_reach }
+}
+
+pub fn checked_indicator(number: u8) -> Indicator fails Problem {
+  claim succeeds == is_good_indicator(number)
+  claim if succeeds { Int(result) == number }
+
+  indicators.get(number)
+    else fail Problem { part: :indicator, index: number, fault: :bad_indicator }
 }
 
 pub fn Segment.emitter(self) -> Emitter fails Fault {
@@ -340,4 +356,10 @@ spec fn is_good_height(meters: F64, slack: F64) -> Bool { -slack <= meters <= 1e
 
 pub spec fn is_good_reach(meters: F64, slack: F64) -> Bool {
   0.001 - slack <= meters <= 1e8 + slack
+}
+
+pub spec fn is_good_indicator(number: u8) -> Bool { number < 4 }
+
+pub spec fn Problem.names_indicator(self, number: u8) -> Bool {
+  @part == :indicator and @index == number and @fault == :bad_indicator
 }

@@ -1,6 +1,13 @@
 // Records as a caller would pass them, for tests.
 
+import ./decibels { Indicator }
 import ./input { Barrier, Building, Listener, Outline, Point, Segment }
+
+pub const by_day: u8 = 0
+pub const by_night: u8 = 2
+pub const by_lden: u8 = 3
+
+pub fn number_of(indicator: Indicator) -> u8 { u8(Int(indicator)) }
 
 pub fn point(x: Int, y: Int) -> Point { Point { x: F64(x), y: F64(y) } }
 

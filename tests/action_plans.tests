@@ -6,7 +6,7 @@ import /src/census { Homes }
 import /src/decibels { Indicator }
 import /src/input { Building, Listener, Segment }
 import /src/measures { Measure }
-import /src/plans { block, listener, road }
+import /src/plans { block, by_night, listener, number_of, road }
 
 data Job {
   streets: List<Segment>,
@@ -21,7 +21,7 @@ data Job {
 
 fn Job.plan(self) -> ActionPlan {
   Scene.new(@streets, @buildings, [], 500.0)
-    .plan(@points, @homes, @indicator, @limit, @measures, @budget)
+    .plan(@points, @homes, number_of(@indicator), @limit, @measures, @budget)
 }
 
 fn Job.refusal(self) -> Text {
@@ -132,7 +132,7 @@ test "if no street is loud enough to be listed, the lowest number that arrives i
   (closed, out_of_reach) = (street(1, 0, -F64.infinity()), street(2, 600))
   faint: List<Segment> = [street(5, 0, 18.0), street(4, 50, 18.0), street(3, 0, -20.0)]
   job = Job { ..one_street(), streets: faint + [closed, out_of_reach], limit: 1 }
-  expect Scene.new(job.streets, [], [], 500.0).listen(job.points, :night, 9)[0].leading == []
+  expect Scene.new(job.streets, [], [], 500.0).listen(job.points, by_night, 9)[0].leading == []
   expect blame_in(job.plan()) == [(3, 10)]
 }
 

@@ -4,7 +4,7 @@ import math { tau }
 import random
 import /noise { Scene }
 import /src/input { Barrier, Building, Listener, Outline, Point, Segment }
-import /src/plans { barrier, listener, point, road }
+import /src/plans { barrier, by_night, listener, point, road }
 
 fn Segment.point_at(self, fraction: F64) -> Point {
   Point {
@@ -28,7 +28,7 @@ fn heard_at(
   buildings: [Building],
   barriers: [Barrier],
 ) -> (Int, Int) {
-  reading = Scene.new(segments, buildings, barriers, 500.0).listen([window], :night, 1)[0]
+  reading = Scene.new(segments, buildings, barriers, 500.0).listen([window], by_night, 1)[0]
   (reading.levels.night, reading.leading[0].shielding_loss)
 }
 

@@ -7,6 +7,7 @@ import /noise { Scene }
 import /src/decibels { Indicator }
 import /src/input { Barrier, Building, Listener, Outline, Point, Problem, Segment }
 import /src/readings { Reading }
+import /src/plans { by_day, by_night, number_of }
 import ./model { Modeled, Town }
 
 data District { town: Town, center: Point, listeners: List<Listener> }
@@ -125,7 +126,7 @@ test "each listener's levels, leaders and breakdowns are within 0.06 dB of the s
   var rng = random.new(seed)
   district = some_district(edit rng)
   (listeners, ranked_by, leaders) = (district.outdoors(), Indicator.all[seed % 4], 1 + seed % 3)
-  readings = district.scene().listen(listeners, ranked_by, u32(leaders))
+  readings = district.scene().listen(listeners, number_of(ranked_by), u32(leaders))
   expect readings.size == listeners.size and listeners.size >= 2
   for at, listener in listeners {
     expect_as_modeled(readings[at], district.town.modeled(listener), ranked_by, leaders)
@@ -141,9 +142,9 @@ test "a point is refused just when the slow model has it indoors" {
     listener = Listener { at, height: between(edit rng, 0.0, 14.0) }
     expect scene.is_indoors(listener) == district.town.is_indoors(listener)
     if district.town.is_indoors(listener) {
-      expect scene.listen([listener], :day, 0) fails Problem { fault: :indoors, .. }
+      expect scene.listen([listener], by_day, 0) fails Problem { fault: :indoors, .. }
     } else {
-      expect scene.listen([listener], :day, 0) succeeds
+      expect scene.listen([listener], by_day, 0) succeeds
     }
   }
 }
@@ -153,6 +154,6 @@ test "a listener's reading doesn't depend on who else is listening" (seed: u32) 
   district = some_district(edit rng)
   scene = district.scene()
   listeners = district.listeners.filter(listener => not scene.is_indoors(listener))
-  expect scene.listen(listeners, :night, 2)
-    == listeners.map(listener => scene.listen([listener], :night, 2)[0])
+  expect scene.listen(listeners, by_night, 2)
+    == listeners.map(listener => scene.listen([listener], by_night, 2)[0])
 }

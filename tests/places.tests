@@ -3,7 +3,7 @@
 
 import /noise { Scene }
 import /src/input { Barrier, Building, Listener, Point, Segment }
-import /src/plans { barrier, block, listener, rectangle, road }
+import /src/plans { barrier, block, by_day, listener, rectangle, road }
 import ./model { Town }
 
 // Returns the day's level by the library, and then by the slow model.
@@ -14,7 +14,7 @@ fn levels_at(
   barriers: [Barrier] = [],
 ) -> (Int, Int?) {
   town = Town { segments: [street], buildings, barriers, reach: 500.0 }
-  reading = Scene.new([street], buildings, barriers, town.reach).listen([window], :day, 1)[0]
+  reading = Scene.new([street], buildings, barriers, town.reach).listen([window], by_day, 1)[0]
   (reading.levels.day, (10.0 * town.modeled(window).level(:day)).round().to_int())
 }
 

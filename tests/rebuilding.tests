@@ -8,7 +8,7 @@ import /src/census { Census, Homes, Loudest, count_homes }
 import /src/decibels { Indicator }
 import /src/input { Building, Listener, Segment }
 import /src/measures { Measure }
-import /src/plans { block, listener, road }
+import /src/plans { block, listener, number_of, road }
 import /src/readings { Reading }
 import /src/survey { Blame }
 
@@ -27,7 +27,7 @@ const reach = 90.0
 
 fn Job.plan(self) -> ActionPlan {
   Scene.new(@segments, @buildings, [], reach)
-    .plan(@points, @homes, @indicator, @limit, @measures, @budget)
+    .plan(@points, @homes, number_of(@indicator), @limit, @measures, @budget)
 }
 
 fn changed_by(segment: Segment, decibels: F64) -> Segment {
@@ -40,7 +40,7 @@ fn changed_by(segment: Segment, decibels: F64) -> Segment {
 }
 
 fn Job.readings_of(self, segments: [Segment]) -> List<Reading> {
-  Scene.new(segments, @buildings, [], reach).listen(@points, @indicator, 1)
+  Scene.new(segments, @buildings, [], reach).listen(@points, number_of(@indicator), 1)
 }
 
 // Returns each segment's cut.
@@ -54,7 +54,7 @@ fn Job.cuts_from(self, taken: [Measure]) -> List<Int> {
 fn Job.census_after(self, taken: [Measure]) -> Census {
   cuts = @cuts_from(taken)
   segments = List.filled_by(cuts.size, at => changed_by(@segments[at], -F64(cuts[at]) / 10.0))
-  count_homes(@homes, @readings_of(segments), @indicator, [@limit])
+  count_homes(@homes, @readings_of(segments), number_of(@indicator), [@limit])
 }
 
 fn Job.over_after(self, taken: [Measure]) -> Int { @census_after(taken).homes_per_band[1] }

@@ -3,7 +3,7 @@
 import /noise { Scene }
 import /src/census { Homes, count_homes }
 import /src/input { Barrier, Building, Listener, Point, Segment }
-import /src/plans { block, point, road }
+import /src/plans { block, by_night, point, road }
 import /src/readings { Reading }
 
 fn street(source: Int, start: (Int, Int), end: (Int, Int), day: F64) -> Segment {
@@ -35,7 +35,7 @@ fn reading_at(
   barriers: [Barrier] = [],
 ) -> Reading {
   window = Listener { at: Point { x, y }, height: 4.0 }
-  Scene.new(segments, buildings, barriers, 500.0).listen([window], :night, 3)[0]
+  Scene.new(segments, buildings, barriers, 500.0).listen([window], by_night, 3)[0]
 }
 
 test "a window behind a row of houses hears the road through the gaps" {
@@ -75,7 +75,7 @@ test "a post shields only the road that it hides" {
 test "neighbors behind a row of houses are counted in the same band" {
   readings = [0.0, 10.0].map(x => reading_at(x, 110.0, main_road(), row()))
   homes = [Homes { count: 6, listeners: [0] }, Homes { count: 4, listeners: [1] }]
-  expect count_homes(homes, readings, :night, [350, 370]).homes_per_band == [0, 10, 0]
+  expect count_homes(homes, readings, by_night, [350, 370]).homes_per_band == [0, 10, 0]
 }
 
 test "a faint lane is as loud when it's cut every centimeter" {

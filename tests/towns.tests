@@ -5,6 +5,7 @@ import /noise { Scene }
 import /src/decibels { Indicator }
 import /src/input { Barrier, Building, Listener, Outline, Point, Segment }
 import /src/readings { Reading }
+import /src/plans { number_of }
 import ./model { Town }
 
 // Whole millimeters, which the library doesn't have to round.
@@ -63,7 +64,7 @@ const window = Listener { at: Point { x: 0.0, y: 0.0 }, height: 4.0 }
 
 fn reading_in(town: Town, ranked_by: Indicator = :lden, leaders: u32 = 9) -> Reading {
   scene = Scene.new(town.segments, town.buildings, town.barriers, town.reach)
-  scene.listen([window], ranked_by, leaders)[0]
+  scene.listen([window], number_of(ranked_by), leaders)[0]
 }
 
 // Returns the largest difference from the slow model, in dB.

@@ -4,6 +4,7 @@
 import random
 import /noise { Scene }
 import /src/input { Barrier, Listener, Point, Segment }
+import /src/plans { by_day }
 import ./model { Town }
 
 // What stands between a road and the window.
@@ -102,7 +103,7 @@ fn View.cut(self, edit rng: random.Rng) -> View {
 // Returns the day's level in dB, and then that of each road.
 fn View.levels(self) -> List<F64> {
   scene = Scene.new(@town.segments, @town.buildings, @town.barriers, @town.reach)
-  reading = scene.listen([@window], :day, 2)[0]
+  reading = scene.listen([@window], by_day, 2)[0]
   by_source = reading.leading.sorted_by(leader => leader.source).map(leader => leader.level)
   ([reading.levels.day] + by_source).map(level => F64(level) / 10.0)
 }
@@ -156,7 +157,7 @@ fn expect_mirror_image_to_tie(seed: u32, screen: Screen) {
 
   image_walls = walls.map(wall => Barrier { ..wall, points: wall.points.map(mirrored) })
   window = Listener { at: Point { x: 0.0, y: 0.0 }, height: 4.0 }
-  reading = Scene.new([road, image], [], walls + image_walls, 500.0).listen([window], :day, 2)[0]
+  reading = Scene.new([road, image], [], walls + image_walls, 500.0).listen([window], by_day, 2)[0]
   expect reading.leading.map(leader => leader.source) == [0, 1]
 }
 

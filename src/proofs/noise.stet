@@ -79,7 +79,7 @@ pub proof fn adding_a_source_never_lowers_a_level(
   barriers: [Barrier],
   reach: F64,
   listeners: [Listener],
-  ranked_by: Indicator,
+  ranked_by: u8,
   leaders: u32,
   at: Size,
   indicator: Indicator,
@@ -158,7 +158,7 @@ pub proof fn walls_that_interrupt_no_path_change_no_level(
   barriers: [Barrier],
   reach: F64,
   listeners: [Listener],
-  ranked_by: Indicator,
+  ranked_by: u8,
   leaders: u32,
   at: Size,
   indicator: Indicator,
