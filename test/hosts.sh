@@ -21,6 +21,9 @@ dist/city 10
 compile growth
 dist/growth
 
+compile regions
+dist/regions
+
 # These are the first of the scenes that slow/accuracy.sh measures.
 compile accuracy
 dist/accuracy 280
