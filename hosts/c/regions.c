@@ -52,6 +52,30 @@ static void add_measure(noise_IntList sources, int64_t cut, int64_t cost) {
   measures[used.measures++] = (noise_Measure){.sources = sources, .cut = cut, .cost = cost};
 }
 
+// Each of these adds a street, with its homes and measures.
+static void one_cut(void) {
+  add_measure(only(add_street()), 30, 100);
+  add_homes(10, 25);
+}
+
+static void rising_cuts(void) {
+  noise_IntList street = only(add_street());
+  add_measure(street, 20, 100), add_measure(street, 50, 400), add_measure(street, 70, 1500);
+  add_homes(4, 25), add_homes(3, 15), add_homes(3, 10);
+}
+
+static void with_the_tram(void) {
+  add_measure(pair(add_street(), TRAM), 30, 100);
+  add_segment(TRAM, 50, 66);
+  add_homes(10, 25), add_homes(10, -15);
+}
+
+static void with_the_one_before(void) {
+  int64_t street = add_street();
+  add_measure(pair(street > 1 ? street - 1 : 1, street), 30, 100), add_measure(only(street), 50, 400);
+  add_homes(5 + street % 7, 25), add_homes(2, 15);
+}
+
 // It's the processor time of all the cores together, so that a busy machine doesn't matter.
 typedef struct { noise_ActionPlan plan; double seconds; } Timed;
 
@@ -92,11 +116,7 @@ static void report(const char *name, double seconds, double limit) {
 
 static void test_a_measure_that_is_never_covered(void) {
   clear();
-  while (used.streets < 2000) {
-    add_measure(pair(add_street(), TRAM), 30, 100);
-    add_segment(TRAM, 50, 66);
-    add_homes(10, 25), add_homes(10, -15);
-  }
+  while (used.streets < 2000) with_the_tram();
 
   Timed without = plan_for(150000);
   expect_steps_of_ten_homes(without.plan.steps, 1500);
@@ -111,7 +131,7 @@ static void test_a_measure_that_is_never_covered(void) {
 
 static void test_forty_of_them(void) {
   clear();
-  while (used.streets < 20000) add_measure(only(add_street()), 30, 100), add_homes(10, 25);
+  while (used.streets < 20000) one_cut();
   for (int at = 0; at < 40; at++) add_measure(range(1, 20000), 30 + at, 20000 * (60 + at));
 
   Timed timed = plan_for(1000000);
@@ -122,8 +142,49 @@ static void test_forty_of_them(void) {
   noise_drop_ActionPlan(&timed.plan);
 }
 
+// The budget runs out before all the homes are under. `speed_limit` adds a small, cheap cut for all the streets at once.
+typedef struct { const char *name; void (*add)(void); int64_t budget_per_street; bool speed_limit; } Kind;
+
+static const Kind kinds[] = {
+    {"One cut for each street", one_cut, 50, false},
+    {"Cuts that replace each other", rising_cuts, 1000, false},
+    {"Measures that overlap", with_the_one_before, 300, false},
+    {"Cuts on top of a citywide step", rising_cuts, 1000, true},
+};
+
+// Here every home hears a source of every measure.
+static const Kind tram_line = {"Measures that share a tram", with_the_tram, 75, false};
+
+// Returns the budget. The last street is an extra one, whose step comes first and costs 1000.
+static int64_t draw(Kind kind, size_t streets) {
+  clear();
+  while (used.streets < streets) kind.add();
+  if (kind.speed_limit) add_measure(range(1, streets), 20, streets);
+  add_measure(only(add_street()), 30, 1000), add_homes(UINT32_MAX, 25);
+  return kind.budget_per_street * streets + 1000;
+}
+
+// Half cost more than the budget, and half are covered until the first step. Some leave out a street.
+static void add_citywide_measures(size_t streets, int64_t budget) {
+  for (int at = 0; at < 8; at++) add_measure(range(1, streets - (at % 3 == 0)), 20 + 10 * at, budget + (at % 2 ? -500 : 500));
+}
+
+static void test_citywide_measures_add_little(Kind kind, size_t streets) {
+  int64_t budget = draw(kind, streets);
+  Timed without = plan_for(budget);
+  add_citywide_measures(streets, budget);
+  Timed with = plan_for(budget);
+  expect_same_steps(with.plan.steps, without.plan.steps);
+  report(kind.name, with.seconds, 1.5 * without.seconds + 1);
+  noise_drop_ActionPlan(&without.plan), noise_drop_ActionPlan(&with.plan);
+}
+
 int main(void) {
   test_a_measure_that_is_never_covered();
   test_forty_of_them();
+
+  puts("With citywide measures:");
+  for (size_t at = 0; at < sizeof kinds / sizeof *kinds; at++) test_citywide_measures_add_little(kinds[at], 8000);
+  test_citywide_measures_add_little(tram_line, 1000);
   return failures > 0;
 }
