@@ -51,10 +51,10 @@ pub fn ActionPlan.of(survey: Survey, catalog: Catalog, budget: Int) -> ActionPla
   blame = survey.blame()
   homes_over = blame.sum(one => one.homes)
   var outlook = Outlook.new(survey, catalog)
-  worths = copy outlook.gains
+  worths = copy outlook.gains.totals
 
   var steps = List<Step>(), ledger = Ledger.new()
-  while best_buy(catalog.remedies, outlook.gains, ledger, budget) is some(measure) {
+  while best_buy(catalog.remedies, outlook.gains.totals, ledger, budget) is some(measure) {
     invariant ledger.spent <= budget and identical(ledger.taken, outlook.cuts.taken)
     invariant ledger.taken.size == steps.size
     invariant every step in steps { 0 <= step.measure < catalog.remedies.size }
@@ -64,7 +64,7 @@ pub fn ActionPlan.of(survey: Survey, catalog: Catalog, budget: Int) -> ActionPla
     invariant homes_over - steps.sum(step => step.homes) == survey.homes_over(outlook.cuts.taken)
 
     proof a_gain_needs_a_further_cut(survey, ledger.taken, catalog.remedies[measure])
-    steps.push(Step { measure, homes: outlook.gains[measure], is_replaced: false })
+    steps.push(Step { measure, homes: outlook.gains.totals[measure], is_replaced: false })
     ledger.add(catalog.remedies[measure])
     outlook.apply(survey, catalog, catalog.remedies[measure])
   }

@@ -41,6 +41,15 @@ pub fn Cuts.new() -> Cuts { Cuts { by_source: Map(), taken: proof_only([]) } }
 
 fn Cuts.on(self, source: Int) -> Cut { @by_source.get(source) else 0 }
 
+// Returns the sources that a measure would lower any further.
+pub fn Cuts.lowered_by(self, remedy: Remedy) -> List<Int> {
+  claim every source in remedy.sources {
+    result.has(source) or largest_cut(@taken, source) >= remedy.cut
+  }
+
+  remedy.sources.filter(source => @on(source) < remedy.cut)
+}
+
 // Cuts don't add up: a source's largest alone counts.
 pub fn Cuts.apply(edit self, remedy: Remedy) {
   claim identical(@taken, old @taken + [remedy])
@@ -167,7 +176,9 @@ pub proof fn a_measure_adds_no_energy(mix: [Sound], taken: [Measure], next: Meas
 }
 
 pub proof fn unheard_cuts_change_no_energy(mix: [Sound], taken: [Measure], unheard: Measure) {
-  require every sound in mix { not unheard.sources.has(sound.source) }
+  require every sound in mix {
+    not unheard.sources.has(sound.source) or largest_cut(taken, sound.source) >= unheard.cut
+  }
 
   claim energy_after(mix, taken + [unheard]) == energy_after(mix, taken)
   claim every next: Measure {

@@ -1,46 +1,36 @@
 part of outlook
 
-spec fn homes_cured(measure: Size, cures: [Set<Size>], homes: [Homes]) -> Int {
-  last = homes.last() else return 0
-  is_cured = cures.get(homes.size - 1) is some(own) and own.has(measure)
-  homes_cured(measure, cures, homes[..homes.size - 1]) + if is_cured { Int(last.count) } else { 0 }
-}
-
-proof fn cures_add_up(
-  survey: Survey,
-  cures: [Set<Size>],
-  remedies: List<Remedy>,
-  taken: [Measure],
-) {
-  require cures.size == survey.homes.size
-  require every at, group in survey.homes { survey.are_cures(cures[at], group, remedies, taken) }
+proof fn cures_add_up(survey: Survey, entries: [Entry], remedies: List<Remedy>, taken: [Measure]) {
+  require lists_cures(entries, survey, remedies, taken)
 
   claim every measure, next in remedies {
-    homes_cured(measure, cures, survey.homes) == survey.gain(taken, next)
+    total_for(measure, entries) == survey.gain(taken, next)
   } by {
-    cured_homes_are_no_longer_over(survey, cures, survey.homes, taken, measure, next)
+    cured_homes_are_no_longer_over(survey, entries, survey.homes, taken, measure, next)
   }
 }
 
 proof fn cured_homes_are_no_longer_over(
   survey: Survey,
-  cures: [Set<Size>],
+  entries: [Entry],
   homes: [Homes],
   taken: [Measure],
   measure: Size,
   next: Measure,
 ) {
-  require cures.size >= homes.size
+  require entries.size == homes.size
   require every at, group in homes {
-    cures[at].has(measure)
-      == (survey.is_over(group, taken) and not survey.is_over(group, taken + [next]))
+    entries[at].amount == group.count
+      and entries[at].measures.has(measure)
+        == (survey.is_over(group, taken) and not survey.is_over(group, taken + [next]))
   }
 
-  claim homes_cured(measure, cures, homes)
+  claim total_for(measure, entries)
     == survey.over_among(homes, taken) - survey.over_among(homes, taken + [next])
 
   if homes.size > 0 {
-    cured_homes_are_no_longer_over(survey, cures, homes[..homes.size - 1], taken, measure, next)
+    last = homes.size - 1
+    cured_homes_are_no_longer_over(survey, entries[..last], homes[..last], taken, measure, next)
     a_measure_raises_no_level(survey, taken, next)
   }
 }
@@ -54,7 +44,9 @@ proof fn unheard_cuts_change_no_cure(
   unheard: Measure,
 ) {
   require survey.are_cures(cures, group, remedies, taken)
-  require every source in unheard.sources { not survey.hears(group, source) }
+  require every source in unheard.sources {
+    not survey.hears(group, source) or largest_cut(taken, source) >= unheard.cut
+  }
 
   claim survey.are_cures(cures, group, remedies, taken + [unheard])
 

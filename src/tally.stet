@@ -1,0 +1,46 @@
+// Keeps a total for each measure, without adding it all up again when one entry changes.
+
+// The amount counts toward each of the measures.
+pub data Entry { amount: Int, measures: Set<Size> }
+
+pub type Tally { pub readonly entries: List<Entry>, pub readonly totals: List<Int> }
+  claim every measure, total in @totals { total == total_for(measure, @entries) }
+
+pub fn Tally.of(take entries: List<Entry>, measure_count: Size) -> Tally {
+  claim identical(result.entries, old entries) and result.totals.size == measure_count
+
+  var totals = List.filled(measure_count, 0)
+  for at, entry in entries {
+    invariant every measure, total in totals { total == total_for(measure, entries[..at]) }
+
+    add_to(edit totals, entry.measures, entry.amount)
+  }
+
+  Tally { entries, totals }
+}
+
+// Has an entry count toward these measures, in place of those that it had.
+pub fn Tally.assign(edit self, at: Size, take measures: Set<Size>) {
+  require at < @entries.size
+
+  spec entry = Entry { amount: (old @entries)[at].amount, measures: old measures }
+
+  claim identical(@entries, (old @entries).with_item_at(at, entry))
+  claim @totals.size == (old @totals).size
+
+  add_to(edit @totals, @entries[at].measures, -@entries[at].amount)
+  add_to(edit @totals, measures, @entries[at].amount)
+  @entries[at].measures = measures
+}
+
+fn add_to(edit totals: List<Int>, measures: Set<Size>, amount: Int) {
+  claim totals.size == (old totals).size and every measure, total in totals {
+    total == (old totals)[measure] + if measures.has(measure) { amount } else { 0 }
+  }
+
+  for measure in measures { totals[measure] += amount }
+}
+
+pub spec fn total_for(measure: Size, entries: [Entry]) -> Int {
+  entries.sum(entry => if entry.measures.has(measure) { entry.amount } else { 0 })
+}
