@@ -6,6 +6,7 @@ import ./census { Loudest }
 import ./ledger { Ledger, are_all_needed, no_refund_is_negative, replaced_among, spent_on }
 import ./measures { Catalog, Measure, Remedy, largest_cut }
 import ./outlook { Outlook }
+import ./refunds { Refunds }
 import ./survey { Blame, Survey }
 
 pub data ActionPlan {
@@ -53,8 +54,9 @@ pub fn ActionPlan.of(survey: Survey, catalog: Catalog, budget: Int) -> ActionPla
   var outlook = Outlook.new(survey, catalog)
   worths = copy outlook.gains.totals
 
-  var steps = List<Step>(), ledger = Ledger.new()
-  while best_buy(catalog.remedies, outlook.gains.totals, ledger, budget) is some(measure) {
+  var steps = List<Step>(), ledger = Ledger.new(), refunds = Refunds.new(catalog)
+  while best_buy(catalog.remedies, outlook.gains.totals, refunds.limits.totals, ledger, budget)
+      is some(measure) {
     invariant ledger.spent <= budget and identical(ledger.taken, outlook.cuts.taken)
     invariant ledger.taken.size == steps.size
     invariant every step in steps { 0 <= step.measure < catalog.remedies.size }
@@ -65,7 +67,8 @@ pub fn ActionPlan.of(survey: Survey, catalog: Catalog, budget: Int) -> ActionPla
 
     proof a_gain_needs_a_further_cut(survey, ledger.taken, catalog.remedies[measure])
     steps.push(Step { measure, homes: outlook.gains.totals[measure], is_replaced: false })
-    ledger.add(catalog.remedies[measure])
+    matched = ledger.add(catalog.remedies[measure])
+    refunds.update(ledger, catalog, matched)
     outlook.apply(survey, catalog, catalog.remedies[measure])
   }
 
@@ -88,7 +91,13 @@ pub fn ActionPlan.of(survey: Survey, catalog: Catalog, budget: Int) -> ActionPla
 
 // Of the measures that the budget covers, returns the one that gains the most homes for its full
 // cost, or none if none of them gains any.
-fn best_buy(remedies: [Remedy], gains: [Int], ledger: Ledger, budget: Int) -> Size? {
+fn best_buy(
+  remedies: [Remedy],
+  gains: [Int],
+  refund_limits: [Int],
+  ledger: Ledger,
+  budget: Int,
+) -> Size? {
   proved require gains.size == remedies.size
 
   claim is_best_of(result, remedies, gains, ledger.taken, budget)
@@ -127,7 +136,8 @@ fn best_buy(remedies: [Remedy], gains: [Int], ledger: Ledger, budget: Int) -> Si
       }
     }
 
-    if remedy.cost > money and beats(measure, best, remedies, gains) {
+    if money < remedy.cost <= money + refund_limits[measure]
+        and beats(measure, best, remedies, gains) {
       if remedy.cost <= money + ledger.refund(remedy) { best = measure }
     }
   }

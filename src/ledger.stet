@@ -13,6 +13,10 @@ pub type Ledger {
   // What the steps that aren't replaced cost together.
   pub readonly spent: Int,
   steps_by_source: SourceIndex,
+
+  // For each step, where among its sources one was last found that relies on it. Searches start
+  // there, since a citywide step would otherwise be gone through again for each street.
+  anchors: List<Size>,
 }
   claim @is_replaced.size == @taken.size and @is_replaced == replaced_among(@taken)
   claim @spent == cost_without(@taken, @is_replaced)
@@ -22,15 +26,16 @@ pub type Ledger {
   }
 
 pub fn Ledger.new() -> Ledger {
-  Ledger { taken: [], is_replaced: [], spent: 0, steps_by_source: SourceIndex.new() }
+  Ledger { taken: [], is_replaced: [], spent: 0, steps_by_source: SourceIndex.new(), anchors: [] }
 }
 
-// Adds a step, and gets back the cost of those that it replaces.
-pub fn Ledger.add(edit self, next: Remedy) {
+// Adds a step, and gets back the cost of those that it replaces. Returns the steps that it matches.
+pub fn Ledger.add(edit self, next: Remedy) -> List<Size> {
   proved require cuts_further(next, @taken)
 
   claim identical(@taken, old @taken + [next])
 
+  matched = @matched_by(next)
   replaced = @replaced_by(next)
   proof a_step_leaves_all_needed(@taken, next)
   for at, step in replaced {
@@ -49,6 +54,42 @@ pub fn Ledger.add(edit self, next: Remedy) {
   @taken.push(next)
   @is_replaced.push(false)
   @spent += next.cost
+  @anchors.push(0)
+  for step in matched {
+    if not @is_replaced[step] { @anchors[step] = @anchor_of(step) }
+  }
+
+  matched
+}
+
+// For each source that a measure gives as large a cut as it has, returns a step that gave it that.
+// No other step can lose a source that relied on it.
+fn Ledger.matched_by(self, next: Remedy) -> List<Size> {
+  largest = Set.of(next.sources.filter_map(source => @largest_at(source)))
+  largest.keys().filter(step => @taken[step].cut <= next.cut)
+}
+
+// Of the steps that aren't replaced, returns one that gives the source its largest cut.
+fn Ledger.largest_at(self, source: Int) -> Size? {
+  steps = try @steps_by_source.at(source)
+  steps.keys().filter(step => not @is_replaced[step]).max_by(step => @taken[step].cut)
+}
+
+// Says whether no other step gives one of a step's sources as large a cut.
+pub fn Ledger.relies_on(self, source: Int, step: Size) -> Bool {
+  not @has_stand_in(step, source, Set())
+}
+
+// Returns the position of a source that relies on a step that isn't replaced. There's always one.
+pub fn Ledger.anchor_of(self, step: Size) -> Size {
+  @find_source(step, source => @relies_on(source, step)) else panic("the step is needed")
+}
+
+fn Ledger.find_source(self, step: Size, is_wanted: fn(Int) -> Bool) -> Size? {
+  sources = @taken[step].sources
+  anchor = @anchors[step]
+  if sources[anchor..].find_where(is_wanted) is some(at) { return anchor + at }
+  sources[..anchor].find_where(is_wanted)
 }
 
 // Returns what one more step would give back.
@@ -75,39 +116,43 @@ fn Ledger.replaced_by(self, next: Remedy) -> List<Size> {
     sharing.has(step) or every source in next.sources { not earlier.sources.has(source) }
   }
 
-  var replaced = List<Size>()
+  var replaced = Set<Size>()
   for at, step in sharing {
     invariant 0 <= done <= @taken.size
     invariant every place, other in sharing { (place < at) == (other < done) }
-    invariant @lists(replaced, struck_out(all, before, done), next)
+    invariant @lists(replaced.keys(), struck_out(all, before, done), next)
 
     prove every other in done..step { not sharing.has(other) }
     proof unshared_steps_stay(@taken, @is_replaced, next, done, step)
-    proof one_strike(self, next, replaced, step)
+    proof one_strike(self, next, replaced.keys(), step)
     spec done = step + 1
 
-    earlier = @taken[step]
-    if @is_replaced[step] or earlier.cut > next.cut { continue }
-    if earlier.sources.all(source => named.has(source) or @has_stand_in(step, source, replaced)) {
-      replaced.push(step)
-    }
+    if @is_replaced[step] or @taken[step].cut > next.cut { continue }
+    left_out = @find_source(
+      step,
+      source => not named.has(source) and not @has_stand_in(step, source, replaced),
+    )
+    if left_out is none { replaced.add(step) }
   }
 
   proof unshared_steps_stay(@taken, @is_replaced, next, done, @taken.size)
-  replaced
+  replaced.keys()
 }
 
 // Says whether another step gives the source as large a cut, and is neither replaced nor `leaving`.
-fn Ledger.has_stand_in(self, step: Size, source: Int, leaving: [Size]) -> Bool {
-  claim result == @stands_in(step, source, leaving)
+fn Ledger.has_stand_in(self, step: Size, source: Int, leaving: Set<Size>) -> Bool {
+  claim result == @stands_in(step, source, leaving.keys())
 
   others = @steps_by_source.at(source) else panic("each step is listed under its sources")
-  others.any(other => {
-    other != step
-      and not @is_replaced[other]
-      and @taken[other].cut >= @taken[step].cut
-      and not leaving.has(other)
-  })
+
+  // The latest come first, since they're the least likely to be replaced or leaving.
+  for at in reverse 0..others.size {
+    other = others.key_at(at)
+    if other == step or @is_replaced[other] or @taken[other].cut < @taken[step].cut { continue }
+    if not leaving.has(other) { return true }
+  }
+
+  false
 }
 
 // Says for each step whether it has been replaced, once all of them are taken.

@@ -93,7 +93,7 @@ pub spec fn largest_cut(taken: [Measure], source: Int) -> Cut {
 }
 
 // The measures that a plan can choose from.
-pub type Catalog { pub readonly remedies: List<Remedy>, by_source: SourceIndex }
+pub type Catalog { pub readonly remedies: List<Remedy>, pub readonly by_source: SourceIndex }
   claim every source: Int, measure: Size {
     @by_source.has(source, measure)
       == (measure < @remedies.size and @remedies[measure].sources.has(source))

@@ -12,7 +12,7 @@ pub fn SourceIndex.add(edit self, sources: [Int], position: Size) {
   for source in sources { @positions.get_or_insert(source, Set()).add(position) }
 }
 
-pub spec fn SourceIndex.has(self, source: Int, position: Size) -> Bool {
+pub fn SourceIndex.has(self, source: Int, position: Size) -> Bool {
   @positions.get(source) is some(positions) and positions.has(position)
 }
 

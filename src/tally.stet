@@ -19,6 +19,13 @@ pub fn Tally.of(take entries: List<Entry>, measure_count: Size) -> Tally {
   Tally { entries, totals }
 }
 
+pub fn Tally.push(edit self, take entry: Entry) {
+  claim identical(@entries, old @entries + [old entry]) and @totals.size == (old @totals).size
+
+  add_to(edit @totals, entry.measures, entry.amount)
+  @entries.push(entry)
+}
+
 // Has an entry count toward these measures, in place of those that it had.
 pub fn Tally.assign(edit self, at: Size, take measures: Set<Size>) {
   require at < @entries.size
