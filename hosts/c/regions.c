@@ -142,6 +142,22 @@ static void test_forty_of_them(void) {
   noise_drop_ActionPlan(&timed.plan);
 }
 
+static void test_a_region(void) {
+  clear();
+  while (used.streets < 20000) {
+    noise_IntList street = only(add_street());
+    add_measure(street, 20, 100), add_measure(street, 50, 400), add_measure(street, 70, 1500);
+    for (int at = 0; at < 10; at++) add_homes(1, (double[]){25, 15, 10}[at % 3]);
+  }
+
+  Timed timed = plan_for(1000000000000);
+  assert(timed.plan.steps.size == 60000 && timed.plan.spent == 30000000);
+  for (size_t at = 0; at < 60000; at++) assert(timed.plan.steps.data[at].is_replaced == (at < 40000));
+  assert(timed.plan.homes_over == 200000 && timed.plan.homes_still_over == 0);
+  report("A region", timed.seconds, 5);
+  noise_drop_ActionPlan(&timed.plan);
+}
+
 // The budget runs out before all the homes are under. `speed_limit` adds a small, cheap cut for all the streets at once.
 typedef struct { const char *name; void (*add)(void); int64_t budget_per_street; bool speed_limit; } Kind;
 
@@ -182,6 +198,7 @@ static void test_citywide_measures_add_little(Kind kind, size_t streets) {
 int main(void) {
   test_a_measure_that_is_never_covered();
   test_forty_of_them();
+  test_a_region();
 
   puts("With citywide measures:");
   for (size_t at = 0; at < sizeof kinds / sizeof *kinds; at++) test_citywide_measures_add_little(kinds[at], 8000);
