@@ -76,6 +76,13 @@ static void with_the_one_before(void) {
   add_homes(5 + street % 7, 25), add_homes(2, 15);
 }
 
+// The dear measure is the better buy. Once the budget is too short for it, there are many cheap steps to go.
+static void dear_or_cheap(void) {
+  noise_IntList street = only(add_street());
+  add_measure(street, 20, 1), add_measure(street, 70, 1000000);
+  add_homes(1, 25), add_homes(2000000, 10);
+}
+
 // It's the processor time of all the cores together, so that a busy machine doesn't matter.
 typedef struct { noise_ActionPlan plan; double seconds; } Timed;
 
@@ -166,6 +173,7 @@ static const Kind kinds[] = {
     {"Cuts that replace each other", rising_cuts, 1000, false},
     {"Measures that overlap", with_the_one_before, 300, false},
     {"Cuts on top of a citywide step", rising_cuts, 1000, true},
+    {"Better buys that aren't covered", dear_or_cheap, 500001, false},
 };
 
 // Here every home hears a source of every measure.
@@ -195,6 +203,22 @@ static void test_citywide_measures_add_little(Kind kind, size_t streets) {
   noise_drop_ActionPlan(&without.plan), noise_drop_ActionPlan(&with.plan);
 }
 
+static double seconds_for(Kind kind, size_t streets) {
+  int64_t budget = draw(kind, streets);
+  add_citywide_measures(streets, budget);
+  Timed timed = plan_for(budget);
+  assert(timed.plan.steps.size > streets / 2);
+  noise_drop_ActionPlan(&timed.plan);
+  return timed.seconds;
+}
+
+// If the time grew with the square, one region would take 20 times as long as 20 small ones.
+static void test_time_grows_in_step(Kind kind) {
+  double in_parts = 0;
+  for (int part = 0; part < 20; part++) in_parts += seconds_for(kind, 1000);
+  report(kind.name, seconds_for(kind, 20000), 3 * in_parts);
+}
+
 int main(void) {
   test_a_measure_that_is_never_covered();
   test_forty_of_them();
@@ -203,5 +227,8 @@ int main(void) {
   puts("With citywide measures:");
   for (size_t at = 0; at < sizeof kinds / sizeof *kinds; at++) test_citywide_measures_add_little(kinds[at], 8000);
   test_citywide_measures_add_little(tram_line, 1000);
+
+  puts("With 20 times the streets:");
+  for (size_t at = 0; at < sizeof kinds / sizeof *kinds; at++) test_time_grows_in_step(kinds[at]);
   return failures > 0;
 }
