@@ -6,6 +6,7 @@ import ./census { Loudest }
 import ./ledger { Ledger, are_all_needed, no_refund_is_negative, replaced_among, spent_on }
 import ./measures { Catalog, Measure, Remedy, largest_cut }
 import ./outlook { Outlook }
+import ./ranking { Offer, Ranking }
 import ./refunds { Refunds }
 import ./survey { Blame, Survey }
 
@@ -55,8 +56,10 @@ pub fn ActionPlan.of(survey: Survey, catalog: Catalog, budget: Int) -> ActionPla
   worths = copy outlook.gains.totals
 
   var steps = List<Step>(), ledger = Ledger.new(), refunds = Refunds.new(catalog)
-  while best_buy(catalog.remedies, outlook.gains.totals, refunds.limits.totals, ledger, budget)
-      is some(measure) {
+  var ranking = Ranking.new(
+    List.filled_by(worths.size, measure => offer_for(measure, catalog, outlook, refunds))
+  )
+  loop {
     invariant ledger.spent <= budget and identical(ledger.taken, outlook.cuts.taken)
     invariant ledger.taken.size == steps.size
     invariant every step in steps { 0 <= step.measure < catalog.remedies.size }
@@ -65,11 +68,14 @@ pub fn ActionPlan.of(survey: Survey, catalog: Catalog, budget: Int) -> ActionPla
     invariant are_best_buys(steps, survey, catalog.remedies, budget)
     invariant homes_over - steps.sum(step => step.homes) == survey.homes_over(outlook.cuts.taken)
 
+    var stale = Set<Size>()
+    measure = best_buy(edit ranking, catalog, ledger, budget, edit stale) else break
     proof a_gain_needs_a_further_cut(survey, ledger.taken, catalog.remedies[measure])
     steps.push(Step { measure, homes: outlook.gains.totals[measure], is_replaced: false })
     matched = ledger.add(catalog.remedies[measure])
-    refunds.update(ledger, catalog, matched)
-    outlook.apply(survey, catalog, catalog.remedies[measure])
+    refunds.update(ledger, catalog, matched, edit stale)
+    outlook.apply(survey, catalog, catalog.remedies[measure], edit stale)
+    for other in stale { ranking.put(offer_for(other, catalog, outlook, refunds)) }
   }
 
   spec unmarked = steps
@@ -89,92 +95,35 @@ pub fn ActionPlan.of(survey: Survey, catalog: Catalog, budget: Int) -> ActionPla
   }
 }
 
+// The price may be too low, since it takes the largest refund that the measure could have. One that
+// gains nothing is priced out, so that a search doesn't have to look at it.
+fn offer_for(measure: Size, catalog: Catalog, outlook: Outlook, refunds: Refunds) -> Offer {
+  (homes, cost) = (outlook.gains.totals[measure], catalog.remedies[measure].cost)
+  price = if homes > 0 { cost - refunds.limits.totals[measure] } else { Int.max_value() }
+  Offer { measure, homes, cost, price }
+}
+
 // Of the measures that the budget covers, returns the one that gains the most homes for its full
-// cost, or none if none of them gains any.
+// cost, or none if none of them gains any. It raises each price that it finds to be too low. That
+// only holds for this step, so it adds the measure to `stale`.
 fn best_buy(
-  remedies: [Remedy],
-  gains: [Int],
-  refund_limits: [Int],
+  edit ranking: Ranking,
+  catalog: Catalog,
   ledger: Ledger,
   budget: Int,
+  edit stale: Set<Size>,
 ) -> Size? {
-  proved require gains.size == remedies.size
-
-  claim is_best_of(result, remedies, gains, ledger.taken, budget)
-
-  prove every remedy in remedies {
-    if remedy.cost <= budget - ledger.spent { is_covered(remedy, ledger.taken, budget) }
-  } by {
-    no_refund_is_negative(ledger, remedy)
-  }
-
   money = budget - ledger.spent
-  var best: Size? = none
-  for measure, remedy in remedies {
-    invariant if best is some(chosen) {
-      chosen < remedies.size and gains[chosen] > 0 and remedies[chosen].cost <= money
-    }
+  while ranking.best(money) is some(offer) and offer.homes > 0 {
+    if offer.cost <= money { return offer.measure }
+    price = offer.cost - ledger.refund(catalog.remedies[offer.measure])
+    if price <= money { return offer.measure }
 
-    invariant every at, other in remedies[..measure] {
-      other.cost > money or is_no_better(at, best, remedies, gains)
-    }
-
-    if remedy.cost <= money and beats(measure, best, remedies, gains) { best = measure }
+    ranking.put(Offer { ..offer, price })
+    stale.add(offer.measure)
   }
 
-  // A refund takes longer to work out, so these come last, when few of them can still win.
-  for measure, remedy in remedies {
-    invariant if best is some(chosen) {
-      chosen < remedies.size
-        and gains[chosen] > 0
-        and is_covered(remedies[chosen], ledger.taken, budget)
-    }
-
-    invariant every at, other in remedies {
-      if other.cost <= money or (at < measure and is_covered(other, ledger.taken, budget)) {
-        is_no_better(at, best, remedies, gains)
-      }
-    }
-
-    if money < remedy.cost <= money + refund_limits[measure]
-        and beats(measure, best, remedies, gains) {
-      if remedy.cost <= money + ledger.refund(remedy) { best = measure }
-    }
-  }
-
-  best
-}
-
-// A tie goes to more homes, and then to the first.
-fn beats(measure: Size, best: Size?, remedies: [Remedy], gains: [Int]) -> Bool {
-  if gains[measure] <= 0 { return false }
-  rival = best else return true
-  lead = i128(gains[measure]) * remedies[rival].cost - i128(gains[rival]) * remedies[measure].cost
-  if lead != 0 { return lead > 0 }
-  if gains[measure] != gains[rival] { gains[measure] > gains[rival] } else { measure < rival }
-}
-
-spec fn is_best_of(
-  best: Size?,
-  remedies: [Remedy],
-  gains: [Int],
-  taken: [Measure],
-  budget: Int,
-) -> Bool {
-  if gains.size < remedies.size { return false }
-  every at, other in remedies {
-    not is_covered(other, taken, budget) or is_no_better(at, best, remedies, gains)
-  }
-    and if best is some(chosen) {
-      chosen < remedies.size and gains[chosen] > 0 and is_covered(remedies[chosen], taken, budget)
-    }
-}
-
-spec fn is_no_better(at: Int, best: Size?, remedies: [Remedy], gains: [Int]) -> Bool {
-  if not 0 <= at < remedies.size <= gains.size { return false }
-  chosen = best else return gains[at] <= 0
-  chosen < remedies.size
-    and is_no_worse(gains[chosen], remedies[chosen].cost, chosen, gains[at], remedies[at].cost, at)
+  none
 }
 
 pub spec fn ActionPlan.is_plan_for(self, survey: Survey, measures: [Measure], budget: Int) -> Bool {

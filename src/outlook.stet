@@ -34,8 +34,15 @@ pub fn Outlook.new(survey: Survey, catalog: Catalog) -> Outlook {
   Outlook { cuts, gains: Tally.of(entries, catalog.remedies.size), groups_hearing }
 }
 
-// A gain can rise as well as fall, as when this quiets the other wall of some homes.
-pub fn Outlook.apply(edit self, survey: Survey, catalog: Catalog, remedy: Remedy) {
+// A gain can rise as well as fall, as when this quiets the other wall of some homes. Adds the
+// measures whose gains may change to `stale`.
+pub fn Outlook.apply(
+  edit self,
+  survey: Survey,
+  catalog: Catalog,
+  remedy: Remedy,
+  edit stale: Set<Size>,
+) {
   proved require @is_up_to_date(survey, catalog)
 
   claim @is_up_to_date(survey, catalog) and identical(@cuts.taken, old @cuts.taken + [remedy])
@@ -68,7 +75,7 @@ pub fn Outlook.apply(edit self, survey: Survey, catalog: Catalog, remedy: Remedy
           or survey.are_cures(entry.measures, homes, catalog.remedies, @cuts.taken))
     }
 
-    @gains.assign(group, fresh[at])
+    @gains.assign(group, fresh[at], edit stale)
   }
 
   proof cures_add_up(survey, @gains.entries, catalog.remedies, @cuts.taken)

@@ -3,7 +3,7 @@
 
 import ./ledger { Ledger }
 import ./measures { Catalog }
-import ./tally { Entry, Tally }
+import ./tally { Tally }
 
 pub type Refunds {
   // Each step's cost counts toward the measures that could replace it.
@@ -17,12 +17,19 @@ pub fn Refunds.new(catalog: Catalog) -> Refunds {
   Refunds { limits: Tally.of([], catalog.remedies.size), searched: Map() }
 }
 
-// Catches up with the ledger's last step. `matched` is what adding that step returned.
-pub fn Refunds.update(edit self, ledger: Ledger, catalog: Catalog, matched: [Size]) {
+// Catches up with the ledger's last step. `matched` is what adding that step returned. Adds the
+// measures whose limits may change to `stale`.
+pub fn Refunds.update(
+  edit self,
+  ledger: Ledger,
+  catalog: Catalog,
+  matched: [Size],
+  edit stale: Set<Size>,
+) {
   last = ledger.taken.size - 1
-  @limits.push(Entry { amount: ledger.taken[last].cost, measures: Set() })
+  @limits.push(ledger.taken[last].cost)
   for step in matched + [last] {
-    @limits.assign(step, replacements_for(step, ledger, catalog, edit @searched))
+    @limits.assign(step, replacements_for(step, ledger, catalog, edit @searched), edit stale)
   }
 }
 

@@ -19,15 +19,12 @@ pub fn Tally.of(take entries: List<Entry>, measure_count: Size) -> Tally {
   Tally { entries, totals }
 }
 
-pub fn Tally.push(edit self, take entry: Entry) {
-  claim identical(@entries, old @entries + [old entry]) and @totals.size == (old @totals).size
+// Adds an entry that counts toward no measure yet.
+pub fn Tally.push(edit self, amount: Int) { @entries.push(Entry { amount, measures: Set() }) }
 
-  add_to(edit @totals, entry.measures, entry.amount)
-  @entries.push(entry)
-}
-
-// Has an entry count toward these measures, in place of those that it had.
-pub fn Tally.assign(edit self, at: Size, take measures: Set<Size>) {
+// Has an entry count toward these measures, in place of those that it had. Adds those whose totals
+// may change to `stale`.
+pub fn Tally.assign(edit self, at: Size, take measures: Set<Size>, edit stale: Set<Size>) {
   require at < @entries.size
 
   spec entry = Entry { amount: (old @entries)[at].amount, measures: old measures }
@@ -35,6 +32,8 @@ pub fn Tally.assign(edit self, at: Size, take measures: Set<Size>) {
   claim identical(@entries, (old @entries).with_item_at(at, entry))
   claim @totals.size == (old @totals).size
 
+  stale.add_all(@entries[at].measures)
+  stale.add_all(measures)
   add_to(edit @totals, @entries[at].measures, -@entries[at].amount)
   add_to(edit @totals, measures, @entries[at].amount)
   @entries[at].measures = measures
