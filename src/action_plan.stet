@@ -7,7 +7,7 @@ import ./ledger { Ledger, are_all_needed, no_refund_is_negative, replaced_among,
 import ./measures { Catalog, Measure, Remedy, largest_cut }
 import ./outlook { Outlook }
 import ./ranking { Offer, Ranking }
-import ./refunds { Refunds }
+import ./refunds { Refunds, no_refund_is_over_its_limit, only_matched_steps_fall_behind }
 import ./survey { Blame, Survey }
 
 pub data ActionPlan {
@@ -59,23 +59,36 @@ pub fn ActionPlan.of(survey: Survey, catalog: Catalog, budget: Int) -> ActionPla
   var ranking = Ranking.new(
     List.filled_by(worths.size, measure => offer_for(measure, catalog, outlook, refunds))
   )
+
+  prove are_current(ranking.offers, catalog, outlook, refunds)
   loop {
     invariant ledger.spent <= budget and identical(ledger.taken, outlook.cuts.taken)
     invariant ledger.taken.size == steps.size
     invariant every step in steps { 0 <= step.measure < catalog.remedies.size }
     invariant identical(outlook.cuts.taken, taken_by(steps, catalog.remedies))
     invariant outlook.is_up_to_date(survey, catalog)
+    invariant refunds.is_up_to_date(ledger, catalog)
+    invariant are_current(ranking.offers, catalog, outlook, refunds)
     invariant are_best_buys(steps, survey, catalog.remedies, budget)
     invariant homes_over - steps.sum(step => step.homes) == survey.homes_over(outlook.cuts.taken)
 
     var stale = Set<Size>()
-    measure = best_buy(edit ranking, catalog, ledger, budget, edit stale) else break
+    spec offers = ranking.offers
+    proof current_prices_are_low_enough(offers, catalog, outlook, refunds, ledger)
+    best = best_buy(edit ranking, catalog, ledger, budget, edit stale)
+    proof the_best_offer_is_the_best_buy(
+      best, offers, survey, catalog.remedies, ledger.taken, budget,
+    )
+    measure = best else break
+
     proof a_gain_needs_a_further_cut(survey, ledger.taken, catalog.remedies[measure])
     steps.push(Step { measure, homes: outlook.gains.totals[measure], is_replaced: false })
+    spec before = ledger
     matched = ledger.add(catalog.remedies[measure])
+    proof only_matched_steps_fall_behind(refunds, before, ledger, matched, catalog)
     refunds.update(ledger, catalog, matched, edit stale)
     outlook.apply(survey, catalog, catalog.remedies[measure], edit stale)
-    for other in stale { ranking.put(offer_for(other, catalog, outlook, refunds)) }
+    refresh(edit ranking, stale, catalog, outlook, refunds)
   }
 
   spec unmarked = steps
@@ -95,11 +108,37 @@ pub fn ActionPlan.of(survey: Survey, catalog: Catalog, budget: Int) -> ActionPla
   }
 }
 
+fn refresh(
+  edit ranking: Ranking,
+  stale: Set<Size>,
+  catalog: Catalog,
+  outlook: Outlook,
+  refunds: Refunds,
+) {
+  proved require ranking.offers.size == catalog.remedies.size
+    and every at, offer in ranking.offers {
+      stale.has(at) or is_current(offer, catalog, outlook, refunds)
+    }
+
+  claim are_current(ranking.offers, catalog, outlook, refunds)
+
+  for measure in stale {
+    invariant ranking.offers.size == catalog.remedies.size and every at, offer in ranking.offers {
+      _rest.has(at) or is_current(offer, catalog, outlook, refunds)
+    }
+
+    ranking.put(offer_for(measure, catalog, outlook, refunds))
+  }
+}
+
 // The price may be too low, since it takes the largest refund that the measure could have. One that
 // gains nothing is priced out, so that a search doesn't have to look at it.
 fn offer_for(measure: Size, catalog: Catalog, outlook: Outlook, refunds: Refunds) -> Offer {
+  claim result.measure == measure and is_current(result, catalog, outlook, refunds)
+
+  refund = refunds.limits.totals[measure]
   (homes, cost) = (outlook.gains.totals[measure], catalog.remedies[measure].cost)
-  price = if homes > 0 { cost - refunds.limits.totals[measure] } else { Int.max_value() }
+  price = if homes > 0 { cost - refund } else { Int.max_value() }
   Offer { measure, homes, cost, price }
 }
 
@@ -113,8 +152,19 @@ fn best_buy(
   budget: Int,
   edit stale: Set<Size>,
 ) -> Size? {
+  proved require no_price_is_too_high(ranking.offers, catalog, ledger)
+
+  spec offers = old ranking.offers
+
+  claim is_best_of(result, offers, catalog.remedies, ledger.taken, budget)
+  claim only_prices_differ(ranking.offers, offers, stale)
+
   money = budget - ledger.spent
   while ranking.best(money) is some(offer) and offer.homes > 0 {
+    invariant no_price_is_too_high(ranking.offers, catalog, ledger)
+    invariant only_prices_differ(ranking.offers, offers, stale)
+
+    proof no_refund_is_negative(ledger, catalog.remedies[offer.measure])
     if offer.cost <= money { return offer.measure }
     price = offer.cost - ledger.refund(catalog.remedies[offer.measure])
     if price <= money { return offer.measure }

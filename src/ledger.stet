@@ -34,6 +34,8 @@ pub fn Ledger.add(edit self, next: Remedy) -> List<Size> {
   proved require cuts_further(next, @taken)
 
   claim identical(@taken, old @taken + [next])
+  claim every step in result { step < @taken.size }
+  claim @differs_only_in(old self, result)
 
   matched = @matched_by(next)
   replaced = @replaced_by(next)
@@ -65,18 +67,41 @@ pub fn Ledger.add(edit self, next: Remedy) -> List<Size> {
 // For each source that a measure gives as large a cut as it has, returns a step that gave it that.
 // No other step can lose a source that relied on it.
 fn Ledger.matched_by(self, next: Remedy) -> List<Size> {
+  claim every step in result { step < @taken.size }
+  claim every step, own in @taken {
+    every source in own.sources {
+      if not @is_replaced[step]
+          and not @stands_in(step, source, [])
+          and gives(next, source, own.cut) {
+        result.has(step)
+      }
+    }
+  }
+
   largest = Set.of(next.sources.filter_map(source => @largest_at(source)))
   largest.keys().filter(step => @taken[step].cut <= next.cut)
 }
 
 // Of the steps that aren't replaced, returns one that gives the source its largest cut.
 fn Ledger.largest_at(self, source: Int) -> Size? {
+  claim if result is some(step) {
+    step < @taken.size and not @is_replaced[step] and @taken[step].sources.has(source)
+  }
+
+  claim every at, other in @taken {
+    if not @is_replaced[at] and other.sources.has(source) {
+      result is some(step) and @taken[step].cut >= other.cut
+    }
+  }
+
   steps = try @steps_by_source.at(source)
   steps.keys().filter(step => not @is_replaced[step]).max_by(step => @taken[step].cut)
 }
 
 // Says whether no other step gives one of a step's sources as large a cut.
 pub fn Ledger.relies_on(self, source: Int, step: Size) -> Bool {
+  claim result != @stands_in(step, source, [])
+
   not @has_stand_in(step, source, Set())
 }
 
@@ -86,6 +111,8 @@ pub fn Ledger.anchor_of(self, step: Size) -> Size {
 }
 
 fn Ledger.find_source(self, step: Size, is_wanted: fn(Int) -> Bool) -> Size? {
+  claim (result is none) == every source in @taken[step].sources { not is_wanted(source) }
+
   sources = @taken[step].sources
   anchor = @anchors[step]
   if sources[anchor..].find_where(is_wanted) is some(at) { return anchor + at }
@@ -120,6 +147,7 @@ fn Ledger.replaced_by(self, next: Remedy) -> List<Size> {
   for at, step in sharing {
     invariant 0 <= done <= @taken.size
     invariant every place, other in sharing { (place < at) == (other < done) }
+    invariant every other in replaced { other < done }
     invariant @lists(replaced.keys(), struck_out(all, before, done), next)
 
     prove every other in done..step { not sharing.has(other) }
@@ -132,7 +160,13 @@ fn Ledger.replaced_by(self, next: Remedy) -> List<Size> {
       step,
       source => not named.has(source) and not @has_stand_in(step, source, replaced),
     )
+
+    spec so_far = replaced.keys()
     if left_out is none { replaced.add(step) }
+
+    // These save the prover a long search.
+    prove not so_far.has(step)
+    prove replaced.keys() == if left_out is none { so_far + [step] } else { so_far }
   }
 
   proof unshared_steps_stay(@taken, @is_replaced, next, done, @taken.size)
@@ -153,6 +187,28 @@ fn Ledger.has_stand_in(self, step: Size, source: Int, leaving: Set<Size>) -> Boo
   }
 
   false
+}
+
+// Some source relies on the step, and wouldn't get as large a cut from the measure.
+pub spec fn Ledger.outlasts(self, step: Size, next: Measure) -> Bool {
+  own = @taken.get(step) else return false
+  any source in own.sources {
+    not @stands_in(step, source, []) and not gives(next, source, own.cut)
+  }
+}
+
+// There's one more step. Apart from the matched steps, none has lost a source that relied on it.
+pub spec fn Ledger.differs_only_in(self, before: Ledger, matched: [Size]) -> Bool {
+  @taken.size == before.taken.size + 1 and every step, own in before.taken {
+    identical(@taken[step], own)
+      and if before.is_replaced[step] {
+        @is_replaced[step]
+      } else {
+        matched.has(step) or every source in own.sources {
+          before.stands_in(step, source, []) or not @stands_in(step, source, [])
+        }
+      }
+  }
 }
 
 // Says for each step whether it has been replaced, once all of them are taken.

@@ -46,6 +46,7 @@ pub fn Outlook.apply(
   proved require @is_up_to_date(survey, catalog)
 
   claim @is_up_to_date(survey, catalog) and identical(@cuts.taken, old @cuts.taken + [remedy])
+  claim @gains.differs_only_in(old @gains, stale) and stale.has_all(old stale)
 
   quieter = @groups_hearing.at_any(@cuts.lowered_by(remedy))
   @cuts.apply(remedy)
@@ -67,7 +68,7 @@ pub fn Outlook.apply(
 
   for at, group in quieter {
     invariant @gains.entries.size == survey.homes.size
-      and @gains.totals.size == catalog.remedies.size
+    invariant @gains.differs_only_in(old @gains, stale) and stale.has_all(old stale)
     invariant every other, homes in survey.homes {
       entry = @gains.entries[other]
       entry.amount == homes.count

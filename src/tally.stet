@@ -30,7 +30,7 @@ pub fn Tally.assign(edit self, at: Size, take measures: Set<Size>, edit stale: S
   spec entry = Entry { amount: (old @entries)[at].amount, measures: old measures }
 
   claim identical(@entries, (old @entries).with_item_at(at, entry))
-  claim @totals.size == (old @totals).size
+  claim @differs_only_in(old self, stale) and stale.has_all(old stale)
 
   stale.add_all(@entries[at].measures)
   stale.add_all(measures)
@@ -44,9 +44,21 @@ fn add_to(edit totals: List<Int>, measures: Set<Size>, amount: Int) {
     total == (old totals)[measure] + if measures.has(measure) { amount } else { 0 }
   }
 
-  for measure in measures { totals[measure] += amount }
+  for measure in measures {
+    invariant totals.size == (old totals).size and every other, total in totals {
+      is_done = measures.has(other) and not _rest.has(other)
+      total == (old totals)[other] + if is_done { amount } else { 0 }
+    }
+
+    totals[measure] += amount
+  }
 }
 
 pub spec fn total_for(measure: Size, entries: [Entry]) -> Int {
   entries.sum(entry => if entry.measures.has(measure) { entry.amount } else { 0 })
+}
+
+pub spec fn Tally.differs_only_in(self, before: Tally, stale: Set<Size>) -> Bool {
+  @totals.size == before.totals.size
+    and every measure, total in @totals { stale.has(measure) or total == before.totals[measure] }
 }

@@ -3,6 +3,94 @@ part of action_plan
 import ../ledger { cost_without, cuts_further, gives, replacing_loses_no_cut }
 import ../measures { energy_after }
 
+spec fn are_current(offers: [Offer], catalog: Catalog, outlook: Outlook, refunds: Refunds) -> Bool {
+  offers.size == catalog.remedies.size and every at, offer in offers {
+    offer.measure == at and is_current(offer, catalog, outlook, refunds)
+  }
+}
+
+spec fn is_current(offer: Offer, catalog: Catalog, outlook: Outlook, refunds: Refunds) -> Bool {
+  limit = refunds.limits.totals.get(offer.measure) else return false
+  outlook.gains.totals.get(offer.measure) == offer.homes
+    and catalog.remedies.get(offer.measure)?.cost == offer.cost
+    and if offer.homes > 0 { offer.price == offer.cost - limit }
+}
+
+spec fn no_price_is_too_high(offers: [Offer], catalog: Catalog, ledger: Ledger) -> Bool {
+  offers.size == catalog.remedies.size and every at, next in catalog.remedies {
+    offers[at].cost == next.cost
+      and if offers[at].homes > 0 {
+        ledger.spent + offers[at].price <= spent_on(ledger.taken + [next])
+      }
+  }
+}
+
+spec fn only_prices_differ(offers: [Offer], before: [Offer], stale: Set<Size>) -> Bool {
+  offers.size == before.size and every at, offer in offers {
+    offer == Offer { ..before[at], price: offer.price }
+      and (stale.has(offer.measure) or offer.price == before[at].price)
+  }
+}
+
+spec fn is_best_of(
+  best: Size?,
+  offers: [Offer],
+  remedies: [Remedy],
+  taken: [Measure],
+  budget: Int,
+) -> Bool {
+  offers.size == remedies.size
+    and if best is some(chosen) {
+      chosen < offers.size
+        and offers[chosen].homes > 0
+        and is_covered(remedies[chosen], taken, budget)
+    }
+    and every at, offer in offers {
+      if offer.homes > 0 and is_covered(remedies[at], taken, budget) {
+        best is some(chosen) and not offer.beats(offers[chosen])
+      }
+    }
+}
+
+proof fn current_prices_are_low_enough(
+  offers: [Offer],
+  catalog: Catalog,
+  outlook: Outlook,
+  refunds: Refunds,
+  ledger: Ledger,
+) {
+  require are_current(offers, catalog, outlook, refunds), refunds.is_up_to_date(ledger, catalog)
+
+  claim no_price_is_too_high(offers, catalog, ledger)
+
+  no_refund_is_over_its_limit(refunds, ledger, catalog)
+}
+
+proof fn the_best_offer_is_the_best_buy(
+  best: Size?,
+  offers: [Offer],
+  survey: Survey,
+  remedies: [Remedy],
+  taken: [Measure],
+  budget: Int,
+) {
+  require is_best_of(best, offers, remedies, taken, budget)
+  require every at, offer in offers {
+    offer.measure == at
+      and offer.cost == remedies[at].cost
+      and offer.homes == survey.gain(taken, remedies[at])
+  }
+
+  claim match best {
+    some(measure) => Step { measure, homes: offers[measure].homes, is_replaced: false }.is_best_buy(
+      survey, remedies, taken, budget,
+    )
+    none => every other in remedies {
+      not is_covered(other, taken, budget) or survey.gain(taken, other) <= 0
+    }
+  }
+}
+
 proof fn the_same_cuts_leave_as_much(survey: Survey, one: [Measure], other: [Measure]) {
   require every source: Int { largest_cut(one, source) == largest_cut(other, source) }
 
