@@ -45,6 +45,34 @@ proof fn products_rise(less: Int, more: Int, factor: Int) {
   claim if less <= more { less * factor <= more * factor }
 }
 
+// The allowance for rounding takes no shielding from road that's 3 mm or more from a wall's line.
+pub proof fn road_that_is_clear_of_a_wall_is_shielded(fan: Fan, mark: Mark, wall: Wall) {
+  require fan.path_from(mark).crosses(panel_of(wall))
+
+  spec dx = (wall.end.x - wall.start.x).abs()
+  spec dy = (wall.end.y - wall.start.y).abs()
+
+  // The offset is `marks` times the distance from the line times the wall's length.
+  spec offset = fan.offset_at(mark, wall).abs()
+
+  claim if offset * offset >= 3 * 3 * (dx * dx + dy * dy) * marks * marks {
+    fan.is_hidden(mark, wall)
+  }
+
+  if fan.is_on(mark, wall) { the_slack_is_under_three(offset, dx, dy) }
+}
+
+proof fn the_slack_is_under_three(offset: Int, dx: Int, dy: Int) {
+  require 0 <= offset <= 2 * (dx + dy) * marks, dx + dy > 0
+
+  claim offset * offset < 3 * 3 * (dx * dx + dy * dy) * marks * marks
+
+  spec most = 2 * (dx + dy) * marks
+  products_rise(offset, most, offset)
+  products_rise(offset, most, most)
+  prove (dx - dy) * (dx - dy) >= 0 and (dx + dy) * (dx + dy) > 0
+}
+
 // The search by boxes never passes over a wall that hides a point within reach.
 pub proof fn what_hides_is_touched(
   fan: Fan,
