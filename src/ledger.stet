@@ -64,8 +64,8 @@ pub fn Ledger.add(edit self, next: Remedy) -> List<Size> {
   matched
 }
 
-// For each source that a measure gives as large a cut as it has, returns a step that gave it that.
-// No other step can lose a source that relied on it.
+// A measure *matches* the step that gives one of its sources the largest cut, if its own is as
+// large. No other step can lose a source that relied on it.
 fn Ledger.matched_by(self, next: Remedy) -> List<Size> {
   claim every step in result { step < @taken.size }
   claim every step, own in @taken {
@@ -156,21 +156,21 @@ fn Ledger.replaced_by(self, next: Remedy) -> List<Size> {
     spec done = step + 1
 
     if @is_replaced[step] or @taken[step].cut > next.cut { continue }
-    left_out = @find_source(
-      step,
-      source => not named.has(source) and not @has_stand_in(step, source, replaced),
-    )
-
-    spec so_far = replaced.keys()
-    if left_out is none { replaced.add(step) }
-
-    // These save the prover a long search.
-    prove not so_far.has(step)
-    prove replaced.keys() == if left_out is none { so_far + [step] } else { so_far }
+    if @is_spare(step, named, replaced) { replaced.add(step) }
   }
 
   proof unshared_steps_stay(@taken, @is_replaced, next, done, @taken.size)
   replaced.keys()
+}
+
+// Says whether each source of a step is among those `named`, or has a stand-in.
+fn Ledger.is_spare(self, step: Size, named: Set<Int>, leaving: Set<Size>) -> Bool {
+  claim result == every source in @taken[step].sources {
+    named.has(source) or @stands_in(step, source, leaving.keys())
+  }
+
+  @find_source(step, source => not (named.has(source) or @has_stand_in(step, source, leaving)))
+    is none
 }
 
 // Says whether another step gives the source as large a cut, and is neither replaced nor `leaving`.
