@@ -256,9 +256,7 @@ export fn Scene.plan(
 
   // Checking changes no measure. Saying so saves the prover a long search.
   prove identical(catalog.remedies, measures)
-  plan = ActionPlan.of(Survey { mixes, homes, limit }, catalog, budget)
-  prove plan.is_plan_for(Survey { mixes, homes, limit }, measures, budget)
-  plan
+  ActionPlan.of(Survey { mixes, homes, limit }, catalog, budget)
 }
 
 spec fn Scene.can_have(self, measure: Measure) -> Bool {

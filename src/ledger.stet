@@ -135,7 +135,6 @@ fn Ledger.replaced_by(self, next: Remedy) -> List<Size> {
   spec all = @taken + [next]
   spec before = @is_replaced + [false]
   spec var done = 0
-  proof later_marks_cost_nothing(@taken, @is_replaced)
 
   named = Set.of(next.sources)
   sharing = @steps_by_source.at_any(next.sources).sorted()
@@ -145,12 +144,10 @@ fn Ledger.replaced_by(self, next: Remedy) -> List<Size> {
 
   var replaced = Set<Size>()
   for at, step in sharing {
-    invariant 0 <= done <= @taken.size
     invariant every place, other in sharing { (place < at) == (other < done) }
     invariant every other in replaced { other < done }
     invariant @lists(replaced.keys(), struck_out(all, before, done), next)
 
-    prove every other in done..step { not sharing.has(other) }
     proof unshared_steps_stay(@taken, @is_replaced, next, done, step)
     proof one_strike(self, next, replaced.keys(), step)
     spec done = step + 1

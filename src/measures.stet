@@ -101,13 +101,7 @@ pub type Catalog { pub readonly remedies: List<Remedy>, pub readonly by_source: 
 
 pub fn Catalog.new(take remedies: List<Remedy>) -> Catalog {
   var by_source = SourceIndex.new()
-  for at, remedy in remedies {
-    invariant every source: Int, done: Size {
-      by_source.has(source, done) == (done < at and remedies[done].sources.has(source))
-    }
-
-    by_source.add(remedy.sources, at)
-  }
+  for at, remedy in remedies { by_source.add(remedy.sources, at) }
 
   Catalog { remedies, by_source }
 }
@@ -123,7 +117,6 @@ pub fn Catalog.savings(self, mix: [Sound], cuts: Cuts) -> Map<Size, i128> {
 
   var savings = Map<Size, i128>()
   for at, sound in mix {
-    invariant every measure, _ in savings { measure < @remedies.size }
     invariant every measure, remedy in @remedies {
       (savings.get(measure) else 0)
         == energy_after(mix[..at], cuts.taken) - energy_after(mix[..at], cuts.taken + [remedy])

@@ -67,8 +67,6 @@ pub fn Outlook.apply(
   }
 
   for at, group in quieter {
-    invariant @gains.entries.size == survey.homes.size
-    invariant @gains.differs_only_in(old @gains, stale) and stale.has_all(old stale)
     invariant every other, homes in survey.homes {
       entry = @gains.entries[other]
       entry.amount == homes.count

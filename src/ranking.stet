@@ -36,19 +36,14 @@ pub fn Ranking.new(offers: [Offer]) -> Ranking {
   claim result.offers == offers
 
   leaves = offers.sorted_by(offer => offer.cost)
-  prove offers.all_distinct(offer => offer.measure)
-  prove leaves.all_distinct(offer => offer.measure)
   var nodes = leaves + leaves, leaf_of = List<Size>.filled(offers.size, 0)
   for at, leaf in leaves {
-    invariant leaf_of.size == leaves.size
     invariant every done in 0..at { leaf_of[leaves[done].measure] == leaves.size + done }
 
     leaf_of[leaf.measure] = leaves.size + at
   }
 
   for node in reverse 1..leaves.size {
-    invariant nodes.size == 2 * leaves.size
-    invariant every leaf in leaves.size..nodes.size { nodes[leaf] == leaves[leaf - leaves.size] }
     invariant every done in node..leaves.size { is_joined(nodes, done) }
 
     nodes[node] = joined(nodes[2 * node], nodes[2 * node + 1])
@@ -65,10 +60,7 @@ pub fn Ranking.put(edit self, offer: Offer) {
 
   var node = @leaf_of[offer.measure]
   @nodes[node] = offer
-  spec changed = @nodes
   while node > 1 {
-    invariant 1 <= node < @nodes.size and @nodes.size == changed.size
-    invariant every leaf in @offers.size..@nodes.size { @nodes[leaf] == changed[leaf] }
     invariant every other in 1..@offers.size { other == node / 2 or is_joined(@nodes, other) }
 
     node /= 2
@@ -115,7 +107,6 @@ fn Ranking.best_under(self, node: Size, money: Int, rival: Offer?) -> Offer? {
     a_node_stands_for_all_under_it(self, leaf, node)
   }
 
-  proof the_winner_beats_all_that_the_loser_does(top, rival else top)
   if top.price > money or (rival is some(other) and not top.beats(other)) { return rival }
   if node >= @leaf_of.size { return top }
 

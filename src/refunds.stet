@@ -37,9 +37,7 @@ pub fn Refunds.update(
   @limits.push(ledger.taken[last].cost)
   changed = matched + [last]
   for at, step in changed {
-    invariant @limits.entries.size == ledger.taken.size
     invariant are_entries(@limits.entries, ledger, catalog, changed[at..])
-    invariant @limits.differs_only_in(old @limits, stale) and stale.has_all(old stale)
 
     @limits.assign(step, replacements_for(step, ledger, catalog, edit @searched), edit stale)
   }

@@ -10,11 +10,7 @@ pub fn Tally.of(take entries: List<Entry>, measure_count: Size) -> Tally {
   claim identical(result.entries, old entries) and result.totals.size == measure_count
 
   var totals = List.filled(measure_count, 0)
-  for at, entry in entries {
-    invariant every measure, total in totals { total == total_for(measure, entries[..at]) }
-
-    add_to(edit totals, entry.measures, entry.amount)
-  }
+  for entry in entries { add_to(edit totals, entry.measures, entry.amount) }
 
   Tally { entries, totals }
 }

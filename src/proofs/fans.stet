@@ -67,6 +67,7 @@ proof fn the_slack_is_under_three(offset: Int, dx: Int, dy: Int) {
 
   claim offset * offset < 3 * 3 * (dx * dx + dy * dy) * marks * marks
 
+  // Squaring keeps the order, and the square of dx + dy is at most twice that of the length.
   spec most = 2 * (dx + dy) * marks
   products_rise(offset, most, offset)
   products_rise(offset, most, most)

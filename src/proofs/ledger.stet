@@ -37,14 +37,6 @@ proof fn a_mark_saves_its_cost(taken: [Measure], marks: [Bool], step: Int) {
   if taken.size > 0 { a_mark_saves_its_cost(taken[..taken.size - 1], marks, step) }
 }
 
-proof fn later_marks_cost_nothing(taken: [Measure], marks: [Bool]) {
-  require taken.size <= marks.size
-
-  claim cost_without(taken, marks + [false]) == cost_without(taken, marks)
-
-  if taken.size > 0 { later_marks_cost_nothing(taken[..taken.size - 1], marks) }
-}
-
 // A step that the new one matches on none of its sources is needed as it was before.
 proof fn an_unmatched_step_stays(taken: [Measure], marks: [Bool], next: Measure, step: Int) {
   require marks.size == taken.size and are_all_needed(taken, marks) and 0 <= step < taken.size
@@ -151,7 +143,6 @@ pub proof fn no_refund_is_over_its_limits(ledger: Ledger, next: Remedy, limits: 
 
   claim spent_on(ledger.taken + [next]) >= ledger.spent + next.cost - limits.sum()
 
-  later_marks_cost_nothing(ledger.taken, ledger.is_replaced)
   striking_saves_at_most(ledger, next, limits, limits.size)
 }
 
