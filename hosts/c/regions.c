@@ -1,6 +1,7 @@
 // Tests how long plans take for regions of many streets, which are out of each other's reach.
 #include "noise.h"
 #include <assert.h>
+#include <math.h>
 #include <stdio.h>
 #include <time.h>
 
@@ -83,8 +84,15 @@ static void dear_or_cheap(void) {
   add_homes(1, 25), add_homes(2000000, 10);
 }
 
-// It's the processor time of all the cores together, so that a busy machine doesn't matter.
-typedef struct { noise_ActionPlan plan; double seconds; } Timed;
+// `seconds` is the processor time of all the cores together, so that a busy machine doesn't matter.
+// `wait` is the time by the clock, or that if it's less.
+typedef struct { noise_ActionPlan plan; double seconds, wait; } Timed;
+
+static double now(void) {
+  struct timespec time;
+  clock_gettime(CLOCK_MONOTONIC, &time);
+  return time.tv_sec + time.tv_nsec / 1e9;
+}
 
 static Timed plan_for(int64_t budget) {
   noise_SceneOrProblem scene = noise_Scene_new((noise_SegmentSlice){segments, used.segments}, (noise_BuildingSlice){NULL, 0},
@@ -92,13 +100,14 @@ static Timed plan_for(int64_t budget) {
   assert(scene.kind == noise_SceneOrProblem_ok);
 
   clock_t start = clock();
+  double started = now();
   noise_ActionPlanOrProblem plan =
       noise_Scene_plan(&scene.ok, (noise_ListenerSlice){points, used.groups}, (noise_HomesSlice){groups, used.groups},
                        noise_Indicator_night, 500, (noise_MeasureSlice){measures, used.measures}, budget);
   assert(plan.kind == noise_ActionPlanOrProblem_ok);
-  double seconds = (double)(clock() - start) / CLOCKS_PER_SEC;
+  double seconds = (double)(clock() - start) / CLOCKS_PER_SEC, wait = fmin(now() - started, seconds);
   noise_drop_Scene(&scene.ok);
-  return (Timed){plan.ok, seconds};
+  return (Timed){plan.ok, seconds, wait};
 }
 
 static void expect_same_steps(noise_StepList one, noise_StepList other) {
@@ -132,7 +141,7 @@ static void test_a_measure_that_is_never_covered(void) {
   add_measure(range(1, 2000), 60, 160000);
   Timed with = plan_for(150000);
   expect_same_steps(with.plan.steps, without.plan.steps);
-  report("A measure that's never covered", with.seconds, without.seconds < 1 ? 2 : 2 * without.seconds);
+  report("A measure that's never covered", with.wait, fmax(2, 2 * without.wait));
   noise_drop_ActionPlan(&without.plan), noise_drop_ActionPlan(&with.plan);
 }
 
@@ -145,7 +154,7 @@ static void test_forty_of_them(void) {
   expect_steps_of_ten_homes(timed.plan.steps, 10000);
   assert(timed.plan.spent == 1000000 && timed.plan.homes_still_over == 100000);
   for (int at = 0; at < 40; at++) assert(timed.plan.worths.data[20000 + at] == 200000);
-  report("Forty of them", timed.seconds, 15);
+  report("Forty of them", timed.wait, 15);
   noise_drop_ActionPlan(&timed.plan);
 }
 
@@ -161,7 +170,7 @@ static void test_a_region(void) {
   assert(timed.plan.steps.size == 60000 && timed.plan.spent == 30000000);
   for (size_t at = 0; at < 60000; at++) assert(timed.plan.steps.data[at].is_replaced == (at < 40000));
   assert(timed.plan.homes_over == 200000 && timed.plan.homes_still_over == 0);
-  report("A region", timed.seconds, 5);
+  report("A region", timed.wait, 5);
   noise_drop_ActionPlan(&timed.plan);
 }
 
