@@ -60,7 +60,9 @@ int main(void) {
 
 Lengths go in as meters, and sound powers as dB(A) for each meter of road or track. **Levels, losses, band edges, limits and cuts are whole tenths of a dB,** so 553 is 55.3 dB. An *indicator* is `noise_Indicator_day`, `_evening`, `_night` or `_lden`. Give all the segments of a street or a tram line the same `source`, and they're reported as one. Give each outside wall of a home at least one listening point, a little in front of it. Leave `capacity` 0 in your own lists, and free each result with its `noise_drop_` function. Call `new`, `listen` and `plan` on a thread that has 2 MB of stack or more. dist/c/noise.h describes every field.
 
-On four cores, a made-up city of 90,000 buildings, 80,000 segments and 360,000 listening points takes about 3 minutes and 220 MB to listen to, with a reach of 500 m (hosts/c/city.c). A plan with three measures for each of its 200 streets takes about 5% longer than that, and listening and planning together take under 500 MB. A plan keeps 32 bytes for each source that each point hears, and its time grows with the square of the measures within reach of a home.
+On four cores, a made-up city of 90,000 buildings, 80,000 segments and 360,000 listening points takes about 3 minutes and 220 MB to listen to, with a reach of 500 m (hosts/c/city.c). A plan with three measures for each of its 200 streets takes about 5% longer than that, and listening and planning together take under 500 MB. A plan keeps 32 bytes for each source that each point hears.
+
+Where streets don't bear on each other, a plan's time grows about in step with their number, and 20,000 streets with 60,000 steps take a second or two (hosts/c/regions.c). It grows with the square of the measures that are within reach of one home, or that name one source. A citywide measure that the budget never covers adds little, so you can list some just to learn their worth. The exception is a best buy that's only short of money because, of some steps that it could each replace, one has to stay for a source that they share. Its sources are gone through at every step, which adds 0.3 s to a plan of 1,500 steps for 2,000 streets.
 
 ## Plan which streets to quiet
 
@@ -131,7 +133,7 @@ In 10,000 random scenes, **every level and every listed source's level was withi
 
 These hold for every call that returns. `stet prove --list-claims` prints the claims themselves.
 
-The proofs are about which sound and which walls are counted, and what's made of them. **That a level is the right number of decibels is only tested.** Every rule about levels takes three things on trust: converting your sound powers, finding the part of a segment that's within reach, and the model's formulas, including the length of the way over a wall.
+The proofs are about which sound and which walls are counted, and what's made of them. **That a level is the right number of decibels is only tested.** Every rule about levels takes three things on trust: converting your sound powers, finding the part of a segment that's within reach, and the model's formulas, including the length of the way over a wall and the two limits for road on a wall.
 
 - **Good input is accepted, and bad input is refused.** `new` accepts data whose numbers are in range, whose shapes have enough points and whose courtyards stay within their outlines, share no side with them and stay out of each other. `listen` accepts any of the four indicators, with points that are in range and outdoors. They refuse all else, except a length that's within 0.6 mm of its range and rounds into it. A refusal names a record that's bad. No building around a point is overlooked, but telling whether the point is in it or on its wall is only tested. So is telling whether a courtyard strays or shares a side.
 - **An indicator that isn't one of the four is refused** by `listen`, `count_homes` and `plan`, whatever else is bad. The problem's `index` is the byte that you passed.
@@ -139,10 +141,10 @@ The proofs are about which sound and which walls are counted, and what's made of
 - **Adding a segment** anywhere in the list never lowers any level at any listener.
 - **A wall gets credit only where it interrupts the path.**
   - The walls are just the sides of your buildings, courtyards and barriers, each at its own height. The paths run from your segments to your listening points. Every place and height is yours, to within 0.6 mm.
-  - Each point of road within reach is counted once. It loses nothing to shielding unless its path goes through a wall, between the source and the listener and below the top.
+  - Each point of road within reach is counted once. It loses nothing to shielding unless its path goes through a wall, between the source and the listener and below the top, and the point doesn't count as on that wall.
   - A point that's hidden loses what a wall that hides it takes off one of the paths in its shadow. That this is at most 0.17 dB too much for the point's own path is only tested.
   - A listed source has a `shielding_loss` of 0 if no wall hides any of it, within reach or beyond. If that's so of every source, the listener's levels are exactly what they'd be with no buildings or barriers.
-- **Every wall that interrupts a path is counted,** if the path starts within reach, so that path loses at least 4.7 dB. That it loses as much as its most effective wall should take off, to within 0.17 dB, rests on an estimate that's only tested.
+- **Every wall that interrupts a path is counted,** if the path starts within reach, so that path loses at least 4.7 dB. Road that's 3 mm or more from a wall's line, after rounding, never counts as on it. That a path loses as much as its most effective wall should take off, to within 0.17 dB, rests on an estimate that's only tested.
 - **The loudest sources are blamed,** by the indicator that you asked for.
   - They're listed once each, from the loudest down, and by their numbers where their levels are the same. One that's above 0 dB is left out only if the list is full and it would come after all that are on it.
   - Each one's level is that of all the segments that you gave its number, and its shielding loss is what the walls take off them. `others` is the level of all the rest.
@@ -164,6 +166,7 @@ The model's formulas, the conversion of your decibels, and the rounding of level
 - That adding a barrier doesn't raise a level, and that one which interrupts no path changes nothing where other walls do shield (tests/towns.tests). The first has an exception. A barrier that hides next to nothing can add up to a ten-millionth to the energy (src/propagation.tests), and so tip a level that's right on a rounding edge up by 0.1 dB.
 - That a plan's relief is real: its counts and levels are what you'd get by lowering those sources in your data, building the scene again and counting, except where a level is within 0.001 dB of rounding the other way. In 600 random jobs, the whole plan is the same as one that's made that way, with its replaced steps left out of the data (tests/rebuilding.tests), and every cut's factor is right to 0.00001 dB (src/decibels.tests).
 - That planning for the made-up city takes at most one and a half times as long as listening, whether or not the budget runs short. test/hosts.sh tests that on 10 by 10 blocks, and `dist/city 30` then tests it on 30 by 30.
+- That a plan's time grows in step with its streets, and that citywide measures add little to it, in five kinds of region (hosts/c/regions.c).
 - The fault that a refusal gives, the calls from C (test/hosts.sh), and the absence of crashes, for which hosts/c/garbage.c tries every value of every byte of a job's input.
 
 Some indexes and conversions are checked at run time. If one failed, or memory or stack ran out, or you asked for the message of a problem whose part or fault you made up, the process would abort, unless the call is inside `noise_TRY`.
