@@ -113,7 +113,7 @@ It's for comparing streets and finding hot spots, and isn't a statutory method. 
 1. **Paths.** Every point of a segment that's within reach on the map has its own straight path to the listener. So road that's in view loses nothing to shielding, however narrow the gap, and a wall shields only the road that it hides.
 2. **Distance.** A path loses `10 log(2π d²) + 0.005 d` dB over `d` meters. A listener within 1 m of a segment's line counts as 1 m from it.
 3. **Shielding.** A barrier, or a building's wall, stands on the ground, and interrupts a path that goes through it below its top. The loss is `10 log(3 + 40 δ / 0.68)` dB and at most 20, where `δ` is how many meters longer the way over the top is. That's Maekawa's formula at 500 Hz. Of several walls, only the one with the largest `δ` counts. A path that no wall interrupts loses nothing, however close it comes.
-4. **Road on a wall.** Road that runs along a wall, as at a central barrier, counts as on that wall, and its paths aren't interrupted by it. That's each point **within 2 mm on each axis** of the wall's line, on a segment whose slant to the wall is under 1 in 3 (18°). It's measured after coordinates are rounded to the millimeter, so road that you draw 5 mm or more behind a wall's line is never on it.
+4. **Road on a wall.** Road that runs along a wall, as at a central barrier, counts as on that wall, and its paths aren't interrupted by it. That's each point **within 2 mm on each axis** of the wall's line, on a segment whose own line comes that close to the wall, at a slant of under 1 in 3 (18°). It's measured after coordinates are rounded to the millimeter, so road that you draw 5 mm or more behind a wall's line is never on it.
 5. **Sum.** The paths of all the sources are added as energy, and rounded to 0.1 dB.
 6. **Lden** is the mean energy of 12 hours of day, 4 of evening plus 5 dB, and 8 of night plus 10 dB.
 

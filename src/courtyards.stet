@@ -1,6 +1,8 @@
 // Finds a courtyard's side that stands in open air, where it would shield as if it were a wall.
 
-import ./geometry { Block, Bounds, Spot, Wall, bounds_of, meters_between, side, slack, surround }
+import ./geometry {
+  Block, Bounds, Spot, Wall, bounds_of, clear_side, meters_between, side, slack, surround,
+}
 
 // Says whether a courtyard goes outside the outline, or into another courtyard.
 pub fn has_stray_wall(block: Block) -> Bool {
@@ -30,7 +32,7 @@ const point_width = 0.005
 // A stretch that two walls share starts and stops at their ends. Going by those tells it from a
 // narrow wedge, whose sides are within the slack for a long way too.
 fn run_together(a: Wall, b: Wall) -> Bool {
-  if clear_side(a, b.start) * clear_side(a, b.end) > 0 { return false }
+  if not b.touches_line(a.start, a.end) { return false }
 
   ends = [a.start, a.end].filter(end => touches(b, end))
     + [b.start, b.end].filter(end => touches(a, end))
@@ -62,17 +64,11 @@ fn zone_of(spot: Spot, ring: [Wall]) -> Zone {
 }
 
 fn touches(wall: Wall, spot: Spot) -> Bool {
-  Bounds.around(wall.start, wall.end).is_near(spot, slack) and clear_side(wall, spot) == 0
+  Bounds.around(wall.start, wall.end).is_near(spot, slack)
+    and clear_side(wall.start, wall.end, spot) == 0
 }
 
 // Says whether a wall's ends are clearly on opposite sides of another's line.
 fn straddles(wall: Wall, other: Wall) -> Bool {
-  clear_side(other, wall.start) * clear_side(other, wall.end) < 0
-}
-
-// Is 1 to the left of a wall's line, -1 to the right, and 0 within the slack of it.
-fn clear_side(wall: Wall, spot: Spot) -> Int {
-  margin = wall.margin()
-  offset = side(wall.start, wall.end, spot)
-  if offset > margin { 1 } else if offset < -margin { -1 } else { 0 }
+  clear_side(other.start, other.end, wall.start) * clear_side(other.start, other.end, wall.end) < 0
 }

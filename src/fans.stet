@@ -3,7 +3,7 @@
 
 part proofs/fans
 
-import ./geometry { Bounds, Height, Position, Spot, Wall, side }
+import ./geometry { Bounds, Height, Position, Spot, Wall, margin_of, side }
 import ./paths { Panel, Path, Place }
 
 // A segment is this many evenly spaced points. They're under a ten-thousandth of a millimeter apart
@@ -46,7 +46,7 @@ pub fn Fan.hidden_by(self, wall: Wall, within: Stretch) -> Stretch {
 
   // A path goes through if its source is behind the wall, and it's below the top and between the
   // ends.
-  margin = if @runs_along(wall) { wall.margin() } else { 0 }
+  margin = if @runs_along(wall) { margin_of(wall.start, wall.end) } else { 0 }
   behind = @ramp(spot => -side(right, left, spot) - margin)
   below_top = @ramp(spot => {
     in_front * (wall.height - @height) - side(right, left, spot) * (wall.height - @listener.height)
@@ -59,10 +59,12 @@ pub fn Fan.hidden_by(self, wall: Wall, within: Stretch) -> Stretch {
     .where_positive(@ramp(spot => side(@listener.spot, spot, left)), or_zero: true)
 }
 
-// Says whether the segment's slant to the wall is under 1 in 3. Rounding can't turn them that far
-// apart if each is a centimeter long. It goes by direction and not by where the segment ends, so
-// that how a street is cut doesn't matter.
+// Says whether the segment's line touches the wall, at a slant of under 1 in 3. Rounding can't turn
+// them that far apart if each is a centimeter long. It goes by the line and not by where the
+// segment ends, so that how a street is cut doesn't matter.
 fn Fan.runs_along(self, wall: Wall) -> Bool {
+  if not wall.touches_line(@start, @end) { return false }
+
   (dx, dy) = (i128(@end.x - @start.x), i128(@end.y - @start.y))
   (wall_dx, wall_dy) = (wall.end.x - wall.start.x, wall.end.y - wall.start.y)
   3 * (dx * wall_dy - dy * wall_dx).abs() < (dx * wall_dx + dy * wall_dy).abs()
@@ -74,7 +76,7 @@ pub spec fn Fan.is_hidden(self, mark: Mark, wall: Wall) -> Bool {
 }
 
 spec fn Fan.is_on(self, mark: Mark, wall: Wall) -> Bool {
-  @runs_along(wall) and @offset_at(mark, wall).abs() <= wall.margin() * marks
+  @runs_along(wall) and @offset_at(mark, wall).abs() <= margin_of(wall.start, wall.end) * marks
 }
 
 // `marks` times the mark's `side` of the wall.

@@ -32,9 +32,20 @@ pub fn side(start: Spot, end: Spot, spot: Spot) -> i128 {
 // them and then a point between two corners.
 pub const slack = 2
 
-// A spot is within the slack of the wall's line if its `side` is no farther from 0 than this.
-pub fn Wall.margin(self) -> Int {
-  slack * ((@end.x - @start.x).abs() + (@end.y - @start.y).abs())
+// A spot is within the slack of a line if its `side` is no farther from 0 than this.
+pub fn margin_of(start: Spot, end: Spot) -> Int {
+  slack * ((end.x - start.x).abs() + (end.y - start.y).abs())
+}
+
+// Is 1 to the left of a line, -1 to the right, and 0 within the slack of it.
+pub fn clear_side(start: Spot, end: Spot, spot: Spot) -> Int {
+  (offset, margin) = (side(start, end, spot), margin_of(start, end))
+  if offset > margin { 1 } else if offset < -margin { -1 } else { 0 }
+}
+
+// Says whether the wall comes within the slack of the line through two spots.
+pub fn Wall.touches_line(self, start: Spot, end: Spot) -> Bool {
+  clear_side(start, end, @start) * clear_side(start, end, @end) <= 0
 }
 
 // Returns the end that's on the right for someone who faces the wall from `spot`, and then the

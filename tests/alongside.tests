@@ -135,3 +135,10 @@ test "a central barrier takes nothing off a street that's cut every centimeter" 
   segments = slanting_street().cut_into(11_111)
   expect heard_at(listener(70, 50, 4), segments, [], [barrier((0, 0), (100, 50), 1)]) == (545, 0)
 }
+
+test "a wall shields road that its line only points at" {
+  // It hides all but the first 1/59 of these 10 cm, and 10 log(1/59 + 0.01 * 58/59) is -15.7.
+  short = Segment { ..road(1, (0, 0), (0, 0), 110.0), end: Point { x: 0.1, y: -0.01 } }
+  window = Listener { at: Point { x: -60.0, y: 0.01 }, height: 4.0 }
+  expect heard_at(window, [short], [], [barrier((-50, 0), (-1, 0), 50)]).1 == 157
+}

@@ -176,11 +176,18 @@ fn shielding_of(edge: Edge, from: Point, segment: Segment, listener: Listener) -
   min(10.0 * (3.0 + 40.0 * detour / 0.68).log10(), 20.0)
 }
 
-// The segment slants by under 1 in 3, and moving the point 2 mm on each axis would reach the line.
 fn is_on(edge: Edge, from: Point, segment: Segment) -> Bool {
-  heading = (edge.b.y - edge.a.y).atan2(edge.b.x - edge.a.x)
-  slant = (segment.end.y - segment.start.y).atan2(segment.end.x - segment.start.x) - heading
-  aside = (from.y - edge.a.y) * heading.cos() - (from.x - edge.a.x) * heading.sin()
-  slant.tan().abs() < 1.0 / 3.0
-    and aside.abs() <= 0.002 * (heading.cos().abs() + heading.sin().abs())
+  (start, end) = (segment.start, segment.end)
+  side_of(from, edge.a, edge.b) == 0
+    and (side_of(edge.a, start, end) + side_of(edge.b, start, end)).abs() < 2
+    and (heading(start, end) - heading(edge.a, edge.b)).tan().abs() < 1.0 / 3.0
+}
+
+fn heading(a: Point, b: Point) -> F64 { (b.y - a.y).atan2(b.x - a.x) }
+
+// Is 0 if moving the point 2 mm on each axis would reach the line from a to b, and else 1 or -1.
+fn side_of(at: Point, a: Point, b: Point) -> Int {
+  (sin, cos) = (heading(a, b).sin(), heading(a, b).cos())
+  aside = (at.y - a.y) * cos - (at.x - a.x) * sin
+  if aside.abs() <= 0.002 * (cos.abs() + sin.abs()) { 0 } else if aside > 0.0 { 1 } else { -1 }
 }

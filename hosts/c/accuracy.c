@@ -173,11 +173,17 @@ static double passed(Wall wall, double x, double y, double height, double eye) {
   return fmax(1 / (3 + 40 * (over - hypot(ground, eye - height)) / 0.68), 0.01);
 }
 
-// Says whether the road runs along the wall, and its point (x, y) is within 2 mm on each axis of the wall's line.
+// Is 0 if the point is within 2 mm on each axis of the line from a to b, and else 1 or -1.
+static int side_of(noise_Point at, noise_Point a, noise_Point b) {
+  double ex = b.x - a.x, ey = b.y - a.y, aside = (at.x - a.x) * ey - (at.y - a.y) * ex;
+  return fabs(aside) <= 0.002 * (fabs(ex) + fabs(ey)) ? 0 : aside > 0 ? 1 : -1;
+}
+
+// Says whether the road's point (x, y) counts as on the wall.
 static bool is_on(Wall wall, noise_Segment road, double x, double y) {
   double ex = wall.b.x - wall.a.x, ey = wall.b.y - wall.a.y, dx = road.end.x - road.start.x, dy = road.end.y - road.start.y;
-  return 3 * fabs(dx * ey - dy * ex) < fabs(dx * ex + dy * ey) &&
-         fabs((x - wall.a.x) * ey - (y - wall.a.y) * ex) <= 0.002 * (fabs(ex) + fabs(ey));
+  return side_of((noise_Point){x, y}, wall.a, wall.b) == 0 && 3 * fabs(dx * ey - dy * ex) < fabs(dx * ex + dy * ey) &&
+         side_of(wall.a, road.start, road.end) * side_of(wall.b, road.start, road.end) <= 0;
 }
 
 // Returns how many meters' worth of the segment's power arrive.
