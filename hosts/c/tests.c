@@ -169,6 +169,27 @@ static void test_bad_indicator(const noise_Scene *scene, noise_Indicator indicat
   test_levels(scene);
 }
 
+static void test_a_job_goes_on_after_a_bad_indicator(noise_Indicator indicator) {
+  noise_Segment street = high_street;
+  street.height = 0.5;
+  noise_SceneOrProblem scene =
+      noise_Scene_new((noise_SegmentSlice){&street, 1}, (noise_BuildingSlice){NULL, 0}, (noise_BarrierSlice){NULL, 0}, 500);
+  assert(scene.kind == noise_SceneOrProblem_ok);
+
+  noise_ListenerSlice points = {&(noise_Listener){.at = {0, 25}, .height = 4}, 1};
+  noise_HomesSlice homes = {&(noise_Homes){.count = 10, .listeners = {&(int64_t){0}, 1, 0}}, 1};
+  noise_ReadingSlice heard = {&(noise_Reading){.levels = {.night = 513}}, 1};
+  assert(noise_Scene_listen(&scene.ok, points, indicator, 3).kind == noise_ReadingListOrProblem_failed);
+  assert(noise_count_homes(homes, heard, indicator, (noise_IntSlice){NULL, 0}).kind == noise_CensusOrProblem_failed);
+  assert(noise_Scene_plan(&scene.ok, points, homes, indicator, 500, (noise_MeasureSlice){NULL, 0}, 9).kind ==
+         noise_ActionPlanOrProblem_failed);
+
+  noise_ReadingListOrProblem readings = listen_at(&scene.ok, points.data, 1);
+  assert(readings.kind == noise_ReadingListOrProblem_ok && readings.ok.data[0].levels.night == 513);
+  noise_drop_ReadingList(&readings.ok);
+  noise_drop_Scene(&scene.ok);
+}
+
 // No thread's plan may change the levels or the plans that come after it.
 static void *listen_and_plan_repeatedly(void *scene) {
   for (int round = 0; round < 100; round++) test_levels(scene), test_plan(scene);
@@ -192,6 +213,8 @@ int main(void) {
   test_plan_refusals(&scene.ok);
   test_bad_indicator(&scene.ok, 4, "indicator 4 isn't day, evening, night or Lden");
   test_bad_indicator(&scene.ok, 255, "indicator 255 isn't day, evening, night or Lden");
+  test_a_job_goes_on_after_a_bad_indicator(4);
+  test_a_job_goes_on_after_a_bad_indicator(255);
   test_threads_share_a_scene(&scene.ok);
   noise_drop_Scene(&scene.ok);
   puts("The C tests passed.");
