@@ -20,7 +20,7 @@
 ## Other rules
 - Coordinates, heights and the reach are rounded to the millimeter, and are at most 100,000 km. A sound power is at most 130 dB a meter, which keeps the energy exact, and is -INFINITY for no traffic.
 - The accuracy is for the rounded coordinates. A cut point that rounds off a slanting street's line bends the street by under a millimeter.
-- Neither rule covers a source that has under a millimeter of road within reach. Its level may be several dB off, or 0.
+- Neither rule 7 nor rule 8 covers a source that has under a millimeter of road within reach. Its level may be several dB off, or 0.
 - One bad record refuses the whole call.
 - A level of 0 stands for 0 dB or anything quieter, including no source within reach. Such a home is still counted, and such a source is never listed as leading.
 - A band is chosen by the level as it's reported, so 54.96 dB is 55.0. A level that's on an edge is in the band above it.
