@@ -58,7 +58,7 @@ int main(void) {
 | `noise_Scene_plan` | Says which sources put homes over a limit, and what to spend a budget on (below). It uses every core too. |
 | `noise_Problem_message` | Words a refusal, such as "building 7 has too few points". |
 
-Lengths go in as meters, and sound powers as dB(A) for each meter of road or track. **Levels, losses, band edges, limits and cuts are whole tenths of a dB,** so 553 is 55.3 dB. An *indicator* is `noise_Indicator_day`, `_evening`, `_night` or `_lden`. Give all the segments of a street or a tram line the same `source`, and they're reported as one. Give each outside wall of a home at least one listening point, a little in front of it. Leave `capacity` 0 in your own lists, and free each result with its `noise_drop_` function. Call `new`, `listen` and `plan` on a thread that has 2 MB of stack or more. dist/c/noise.h describes every field.
+Lengths go in as meters, and sound powers as dB(A) for each meter of road or track, or `-INFINITY` for no traffic. **Levels, losses, band edges, limits and cuts are whole tenths of a dB,** so 553 is 55.3 dB. An *indicator* is `noise_Indicator_day`, `_evening`, `_night` or `_lden`. Give all the segments of a street or a tram line the same `source`, and they're reported as one. Give each outside wall of a home at least one listening point, a little in front of it. Leave `capacity` 0 in your own lists, and free each result with its `noise_drop_` function. Call `new`, `listen` and `plan` on a thread that has 2 MB of stack or more. dist/c/noise.h describes every field.
 
 On four cores, a made-up city of 90,000 buildings, 80,000 segments and 360,000 listening points takes about 3 minutes and 220 MB to listen to, with a reach of 500 m (hosts/c/city.c). A plan with three measures for each of its 200 streets takes about 5% longer than that, and listening and planning together take under 500 MB. A plan keeps 32 bytes for each source that each point hears.
 
@@ -91,7 +91,7 @@ A *measure* lowers the sound power of all its sources' segments by its cut, in e
 
 | Field | What it holds |
 |-|-|
-| `homes_over` | How many homes are over. |
+| `homes_over` | How many homes are over before any step. |
 | `blame` | Each source that leads at the loudest wall of any of those homes, with their count, most first and then by lower number. |
 | `worths` | For each measure, the homes that it alone would bring under, whatever the budget. |
 | `steps` | Each step's measure, the further homes that it brings under, and whether it `is_replaced`. |
@@ -102,7 +102,7 @@ Of the measures that the budget covers, each step takes the one that brings the 
 
 When a step gives a street at least as large a cut as an earlier step gave it, the earlier step is *replaced*. Don't carry it out. Its cost goes back into the budget, once, and the budget *covers* a measure if what remains, with what taking it would give back, is at least its cost. One step may replace several, and may be replaced in its turn. A replaced step stays in the list, in its place and with its homes, so add up the homes of all the steps to get those that the plan brings under.
 
-- **A step for several streets stays while any of them needs it.** It's replaced, and its cost comes back, only once each of them has at least as large a cut from another step that isn't replaced. If either of two steps could go, but not both, the earlier does.
+- **A step for several streets stays while any of them needs it.** It's replaced, and its cost comes back, only once each of them has at least as large a cut from another step that isn't replaced, whether that's an earlier or a later one. Until then it's paid for in full. If either of two steps could go, but not both, the earlier does, whatever they cost.
 - **The plan needn't be the best possible.** Another choice of measures may bring more homes under, or cost less.
 - **Sources that help only together belong in one measure.** If a home stays over until two streets are both quieter, neither street's own measure is taken for its sake.
 
@@ -117,11 +117,12 @@ It's for comparing streets and finding hot spots, and isn't a statutory method. 
 5. **Sum.** The paths of all the sources are added as energy, and rounded to 0.1 dB.
 6. **Lden** is the mean energy of 12 hours of day, 4 of evening plus 5 dB, and 8 of night plus 10 dB.
 
-Three kinds of data need care:
+### Limits
 
 - **Screens on viaducts.** Every barrier stands on the ground. So a screen along a viaduct also takes up to 20 dB off a street beneath it, whose sound really passes under it, and homes there come out too quiet.
-- **Covered roads.** Roofs don't shield. So from a window above, a road in a tunnel or under a deck can be as loud as in the open. Leave covered road out.
+- **Covered roads.** A road that runs through a building is shielded only by the walls, and not by the roof. So from a window above, a road in a tunnel or under a deck can be as loud as in the open. Leave covered road out.
 - **Open yards.** Draw a yard that's open to the street as part of the outline. A building is refused if a courtyard shares a side with its outline, or part of one, since the data can't say whether a wall stands there. Two sides are shared if two of their corners that are over 5 mm apart are each **within 2 mm on each axis** of both sides, after rounding. A courtyard may touch the outline at a point, touch another courtyard, or be listed twice.
+- **Listening points on a street's own line.** Where a street is drawn along a building's wall, cutting it into segments differently can move the level at a point on the street's own line by up to 20 dB. Such a point sees the walls end on, so rounding decides whether they interrupt its paths. One measurement gave 19.9 dB on the line, and no change 3 cm off it. Keep listening points 10 cm or more off such a line.
 
 ### Accuracy
 
