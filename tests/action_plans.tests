@@ -360,6 +360,29 @@ test "points and homes are refused as they are for a census" {
     == "group of homes 0 has a listening point with no reading"
 }
 
+test "a plan checks its points, its homes, the limit, its measures and the budget, in that order" {
+  var job = Job {
+    streets: [street(1, 0)],
+    points: [window(25), listener(0, 25, -1)],
+    homes: [homes_at(10, [0]), homes_at(1, [])],
+    limit: 0,
+    measures: [measure([9], 30, 1)],
+    budget: -1,
+  }
+
+  expect job.refusal() == "listener 1 has a height that isn't a number from 0 to 1e8 meters"
+  job.points.truncate(1)
+  expect job.refusal() == "group of homes 1 has no listening point"
+  job.homes.truncate(1)
+  expect job.refusal() == "the limit isn't from 1 to 1300 tenths of a dB"
+  job.limit = 500
+  expect job.refusal() == "measure 0 names a source that no segment has"
+  job.measures = [measure([1], 30, 1)]
+  expect job.refusal() == "the budget isn't from 0 to 1e12"
+  job.budget = 1
+  expect steps_in(job.plan()) == [(0, 10)] and ends_in(job.plan()) == [(0, 483)]
+}
+
 test "a limit is from 1 to 1300 tenths" {
   expect Job { ..one_street(), limit: each(1, 1300) }.refusal() == "accepted"
   expect Job { ..one_street(), limit: each(Int.min_value(), 0, 1301) }.refusal()
