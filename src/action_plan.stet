@@ -7,7 +7,7 @@ import ./ledger { Ledger, are_all_needed, no_refund_is_negative, replaced_among,
 import ./measures { Catalog, Measure, Remedy, largest_cut }
 import ./outlook { Outlook }
 import ./ranking { Offer, Ranking }
-import ./refunds { Refunds, no_refund_is_over_its_limit, only_matched_steps_fall_behind }
+import ./refund_bounds { RefundBounds, no_refund_exceeds_its_bound, only_matched_steps_fall_behind }
 import ./survey { Blame, Survey }
 
 pub data ActionPlan {
@@ -55,26 +55,26 @@ pub fn ActionPlan.of(survey: Survey, catalog: Catalog, budget: Int) -> ActionPla
   var outlook = Outlook.new(survey, catalog)
   worths = copy outlook.gains.totals
 
-  var steps = List<Step>(), ledger = Ledger.new(), refunds = Refunds.new(catalog)
+  var steps = List<Step>(), ledger = Ledger.new(), bounds = RefundBounds.new(catalog)
   var ranking = Ranking.new(
-    List.filled_by(worths.size, measure => offer_for(measure, catalog, outlook, refunds))
+    List.filled_by(worths.size, measure => offer_for(measure, catalog, outlook, bounds))
   )
 
-  prove are_current(ranking.offers, catalog, outlook, refunds)
+  prove are_current(ranking.offers, catalog, outlook, bounds)
   loop {
     invariant ledger.spent <= budget and identical(ledger.taken, outlook.cuts.taken)
     invariant ledger.taken.size == steps.size
     invariant every step in steps { 0 <= step.measure < catalog.remedies.size }
     invariant identical(outlook.cuts.taken, taken_by(steps, catalog.remedies))
     invariant outlook.is_up_to_date(survey, catalog)
-    invariant refunds.is_up_to_date(ledger, catalog)
-    invariant are_current(ranking.offers, catalog, outlook, refunds)
+    invariant bounds.is_up_to_date(ledger, catalog)
+    invariant are_current(ranking.offers, catalog, outlook, bounds)
     invariant are_best_buys(steps, survey, catalog.remedies, budget)
     invariant homes_over - steps.sum(step => step.homes) == survey.homes_over(outlook.cuts.taken)
 
     var stale = Set<Size>()
     spec offers = ranking.offers
-    proof current_prices_are_low_enough(offers, catalog, outlook, refunds, ledger)
+    proof current_prices_are_low_enough(offers, catalog, outlook, bounds, ledger)
     best = best_buy(edit ranking, catalog, ledger, budget, edit stale)
     proof the_best_offer_is_the_best_buy(
       best, offers, survey, catalog.remedies, ledger.taken, budget,
@@ -85,10 +85,10 @@ pub fn ActionPlan.of(survey: Survey, catalog: Catalog, budget: Int) -> ActionPla
     steps.push(Step { measure, homes: outlook.gains.totals[measure], is_replaced: false })
     spec before = ledger
     matched = ledger.add(catalog.remedies[measure])
-    proof only_matched_steps_fall_behind(refunds, before, ledger, matched, catalog)
-    refunds.update(ledger, catalog, matched, edit stale)
+    proof only_matched_steps_fall_behind(bounds, before, ledger, matched, catalog)
+    bounds.update(ledger, catalog, matched, edit stale)
     outlook.apply(survey, catalog, catalog.remedies[measure], edit stale)
-    refresh(edit ranking, stale, catalog, outlook, refunds)
+    refresh(edit ranking, stale, catalog, outlook, bounds)
   }
 
   spec unmarked = steps
@@ -113,30 +113,30 @@ fn refresh(
   stale: Set<Size>,
   catalog: Catalog,
   outlook: Outlook,
-  refunds: Refunds,
+  bounds: RefundBounds,
 ) {
   proved require ranking.offers.size == catalog.remedies.size
     and every at, offer in ranking.offers {
-      stale.has(at) or is_current(offer, catalog, outlook, refunds)
+      stale.has(at) or is_current(offer, catalog, outlook, bounds)
     }
 
-  claim are_current(ranking.offers, catalog, outlook, refunds)
+  claim are_current(ranking.offers, catalog, outlook, bounds)
 
   for measure in stale {
     invariant ranking.offers.size == catalog.remedies.size and every at, offer in ranking.offers {
-      _rest.has(at) or is_current(offer, catalog, outlook, refunds)
+      _rest.has(at) or is_current(offer, catalog, outlook, bounds)
     }
 
-    ranking.put(offer_for(measure, catalog, outlook, refunds))
+    ranking.put(offer_for(measure, catalog, outlook, bounds))
   }
 }
 
 // The price may be too low, since it takes the largest refund that the measure could have. One that
 // gains nothing is priced out, so that a search doesn't have to look at it.
-fn offer_for(measure: Size, catalog: Catalog, outlook: Outlook, refunds: Refunds) -> Offer {
-  claim result.measure == measure and is_current(result, catalog, outlook, refunds)
+fn offer_for(measure: Size, catalog: Catalog, outlook: Outlook, bounds: RefundBounds) -> Offer {
+  claim result.measure == measure and is_current(result, catalog, outlook, bounds)
 
-  refund = refunds.limits.totals[measure]
+  refund = bounds.tally.totals[measure]
   (homes, cost) = (outlook.gains.totals[measure], catalog.remedies[measure].cost)
   price = if homes > 0 { cost - refund } else { Int.max_value() }
   Offer { measure, homes, cost, price }

@@ -3,17 +3,22 @@ part of action_plan
 import ../ledger { cost_without, cuts_further, gives, replacing_loses_no_cut }
 import ../measures { energy_after }
 
-spec fn are_current(offers: [Offer], catalog: Catalog, outlook: Outlook, refunds: Refunds) -> Bool {
+spec fn are_current(
+  offers: [Offer],
+  catalog: Catalog,
+  outlook: Outlook,
+  bounds: RefundBounds,
+) -> Bool {
   offers.size == catalog.remedies.size and every at, offer in offers {
-    offer.measure == at and is_current(offer, catalog, outlook, refunds)
+    offer.measure == at and is_current(offer, catalog, outlook, bounds)
   }
 }
 
-spec fn is_current(offer: Offer, catalog: Catalog, outlook: Outlook, refunds: Refunds) -> Bool {
-  limit = refunds.limits.totals.get(offer.measure) else return false
+spec fn is_current(offer: Offer, catalog: Catalog, outlook: Outlook, bounds: RefundBounds) -> Bool {
+  bound = bounds.tally.totals.get(offer.measure) else return false
   outlook.gains.totals.get(offer.measure) == offer.homes
     and catalog.remedies.get(offer.measure)?.cost == offer.cost
-    and if offer.homes > 0 { offer.price == offer.cost - limit }
+    and if offer.homes > 0 { offer.price == offer.cost - bound }
 }
 
 spec fn no_price_is_too_high(offers: [Offer], catalog: Catalog, ledger: Ledger) -> Bool {
@@ -56,14 +61,14 @@ proof fn current_prices_are_low_enough(
   offers: [Offer],
   catalog: Catalog,
   outlook: Outlook,
-  refunds: Refunds,
+  bounds: RefundBounds,
   ledger: Ledger,
 ) {
-  require are_current(offers, catalog, outlook, refunds), refunds.is_up_to_date(ledger, catalog)
+  require are_current(offers, catalog, outlook, bounds), bounds.is_up_to_date(ledger, catalog)
 
   claim no_price_is_too_high(offers, catalog, ledger)
 
-  no_refund_is_over_its_limit(refunds, ledger, catalog)
+  no_refund_exceeds_its_bound(bounds, ledger, catalog)
 }
 
 proof fn the_best_offer_is_the_best_buy(

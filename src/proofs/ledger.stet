@@ -137,35 +137,39 @@ pub proof fn replacing_loses_no_cut(taken: [Measure], source: Int, cut: Int) {
   striking_loses_no_cut(taken, replaced_among(earlier) + [false], earlier.size, source, cut)
 }
 
-// `limits` has the most that each step could give back.
-pub proof fn no_refund_is_over_its_limits(ledger: Ledger, next: Remedy, limits: [Int]) {
-  require are_limits(limits, ledger, next)
+// `step_bounds` has the most that each step could give back.
+pub proof fn a_refund_is_at_most_what_its_steps_could_give(
+  ledger: Ledger,
+  next: Remedy,
+  step_bounds: [Int],
+) {
+  require are_step_bounds(step_bounds, ledger, next)
 
-  claim spent_on(ledger.taken + [next]) >= ledger.spent + next.cost - limits.sum()
+  claim spent_on(ledger.taken + [next]) >= ledger.spent + next.cost - step_bounds.sum()
 
-  striking_saves_at_most(ledger, next, limits, limits.size)
+  striking_saves_at_most(ledger, next, step_bounds, step_bounds.size)
 }
 
-spec fn are_limits(limits: [Int], ledger: Ledger, next: Measure) -> Bool {
-  limits.size == ledger.taken.size and every step, own in ledger.taken {
-    limits[step]
+spec fn are_step_bounds(step_bounds: [Int], ledger: Ledger, next: Measure) -> Bool {
+  step_bounds.size == ledger.taken.size and every step, own in ledger.taken {
+    step_bounds[step]
       >= if ledger.is_replaced[step] or ledger.outlasts(step, next) { 0 } else { own.cost }
   }
 }
 
-proof fn striking_saves_at_most(ledger: Ledger, next: Remedy, limits: [Int], count: Int) {
-  require are_limits(limits, ledger, next) and 0 <= count <= limits.size
+proof fn striking_saves_at_most(ledger: Ledger, next: Remedy, step_bounds: [Int], count: Int) {
+  require are_step_bounds(step_bounds, ledger, next) and 0 <= count <= step_bounds.size
 
   spec all = ledger.taken + [next]
   spec marks = ledger.is_replaced + [false]
 
   claim cost_without(all, struck_out(all, marks, count))
-    >= cost_without(all, marks) - limits[..count].sum()
+    >= cost_without(all, marks) - step_bounds[..count].sum()
 
   if count > 0 {
     step = count - 1
     so_far = struck_out(all, marks, step)
-    striking_saves_at_most(ledger, next, limits, step)
+    striking_saves_at_most(ledger, next, step_bounds, step)
     striking_only_adds_marks(all, marks, step)
     prove if ledger.outlasts(step, next) { is_needed(step, all, so_far) }
     if not so_far[step] { a_mark_saves_its_cost(all, so_far, step) }

@@ -1,27 +1,29 @@
-// Keeps track of the most that each measure could give back as a plan goes on. A refund takes time
-// for all the measure's sources, so it's only worked out where it could make the measure covered.
+// Keeps an upper bound on each measure's refund as a plan goes on. Working out the refund itself
+// takes time for all the measure's sources, so a plan only does that where the bound is enough to
+// cover the measure.
 
-import ./ledger { Ledger, no_refund_is_over_its_limits, spent_on }
+import ./ledger { Ledger, a_refund_is_at_most_what_its_steps_could_give, spent_on }
 import ./measures { Catalog }
 import ./tally { Entry, Tally }
 
-pub type Refunds {
-  // Each step's cost counts toward the measures that could replace it.
-  pub readonly limits: Tally,
+pub type RefundBounds {
+  // Each step's cost counts toward the measures that could replace it, so a measure's total is its
+  // bound.
+  pub readonly tally: Tally,
 
   // For a step and a measure, how many of the step's sources were found not to stand in its way.
   searched: Map<(Size, Size), Size>,
 }
 
-pub fn Refunds.new(catalog: Catalog) -> Refunds {
-  claim result.limits.entries.size == 0 and result.limits.totals.size == catalog.remedies.size
+pub fn RefundBounds.new(catalog: Catalog) -> RefundBounds {
+  claim result.tally.entries.size == 0 and result.tally.totals.size == catalog.remedies.size
 
-  Refunds { limits: Tally.of([], catalog.remedies.size), searched: Map() }
+  RefundBounds { tally: Tally.of([], catalog.remedies.size), searched: Map() }
 }
 
 // Catches up with the ledger's last step. `matched` is what adding that step returned. Adds the
-// measures whose limits may change to `stale`.
-pub fn Refunds.update(
+// measures whose bounds may change to `stale`.
+pub fn RefundBounds.update(
   edit self,
   ledger: Ledger,
   catalog: Catalog,
@@ -31,15 +33,15 @@ pub fn Refunds.update(
   proved require @is_behind_only_in(matched, ledger, catalog)
 
   claim @is_up_to_date(ledger, catalog)
-  claim @limits.differs_only_in(old @limits, stale) and stale.has_all(old stale)
+  claim @tally.differs_only_in(old @tally, stale) and stale.has_all(old stale)
 
   last = ledger.taken.size - 1
-  @limits.push(ledger.taken[last].cost)
+  @tally.push(ledger.taken[last].cost)
   changed = matched + [last]
   for at, step in changed {
-    invariant are_entries(@limits.entries, ledger, catalog, changed[at..])
+    invariant are_entries(@tally.entries, ledger, catalog, changed[at..])
 
-    @limits.assign(step, replacements_for(step, ledger, catalog, edit @searched), edit stale)
+    @tally.assign(step, replacements_for(step, ledger, catalog, edit @searched), edit stale)
   }
 }
 
@@ -84,21 +86,21 @@ fn replacements_for(
   replacements
 }
 
-pub spec fn Refunds.is_up_to_date(self, ledger: Ledger, catalog: Catalog) -> Bool {
-  @limits.totals.size == catalog.remedies.size
-    and @limits.entries.size == ledger.taken.size
-    and are_entries(@limits.entries, ledger, catalog, [])
+pub spec fn RefundBounds.is_up_to_date(self, ledger: Ledger, catalog: Catalog) -> Bool {
+  @tally.totals.size == catalog.remedies.size
+    and @tally.entries.size == ledger.taken.size
+    and are_entries(@tally.entries, ledger, catalog, [])
 }
 
-pub spec fn Refunds.is_behind_only_in(
+pub spec fn RefundBounds.is_behind_only_in(
   self,
   matched: [Size],
   ledger: Ledger,
   catalog: Catalog,
 ) -> Bool {
-  @limits.totals.size == catalog.remedies.size
-    and @limits.entries.size + 1 == ledger.taken.size
-    and are_entries(@limits.entries, ledger, catalog, matched)
+  @tally.totals.size == catalog.remedies.size
+    and @tally.entries.size + 1 == ledger.taken.size
+    and are_entries(@tally.entries, ledger, catalog, matched)
 }
 
 spec fn are_entries(entries: [Entry], ledger: Ledger, catalog: Catalog, waiting: [Size]) -> Bool {
@@ -118,31 +120,28 @@ spec fn has_replacements(
     or every at, remedy in catalog.remedies { measures.has(at) or ledger.outlasts(step, remedy) }
 }
 
-// No measure that the budget covers is passed over for its limit.
-pub proof fn no_refund_is_over_its_limit(refunds: Refunds, ledger: Ledger, catalog: Catalog) {
-  require refunds.is_up_to_date(ledger, catalog)
+// No measure that the budget covers is passed over for its bound.
+pub proof fn no_refund_exceeds_its_bound(bounds: RefundBounds, ledger: Ledger, catalog: Catalog) {
+  require bounds.is_up_to_date(ledger, catalog)
 
   claim every measure, next in catalog.remedies {
-    spent_on(ledger.taken + [next]) >= ledger.spent + next.cost - refunds.limits.totals[measure]
+    spent_on(ledger.taken + [next]) >= ledger.spent + next.cost - bounds.tally.totals[measure]
   } by {
-    limits = refunds.limits.entries.map(entry => if entry.measures.has(measure) {
-      entry.amount
-    } else {
-      0
-    })
+    step_bounds =
+      bounds.tally.entries.map(entry => if entry.measures.has(measure) { entry.amount } else { 0 })
 
-    no_refund_is_over_its_limits(ledger, next, limits)
+    a_refund_is_at_most_what_its_steps_could_give(ledger, next, step_bounds)
   }
 }
 
 pub proof fn only_matched_steps_fall_behind(
-  refunds: Refunds,
+  bounds: RefundBounds,
   before: Ledger,
   after: Ledger,
   matched: [Size],
   catalog: Catalog,
 ) {
-  require refunds.is_up_to_date(before, catalog), after.differs_only_in(before, matched)
+  require bounds.is_up_to_date(before, catalog), after.differs_only_in(before, matched)
 
-  claim refunds.is_behind_only_in(matched, after, catalog)
+  claim bounds.is_behind_only_in(matched, after, catalog)
 }
