@@ -91,9 +91,9 @@ pub fn ActionPlan.of(survey: Survey, catalog: Catalog, budget: Int) -> ActionPla
     refresh(edit ranking, stale, catalog, outlook, bounds)
   }
 
-  spec unmarked = steps
+  spec as_taken = steps
   for at, edit step in steps { step.is_replaced = ledger.is_replaced[at] }
-  proof marks_change_no_step(steps, unmarked, survey, catalog.remedies, budget)
+  proof replacing_changes_no_choice(steps, as_taken, survey, catalog.remedies, budget)
   proof kept_steps_cost(steps, catalog.remedies, ledger.is_replaced)
   proof kept_steps_give_every_cut(steps, catalog.remedies)
 

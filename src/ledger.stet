@@ -1,4 +1,8 @@
 // Keeps track of what a plan's steps cost, and of which ones it no longer has to pay for.
+//
+// A source *needs* a step if no other step that's carried out gives it as large a cut. A step that
+// no source needs is *replaced*, which means that it isn't carried out. A measure's *refund* is the
+// cost of the steps that taking it would replace.
 
 part proofs/ledger
 
@@ -14,9 +18,9 @@ pub type Ledger {
   pub readonly spent: Int,
   steps_by_source: SourceIndex,
 
-  // For each step, where among its sources one was last found that relies on it. Searches start
+  // For each step, where among its sources one was last found that needs it. Searches resume
   // there, since a citywide step would otherwise be gone through again for each street.
-  anchors: List<Size>,
+  resume_at: List<Size>,
 }
   claim @is_replaced.size == @taken.size and @is_replaced == replaced_among(@taken)
   claim @spent == cost_without(@taken, @is_replaced)
@@ -26,7 +30,7 @@ pub type Ledger {
   }
 
 pub fn Ledger.new() -> Ledger {
-  Ledger { taken: [], is_replaced: [], spent: 0, steps_by_source: SourceIndex.new(), anchors: [] }
+  Ledger { taken: [], is_replaced: [], spent: 0, steps_by_source: SourceIndex.new(), resume_at: [] }
 }
 
 // Adds a step, and gets back the cost of those that it replaces. Returns the steps that it matches.
@@ -56,23 +60,21 @@ pub fn Ledger.add(edit self, next: Remedy) -> List<Size> {
   @taken.push(next)
   @is_replaced.push(false)
   @spent += next.cost
-  @anchors.push(0)
+  @resume_at.push(0)
   for step in matched {
-    if not @is_replaced[step] { @anchors[step] = @anchor_of(step) }
+    if not @is_replaced[step] { @resume_at[step] = @find_source_in_need(step) }
   }
 
   matched
 }
 
 // A measure *matches* the step that gives one of its sources the largest cut, if its own is as
-// large. No other step can lose a source that relied on it.
+// large. No other step can lose a source that needed it.
 fn Ledger.matched_by(self, next: Remedy) -> List<Size> {
   claim every step in result { step < @taken.size }
   claim every step, own in @taken {
     every source in own.sources {
-      if not @is_replaced[step]
-          and not @stands_in(step, source, [])
-          and gives(next, source, own.cut) {
+      if not @is_replaced[step] and @needs(source, step, []) and gives(next, source, own.cut) {
         result.has(step)
       }
     }
@@ -98,25 +100,48 @@ fn Ledger.largest_at(self, source: Int) -> Size? {
   steps.keys().filter(step => not @is_replaced[step]).max_by(step => @taken[step].cut)
 }
 
-// Says whether no other step gives one of a step's sources as large a cut.
-pub fn Ledger.relies_on(self, source: Int, step: Size) -> Bool {
-  claim result != @stands_in(step, source, [])
+// Says whether one of a step's sources needs it, supposing that the steps in `also_replaced` are
+// replaced too.
+pub fn Ledger.is_needed_by(self, step: Size, source: Int, also_replaced: Set<Size>) -> Bool {
+  claim result == @needs(source, step, also_replaced.keys())
 
-  not @has_stand_in(step, source, Set())
+  cut = @taken[step].cut
+  others = @steps_by_source.at(source) else panic("each step is listed under its sources")
+
+  // The latest come first, since they're the least likely to be replaced.
+  for at in reverse 0..others.size {
+    other = others.key_at(at)
+    if other == step or @is_replaced[other] or @taken[other].cut < cut { continue }
+    if not also_replaced.has(other) { return false }
+  }
+
+  true
 }
 
-// Returns the position of a source that relies on a step that isn't replaced. There's always one.
-pub fn Ledger.anchor_of(self, step: Size) -> Size {
-  @find_source(step, source => @relies_on(source, step)) else panic("the step is needed")
+// Says whether a step is needed by any of its sources other than those `named`.
+fn Ledger.is_needed_beyond(self, step: Size, named: Set<Int>, also_replaced: Set<Size>) -> Bool {
+  claim result == any source in @taken[step].sources {
+    not named.has(source) and @needs(source, step, also_replaced.keys())
+  }
+
+  @find_source(step, source => not named.has(source) and @is_needed_by(step, source, also_replaced))
+    is not none
 }
 
+// Returns the position of a source that needs a step. There's always one, unless it's replaced.
+pub fn Ledger.find_source_in_need(self, step: Size) -> Size {
+  @find_source(step, source => @is_needed_by(step, source, Set())) else panic("the step is needed")
+}
+
+// The search wraps around, since missing a source could replace a step that's needed. One that was
+// passed over before can need the step again, once another step that gave it its cut is replaced.
 fn Ledger.find_source(self, step: Size, is_wanted: fn(Int) -> Bool) -> Size? {
   claim (result is none) == every source in @taken[step].sources { not is_wanted(source) }
 
   sources = @taken[step].sources
-  anchor = @anchors[step]
-  if sources[anchor..].find_where(is_wanted) is some(at) { return anchor + at }
-  sources[..anchor].find_where(is_wanted)
+  from = @resume_at[step]
+  if sources[from..].find_where(is_wanted) is some(at) { return from + at }
+  sources[..from].find_where(is_wanted)
 }
 
 // Returns what one more step would give back.
@@ -128,7 +153,7 @@ pub fn Ledger.refund(self, next: Remedy) -> Int {
 
 // Returns the steps that one more would replace. A step stays while any of its sources needs it,
 // or homes that the plan counts as under would be over again. Two steps may each be needless only
-// beside the other, so they're struck out one at a time, from the earliest.
+// beside the other, so they're replaced one at a time, from the earliest.
 fn Ledger.replaced_by(self, next: Remedy) -> List<Size> {
   claim @lists(result, replaced_among(@taken + [next]), next)
 
@@ -146,55 +171,37 @@ fn Ledger.replaced_by(self, next: Remedy) -> List<Size> {
   for at, step in sharing {
     invariant every place, other in sharing { (place < at) == (other < done) }
     invariant every other in replaced { other < done }
-    invariant @lists(replaced.keys(), struck_out(all, before, done), next)
+    invariant @lists(replaced.keys(), replaced_in_turn(all, before, done), next)
 
     proof unshared_steps_stay(@taken, @is_replaced, next, done, step)
-    proof one_strike(self, next, replaced.keys(), step)
+    proof one_step_is_decided(self, next, replaced.keys(), step)
     spec done = step + 1
 
     if @is_replaced[step] or @taken[step].cut > next.cut { continue }
-    if @is_spare(step, named, replaced) { replaced.add(step) }
+    if not @is_needed_beyond(step, named, replaced) { replaced.add(step) }
   }
 
   proof unshared_steps_stay(@taken, @is_replaced, next, done, @taken.size)
   replaced.keys()
 }
 
-// Says whether each source of a step is among those `named`, or has a stand-in.
-fn Ledger.is_spare(self, step: Size, named: Set<Int>, leaving: Set<Size>) -> Bool {
-  claim result == every source in @taken[step].sources {
-    named.has(source) or @stands_in(step, source, leaving.keys())
+// The source needs the step, supposing that the steps in `also_replaced` are replaced too.
+spec fn Ledger.needs(self, source: Int, step: Size, also_replaced: [Size]) -> Bool {
+  own = @taken.get(step) else return false
+  every at, other in @taken {
+    at == step or @is_replaced[at] or also_replaced.has(at) or not gives(other, source, own.cut)
   }
-
-  @find_source(step, source => not (named.has(source) or @has_stand_in(step, source, leaving)))
-    is none
 }
 
-// Says whether another step gives the source as large a cut, and is neither replaced nor `leaving`.
-fn Ledger.has_stand_in(self, step: Size, source: Int, leaving: Set<Size>) -> Bool {
-  claim result == @stands_in(step, source, leaving.keys())
-
-  others = @steps_by_source.at(source) else panic("each step is listed under its sources")
-
-  // The latest come first, since they're the least likely to be replaced or leaving.
-  for at in reverse 0..others.size {
-    other = others.key_at(at)
-    if other == step or @is_replaced[other] or @taken[other].cut < @taken[step].cut { continue }
-    if not leaving.has(other) { return true }
-  }
-
-  false
-}
-
-// Some source relies on the step, and wouldn't get as large a cut from the measure.
-pub spec fn Ledger.outlasts(self, step: Size, next: Measure) -> Bool {
+// Some source needs the step, and wouldn't get as large a cut from the measure.
+pub spec fn Ledger.is_needed_despite(self, step: Size, next: Measure) -> Bool {
   own = @taken.get(step) else return false
   any source in own.sources {
-    not @stands_in(step, source, []) and not gives(next, source, own.cut)
+    @needs(source, step, []) and not gives(next, source, own.cut)
   }
 }
 
-// There's one more step. Apart from the matched steps, none has lost a source that relied on it.
+// There's one more step. Apart from the matched steps, none has lost a source that needed it.
 pub spec fn Ledger.differs_only_in(self, before: Ledger, matched: [Size]) -> Bool {
   @taken.size == before.taken.size + 1 and every step, own in before.taken {
     identical(@taken[step], own)
@@ -202,7 +209,7 @@ pub spec fn Ledger.differs_only_in(self, before: Ledger, matched: [Size]) -> Boo
         @is_replaced[step]
       } else {
         matched.has(step) or every source in own.sources {
-          before.stands_in(step, source, []) or not @stands_in(step, source, [])
+          if before.needs(source, step, []) { @needs(source, step, []) }
         }
       }
   }
@@ -213,19 +220,19 @@ pub spec fn replaced_among(taken: [Measure]) -> [Bool] {
   claim result.size == taken.size
 
   if taken.size == 0 { return [] }
-  struck_out(taken, replaced_among(taken[..taken.size - 1]) + [false], taken.size - 1)
+  replaced_in_turn(taken, replaced_among(taken[..taken.size - 1]) + [false], taken.size - 1)
 }
 
 // Goes through the first `count` steps in order, and replaces each that no source needs.
-spec fn struck_out(taken: [Measure], is_replaced: [Bool], count: Int) -> [Bool] {
+spec fn replaced_in_turn(taken: [Measure], is_replaced: [Bool], count: Int) -> [Bool] {
   claim result.size == is_replaced.size
 
   if not 0 < count <= is_replaced.size { return is_replaced }
-  so_far = struck_out(taken, is_replaced, count - 1)
+  so_far = replaced_in_turn(taken, is_replaced, count - 1)
   if is_needed(count - 1, taken, so_far) { so_far } else { so_far.with_item_at(count - 1, true) }
 }
 
-// Some source of the step gets as large a cut from no other step that's carried out.
+// Some source needs the step. This is the rule that a plan is held to, so it uses no Ledger.
 spec fn is_needed(step: Int, taken: [Measure], is_replaced: [Bool]) -> Bool {
   own = taken.get(step) else return false
   any source in own.sources {
@@ -244,7 +251,7 @@ pub spec fn still_gives(taken: [Measure], is_replaced: [Bool], source: Int, cut:
 }
 
 pub spec fn are_all_needed(taken: [Measure], is_replaced: [Bool]) -> Bool {
-  every step, is_out in is_replaced { is_out or is_needed(step, taken, is_replaced) }
+  every step in 0..is_replaced.size { is_replaced[step] or is_needed(step, taken, is_replaced) }
 }
 
 pub spec fn cuts_further(next: Measure, taken: [Measure]) -> Bool {

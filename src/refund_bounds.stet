@@ -11,14 +11,15 @@ pub type RefundBounds {
   // bound.
   pub readonly tally: Tally,
 
-  // For a step and a measure, how many of the step's sources were found not to stand in its way.
-  searched: Map<(Size, Size), Size>,
+  // For a step and a measure, where among the step's sources the last search stopped. The next
+  // resumes there, since a citywide step would otherwise be gone through again for each street.
+  resume_at: Map<(Size, Size), Size>,
 }
 
 pub fn RefundBounds.new(catalog: Catalog) -> RefundBounds {
   claim result.tally.entries.size == 0 and result.tally.totals.size == catalog.remedies.size
 
-  RefundBounds { tally: Tally.of([], catalog.remedies.size), searched: Map() }
+  RefundBounds { tally: Tally.of([], catalog.remedies.size), resume_at: Map() }
 }
 
 // Catches up with the ledger's last step. `matched` is what adding that step returned. Adds the
@@ -41,17 +42,18 @@ pub fn RefundBounds.update(
   for at, step in changed {
     invariant are_entries(@tally.entries, ledger, catalog, changed[at..])
 
-    @tally.assign(step, replacements_for(step, ledger, catalog, edit @searched), edit stale)
+    @tally.assign(step, replacements_for(step, ledger, catalog, edit @resume_at), edit stale)
   }
 }
 
-// Returns the measures that give as large a cut to every source that relies on the step. A search
-// goes on from where it stopped, so a citywide step isn't gone through again for each street.
+// Returns every measure that gives as large a cut to all the sources that need the step, and maybe
+// some others. Unlike the ledger's search, this one doesn't wrap around. Missing a source can only
+// add a measure here, which makes its bound looser and never wrong.
 fn replacements_for(
   step: Size,
   ledger: Ledger,
   catalog: Catalog,
-  edit searched: Map<(Size, Size), Size>,
+  edit resume_at: Map<(Size, Size), Size>,
 ) -> Set<Size> {
   require step < ledger.taken.size
 
@@ -61,18 +63,18 @@ fn replacements_for(
   if ledger.is_replaced[step] { return replacements }
 
   own = ledger.taken[step]
-  anchor = ledger.anchor_of(step)
-  candidates = catalog.by_source.at(own.sources[anchor]) else panic("the step is a measure")
+  in_need = ledger.find_source_in_need(step)
+  candidates = catalog.by_source.at(own.sources[in_need]) else panic("the step is a measure")
   for measure in candidates {
     invariant every at, remedy in catalog.remedies {
-      _rest.has(at) or replacements.has(at) or ledger.outlasts(step, remedy)
+      _rest.has(at) or replacements.has(at) or ledger.is_needed_despite(step, remedy)
     }
 
     if catalog.remedies[measure].cut < own.cut { continue }
 
-    edit from = searched.get_or_insert((step, measure), anchor)
+    edit from = resume_at.get_or_insert((step, measure), in_need)
     left_out = own.sources[from..].find_where(source => {
-      not catalog.by_source.has(source, measure) and ledger.relies_on(source, step)
+      not catalog.by_source.has(source, measure) and ledger.is_needed_by(step, source, Set())
     })
 
     if left_out is some(at) {
@@ -116,8 +118,9 @@ spec fn has_replacements(
   ledger: Ledger,
   catalog: Catalog,
 ) -> Bool {
-  ledger.is_replaced.get(step) == true
-    or every at, remedy in catalog.remedies { measures.has(at) or ledger.outlasts(step, remedy) }
+  ledger.is_replaced.get(step) == true or every at, remedy in catalog.remedies {
+    measures.has(at) or ledger.is_needed_despite(step, remedy)
+  }
 }
 
 // No measure that the budget covers is passed over for its bound.

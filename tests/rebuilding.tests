@@ -91,7 +91,7 @@ fn Job.kept(self, steps: [Step]) -> List<Measure> {
 
 fn Job.cost_of(self, steps: [Step]) -> Int { @kept(steps).sum(measure => measure.cost) }
 
-// Adds a step, and strikes out by hand each earlier one whose cut it matches on some street. One
+// Adds a step, and replaces by hand each earlier one whose cut it matches on some street. One
 // is put back if any street would get a smaller cut without it.
 fn Job.with_step(self, earlier: [Step], next: Step) -> List<Step> {
   var steps = earlier + [next]
@@ -234,7 +234,7 @@ fn overlapping_job(seed: Int) -> Job {
   }
 }
 
-test "a plan whose measures overlap is what striking out steps by hand gives" {
+test "a plan whose measures overlap is what replacing steps by hand gives" {
   job = overlapping_job(each(0..300))
   expect job.plan() == job.slow_plan()
 }

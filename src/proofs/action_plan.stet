@@ -112,26 +112,26 @@ proof fn a_gain_needs_a_further_cut(survey: Survey, taken: [Remedy], next: Remed
   if not cuts_further(next, taken) { the_same_cuts_leave_as_much(survey, taken, taken + [next]) }
 }
 
-proof fn marks_change_no_step(
+proof fn replacing_changes_no_choice(
   steps: [Step],
-  unmarked: [Step],
+  as_taken: [Step],
   survey: Survey,
   measures: [Measure],
   budget: Int,
 ) {
-  require steps.size == unmarked.size and are_best_buys(unmarked, survey, measures, budget)
+  require steps.size == as_taken.size and are_best_buys(as_taken, survey, measures, budget)
   require every at, step in steps {
-    step.measure == unmarked[at].measure and step.homes == unmarked[at].homes
+    step.measure == as_taken[at].measure and step.homes == as_taken[at].homes
   }
 
-  claim identical(taken_by(steps, measures), taken_by(unmarked, measures))
+  claim identical(taken_by(steps, measures), taken_by(as_taken, measures))
   claim are_best_buys(steps, survey, measures, budget)
-  claim steps.sum(step => step.homes) == unmarked.sum(step => step.homes)
+  claim steps.sum(step => step.homes) == as_taken.sum(step => step.homes)
 
   if steps.size > 0 {
-    marks_change_no_step(
+    replacing_changes_no_choice(
       steps[..steps.size - 1],
-      unmarked[..steps.size - 1],
+      as_taken[..steps.size - 1],
       survey,
       measures,
       budget,
@@ -150,16 +150,16 @@ proof fn each_step_takes_a_measure(steps: [Step], measures: [Measure]) {
   if steps.size > 0 { each_step_takes_a_measure(steps[..steps.size - 1], measures) }
 }
 
-proof fn kept_steps_cost(steps: [Step], measures: [Measure], marks: [Bool]) {
+proof fn kept_steps_cost(steps: [Step], measures: [Measure], is_replaced: [Bool]) {
   require every at, step in steps {
-    0 <= step.measure < measures.size and marks.get(at) == step.is_replaced
+    0 <= step.measure < measures.size and is_replaced.get(at) == step.is_replaced
   }
 
-  claim cost_of(kept_by(steps, measures)) == cost_without(taken_by(steps, measures), marks)
+  claim cost_of(kept_by(steps, measures)) == cost_without(taken_by(steps, measures), is_replaced)
 
   if steps.size > 0 {
     each_step_takes_a_measure(steps, measures)
-    kept_steps_cost(steps[..steps.size - 1], measures, marks)
+    kept_steps_cost(steps[..steps.size - 1], measures, is_replaced)
   }
 }
 
