@@ -3,7 +3,7 @@
 part proofs/action_plan
 
 import ./census { Loudest }
-import ./ledger { Ledger, are_all_needed, no_refund_is_negative, replaced_among, spent_on }
+import ./ledger { Ledger, are_all_needed, replaced_among, spent_on }
 import ./measures { Catalog, Measure, Remedy, largest_cut }
 import ./outlook { Outlook }
 import ./ranking { Offer, Ranking }
@@ -57,10 +57,11 @@ pub fn ActionPlan.of(survey: Survey, catalog: Catalog, budget: Int) -> ActionPla
 
   var steps = List<Step>(), ledger = Ledger.new(), bounds = RefundBounds.new(catalog)
   var ranking = Ranking.new(
-    List.filled_by(worths.size, measure => offer_for(measure, catalog, outlook, bounds))
+    List.filled_by(worths.size, measure => offer_for(measure, catalog, outlook, bounds)),
+    catalog.remedies.map(remedy => remedy.cost),
   )
 
-  prove are_current(ranking.offers, catalog, outlook, bounds)
+  prove are_current(ranking.offers, catalog, outlook, bounds, [])
   loop {
     invariant ledger.spent <= budget and identical(ledger.taken, outlook.cuts.taken)
     invariant ledger.taken.size == steps.size
@@ -68,27 +69,27 @@ pub fn ActionPlan.of(survey: Survey, catalog: Catalog, budget: Int) -> ActionPla
     invariant identical(outlook.cuts.taken, taken_by(steps, catalog.remedies))
     invariant outlook.is_up_to_date(survey, catalog)
     invariant bounds.is_up_to_date(ledger, catalog)
-    invariant are_current(ranking.offers, catalog, outlook, bounds)
+    invariant are_current(ranking.offers, catalog, outlook, bounds, [])
     invariant are_best_buys(steps, survey, catalog.remedies, budget)
     invariant homes_over - steps.sum(step => step.homes) == survey.homes_over(outlook.cuts.taken)
 
-    var stale = Set<Size>()
-    spec offers = ranking.offers
-    proof current_prices_are_low_enough(offers, catalog, outlook, bounds, ledger)
-    best = best_buy(edit ranking, catalog, ledger, budget, edit stale)
+    money = budget - ledger.spent
+    best = ranking.search(money, offer => ledger.covers(catalog.remedies[offer.measure], money))
+    proof no_refund_exceeds_its_bound(bounds, ledger, catalog)
     proof the_best_offer_is_the_best_buy(
-      best, offers, survey, catalog.remedies, ledger.taken, budget,
+      best, ranking.offers, survey, catalog.remedies, ledger.taken, budget,
     )
-    measure = best else break
+    Offer { measure, homes, .. } = best else break
 
     proof a_gain_needs_a_further_cut(survey, ledger.taken, catalog.remedies[measure])
-    steps.push(Step { measure, homes: outlook.gains.totals[measure], is_replaced: false })
+    steps.push(Step { measure, homes, is_replaced: false })
     spec before = ledger
     matched = ledger.add(catalog.remedies[measure])
     proof only_matched_steps_fall_behind(bounds, before, ledger, matched, catalog)
+    var stale = Set<Size>()
     bounds.update(ledger, catalog, matched, edit stale)
     outlook.apply(survey, catalog, catalog.remedies[measure], edit stale)
-    refresh(edit ranking, stale, catalog, outlook, bounds)
+    refresh(edit ranking, stale.keys(), catalog, outlook, bounds)
   }
 
   spec as_taken = steps
@@ -110,70 +111,29 @@ pub fn ActionPlan.of(survey: Survey, catalog: Catalog, budget: Int) -> ActionPla
 
 fn refresh(
   edit ranking: Ranking,
-  stale: Set<Size>,
+  stale: [Size],
   catalog: Catalog,
   outlook: Outlook,
   bounds: RefundBounds,
 ) {
-  proved require ranking.offers.size == catalog.remedies.size
-    and every at, offer in ranking.offers {
-      stale.has(at) or is_current(offer, catalog, outlook, bounds)
-    }
+  proved require are_current(ranking.offers, catalog, outlook, bounds, stale)
 
-  claim are_current(ranking.offers, catalog, outlook, bounds)
+  claim are_current(ranking.offers, catalog, outlook, bounds, [])
 
-  for measure in stale {
-    invariant ranking.offers.size == catalog.remedies.size and every at, offer in ranking.offers {
-      _rest.has(at) or is_current(offer, catalog, outlook, bounds)
-    }
+  for at, measure in stale {
+    invariant are_current(ranking.offers, catalog, outlook, bounds, stale[at..])
 
-    ranking.put(offer_for(measure, catalog, outlook, bounds))
+    ranking.put(measure, offer_for(measure, catalog, outlook, bounds))
   }
 }
 
-// The price may be too low, since it takes the largest refund that the measure could have. One that
-// gains nothing is priced out, so that a search doesn't have to look at it.
-fn offer_for(measure: Size, catalog: Catalog, outlook: Outlook, bounds: RefundBounds) -> Offer {
-  claim result.measure == measure and is_current(result, catalog, outlook, bounds)
+// A measure that gains no homes isn't on offer.
+fn offer_for(measure: Size, catalog: Catalog, outlook: Outlook, bounds: RefundBounds) -> Offer? {
+  claim is_current(result, measure, catalog, outlook, bounds)
 
-  refund = bounds.tally.totals[measure]
   (homes, cost) = (outlook.gains.totals[measure], catalog.remedies[measure].cost)
-  price = if homes > 0 { cost - refund } else { Int.max_value() }
-  Offer { measure, homes, cost, price }
-}
-
-// Of the measures that the budget covers, returns the one that gains the most homes for its full
-// cost, or none if none of them gains any. It raises each price that it finds to be too low. That
-// only holds for this step, so it adds the measure to `stale`.
-fn best_buy(
-  edit ranking: Ranking,
-  catalog: Catalog,
-  ledger: Ledger,
-  budget: Int,
-  edit stale: Set<Size>,
-) -> Size? {
-  proved require no_price_is_too_high(ranking.offers, catalog, ledger)
-
-  spec offers = old ranking.offers
-
-  claim is_best_of(result, offers, catalog.remedies, ledger.taken, budget)
-  claim only_prices_differ(ranking.offers, offers, stale)
-
-  money = budget - ledger.spent
-  while ranking.best(money) is some(offer) and offer.homes > 0 {
-    invariant no_price_is_too_high(ranking.offers, catalog, ledger)
-    invariant only_prices_differ(ranking.offers, offers, stale)
-
-    proof no_refund_is_negative(ledger, catalog.remedies[offer.measure])
-    if offer.cost <= money { return offer.measure }
-    price = offer.cost - ledger.refund(catalog.remedies[offer.measure])
-    if price <= money { return offer.measure }
-
-    ranking.put(Offer { ..offer, price })
-    stale.add(offer.measure)
-  }
-
-  none
+  min_price = cost - bounds.tally.totals[measure]
+  if homes > 0 { Offer { measure, homes, cost, min_price } } else { none }
 }
 
 pub spec fn ActionPlan.is_plan_for(self, survey: Survey, measures: [Measure], budget: Int) -> Bool {

@@ -144,8 +144,15 @@ fn Ledger.find_source(self, step: Size, is_wanted: fn(Int) -> Bool) -> Size? {
   sources[..from].find_where(is_wanted)
 }
 
-// Returns what one more step would give back.
-pub fn Ledger.refund(self, next: Remedy) -> Int {
+// Says whether the money that remains, with the measure's refund, is at least its cost.
+pub fn Ledger.covers(self, next: Remedy, money: Int) -> Bool {
+  claim result == (spent_on(@taken + [next]) <= @spent + money)
+
+  proof no_refund_is_negative(self, next)
+  next.cost <= money or next.cost - @refund(next) <= money
+}
+
+fn Ledger.refund(self, next: Remedy) -> Int {
   claim spent_on(@taken + [next]) == @spent + next.cost - result
 
   @replaced_by(next).sum(step => @taken[step].cost)

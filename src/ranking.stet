@@ -2,8 +2,9 @@
 
 part proofs/ranking
 
-// A measure as it stands. `price` is the money that has to remain for it to be covered.
-pub data Offer { measure: Size, homes: Int, cost: Int where it > 0, price: Int }
+// A measure that would bring `homes` more homes under. `min_price` is a lower bound on its cost
+// less its refund, so less money than that can't cover it, and more may not.
+pub data Offer { measure: Size, homes: Int, cost: Int where it > 0, min_price: Int }
 
 // It goes by homes for the full cost. A tie goes to more homes, and then to the first measure.
 pub fn Offer.beats(self, other: Offer) -> Bool {
@@ -12,39 +13,51 @@ pub fn Offer.beats(self, other: Offer) -> Bool {
   if @homes != other.homes { @homes > other.homes } else { @measure < other.measure }
 }
 
-// A tree whose root is node 1, where node n has the best offer and the lowest price of nodes 2n and
-// 2n + 1. Its leaves are the second half of the nodes. They're in order of cost, so that a search
-// passes over those that are too dear together.
+// Holds at most one offer for each measure. It's a tree whose root is node 1, where node n has the
+// best offer and the lowest `min_price` of nodes 2n and 2n + 1. Its leaves are the second half of
+// the nodes. They're in order of cost, so that a search passes over those that are too dear
+// together.
 pub type Ranking {
-  nodes: List<Offer>,
+  nodes: List<Offer?>,
   leaf_of: List<Size>,
-  pub readonly offers: ProofOnly<List<Offer>>,
+  pub readonly offers: ProofOnly<List<Offer?>>,
 }
   claim @leaf_of.size == @offers.size and @nodes.size == 2 * @offers.size
   claim every measure, offer in @offers {
-    offer.measure == measure
-      and @offers.size <= @leaf_of[measure] < @nodes.size
-      and @nodes[@leaf_of[measure]] == offer
+    @offers.size <= @leaf_of[measure] < @nodes.size and @nodes[@leaf_of[measure]] == offer
   }
 
-  claim every leaf in @offers.size..@nodes.size { @leaf_of.get(@nodes[leaf].measure) == leaf }
+  claim @leaf_of.all_distinct(leaf => leaf)
+  claim every leaf in @offers.size..@nodes.size {
+    if @nodes[leaf] is some(offer) { @leaf_of.get(offer.measure) == leaf }
+  }
+
   claim every node in 1..@offers.size { is_joined(@nodes, node) }
 
-pub fn Ranking.new(offers: [Offer]) -> Ranking {
-  proved require every measure, offer in offers { offer.measure == measure }
+// A measure that has no offer yet still needs its cost, which decides its leaf.
+pub fn Ranking.new(offers: [Offer?], costs: [Int]) -> Ranking {
+  proved require costs.size == offers.size and every measure, offer in offers {
+    if offer is some(own) { own.measure == measure }
+  }
 
   claim result.offers == offers
 
-  leaves = offers.sorted_by(offer => offer.cost)
-  var nodes = leaves + leaves, leaf_of = List<Size>.filled(offers.size, 0)
-  for at, leaf in leaves {
-    invariant every done in 0..at { leaf_of[leaves[done].measure] == leaves.size + done }
+  count = offers.size
+  var by_cost = List<Size>.filled_by(count, measure => measure)
+  by_cost.sort_by_int(measure => costs[measure])
 
-    leaf_of[leaf.measure] = leaves.size + at
+  var nodes = List<Offer?>.filled(2 * count, none), leaf_of = List<Size>.filled(count, 0)
+  for at, measure in by_cost {
+    invariant every done in 0..at {
+      leaf_of[by_cost[done]] == count + done and nodes[count + done] == offers[by_cost[done]]
+    }
+
+    leaf_of[measure] = count + at
+    nodes[count + at] = offers[measure]
   }
 
-  for node in reverse 1..leaves.size {
-    invariant every done in node..leaves.size { is_joined(nodes, done) }
+  for node in reverse 1..count {
+    invariant every done in node..count { is_joined(nodes, done) }
 
     nodes[node] = joined(nodes[2 * node], nodes[2 * node + 1])
   }
@@ -52,13 +65,14 @@ pub fn Ranking.new(offers: [Offer]) -> Ranking {
   Ranking { nodes, leaf_of, offers: proof_only(offers) }
 }
 
-// Replaces a measure's offer.
-pub fn Ranking.put(edit self, offer: Offer) {
-  require offer.measure < @leaf_of.size
+// Sets a measure's offer, or withdraws it.
+pub fn Ranking.put(edit self, measure: Size, offer: Offer?) {
+  require measure < @leaf_of.size
+  proved require if offer is some(own) { own.measure == measure }
 
-  claim @offers == (old @offers).with_item_at(offer.measure, offer)
+  claim @offers == (old @offers).with_item_at(measure, offer)
 
-  var node = @leaf_of[offer.measure]
+  var node = @leaf_of[measure]
   @nodes[node] = offer
   while node > 1 {
     invariant every other in 1..@offers.size { other == node / 2 or is_joined(@nodes, other) }
@@ -67,20 +81,51 @@ pub fn Ranking.put(edit self, offer: Offer) {
     @nodes[node] = joined(@nodes[2 * node], @nodes[2 * node + 1])
   }
 
-  @offers = proof_only(@offers.with_item_at(offer.measure, offer))
+  @offers = proof_only(@offers.with_item_at(measure, offer))
 }
 
-fn joined(a: Offer, b: Offer) -> Offer {
-  claim stands_for(result, a) and stands_for(result, b)
+fn joined(left: Offer?, right: Offer?) -> Offer? {
+  claim stands_for(result, left) and stands_for(result, right)
 
+  a = left else return right
+  b = right else return left
   better = if b.beats(a) { b } else { a }
-  Offer { ..better, price: min(a.price, b.price) }
+  Offer { ..better, min_price: min(a.min_price, b.min_price) }
 }
 
-// Returns the best offer whose price is at most `money`.
-pub fn Ranking.best(self, money: Int) -> Offer? {
-  claim if result is some(best) { @covers(best, money) }
-  claim every offer in @offers { is_no_better(offer, result, money) }
+// Returns the best offer whose `min_price` is at most `money` and that passes `is_covered`. That
+// test may be slow, so offers are tried from the best down. Each that fails is withdrawn to get at
+// the next, and put back afterward, so the ranking ends as it began.
+pub fn Ranking.search(edit self, money: Int, is_covered: fn(Offer) -> Bool) -> Offer? {
+  claim @offers == old @offers
+  claim if result is some(best) { @has_within(best, money) and is_covered(best) }
+  claim every offer in @offers {
+    is_no_better(offer, result, money) or (offer is some(own) and not is_covered(own))
+  }
+
+  var withdrawn = List<Offer>(), best = @best_within(money)
+  while best is some(offer) and not is_covered(offer) {
+    invariant are_withdrawn(withdrawn, @offers, old @offers)
+    invariant every one in withdrawn { not is_covered(one) }
+    invariant @is_best_within(best, money)
+
+    @put(offer.measure, none)
+    withdrawn.push(offer)
+    best = @best_within(money)
+  }
+
+  for at, offer in withdrawn {
+    invariant are_withdrawn(withdrawn[at..], @offers, old @offers)
+
+    @put(offer.measure, offer)
+  }
+
+  best
+}
+
+// Returns the best offer whose `min_price` is at most `money`.
+fn Ranking.best_within(self, money: Int) -> Offer? {
+  claim @is_best_within(result, money)
 
   prove every leaf in @leaf_of { is_under(leaf, 1) } by { all_are_under_the_root(leaf) }
 
@@ -91,7 +136,7 @@ pub fn Ranking.best(self, money: Int) -> Offer? {
 fn Ranking.best_under(self, node: Size, money: Int, rival: Offer?) -> Offer? {
   proved require 1 <= node < @nodes.size
 
-  claim result == rival or (result is some(best) and @covers(best, money))
+  claim result == rival or (result is some(best) and @has_within(best, money))
   claim every offer: Offer {
     if is_no_better(offer, rival, money) { is_no_better(offer, result, money) }
   }
@@ -100,14 +145,14 @@ fn Ranking.best_under(self, node: Size, money: Int, rival: Offer?) -> Offer? {
     if is_under(leaf, node) { is_no_better(@nodes[leaf], result, money) }
   }
 
-  top = @nodes[node]
   prove every leaf in @leaf_of {
-    if is_under(leaf, node) { stands_for(top, @nodes[leaf]) }
+    if is_under(leaf, node) { stands_for(@nodes[node], @nodes[leaf]) }
   } by {
     a_node_stands_for_all_under_it(self, leaf, node)
   }
 
-  if top.price > money or (rival is some(other) and not top.beats(other)) { return rival }
+  top = @nodes[node] else return rival
+  if top.min_price > money or (rival is some(other) and not top.beats(other)) { return rival }
   if node >= @leaf_of.size { return top }
 
   prove every leaf in @leaf_of {
@@ -117,15 +162,16 @@ fn Ranking.best_under(self, node: Size, money: Int, rival: Offer?) -> Offer? {
   }
 
   (left, right) = (2 * node, 2 * node + 1)
-  (first, second) = if @nodes[left].measure == top.measure { (left, right) } else { (right, left) }
+  (first, second) = if @nodes[left]?.measure == top.measure { (left, right) } else { (right, left) }
   @best_under(second, money, @best_under(first, money, rival))
 }
 
-pub spec fn Ranking.covers(self, offer: Offer, money: Int) -> Bool {
-  @offers.get(offer.measure) == offer and offer.price <= money
+pub spec fn Ranking.has_within(self, offer: Offer, money: Int) -> Bool {
+  offer.measure < @offers.size and @offers[offer.measure] == offer and offer.min_price <= money
 }
 
-// Says that the money doesn't cover the offer, or that it doesn't beat the best.
-pub spec fn is_no_better(offer: Offer, best: Offer?, money: Int) -> Bool {
-  offer.price > money or (best is some(other) and not offer.beats(other))
+// Says that there's no such offer, that the money can't cover it, or that it doesn't beat the best.
+pub spec fn is_no_better(offer: Offer?, best: Offer?, money: Int) -> Bool {
+  own = offer else return true
+  own.min_price > money or (best is some(other) and not own.beats(other))
 }

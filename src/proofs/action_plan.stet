@@ -3,93 +3,71 @@ part of action_plan
 import ../ledger { cost_without, cuts_further, gives, replacing_loses_no_cut }
 import ../measures { energy_after }
 
+// Each offer is made from its measure's gain and bound as they are now, unless it's `waiting`.
 spec fn are_current(
-  offers: [Offer],
+  offers: [Offer?],
+  catalog: Catalog,
+  outlook: Outlook,
+  bounds: RefundBounds,
+  waiting: [Size],
+) -> Bool {
+  offers.size == catalog.remedies.size and every measure, offer in offers {
+    waiting.has(measure) or is_current(offer, measure, catalog, outlook, bounds)
+  }
+}
+
+spec fn is_current(
+  offer: Offer?,
+  measure: Size,
   catalog: Catalog,
   outlook: Outlook,
   bounds: RefundBounds,
 ) -> Bool {
-  offers.size == catalog.remedies.size and every at, offer in offers {
-    offer.measure == at and is_current(offer, catalog, outlook, bounds)
-  }
-}
-
-spec fn is_current(offer: Offer, catalog: Catalog, outlook: Outlook, bounds: RefundBounds) -> Bool {
-  bound = bounds.tally.totals.get(offer.measure) else return false
-  outlook.gains.totals.get(offer.measure) == offer.homes
-    and catalog.remedies.get(offer.measure)?.cost == offer.cost
-    and if offer.homes > 0 { offer.price == offer.cost - bound }
-}
-
-spec fn no_price_is_too_high(offers: [Offer], catalog: Catalog, ledger: Ledger) -> Bool {
-  offers.size == catalog.remedies.size and every at, next in catalog.remedies {
-    offers[at].cost == next.cost
-      and if offers[at].homes > 0 {
-        ledger.spent + offers[at].price <= spent_on(ledger.taken + [next])
-      }
-  }
-}
-
-spec fn only_prices_differ(offers: [Offer], before: [Offer], stale: Set<Size>) -> Bool {
-  offers.size == before.size and every at, offer in offers {
-    offer == Offer { ..before[at], price: offer.price }
-      and (stale.has(offer.measure) or offer.price == before[at].price)
-  }
-}
-
-spec fn is_best_of(
-  best: Size?,
-  offers: [Offer],
-  remedies: [Remedy],
-  taken: [Measure],
-  budget: Int,
-) -> Bool {
-  offers.size == remedies.size
-    and if best is some(chosen) {
-      chosen < offers.size
-        and offers[chosen].homes > 0
-        and is_covered(remedies[chosen], taken, budget)
-    }
-    and every at, offer in offers {
-      if offer.homes > 0 and is_covered(remedies[at], taken, budget) {
-        best is some(chosen) and not offer.beats(offers[chosen])
-      }
-    }
-}
-
-proof fn current_prices_are_low_enough(
-  offers: [Offer],
-  catalog: Catalog,
-  outlook: Outlook,
-  bounds: RefundBounds,
-  ledger: Ledger,
-) {
-  require are_current(offers, catalog, outlook, bounds), bounds.is_up_to_date(ledger, catalog)
-
-  claim no_price_is_too_high(offers, catalog, ledger)
-
-  no_refund_exceeds_its_bound(bounds, ledger, catalog)
+  bound = bounds.tally.totals.get(measure) else return false
+  gain = outlook.gains.totals.get(measure) else return false
+  own = offer else return gain <= 0
+  own.measure == measure
+    and 0 < own.homes
+    and own.homes == gain
+    and catalog.remedies.get(measure)?.cost == own.cost
+    and own.min_price == own.cost - bound
 }
 
 proof fn the_best_offer_is_the_best_buy(
-  best: Size?,
-  offers: [Offer],
+  best: Offer?,
+  offers: [Offer?],
   survey: Survey,
   remedies: [Remedy],
   taken: [Measure],
   budget: Int,
 ) {
-  require is_best_of(best, offers, remedies, taken, budget)
+  require offers.size == remedies.size and every at, offer in offers {
+    gain = survey.gain(taken, remedies[at])
+    match offer {
+      some(own) =>
+        own.measure == at and own.cost == remedies[at].cost and 0 < gain and own.homes == gain
+      none => gain <= 0
+    }
+  }
+
+  require if best is some(chosen) {
+    chosen.measure < offers.size
+      and offers[chosen.measure] == chosen
+      and is_covered(remedies[chosen.measure], taken, budget)
+  }
+
   require every at, offer in offers {
-    offer.measure == at
-      and offer.cost == remedies[at].cost
-      and offer.homes == survey.gain(taken, remedies[at])
+    if offer is some(own) and is_covered(remedies[at], taken, budget) {
+      best is some(chosen) and not own.beats(chosen)
+    }
   }
 
   claim match best {
-    some(measure) => Step { measure, homes: offers[measure].homes, is_replaced: false }.is_best_buy(
-      survey, remedies, taken, budget,
-    )
+    some(chosen) => Step {
+      measure: chosen.measure,
+      homes: chosen.homes,
+      is_replaced: false,
+    }.is_best_buy(survey, remedies, taken, budget)
     none => every other in remedies {
       not is_covered(other, taken, budget) or survey.gain(taken, other) <= 0
     }

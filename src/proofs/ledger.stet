@@ -118,7 +118,7 @@ proof fn replacing_costs_nothing(taken: [Measure], is_replaced: [Bool], count: I
   if 0 < count <= is_replaced.size { replacing_costs_nothing(taken, is_replaced, count - 1) }
 }
 
-pub proof fn no_refund_is_negative(ledger: Ledger, next: Remedy) {
+proof fn no_refund_is_negative(ledger: Ledger, next: Remedy) {
   claim spent_on(ledger.taken + [next]) <= ledger.spent + next.cost
 
   replacing_costs_nothing(ledger.taken + [next], ledger.is_replaced + [false], ledger.taken.size)
