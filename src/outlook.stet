@@ -34,19 +34,13 @@ pub fn Outlook.new(survey: Survey, catalog: Catalog) -> Outlook {
   Outlook { cuts, gains: Tally.of(entries, catalog.remedies.size), groups_hearing }
 }
 
-// A gain can rise as well as fall, as when this quiets the other wall of some homes. Adds the
-// measures whose gains may change to `stale`.
-pub fn Outlook.apply(
-  edit self,
-  survey: Survey,
-  catalog: Catalog,
-  remedy: Remedy,
-  edit stale: Set<Size>,
-) {
+// Takes a measure, and returns those whose gains may have changed. A gain can rise as well as fall,
+// as when this quiets the other wall of some homes.
+pub fn Outlook.apply(edit self, survey: Survey, catalog: Catalog, remedy: Remedy) -> Set<Size> {
   proved require @is_up_to_date(survey, catalog)
 
   claim @is_up_to_date(survey, catalog) and identical(@cuts.taken, old @cuts.taken + [remedy])
-  claim @gains.differs_only_in(old @gains, stale) and stale.has_all(old stale)
+  claim @gains.differs_only_in(old @gains, result)
 
   quieter = @groups_hearing.at_any(@cuts.lowered_by(remedy))
   @cuts.apply(remedy)
@@ -66,6 +60,7 @@ pub fn Outlook.apply(
     )
   }
 
+  var changed = Set<Size>()
   for at, group in quieter {
     invariant every other, homes in survey.homes {
       entry = @gains.entries[other]
@@ -74,10 +69,11 @@ pub fn Outlook.apply(
           or survey.are_cures(entry.measures, homes, catalog.remedies, @cuts.taken))
     }
 
-    @gains.assign(group, fresh[at], edit stale)
+    @gains.assign(group, fresh[at], edit changed)
   }
 
   proof cures_add_up(survey, @gains.entries, catalog.remedies, @cuts.taken)
+  changed
 }
 
 // Each gain is what counting the homes with and without that measure would give.

@@ -78,7 +78,9 @@ pub fn Ranking.put(edit self, measure: Size, offer: Offer?) {
     invariant every other in 1..@offers.size { other == node / 2 or is_joined(@nodes, other) }
 
     node /= 2
-    @nodes[node] = joined(@nodes[2 * node], @nodes[2 * node + 1])
+    top = joined(@nodes[2 * node], @nodes[2 * node + 1])
+    if top == @nodes[node] { break }
+    @nodes[node] = top
   }
 
   @offers = proof_only(@offers.with_item_at(measure, offer))
@@ -93,38 +95,8 @@ fn joined(left: Offer?, right: Offer?) -> Offer? {
   Offer { ..better, min_price: min(a.min_price, b.min_price) }
 }
 
-// Returns the best offer whose `min_price` is at most `money` and that passes `is_covered`. That
-// test may be slow, so offers are tried from the best down. Each that fails is withdrawn to get at
-// the next, and put back afterward, so the ranking ends as it began.
-pub fn Ranking.search(edit self, money: Int, is_covered: fn(Offer) -> Bool) -> Offer? {
-  claim @offers == old @offers
-  claim if result is some(best) { @has_within(best, money) and is_covered(best) }
-  claim every offer in @offers {
-    is_no_better(offer, result, money) or (offer is some(own) and not is_covered(own))
-  }
-
-  var withdrawn = List<Offer>(), best = @best_within(money)
-  while best is some(offer) and not is_covered(offer) {
-    invariant are_withdrawn(withdrawn, @offers, old @offers)
-    invariant every one in withdrawn { not is_covered(one) }
-    invariant @is_best_within(best, money)
-
-    @put(offer.measure, none)
-    withdrawn.push(offer)
-    best = @best_within(money)
-  }
-
-  for at, offer in withdrawn {
-    invariant are_withdrawn(withdrawn[at..], @offers, old @offers)
-
-    @put(offer.measure, offer)
-  }
-
-  best
-}
-
 // Returns the best offer whose `min_price` is at most `money`.
-fn Ranking.best_within(self, money: Int) -> Offer? {
+pub fn Ranking.best_within(self, money: Int) -> Offer? {
   claim @is_best_within(result, money)
 
   prove every leaf in @leaf_of { is_under(leaf, 1) } by { all_are_under_the_root(leaf) }
@@ -166,12 +138,17 @@ fn Ranking.best_under(self, node: Size, money: Int, rival: Offer?) -> Offer? {
   @best_under(second, money, @best_under(first, money, rival))
 }
 
-pub spec fn Ranking.has_within(self, offer: Offer, money: Int) -> Bool {
+pub spec fn Ranking.is_best_within(self, best: Offer?, money: Int) -> Bool {
+  every offer in @offers { is_no_better(offer, best, money) }
+    and if best is some(chosen) { @has_within(chosen, money) }
+}
+
+spec fn Ranking.has_within(self, offer: Offer, money: Int) -> Bool {
   offer.measure < @offers.size and @offers[offer.measure] == offer and offer.min_price <= money
 }
 
 // Says that there's no such offer, that the money can't cover it, or that it doesn't beat the best.
-pub spec fn is_no_better(offer: Offer?, best: Offer?, money: Int) -> Bool {
+spec fn is_no_better(offer: Offer?, best: Offer?, money: Int) -> Bool {
   own = offer else return true
   own.min_price > money or (best is some(other) and not own.beats(other))
 }

@@ -22,28 +22,30 @@ pub fn RefundBounds.new(catalog: Catalog) -> RefundBounds {
   RefundBounds { tally: Tally.of([], catalog.remedies.size), resume_at: Map() }
 }
 
-// Catches up with the ledger's last step. `matched` is what adding that step returned. Adds the
-// measures whose bounds may change to `stale`.
+// Catches up with the ledger's last step, and returns the measures whose bounds may have changed.
+// `matched` is what adding that step returned.
 pub fn RefundBounds.update(
   edit self,
   ledger: Ledger,
   catalog: Catalog,
   matched: [Size],
-  edit stale: Set<Size>,
-) {
+) -> Set<Size> {
   proved require @is_behind_only_in(matched, ledger, catalog)
 
   claim @is_up_to_date(ledger, catalog)
-  claim @tally.differs_only_in(old @tally, stale) and stale.has_all(old stale)
+  claim @tally.differs_only_in(old @tally, result)
 
   last = ledger.taken.size - 1
   @tally.push(ledger.taken[last].cost)
-  changed = matched + [last]
-  for at, step in changed {
-    invariant are_entries(@tally.entries, ledger, catalog, changed[at..])
+  behind = matched + [last]
+  var changed = Set<Size>()
+  for at, step in behind {
+    invariant are_entries(@tally.entries, ledger, catalog, behind[at..])
 
-    @tally.assign(step, replacements_for(step, ledger, catalog, edit @resume_at), edit stale)
+    @tally.assign(step, replacements_for(step, ledger, catalog, edit @resume_at), edit changed)
   }
+
+  changed
 }
 
 // Returns every measure that gives as large a cut to all the sources that need the step, and maybe

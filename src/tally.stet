@@ -19,17 +19,17 @@ pub fn Tally.of(take entries: List<Entry>, measure_count: Size) -> Tally {
 pub fn Tally.push(edit self, amount: Int) { @entries.push(Entry { amount, measures: Set() }) }
 
 // Has an entry count toward these measures, in place of those that it had. Adds those whose totals
-// may change to `stale`.
-pub fn Tally.assign(edit self, at: Size, take measures: Set<Size>, edit stale: Set<Size>) {
+// may change to `changed`.
+pub fn Tally.assign(edit self, at: Size, take measures: Set<Size>, edit changed: Set<Size>) {
   require at < @entries.size
 
   spec entry = Entry { amount: (old @entries)[at].amount, measures: old measures }
 
   claim identical(@entries, (old @entries).with_item_at(at, entry))
-  claim @differs_only_in(old self, stale) and stale.has_all(old stale)
+  claim @differs_only_in(old self, changed) and changed.has_all(old changed)
 
-  stale.add_all(@entries[at].measures)
-  stale.add_all(measures)
+  changed.add_all(@entries[at].measures)
+  changed.add_all(measures)
   add_to(edit @totals, @entries[at].measures, -@entries[at].amount)
   add_to(edit @totals, measures, @entries[at].amount)
   @entries[at].measures = measures
@@ -54,7 +54,7 @@ pub spec fn total_for(measure: Size, entries: [Entry]) -> Int {
   entries.sum(entry => if entry.measures.has(measure) { entry.amount } else { 0 })
 }
 
-pub spec fn Tally.differs_only_in(self, before: Tally, stale: Set<Size>) -> Bool {
+pub spec fn Tally.differs_only_in(self, before: Tally, changed: Set<Size>) -> Bool {
   @totals.size == before.totals.size
-    and every measure, total in @totals { stale.has(measure) or total == before.totals[measure] }
+    and every measure, total in @totals { changed.has(measure) or total == before.totals[measure] }
 }

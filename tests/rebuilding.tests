@@ -3,11 +3,12 @@
 
 import random
 import /noise { Scene }
-import /src/action_plan { ActionPlan, Step }
+import /src/action_plan { ActionPlan }
 import /src/census { Census, Homes, Loudest, count_homes }
 import /src/decibels { Indicator }
 import /src/input { Building, Listener, Segment }
 import /src/measures { Measure }
+import /src/planner { Step }
 import /src/plans { block, listener, number_of, road }
 import /src/readings { Reading }
 import /src/survey { Blame }

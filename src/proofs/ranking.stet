@@ -18,22 +18,6 @@ spec fn stands_for(node: Offer?, below: Offer?) -> Bool {
   node is some(top) and top.min_price <= offer.min_price and not offer.beats(top)
 }
 
-spec fn Ranking.is_best_within(self, best: Offer?, money: Int) -> Bool {
-  every offer in @offers { is_no_better(offer, best, money) }
-    and if best is some(chosen) { @has_within(chosen, money) }
-}
-
-// Says that the offers are as they were before, apart from those that are withdrawn.
-spec fn are_withdrawn(withdrawn: [Offer], offers: [Offer?], before: [Offer?]) -> Bool {
-  offers.size == before.size
-    and every offer in withdrawn {
-      offer.measure < before.size and before[offer.measure] == offer
-    }
-    and every at, offer in offers {
-      offer == before[at] or (offer is none and withdrawn.any(one => one.measure == at))
-    }
-}
-
 proof fn all_are_under_the_root(leaf: Int) {
   require leaf >= 1
 
