@@ -10,15 +10,14 @@ import ./src/box_tree { BoxTree }
 import ./src/census { Homes }
 import ./src/decibels { Indicator, Level, level_of, max_tenths }
 import ./src/geometry { Block, Height, Position, Wall }
-import ./src/input {
-  Barrier, Building, Listener, Problem, Segment, check_each, checked_indicator, is_good_indicator,
-}
+import ./src/input { Barrier, Building, Listener, Segment, checked_indicator, is_good_indicator }
 import ./src/interiors { Interiors, is_inside }
 import ./src/measures { Catalog, Measure, max_money }
 import ./src/propagation { Arrival, Emitter }
 import ./src/readings { Reading, Sound, is_mix_of, mix_of, total }
 import ./src/shielding { Obstacles }
 import ./src/survey { Survey }
+import ./src/problems { Problem, check_each }
 
 // What `count_homes` returns. Importing its module puts that function in the header.
 pub type Census = census.Census

@@ -1,6 +1,7 @@
 import ./src/input { Outline, Point }
 import ./src/plans { barrier, block, by_day, by_lden, by_night, listener, point, rectangle, road }
 import ./src/readings { Contribution, Levels }
+import ./src/problems { Problem }
 
 fn levels_at(
   where_heard: Listener,

@@ -1,8 +1,9 @@
 // Counts homes in noise bands.
 
 import ./decibels { Indicator, Level }
-import ./input { Fault, Problem, checked_indicator, is_good_indicator }
+import ./input { checked_indicator, is_good_indicator }
 import ./readings { Reading }
+import ./problems { Fault, Problem, check_each }
 
 // `count` homes that have the same outside walls, such as one flat, or all the flats of a building.
 // `listeners` has the positions, among the listeners or their readings, of the points on those
@@ -62,7 +63,7 @@ export fn count_homes(homes: [Homes], readings: [Reading], indicator: u8, edges:
     if edges[index] <= edges[index - 1] { fail Problem { part: :edge, index, fault: :not_rising } }
   }
 
-  exposures = input.check_each(:homes, homes, group => group.exposure(readings, period, edges))
+  exposures = check_each(:homes, homes, group => group.exposure(readings, period, edges))
   var homes_per_band = List.filled(edges.size + 1, 0)
   for at, group in homes {
     invariant every band, count in homes_per_band { count == homes_in(band, homes, exposures, at) }

@@ -1,4 +1,5 @@
 import ./plans { barrier, block, point, rectangle, road }
+import ./problems { check_each }
 import ./samples { wall }
 
 test "a coordinate is rounded to the millimeter" {

@@ -1,9 +1,9 @@
 // Measures that quiet sources, and what they take off the energy at a listening point.
 
 import ./decibels { Cut, left_after, lowered, max_tenths }
-import ./input { Fault }
 import ./readings { Sound }
 import ./source_index { SourceIndex }
+import ./problems { Fault }
 
 // The most that a measure can cost, and the largest budget.
 pub const max_money = 1_000_000_000_000

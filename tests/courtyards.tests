@@ -4,9 +4,10 @@
 import math { tau }
 import random
 import /noise { Scene }
-import /src/input { Building, Listener, Outline, Point, Problem }
+import /src/input { Building, Listener, Outline, Point }
 import /src/plans { point, rectangle }
 import ./model { Town, surrounds }
+import /src/problems { Problem }
 
 // Corners are at even meters and listeners at odd ones, since the model knows no point on a wall.
 fn some_courtyard(edit rng: random.Rng) -> Outline {

@@ -5,10 +5,11 @@ import math { tau }
 import random
 import /noise { Scene }
 import /src/decibels { Indicator }
-import /src/input { Barrier, Building, Listener, Outline, Point, Problem, Segment }
+import /src/input { Barrier, Building, Listener, Outline, Point, Segment }
 import /src/readings { Reading }
 import /src/plans { by_day, by_night, number_of }
 import ./model { Modeled, Town }
+import /src/problems { Problem }
 
 data District { town: Town, center: Point, listeners: List<Listener> }
 

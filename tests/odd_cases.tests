@@ -2,9 +2,10 @@
 
 import /noise { Scene }
 import /src/census { count_homes }
-import /src/input { Building, Listener, Outline, Problem, Segment }
+import /src/input { Building, Listener, Outline, Segment }
 import /src/plans { block, by_night, listener, point, rectangle, road }
 import /src/readings { Reading }
+import /src/problems { Problem }
 
 fn street() -> Segment { Segment { ..road(1, (-50, 0), (50, 0)), height: 0.5 } }
 
