@@ -8,11 +8,14 @@ import parallel
 import ./src/action_plan { ActionPlan, cost_of, kept_by }
 import ./src/box_tree { BoxTree }
 import ./src/census { Homes }
-import ./src/decibels { Indicator, Level, level_of, max_tenths }
-import ./src/geometry { Block, Height, Position, Wall }
-import ./src/input { Barrier, Building, Listener, Segment, checked_indicator, is_good_indicator }
+import ./src/decibels { Indicator, Level, level_of }
+import ./src/geometry { Height, Position }
+import ./src/input {
+  are_good, are_sides_of, blocks_of, obstacles_of, Barrier, Building, Listener, Segment,
+  checked_indicator, is_good_indicator,
+}
 import ./src/interiors { Interiors, is_inside }
-import ./src/measures { Catalog, Measure, max_money }
+import ./src/measures { Catalog, Measure }
 import ./src/propagation { Arrival, Emitter }
 import ./src/readings { Reading, Sound, is_mix_of, mix_of, total }
 import ./src/shielding { Obstacles }
@@ -81,40 +84,6 @@ export fn Scene.new(
     interiors: Interiors.new(blocks_of(buildings)),
     reach: input.checked_reach(reach),
   }
-}
-
-spec fn are_good(
-  segments: [Segment],
-  buildings: [Building],
-  barriers: [Barrier],
-  reach: F64,
-  slack: F64,
-) -> Bool {
-  input.is_good_reach(reach, slack)
-    and every segment in segments { segment.is_good(slack) }
-    and every building in buildings { building.is_good(slack) }
-    and every barrier in barriers { barrier.is_good(slack) }
-}
-
-spec fn are_sides_of(walls: [Wall], buildings: [Building], barriers: [Barrier]) -> Bool {
-  every wall: Wall {
-    walls.has(wall)
-      == (buildings.any(building => building.has_wall(wall))
-        or barriers.any(barrier => barrier.has_wall(wall)))
-  }
-}
-
-fn obstacles_of(buildings: [Building], barriers: [Barrier]) -> Obstacles fails Problem {
-  claim if succeeds { are_sides_of(result.walls, buildings, barriers) }
-
-  fronts = blocks_of(buildings).map(block => block.walls())
-  screens = check_each(:barrier, barriers, barrier => barrier.walls())
-  proof joining_keeps_the_walls(fronts + screens)
-  Obstacles.new((fronts + screens).flat_map(walls => walls))
-}
-
-fn blocks_of(buildings: [Building]) -> List<Block> fails Problem {
-  check_each(:building, buildings, building => building.block())
 }
 
 // Returns a reading for each listener, in their order, with up to `leaders` of its loudest sources
@@ -186,9 +155,9 @@ export fn Scene.plan(
 ) -> ActionPlan fails Problem {
   spec is_rest_good = is_good_indicator(indicator)
     and every group in homes { group.is_among(listeners.size) }
-    and 1 <= limit <= 1300
+    and input.is_good_limit(limit)
     and every measure in measures { @can_have(measure) }
-    and 0 <= budget <= 1_000_000_000_000
+    and input.is_good_budget(budget)
 
   // Good input is always accepted, and bad input never is.
   claim if is_rest_good and every listener in listeners { @is_outdoors(listener, 0.0) } { succeeds }
@@ -207,9 +176,9 @@ export fn Scene.plan(
       :listener =>
         listeners.get(problem.index) is some(listener) and not @is_outdoors(listener, 0.0)
       :homes => homes.get(problem.index) is some(group) and not group.is_among(listeners.size)
-      :limit => not 1 <= limit <= 1300
+      :limit => not input.is_good_limit(limit)
       :measure => measures.get(problem.index) is some(measure) and not @can_have(measure)
-      :budget => not 0 <= budget <= 1_000_000_000_000
+      :budget => not input.is_good_budget(budget)
       :indicator => not is_good_indicator(indicator)
       :segment | :building | :barrier | :reach | :edge => false
     }
@@ -245,10 +214,10 @@ export fn Scene.plan(
   period = checked_indicator(indicator)
   positions = @outdoor_positions(listeners)
   _ = check_each(:homes, homes, group => group.check(listeners.size))
-  if not 1 <= limit <= max_tenths { fail Problem { part: :limit, index: 0, fault: :bad_limit } }
+  input.check_limit(limit)
   sources = Set.of(@emitters.map(emitter => emitter.source))
   remedies = check_each(:measure, measures, measure => measure.remedy(sources))
-  if not 0 <= budget <= max_money { fail Problem { part: :budget, index: 0, fault: :bad_budget } }
+  input.check_budget(budget)
 
   mixes = @mixes_at(positions, period)
   catalog = Catalog.new(remedies)

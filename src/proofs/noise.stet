@@ -1,13 +1,5 @@
 part of noise
 
-proof fn joining_keeps_the_walls(groups: [List<Wall>]) {
-  claim every wall: Wall {
-    groups.flat_map(group => group).has(wall) == groups.any(group => group.has(wall))
-  }
-
-  if groups.size > 0 { joining_keeps_the_walls(groups[..groups.size - 1]) }
-}
-
 proof fn tree_loses_no_arrival(scene: Scene, nearby: [Size], listener: Position) {
   require is_permutation(
     nearby,
