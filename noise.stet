@@ -6,20 +6,18 @@ part src/proofs/noise
 
 import parallel
 import ./src/action_plan { ActionPlan, cost_of, kept_by }
-import ./src/box_tree { BoxTree }
 import ./src/census { Homes }
 import ./src/decibels { Indicator, Level, level_of }
-import ./src/geometry { Height, Position }
+import ./src/geometry { Position }
 import ./src/input {
   are_good, are_sides_of, blocks_of, obstacles_of, Barrier, Building, Listener, Segment,
   checked_indicator, is_good_indicator,
 }
 import ./src/interiors { Interiors, is_inside }
 import ./src/measures { Catalog, Measure }
-import ./src/propagation { Arrival, Emitter }
-import ./src/readings { Reading, Sound, is_mix_of, mix_of, total }
-import ./src/shielding { Obstacles }
+import ./src/readings { Reading, is_mix_of, total }
 import ./src/survey { Survey }
+import ./src/tracer { Tracer }
 import ./src/problems { Problem, check_each }
 
 // What `count_homes` returns. Importing its module puts that function in the header.
@@ -27,14 +25,7 @@ pub type Census = census.Census
 
 // The roads, tram lines, buildings and barriers of a city. It never changes, so several threads
 // can use it at once.
-pub type Scene {
-  emitters: List<Emitter>,
-  emitter_tree: BoxTree,
-  obstacles: Obstacles,
-  interiors: Interiors,
-  reach: Height,
-}
-  claim @emitter_tree.boxes == @emitters.map(emitter => emitter.bounds())
+pub type Scene { tracer: Tracer, interiors: Interiors }
 
 // Builds a scene from its own copy of the data. A listener hears what's within `reach` meters on
 // the map. A longer reach takes more time, and matters most at quiet spots.
@@ -62,28 +53,35 @@ export fn Scene.new(
   }
 
   claim if succeeds {
-    result.emitters.size == segments.size
-      and every at, segment in segments { identical(result.emitters[at], segment.emitter()) }
-      and every at, segment in segments { result.emitters[at].source == segment.source }
+    result.tracer.emitters.size == segments.size
+      and every at, segment in segments { identical(result.tracer.emitters[at], segment.emitter()) }
+      and every at, segment in segments { result.tracer.emitters[at].source == segment.source }
   }
 
   claim if succeeds {
-    result.reach == input.checked_reach(reach)
-      and identical(result.obstacles, obstacles_of(buildings, barriers))
+    result.tracer.reach == input.checked_reach(reach)
+      and identical(result.tracer.obstacles, obstacles_of(buildings, barriers))
       and result.interiors.blocks == blocks_of(buildings)
   }
 
   // The walls are the sides of the buildings, of their courtyards and of the barriers.
-  claim if succeeds { are_sides_of(result.obstacles.walls, buildings, barriers) }
+  claim if succeeds {
+    are_sides_of(result.tracer.obstacles.walls, buildings, barriers)
+  }
 
   emitters = check_each(:segment, segments, segment => segment.emitter())
-  Scene {
-    emitters,
-    emitter_tree: BoxTree.new(emitters.map(emitter => emitter.bounds())),
-    obstacles: obstacles_of(buildings, barriers),
-    interiors: Interiors.new(blocks_of(buildings)),
-    reach: input.checked_reach(reach),
-  }
+  obstacles = obstacles_of(buildings, barriers)
+  interiors = Interiors.new(blocks_of(buildings))
+  Scene { tracer: Tracer.new(emitters, obstacles, input.checked_reach(reach)), interiors }
+}
+
+// Says whether a point is inside a building or on its outline, as one at a party wall is.
+export fn Scene.is_indoors(self, listener: Listener) -> Bool fails Problem {
+  claim if listener.is_good(0.0) { succeeds }
+  claim if succeeds { result != @is_outdoors(listener, input.rounding) }
+
+  position = listener.position() catch fault { fail Problem { part: :listener, index: 0, fault } }
+  @interiors.has(position)
 }
 
 // Returns a reading for each listener, in their order, with up to `leaders` of its loudest sources
@@ -114,9 +112,9 @@ export fn Scene.listen(self, listeners: [Listener], ranked_by: u8, leaders: u32)
   // Each level is that of the sum of the energies that the segments give one by one.
   claim if succeeds {
     result.size == listeners.size and every at, listener in listeners {
-      @hears_all_in_reach(listener.position()) and every indicator: Indicator {
+      @tracer.hears_all_in_reach(listener.position()) and every indicator: Indicator {
         result[at].levels.at(indicator)
-          == level_of(total(@arrivals_one_by_one(listener.position()), indicator))
+          == level_of(total(@tracer.arrivals_one_by_one(listener.position()), indicator))
       }
     }
   }
@@ -124,7 +122,7 @@ export fn Scene.listen(self, listeners: [Listener], ranked_by: u8, leaders: u32)
   // The sources that are blamed are the loudest by the indicator that was asked for.
   claim if succeeds {
     every at, listener in listeners {
-      arrivals = @arrivals_one_by_one(listener.position())
+      arrivals = @tracer.arrivals_one_by_one(listener.position())
       indicator = checked_indicator(ranked_by)
       result[at].itemizes(arrivals, indicator)
         and result[at].lists_the_loudest(arrivals, indicator, leaders)
@@ -134,11 +132,16 @@ export fn Scene.listen(self, listeners: [Listener], ranked_by: u8, leaders: u32)
 
   // No wall gets credit for a source that's in full view.
   claim if succeeds {
-    every at, listener in listeners { @credits_only_what_hides(result[at], listener.position()) }
+    every at, listener in listeners {
+      @tracer.credits_only_what_hides(result[at], listener.position())
+    }
   }
 
   period = checked_indicator(ranked_by)
-  parallel.map(@outdoor_positions(listeners), position => @reading_at(position, period, leaders))
+  parallel.map(
+    @outdoor_positions(listeners),
+    position => @tracer.reading_at(position, period, leaders),
+  )
 }
 
 // Says which sources put homes at or above `limit`, which is in tenths of a dB, what each
@@ -187,11 +190,11 @@ export fn Scene.plan(
   // The plan is made from what each listener really hears.
   claim if succeeds {
     period = checked_indicator(indicator)
-    mixes = @mixes_at(@outdoor_positions(listeners), period)
+    mixes = @tracer.mixes_at(@outdoor_positions(listeners), period)
     result.is_plan_for(Survey { mixes, homes, limit }, measures, budget)
       and every at, listener in listeners {
-        @hears_all_in_reach(listener.position())
-          and is_mix_of(mixes[at], @arrivals_one_by_one(listener.position()), period)
+        @tracer.hears_all_in_reach(listener.position())
+          and is_mix_of(mixes[at], @tracer.arrivals_one_by_one(listener.position()), period)
       }
   }
 
@@ -215,34 +218,16 @@ export fn Scene.plan(
   positions = @outdoor_positions(listeners)
   _ = check_each(:homes, homes, group => group.check(listeners.size))
   input.check_limit(limit)
-  sources = Set.of(@emitters.map(emitter => emitter.source))
+  sources = Set.of(@tracer.emitters.map(emitter => emitter.source))
   remedies = check_each(:measure, measures, measure => measure.remedy(sources))
   input.check_budget(budget)
 
-  mixes = @mixes_at(positions, period)
+  mixes = @tracer.mixes_at(positions, period)
   catalog = Catalog.new(remedies)
 
   // Checking changes no measure. Saying so saves the prover a long search.
   prove identical(catalog.remedies, measures)
   ActionPlan.of(Survey { mixes, homes, limit }, catalog, budget)
-}
-
-spec fn Scene.can_have(self, measure: Measure) -> Bool {
-  measure.sources.size > 0
-    and every source in measure.sources { @emitters.any(emitter => emitter.source == source) }
-    and 1 <= measure.cut <= 1300
-    and 1 <= measure.cost <= 1_000_000_000_000
-}
-
-fn Scene.mixes_at(self, listeners: [Position], indicator: Indicator) -> List<List<Sound>> {
-  parallel.map(listeners, listener => @mix_at(listener, indicator))
-}
-
-fn Scene.mix_at(self, listener: Position, indicator: Indicator) -> List<Sound> {
-  claim is_mix_of(result, @arrivals_one_by_one(listener), indicator)
-  claim @hears_all_in_reach(listener)
-
-  mix_of(@arrivals(listener), indicator)
 }
 
 fn Scene.outdoor_positions(self, listeners: [Listener]) -> List<Position> fails Problem {
@@ -254,15 +239,6 @@ fn Scene.outdoor_positions(self, listeners: [Listener]) -> List<Position> fails 
   positions
 }
 
-// Says whether a point is inside a building or on its outline, as one at a party wall is.
-export fn Scene.is_indoors(self, listener: Listener) -> Bool fails Problem {
-  claim if listener.is_good(0.0) { succeeds }
-  claim if succeeds { result != @is_outdoors(listener, input.rounding) }
-
-  position = listener.position() catch fault { fail Problem { part: :listener, index: 0, fault } }
-  @interiors.has(position)
-}
-
 spec fn Scene.is_outdoors(self, listener: Listener, slack: F64) -> Bool {
   listener.is_good(slack)
     and if listener.position() returns position {
@@ -270,90 +246,11 @@ spec fn Scene.is_outdoors(self, listener: Listener, slack: F64) -> Bool {
     }
 }
 
-spec fn Scene.credits_only_what_hides(self, reading: Reading, listener: Position) -> Bool {
-  every leader in reading.leading {
-    if @is_in_full_view(leader.source, listener) { leader.shielding_loss == 0 }
-  }
-}
-
-// Says that no wall interrupts the path from any point of the source's segments.
-spec fn Scene.is_in_full_view(self, source: Int, listener: Position) -> Bool {
-  every emitter in @emitters {
-    if emitter.source == source { @obstacles.leave_clear(emitter.fan_to(listener)) }
-  }
-}
-
-fn Scene.reading_at(self, listener: Position, ranked_by: Indicator, leaders: Size) -> Reading {
-  claim every indicator: Indicator {
-    result.levels.at(indicator) == level_of(total(@arrivals_one_by_one(listener), indicator))
-  }
-
-  claim result.itemizes(@arrivals_one_by_one(listener), ranked_by)
-  claim result.lists_the_loudest(@arrivals_one_by_one(listener), ranked_by, leaders)
-  claim result.sums_the_rest(@arrivals_one_by_one(listener), ranked_by)
-  claim @credits_only_what_hides(result, listener) and @hears_all_in_reach(listener)
-
-  arrivals = @arrivals(listener)
-  reading = Reading.of(arrivals, ranked_by, leaders)
-  proof readings.order_is_ignored(
-    reading,
-    arrivals,
-    @arrivals_one_by_one(listener),
-    ranked_by,
-    leaders,
-  )
-  proof no_loss_in_full_view(self, reading, listener, ranked_by)
-  reading
-}
-
-fn Scene.arrivals(self, listener: Position) -> List<Arrival> {
-  claim is_permutation(result, @arrivals_one_by_one(listener)) and @hears_all_in_reach(listener)
-
-  nearby = @emitter_tree.near(listener.spot, @reach)
-  var arrivals = List<Arrival>()
-  for at, item in nearby {
-    invariant identical(
-      arrivals,
-      nearby[..at].filter_map(
-        earlier => arrival_from(@emitters[earlier], listener, @reach, @obstacles)
-      ),
-    )
-
-    invariant every earlier in nearby[..at] { @hears(@emitters[earlier], listener) }
-
-    if @emitters[item].arrival(listener, @reach, @obstacles) is some(arrival) {
-      arrivals.push(arrival)
+spec fn Scene.can_have(self, measure: Measure) -> Bool {
+  measure.sources.size > 0
+    and every source in measure.sources {
+      @tracer.emitters.any(emitter => emitter.source == source)
     }
-  }
-
-  proof tree_loses_no_arrival(self, nearby, listener)
-  arrivals
-}
-
-spec fn Scene.arrivals_one_by_one(self, listener: Position) -> [Arrival] {
-  @emitters.filter_map(emitter => arrival_from(emitter, listener, @reach, @obstacles))
-}
-
-// To a proof, a call of `arrival` that never returned gives none too. This rules that out.
-spec fn Scene.hears_all_in_reach(self, listener: Position) -> Bool {
-  every emitter in @emitters { @hears(emitter, listener) }
-}
-
-spec fn Scene.hears(self, emitter: Emitter, listener: Position) -> Bool {
-  if emitter.bounds().is_near(listener.spot, @reach) and emitter.reaches(listener, @reach) {
-    emitter.arrival(listener, @reach, @obstacles) is not none
-  }
-}
-
-// What one segment gives, which doesn't depend on any other.
-spec fn arrival_from(
-  emitter: Emitter,
-  listener: Position,
-  reach: Height,
-  obstacles: Obstacles,
-) -> Arrival? {
-  claim if result is some(arrival) { arrival.source == emitter.source }
-
-  if not emitter.bounds().is_near(listener.spot, reach) { return none }
-  emitter.arrival(listener, reach, obstacles)
+    and 1 <= measure.cut <= 1300
+    and 1 <= measure.cost <= 1_000_000_000_000
 }
