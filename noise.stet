@@ -10,15 +10,15 @@ import ./src/census { Homes }
 import ./src/decibels { Indicator, Level, level_of }
 import ./src/geometry { Position }
 import ./src/input {
-  are_good, are_sides_of, blocks_of, obstacles_of, Barrier, Building, Listener, Segment,
-  checked_indicator, is_good_indicator,
+  Barrier, Building, Listener, Segment, are_good, are_sides_of, blocks_of, checked_indicator,
+  is_good_indicator, obstacles_of,
 }
 import ./src/interiors { Interiors, is_inside }
 import ./src/measures { Catalog, Measure }
+import ./src/problems { Problem, check_each }
 import ./src/readings { Reading, is_mix_of, total }
 import ./src/survey { Survey }
 import ./src/tracer { Tracer }
-import ./src/problems { Problem, check_each }
 
 // What `count_homes` returns. Importing its module puts that function in the header.
 pub type Census = census.Census
@@ -85,16 +85,20 @@ export fn Scene.is_indoors(self, listener: Listener) -> Bool fails Problem {
 }
 
 // Returns a reading for each listener, in their order, with up to `leaders` of its loudest sources
-// by the indicator `ranked_by`. It refuses a listener that's indoors. It uses every core.
-export fn Scene.listen(self, listeners: [Listener], ranked_by: u8, leaders: u32) -> List<Reading>
-    fails Problem {
+// by the indicator that you pass. It refuses a listener that's indoors. It uses every core.
+export fn Scene.listen(
+  self,
+  listeners: [Listener],
+  indicator_byte: u8,
+  leaders: u32,
+) -> List<Reading> fails Problem {
   // A bad indicator is refused before anything else.
-  claim if not is_good_indicator(ranked_by) {
-    fails Problem(problem) and problem.names_indicator(ranked_by)
+  claim if not is_good_indicator(indicator_byte) {
+    fails Problem(problem) and problem.names_indicator(indicator_byte)
   }
 
   // Good points that are outdoors are always accepted, and no others are.
-  claim if is_good_indicator(ranked_by)
+  claim if is_good_indicator(indicator_byte)
       and every listener in listeners { @is_outdoors(listener, 0.0) } {
     succeeds
   }
@@ -103,7 +107,7 @@ export fn Scene.listen(self, listeners: [Listener], ranked_by: u8, leaders: u32)
     every listener in listeners { @is_outdoors(listener, input.rounding) }
   }
 
-  claim if is_good_indicator(ranked_by) and fails Problem(problem) {
+  claim if is_good_indicator(indicator_byte) and fails Problem(problem) {
     problem.part == :listener
       and listeners.get(problem.index) is some(listener)
       and not @is_outdoors(listener, 0.0)
@@ -123,7 +127,7 @@ export fn Scene.listen(self, listeners: [Listener], ranked_by: u8, leaders: u32)
   claim if succeeds {
     every at, listener in listeners {
       arrivals = @tracer.arrivals_one_by_one(listener.position())
-      indicator = checked_indicator(ranked_by)
+      indicator = checked_indicator(indicator_byte)
       result[at].itemizes(arrivals, indicator)
         and result[at].lists_the_loudest(arrivals, indicator, leaders)
         and result[at].sums_the_rest(arrivals, indicator)
@@ -137,10 +141,10 @@ export fn Scene.listen(self, listeners: [Listener], ranked_by: u8, leaders: u32)
     }
   }
 
-  period = checked_indicator(ranked_by)
+  indicator = checked_indicator(indicator_byte)
   parallel.map(
     @outdoor_positions(listeners),
-    position => @tracer.reading_at(position, period, leaders),
+    position => @tracer.reading_at(position, indicator, leaders),
   )
 }
 
@@ -151,12 +155,12 @@ export fn Scene.plan(
   self,
   listeners: [Listener],
   homes: [Homes],
-  indicator: u8,
+  indicator_byte: u8,
   limit: Level,
   measures: [Measure],
   budget: Int,
 ) -> ActionPlan fails Problem {
-  spec is_rest_good = is_good_indicator(indicator)
+  spec is_rest_good = is_good_indicator(indicator_byte)
     and every group in homes { group.is_among(listeners.size) }
     and input.is_good_limit(limit)
     and every measure in measures { @can_have(measure) }
@@ -169,8 +173,8 @@ export fn Scene.plan(
   }
 
   // A bad indicator is refused before anything else.
-  claim if not is_good_indicator(indicator) {
-    fails Problem(problem) and problem.names_indicator(indicator)
+  claim if not is_good_indicator(indicator_byte) {
+    fails Problem(problem) and problem.names_indicator(indicator_byte)
   }
 
   // A refusal names what's bad.
@@ -182,19 +186,19 @@ export fn Scene.plan(
       :limit => not input.is_good_limit(limit)
       :measure => measures.get(problem.index) is some(measure) and not @can_have(measure)
       :budget => not input.is_good_budget(budget)
-      :indicator => not is_good_indicator(indicator)
+      :indicator => not is_good_indicator(indicator_byte)
       :segment | :building | :barrier | :reach | :edge => false
     }
   }
 
   // The plan is made from what each listener really hears.
   claim if succeeds {
-    period = checked_indicator(indicator)
-    mixes = @tracer.mixes_at(@outdoor_positions(listeners), period)
+    indicator = checked_indicator(indicator_byte)
+    mixes = @tracer.mixes_at(@outdoor_positions(listeners), indicator)
     result.is_plan_for(Survey { mixes, homes, limit }, measures, budget)
       and every at, listener in listeners {
         @tracer.hears_all_in_reach(listener.position())
-          and is_mix_of(mixes[at], @tracer.arrivals_one_by_one(listener.position()), period)
+          and is_mix_of(mixes[at], @tracer.arrivals_one_by_one(listener.position()), indicator)
       }
   }
 
@@ -214,7 +218,7 @@ export fn Scene.plan(
     result.loses_no_cut(measures) and result.wastes_no_step(measures)
   }
 
-  period = checked_indicator(indicator)
+  indicator = checked_indicator(indicator_byte)
   positions = @outdoor_positions(listeners)
   _ = check_each(:homes, homes, group => group.check(listeners.size))
   input.check_limit(limit)
@@ -222,7 +226,7 @@ export fn Scene.plan(
   remedies = check_each(:measure, measures, measure => measure.remedy(sources))
   input.check_budget(budget)
 
-  mixes = @tracer.mixes_at(positions, period)
+  mixes = @tracer.mixes_at(positions, indicator)
   catalog = Catalog.new(remedies)
 
   // Checking changes no measure. Saying so saves the prover a long search.
@@ -239,8 +243,8 @@ fn Scene.outdoor_positions(self, listeners: [Listener]) -> List<Position> fails 
   positions
 }
 
-spec fn Scene.is_outdoors(self, listener: Listener, slack: F64) -> Bool {
-  listener.is_good(slack)
+spec fn Scene.is_outdoors(self, listener: Listener, overshoot: F64) -> Bool {
+  listener.is_good(overshoot)
     and if listener.position() returns position {
       every block in @interiors.blocks { not is_inside(position, block) }
     }

@@ -80,8 +80,8 @@ test "bad data is refused with the record at fault" {
     }
 }
 
-fn reading_of(segments: [Segment], ranked_by: u8 = by_lden, leaders: u32 = 9) -> Reading {
-  Scene.new(segments, [], [], 1000.0).listen([listener(0, 20)], ranked_by, leaders)[0]
+fn reading_of(segments: [Segment], indicator_byte: u8 = by_lden, leaders: u32 = 9) -> Reading {
+  Scene.new(segments, [], [], 1000.0).listen([listener(0, 20)], indicator_byte, leaders)[0]
 }
 
 fn Reading.sources(self) -> List<Int> { @leading.map(leader => leader.source) }

@@ -27,16 +27,20 @@ pub data Census {
 
 // Counts each home in the band of its loudest listening point. `edges` are rising levels in tenths
 // of a dB, such as 550, 600 and 650. A level that's on an edge belongs to the band above it.
-export fn count_homes(homes: [Homes], readings: [Reading], indicator: u8, edges: [Level]) -> Census
-    fails Problem {
+export fn count_homes(
+  homes: [Homes],
+  readings: [Reading],
+  indicator_byte: u8,
+  edges: [Level],
+) -> Census fails Problem {
   // A bad indicator is refused before anything else.
-  claim if not is_good_indicator(indicator) {
-    fails Problem(problem) and problem.names_indicator(indicator)
+  claim if not is_good_indicator(indicator_byte) {
+    fails Problem(problem) and problem.names_indicator(indicator_byte)
   }
 
   // Sound input is never refused, and a home that can't be placed is never left out.
   claim succeeds
-    == (is_good_indicator(indicator)
+    == (is_good_indicator(indicator_byte)
       and is_rising(edges)
       and every group in homes { group.is_heard_in(readings) })
 
@@ -47,7 +51,7 @@ export fn count_homes(homes: [Homes], readings: [Reading], indicator: u8, edges:
 
   claim if succeeds {
     result.exposures.size == homes.size and every at, group in homes {
-      result.exposures[at].is_loudest_of(group, readings, checked_indicator(indicator))
+      result.exposures[at].is_loudest_of(group, readings, checked_indicator(indicator_byte))
         and result.exposures[at].is_in_band(edges)
     }
   }
@@ -58,12 +62,12 @@ export fn count_homes(homes: [Homes], readings: [Reading], indicator: u8, edges:
     }
   }
 
-  period = checked_indicator(indicator)
+  indicator = checked_indicator(indicator_byte)
   for index in 1..edges.size {
     if edges[index] <= edges[index - 1] { fail Problem { part: :edge, index, fault: :not_rising } }
   }
 
-  exposures = check_each(:homes, homes, group => group.exposure(readings, period, edges))
+  exposures = check_each(:homes, homes, group => group.exposure(readings, indicator, edges))
   var homes_per_band = List.filled(edges.size + 1, 0)
   for at, group in homes {
     invariant every band, count in homes_per_band { count == homes_in(band, homes, exposures, at) }

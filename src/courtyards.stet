@@ -1,7 +1,7 @@
 // Finds a courtyard's side that stands in open air, where it would shield as if it were a wall.
 
 import ./geometry {
-  Block, Bounds, Spot, Wall, bounds_of, clear_side, meters_between, side, slack, surround,
+  Block, Bounds, Spot, Wall, bounds_of, clear_side, meters_between, side, touch_allowance, surround,
 }
 
 // Says whether a courtyard goes outside the outline, or into another courtyard.
@@ -26,11 +26,12 @@ pub fn has_open_yard(block: Block) -> Bool {
   })
 }
 
-// Walls that touch for up to this many meters touch at a point, which the slack can make that wide.
+// Walls that touch for up to this many meters touch at a point, which the touch allowance can make
+// that wide.
 const point_width = 0.005
 
 // A stretch that two walls share starts and stops at their ends. Going by those tells it from a
-// narrow wedge, whose sides are within the slack for a long way too.
+// narrow wedge, whose sides are within the touch allowance for a long way too.
 fn run_together(a: Wall, b: Wall) -> Bool {
   if not b.touches_line(a.start, a.end) { return false }
 
@@ -64,7 +65,7 @@ fn zone_of(spot: Spot, ring: [Wall]) -> Zone {
 }
 
 fn touches(wall: Wall, spot: Spot) -> Bool {
-  Bounds.around(wall.start, wall.end).is_near(spot, slack)
+  Bounds.around(wall.start, wall.end).is_near(spot, touch_allowance)
     and clear_side(wall.start, wall.end, spot) == 0
 }
 

@@ -31,7 +31,7 @@ pub data Fan { start: Spot, end: Spot, height: Height, listener: Position }
 
 // Returns the part of `within` whose paths go through the wall. A wall's ends count, so that no
 // sound leaks through a joint. Its top doesn't, and nor does a path that starts or ends on it, or
-// that runs along it. Road that runs along the wall is on it if it's within the slack.
+// that runs along it. Road that runs along the wall is on it if it's within the touch allowance.
 pub fn Fan.hidden_by(self, wall: Wall, within: Stretch) -> Stretch {
   // A wall hides the points whose own paths go through it, and no others.
   claim every mark: Mark {
@@ -72,10 +72,10 @@ fn Fan.runs_along(self, wall: Wall) -> Bool {
 
 // Says that the straight path from a mark goes through the wall, and that the mark isn't on it.
 pub spec fn Fan.is_hidden(self, mark: Mark, wall: Wall) -> Bool {
-  @path_from(mark).crosses(panel_of(wall)) and not @is_on(mark, wall)
+  @path_from(mark).crosses(panel_of(wall)) and not @counts_as_on(mark, wall)
 }
 
-spec fn Fan.is_on(self, mark: Mark, wall: Wall) -> Bool {
+spec fn Fan.counts_as_on(self, mark: Mark, wall: Wall) -> Bool {
   @runs_along(wall) and @offset_at(mark, wall).abs() <= margin_of(wall.start, wall.end) * marks
 }
 

@@ -127,10 +127,10 @@ test "the hidden stretch has just the points whose own paths cross the wall" (se
       }
 
       own = path(Position { spot: on_road, height: fan.height }, listener)
-      is_on_it = fan.runs_along(obstacle)
+      counts_as_on = fan.runs_along(obstacle)
         and side(obstacle.start, obstacle.end, on_road).abs()
           <= margin_of(obstacle.start, obstacle.end)
-      expect stretch.has(marks / 8 * eighth) == (crosses(own, obstacle) and not is_on_it)
+      expect stretch.has(marks / 8 * eighth) == (crosses(own, obstacle) and not counts_as_on)
     }
   }
 }

@@ -30,20 +30,20 @@ pub fn side(start: Spot, end: Spot, spot: Spot) -> i128 {
 
 // Shapes that are drawn to touch can be this many millimeters apart on each axis, after rounding
 // them and then a point between two corners.
-pub const slack = 2
+pub const touch_allowance = 2
 
-// A spot is within the slack of a line if its `side` is no farther from 0 than this.
+// A spot is within the touch allowance of a line if its `side` is no farther from 0 than this.
 pub fn margin_of(start: Spot, end: Spot) -> Int {
-  slack * ((end.x - start.x).abs() + (end.y - start.y).abs())
+  touch_allowance * ((end.x - start.x).abs() + (end.y - start.y).abs())
 }
 
-// Is 1 to the left of a line, -1 to the right, and 0 within the slack of it.
+// Is 1 to the left of a line, -1 to the right, and 0 within the touch allowance of it.
 pub fn clear_side(start: Spot, end: Spot, spot: Spot) -> Int {
   (offset, margin) = (side(start, end, spot), margin_of(start, end))
   if offset > margin { 1 } else if offset < -margin { -1 } else { 0 }
 }
 
-// Says whether the wall comes within the slack of the line through two spots.
+// Says whether the wall comes within the touch allowance of the line through two spots.
 pub fn Wall.touches_line(self, start: Spot, end: Spot) -> Bool {
   clear_side(start, end, @start) * clear_side(start, end, @end) <= 0
 }

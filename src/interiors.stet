@@ -41,22 +41,22 @@ pub spec fn is_inside(position: Position, block: Block) -> Bool {
   spot = position.spot
   block.outline.size > 0
     and position.height <= block.outline[0].height
-    and (block.outline.any(wall => is_on(wall, spot))
+    and (block.outline.any(wall => is_exactly_on(wall, spot))
       or (surround(block.outline, spot) and every walls in block.courtyards {
-        if surround(walls, spot) { walls.any(wall => is_on(wall, spot)) }
+        if surround(walls, spot) { walls.any(wall => is_exactly_on(wall, spot)) }
       }))
 }
 
 fn encloses(block: Block, position: Position) -> Bool {
   spot = position.spot
   if position.height > block.outline[0].height { return false }
-  if block.outline.any(wall => is_on(wall, spot)) { return true }
+  if block.outline.any(wall => is_exactly_on(wall, spot)) { return true }
   surround(block.outline, spot)
     and block.courtyards.all(
-      walls => not surround(walls, spot) or walls.any(wall => is_on(wall, spot))
+      walls => not surround(walls, spot) or walls.any(wall => is_exactly_on(wall, spot))
     )
 }
 
-fn is_on(wall: Wall, spot: Spot) -> Bool {
+fn is_exactly_on(wall: Wall, spot: Spot) -> Bool {
   side(wall.start, wall.end, spot) == 0 and Bounds.around(wall.start, wall.end).is_near(spot, 0)
 }

@@ -168,17 +168,22 @@ pub proof fn a_measure_adds_no_energy(mix: [Sound], taken: [Measure], next: Meas
   }
 }
 
-pub proof fn unheard_cuts_change_no_energy(mix: [Sound], taken: [Measure], unheard: Measure) {
+// Each source of the measure either isn't in the mix, or has as large a cut already.
+pub proof fn a_measure_that_lowers_nothing_changes_no_energy(
+  mix: [Sound],
+  taken: [Measure],
+  idle: Measure,
+) {
   require every sound in mix {
-    not unheard.sources.has(sound.source) or largest_cut(taken, sound.source) >= unheard.cut
+    not idle.sources.has(sound.source) or largest_cut(taken, sound.source) >= idle.cut
   }
 
-  claim energy_after(mix, taken + [unheard]) == energy_after(mix, taken)
+  claim energy_after(mix, taken + [idle]) == energy_after(mix, taken)
   claim every next: Measure {
-    energy_after(mix, taken + [unheard] + [next]) == energy_after(mix, taken + [next])
+    energy_after(mix, taken + [idle] + [next]) == energy_after(mix, taken + [next])
   }
 
   if mix.size > 0 {
-    unheard_cuts_change_no_energy(mix[..mix.size - 1], taken, unheard)
+    a_measure_that_lowers_nothing_changes_no_energy(mix[..mix.size - 1], taken, idle)
   }
 }

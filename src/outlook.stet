@@ -5,7 +5,9 @@ part proofs/outlook
 
 import parallel
 import ./census { Homes }
-import ./measures { Catalog, Cuts, Measure, Remedy, largest_cut, unheard_cuts_change_no_energy }
+import ./measures {
+  Catalog, Cuts, Measure, Remedy, largest_cut, a_measure_that_lowers_nothing_changes_no_energy,
+}
 import ./source_index { SourceIndex }
 import ./survey { Survey, a_measure_raises_no_level }
 import ./tally { Entry, Tally, total_for }
@@ -50,7 +52,7 @@ pub fn Outlook.apply(edit self, survey: Survey, catalog: Catalog, remedy: Remedy
       survey.are_cures(@gains.entries[group].measures, homes, catalog.remedies, @cuts.taken)
     }
   } by {
-    unheard_cuts_change_no_cure(
+    a_measure_that_lowers_nothing_changes_no_cure(
       survey,
       @gains.entries[group].measures,
       homes,

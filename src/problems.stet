@@ -1,7 +1,7 @@
 // How a call refuses its input.
 
 // Why a call was refused. `index` counts from 0 in the list that `part` names. For an indicator,
-// it's the number that was passed.
+// it's the byte that was passed.
 pub data Problem { part: Part, index: Int, fault: Fault }
 
 pub type Part =
@@ -73,6 +73,6 @@ pub fn check_each<T, U>(part: Part, items: [T], check: fn(T) -> U fails Fault) -
   checked
 }
 
-pub spec fn Problem.names_indicator(self, number: u8) -> Bool {
-  @part == :indicator and @index == number and @fault == :bad_indicator
+pub spec fn Problem.names_indicator(self, byte: u8) -> Bool {
+  @part == :indicator and @index == byte and @fault == :bad_indicator
 }

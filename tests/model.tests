@@ -166,7 +166,7 @@ fn shielding_of(edge: Edge, from: Point, segment: Segment, listener: Listener) -
   on_edge = (ax * py - ay * px) / (px * ey - py * ex)
   if not (0.0 < on_path < 1.0 and 0.0 <= on_edge <= 1.0) { return 0.0 }
   if height + on_path * (listener.height - height) >= edge.top { return 0.0 }
-  if is_on(edge, from, segment) { return 0.0 }
+  if counts_as_on(edge, from, segment) { return 0.0 }
 
   ground = px.hypot(py)
   over = (on_path * ground).hypot(edge.top - height)
@@ -176,7 +176,7 @@ fn shielding_of(edge: Edge, from: Point, segment: Segment, listener: Listener) -
   min(10.0 * (3.0 + 40.0 * detour / 0.68).log10(), 20.0)
 }
 
-fn is_on(edge: Edge, from: Point, segment: Segment) -> Bool {
+fn counts_as_on(edge: Edge, from: Point, segment: Segment) -> Bool {
   (start, end) = (segment.start, segment.end)
   side_of(from, edge.a, edge.b) == 0
     and (side_of(edge.a, start, end) + side_of(edge.b, start, end)).abs() < 2

@@ -180,7 +180,7 @@ static int side_of(noise_Point at, noise_Point a, noise_Point b) {
 }
 
 // Says whether the road's point (x, y) counts as on the wall.
-static bool is_on(Wall wall, noise_Segment road, double x, double y) {
+static bool counts_as_on(Wall wall, noise_Segment road, double x, double y) {
   double ex = wall.b.x - wall.a.x, ey = wall.b.y - wall.a.y, dx = road.end.x - road.start.x, dy = road.end.y - road.start.y;
   return side_of((noise_Point){x, y}, wall.a, wall.b) == 0 && 3 * fabs(dx * ey - dy * ex) < fabs(dx * ex + dy * ey) &&
          side_of(wall.a, road.start, road.end) * side_of(wall.b, road.start, road.end) <= 0;
@@ -200,7 +200,7 @@ static double meters_heard(const Plan *plan, noise_Segment road) {
     double square = x * x + y * y + rise * rise + moved_out, least = 1;
     for (size_t at = 0; at < plan->wall_count; at++) {
       double fraction = passed(plan->walls[at], x, y, road.height, plan->window.height);
-      if (fraction < least && !is_on(plan->walls[at], road, x, y)) least = fraction;
+      if (fraction < least && !counts_as_on(plan->walls[at], road, x, y)) least = fraction;
     }
 
     sum += least * energy(-0.005 * sqrt(square)) / (2 * M_PI * square);

@@ -31,12 +31,11 @@ pub fn check_budget(budget: Int) fails Problem {
   if not 0 <= budget <= max_money { fail Problem { part: :budget, index: 0, fault: :bad_budget } }
 }
 
-pub fn checked_indicator(number: u8) -> Indicator fails Problem {
-  claim succeeds == is_good_indicator(number)
-  claim if succeeds { Int(result) == number }
+pub fn checked_indicator(byte: u8) -> Indicator fails Problem {
+  claim succeeds == is_good_indicator(byte)
+  claim if succeeds { Int(result) == byte }
 
-  indicators.get(number)
-    else fail Problem { part: :indicator, index: number, fault: :bad_indicator }
+  indicators.get(byte) else fail Problem { part: :indicator, index: byte, fault: :bad_indicator }
 }
 
 pub fn Segment.emitter(self) -> Emitter fails Fault {

@@ -59,10 +59,10 @@ pub proof fn road_that_is_clear_of_a_wall_is_shielded(fan: Fan, mark: Mark, wall
     fan.is_hidden(mark, wall)
   }
 
-  if fan.is_on(mark, wall) { the_slack_is_under_three(offset, dx, dy) }
+  if fan.counts_as_on(mark, wall) { the_touch_allowance_is_under_three(offset, dx, dy) }
 }
 
-proof fn the_slack_is_under_three(offset: Int, dx: Int, dy: Int) {
+proof fn the_touch_allowance_is_under_three(offset: Int, dx: Int, dy: Int) {
   require 0 <= offset <= 2 * (dx + dy) * marks, dx + dy > 0
 
   claim offset * offset < 3 * 3 * (dx * dx + dy * dy) * marks * marks

@@ -12,7 +12,7 @@ pub proof fn adding_a_source_never_lowers_a_level(
   barriers: [Barrier],
   reach: F64,
   listeners: [Listener],
-  ranked_by: u8,
+  indicator_byte: u8,
   leaders: u32,
   at: Size,
   indicator: Indicator,
@@ -22,8 +22,8 @@ pub proof fn adding_a_source_never_lowers_a_level(
 
   claim if Scene.new(segments, buildings, barriers, reach) returns before
       and Scene.new(more_segments, buildings, barriers, reach) returns after
-      and before.listen(listeners, ranked_by, leaders) returns quieter
-      and after.listen(listeners, ranked_by, leaders) returns louder {
+      and before.listen(listeners, indicator_byte, leaders) returns quieter
+      and after.listen(listeners, indicator_byte, leaders) returns louder {
     quieter[at].levels.at(indicator) <= louder[at].levels.at(indicator)
   }
 
@@ -69,7 +69,7 @@ pub proof fn walls_that_interrupt_no_path_change_no_level(
   barriers: [Barrier],
   reach: F64,
   listeners: [Listener],
-  ranked_by: u8,
+  indicator_byte: u8,
   leaders: u32,
   at: Size,
   indicator: Indicator,
@@ -78,8 +78,8 @@ pub proof fn walls_that_interrupt_no_path_change_no_level(
 
   claim if Scene.new(segments, [], [], reach) returns open
       and Scene.new(segments, buildings, barriers, reach) returns built
-      and open.listen(listeners, ranked_by, leaders) returns before
-      and built.listen(listeners, ranked_by, leaders) returns after
+      and open.listen(listeners, indicator_byte, leaders) returns before
+      and built.listen(listeners, indicator_byte, leaders) returns after
       and every segment in segments {
         built.tracer.is_in_full_view(segment.source, listeners[at].position())
       } {

@@ -35,30 +35,31 @@ proof fn cured_homes_are_no_longer_over(
   }
 }
 
-proof fn unheard_cuts_change_no_cure(
+// Each source of the measure either isn't heard by the homes, or has as large a cut already.
+proof fn a_measure_that_lowers_nothing_changes_no_cure(
   survey: Survey,
   cures: Set<Size>,
   group: Homes,
   remedies: [Measure],
   taken: [Measure],
-  unheard: Measure,
+  idle: Measure,
 ) {
   require survey.are_cures(cures, group, remedies, taken)
-  require every source in unheard.sources {
-    not survey.hears(group, source) or largest_cut(taken, source) >= unheard.cut
+  require every source in idle.sources {
+    not survey.hears(group, source) or largest_cut(taken, source) >= idle.cut
   }
 
-  claim survey.are_cures(cures, group, remedies, taken + [unheard])
+  claim survey.are_cures(cures, group, remedies, taken + [idle])
 
   prove every listener in group.listeners {
-    survey.level_after(listener, taken + [unheard]) == survey.level_after(listener, taken)
+    survey.level_after(listener, taken + [idle]) == survey.level_after(listener, taken)
       and every next in remedies {
-        survey.level_after(listener, taken + [unheard] + [next])
+        survey.level_after(listener, taken + [idle] + [next])
           == survey.level_after(listener, taken + [next])
       }
   } by {
     if survey.mixes.get(listener) is some(mix) {
-      unheard_cuts_change_no_energy(mix, taken, unheard)
+      a_measure_that_lowers_nothing_changes_no_energy(mix, taken, idle)
     }
   }
 }
