@@ -42,7 +42,7 @@ export fn count_homes(
   claim succeeds
     == (is_good_indicator(indicator_byte)
       and is_rising(edges)
-      and every group in homes { group.is_heard_in(readings) })
+      and every group in homes { group.is_among(readings.size) })
 
   // Every home is counted once, and in the band of its loudest wall.
   claim if succeeds {
@@ -100,8 +100,6 @@ spec fn is_rising(edges: [Level]) -> Bool {
   every at in 1..edges.size { edges[at - 1] < edges[at] }
 }
 
-spec fn Homes.is_heard_in(self, readings: [Reading]) -> Bool { @is_among(readings.size) }
-
 pub spec fn Homes.is_among(self, listener_count: Int) -> Bool {
   @listeners.size > 0 and every listener in @listeners { 0 <= listener < listener_count }
 }
@@ -112,7 +110,7 @@ spec fn Exposure.is_loudest_of(
   readings: [Reading],
   indicator: Indicator,
 ) -> Bool {
-  group.is_heard_in(readings)
+  group.is_among(readings.size)
     and group.listeners.has(@listener)
     and @level == readings[@listener].levels.at(indicator)
     and every other in group.listeners { readings[other].levels.at(indicator) <= @level }

@@ -1,7 +1,5 @@
 // Shapes on flat ground, in whole millimeters, so that what crosses what is decided exactly.
 
-part proofs/geometry
-
 // 100,000 km, which holds the coordinates of any map projection.
 pub const max_millimeters = 100_000_000_000
 
