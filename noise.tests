@@ -1,5 +1,5 @@
 import ./src/input { Outline, Point }
-import ./src/plans { barrier, block, by_day, by_lden, by_night, listener, point, rectangle, road }
+import ./src/records { barrier, block, by_day, by_lden, by_night, listener, point, rectangle, road }
 import ./src/readings { Contribution, Levels }
 import ./src/problems { Problem }
 

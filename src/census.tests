@@ -1,4 +1,4 @@
-import ./plans { by_lden, by_night }
+import ./records { by_lden, by_night }
 import ./readings { Levels }
 
 fn reading(lden: Level, night: Level = 0) -> Reading {

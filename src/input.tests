@@ -1,4 +1,4 @@
-import ./plans { barrier, block, point, rectangle, road }
+import ./records { barrier, block, point, rectangle, road }
 import ./problems { check_each }
 import ./samples { wall }
 

@@ -1,5 +1,5 @@
 import ./input { Building, Outline, Point }
-import ./plans { block, point, rectangle }
+import ./records { block, point, rectangle }
 import ./samples { position }
 
 // A block around a courtyard, and a lower one that shares its east wall.

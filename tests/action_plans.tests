@@ -6,7 +6,7 @@ import /src/census { Homes }
 import /src/decibels { Indicator }
 import /src/input { Building, Listener, Segment }
 import /src/measures { Measure }
-import /src/plans { block, by_night, listener, number_of, road }
+import /src/records { block, by_night, listener, number_of, road }
 
 data Job {
   streets: List<Segment>,

@@ -4,7 +4,7 @@ import math { tau }
 import random
 import /noise { Scene }
 import /src/input { Barrier, Building, Listener, Outline, Point, Segment }
-import /src/plans { barrier, by_night, listener, point, road }
+import /src/records { barrier, by_night, listener, point, road }
 
 fn Segment.point_at(self, fraction: F64) -> Point {
   Point {
@@ -44,7 +44,7 @@ test "a central barrier doesn't shield its own street" {
   expect heard_at(window, segments, [], [barrier((0, 0), (100, 50), 1)]) == (545, 0)
 }
 
-test "nor does one along part of it" {
+test "a central barrier along part of a street doesn't shield that street" {
   window = each(listener(70, 50, 4), listener(82, 26, 4))
   middle = low_barrier(Point { x: 33.333, y: 16.667 }, Point { x: 66.667, y: 33.333 })
   expect heard_at(window, slanting_street().cut_into(each(1, 3, 7)), [], [middle]) == (545, 0)
@@ -125,7 +125,7 @@ test "a high wall takes the full 20 dB off a street that's a centimeter behind i
   expect heard_at(window, segments, [], [screen]).1 == 200
 }
 
-test "it takes as much off a street that ends at it, right up to the wall" {
+test "a high wall takes the full 20 dB off a street that ends at it, right up to the wall" {
   dead_end = road(1, (each(0, 50, -100), -50), (0, 0))
   screen = barrier((-200, 0), (200, 0), 50)
   expect heard_at(listener(0, 1), dead_end.cut_into(each(1, 7)), [], [screen]).1 == 200

@@ -5,7 +5,7 @@ import math { tau }
 import random
 import /noise { Scene }
 import /src/input { Building, Listener, Outline, Point }
-import /src/plans { point, rectangle }
+import /src/records { point, rectangle }
 import ./model { Town, surrounds }
 import /src/problems { Problem }
 

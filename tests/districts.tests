@@ -7,7 +7,7 @@ import /noise { Scene }
 import /src/decibels { Indicator }
 import /src/input { Barrier, Building, Listener, Outline, Point, Segment }
 import /src/readings { Reading }
-import /src/plans { by_day, by_night, number_of }
+import /src/records { by_day, by_night, number_of }
 import ./model { Modeled, Town }
 import /src/problems { Problem }
 

@@ -3,7 +3,7 @@
 import /noise { Scene }
 import /src/census { count_homes }
 import /src/input { Building, Listener, Outline, Segment }
-import /src/plans { block, by_night, listener, point, rectangle, road }
+import /src/records { block, by_night, listener, point, rectangle, road }
 import /src/readings { Reading }
 import /src/problems { Problem }
 

@@ -3,7 +3,7 @@
 
 import /noise { Scene }
 import /src/input { Barrier, Building, Listener, Point, Segment }
-import /src/plans { barrier, block, by_day, listener, rectangle, road }
+import /src/records { barrier, block, by_day, listener, rectangle, road }
 import ./model { Town }
 
 // Returns the day's level by the library, and then by the slow model.

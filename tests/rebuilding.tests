@@ -9,7 +9,7 @@ import /src/decibels { Indicator }
 import /src/input { Building, Listener, Segment }
 import /src/measures { Measure }
 import /src/planner { Step }
-import /src/plans { block, listener, number_of, road }
+import /src/records { block, listener, number_of, road }
 import /src/readings { Reading }
 import /src/survey { Blame }
 
@@ -191,12 +191,12 @@ test "a plan is what lowering the sources and building the scene again gives" {
   expect job.plan() == job.slow_plan()
 }
 
-test "so is a plan for streets that can barely be heard" {
+test "a plan for streets that can barely be heard is what building the scene again gives" {
   job = some_job(each(150..300), 36.0)
   expect job.plan() == job.slow_plan()
 }
 
-test "those jobs have long plans, measures that gain from earlier steps, and unlisted culprits" {
+test "the random jobs have long plans, gains that earlier steps raise, and unlisted culprits" {
   plans = List.filled_by(150, seed => some_job(seed, 80.0).plan())
   expect plans.any(plan => plan.steps.size >= 4)
   expect plans.any(plan => plan.steps.any(step => step.homes > plan.worths[step.measure]))

@@ -3,7 +3,7 @@
 import /noise { Scene }
 import /src/census { Homes, count_homes }
 import /src/input { Barrier, Building, Listener, Point, Segment }
-import /src/plans { block, by_night, point, road }
+import /src/records { block, by_night, point, road }
 import /src/readings { Reading }
 
 fn street(source: Int, start: (Int, Int), end: (Int, Int), day: F64) -> Segment {
@@ -43,7 +43,7 @@ test "a window behind a row of houses hears the road through the gaps" {
   expect reading_at(10.0, 110.0, main_road(), row()).levels.night == 356
 }
 
-test "it hears the same when the road is cut into shorter segments" {
+test "a window behind a row of houses hears the same when the road is cut shorter" {
   expect reading_at(0.0, 110.0, main_road(cut_every: each(25, 5)), row()).levels.night == 359
 }
 
@@ -59,7 +59,7 @@ test "a quiet lane isn't blamed for the main road that's seen down an alley" {
   expect reading.leading.map(leader => (leader.source, leader.level)) == [(1, 328), (2, 321)]
 }
 
-test "with the alley bricked up, the whole road loses 20 dB" {
+test "behind a terrace with no alley, the whole road loses 20 dB" {
   reading = reading_at(1.5, 135.0, main_road(), [block((-420, 10), (420, 22), 15)])
   expect reading.levels.night == 297 and reading.leading[0].shielding_loss == 200
 }

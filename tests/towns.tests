@@ -5,7 +5,7 @@ import /noise { Scene }
 import /src/decibels { Indicator }
 import /src/input { Barrier, Building, Listener, Outline, Point, Segment }
 import /src/readings { Reading }
-import /src/plans { number_of }
+import /src/records { number_of }
 import ./model { Town }
 
 // Whole millimeters, which the library doesn't have to round.

@@ -4,7 +4,7 @@
 import random
 import /noise { Scene }
 import /src/input { Barrier, Listener, Point, Segment }
-import /src/plans { by_day }
+import /src/records { by_day }
 import ./model { Town }
 
 // What stands between a road and the window.
@@ -138,7 +138,7 @@ test "of a road and its mirror image, the lower number leads" (seed: u32, screen
   expect_mirror_image_to_tie(seed, screen)
 }
 
-test "it leads too where the last digits of their energies differ" {
+test "the lower number leads its mirror image where the last digits of their energies differ" {
   expect_mirror_image_to_tie(2_723_738_703, :fence_with_gap)
 }
 

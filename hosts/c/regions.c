@@ -145,7 +145,7 @@ static void test_a_measure_that_is_never_covered(void) {
   noise_drop_ActionPlan(&without.plan), noise_drop_ActionPlan(&with.plan);
 }
 
-static void test_forty_of_them(void) {
+static void test_forty_measures_that_are_never_covered(void) {
   clear();
   while (used.streets < 20000) one_cut();
   for (int at = 0; at < 40; at++) add_measure(range(1, 20000), 30 + at, 20000 * (60 + at));
@@ -154,11 +154,11 @@ static void test_forty_of_them(void) {
   expect_steps_of_ten_homes(timed.plan.steps, 10000);
   assert(timed.plan.spent == 1000000 && timed.plan.homes_still_over == 100000);
   for (int at = 0; at < 40; at++) assert(timed.plan.worths.data[20000 + at] == 200000);
-  report("Forty of them", timed.wait, 15);
+  report("Forty measures that are never covered", timed.wait, 15);
   noise_drop_ActionPlan(&timed.plan);
 }
 
-static void test_a_region(void) {
+static void test_a_region_with_60000_steps(void) {
   clear();
   while (used.streets < 20000) {
     noise_IntList street = only(add_street());
@@ -170,7 +170,7 @@ static void test_a_region(void) {
   assert(timed.plan.steps.size == 60000 && timed.plan.spent == 30000000);
   for (size_t at = 0; at < 60000; at++) assert(timed.plan.steps.data[at].is_replaced == (at < 40000));
   assert(timed.plan.homes_over == 200000 && timed.plan.homes_still_over == 0);
-  report("A region", timed.wait, 5);
+  report("A region with 60,000 steps", timed.wait, 5);
   noise_drop_ActionPlan(&timed.plan);
 }
 
@@ -230,8 +230,8 @@ static void test_time_grows_in_step(Kind kind) {
 
 int main(void) {
   test_a_measure_that_is_never_covered();
-  test_forty_of_them();
-  test_a_region();
+  test_forty_measures_that_are_never_covered();
+  test_a_region_with_60000_steps();
 
   puts("With citywide measures:");
   for (size_t at = 0; at < sizeof kinds / sizeof *kinds; at++) test_citywide_measures_add_little(kinds[at], 8000);
