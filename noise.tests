@@ -1,7 +1,8 @@
 import ./src/input { Outline, Point }
-import ./src/records { barrier, block, by_day, by_lden, by_night, listener, point, rectangle, road }
-import ./src/readings { Contribution, Levels }
 import ./src/problems { Problem }
+import ./src/readings { Contribution, Levels }
+import ./src/records { barrier, block, by_day, by_lden, by_night, listener, point, rectangle, road }
+import ./tests/drawing { Turn }
 
 fn levels_at(
   where_heard: Listener,
@@ -176,24 +177,9 @@ fn house_with(yard: Outline) -> Building {
   Building { ..block((-20, 10), (20, 40), 12), courtyards: [yard] }
 }
 
-fn turned(outline: Outline, degrees: F64) -> Outline {
-  (sin, cos) = (degrees.to_radians().sin(), degrees.to_radians().cos())
-  Outline {
-    corners: outline.corners.map(at => Point {
-      x: at.x * cos - at.y * sin,
-      y: at.x * sin + at.y * cos,
-    }),
-  }
-}
-
 test "a yard that's open to the street is refused, and isn't walled off" {
-  (drawn, degrees) = (house_with(rectangle((-10, 10), (10, 30))), each(0.0, 30.0))
-  house = Building {
-    ..drawn,
-    outline: turned(drawn.outline, degrees),
-    courtyards: [turned(drawn.courtyards[0], degrees)],
-  }
-
+  turn = Turn { angle: each(0.0, 30.0).to_radians() }
+  house = turn.building(house_with(rectangle((-10, 10), (10, 30))))
   expect outcome([high_street()], [house], [], 500.0, listener(0, 15, 4))
     == "building 0 has a courtyard that shares a side with its outline"
 }

@@ -1,5 +1,5 @@
-import ./records { by_lden, by_night }
 import ./readings { Levels }
+import ./records { by_lden, by_night }
 
 fn reading(lden: Level, night: Level = 0) -> Reading {
   Reading { levels: Levels { day: 0, evening: 0, night, lden }, leading: [], others: 0 }

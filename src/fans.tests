@@ -1,6 +1,6 @@
 import random
 import ./geometry { max_millimeters }
-import ./samples { eastward, path, position, spot, wall, whole_segment }
+import ./samples { Grid, eastward, path, position, spot, wall, whole_segment }
 
 fn crosses(one_path: Fan, obstacle: Wall) -> Bool {
   one_path.hidden_by(obstacle, whole_segment) == whole_segment
@@ -96,21 +96,17 @@ test "walls that share an end leave no path between them" (joint: Spot) {
   expect west.from == 0 and west.to >= east.from and east.to == marks
 }
 
-// A small grid makes paths run through corners and along walls.
-fn on_grid(edit rng: random.Rng, scale: Int) -> Spot {
-  Spot { x: (rng.below(9) - 4) * 8 * scale, y: (rng.below(9) - 4) * 8 * scale }
-}
-
 test "the hidden stretch has just the points whose own paths cross the wall" (seed: u32) {
   var rng = random.new(seed)
   scale = each(1, 1000, 3_000_000_000)
+  grid = Grid { lines: 4, spacing: 8 * scale }
   for _ in 0..20 {
-    (start, end) = (on_grid(edit rng, scale), on_grid(edit rng, scale))
-    listener = Position { spot: on_grid(edit rng, scale), height: rng.below(4) * scale }
+    (start, end) = (grid.some_spot(edit rng), grid.some_spot(edit rng))
+    listener = Position { spot: grid.some_spot(edit rng), height: rng.below(4) * scale }
     fan = Fan { start, end, height: rng.below(4) * scale, listener }
     obstacle = Wall {
-      start: on_grid(edit rng, scale),
-      end: on_grid(edit rng, scale),
+      start: grid.some_spot(edit rng),
+      end: grid.some_spot(edit rng),
       height: rng.below(5) * scale,
     }
 

@@ -1,5 +1,5 @@
-import ./records { barrier, block, point, rectangle, road }
 import ./problems { check_each }
+import ./records { barrier, block, point, rectangle, road }
 import ./samples { wall }
 
 test "a coordinate is rounded to the millimeter" {

@@ -1,5 +1,6 @@
-// Shapes for tests, in whole meters.
+// Shapes for tests, in whole meters unless they say otherwise.
 
+import random
 import ./fans { Fan, Stretch, marks }
 import ./geometry { Position, Spot, Wall }
 
@@ -22,3 +23,14 @@ pub fn path(source: Position, listener: Position) -> Fan {
 
 // From a source on the ground at (0, 0) to a listener 4 m up at (20, 0).
 pub fn eastward() -> Fan { path(position(0, 0, 0), position(20, 0, 4)) }
+
+// Its lines are `spacing` millimeters apart, and there are `lines` of them on each side of an axis.
+// A small grid makes paths run through corners and along walls.
+pub data Grid { lines: Int, spacing: Int }
+
+pub fn Grid.some_spot(self, edit rng: random.Rng) -> Spot {
+  Spot {
+    x: (rng.below(2 * @lines + 1) - @lines) * @spacing,
+    y: (rng.below(2 * @lines + 1) - @lines) * @spacing,
+  }
+}

@@ -1,6 +1,6 @@
 import random
 import ./geometry { Position, Spot, max_millimeters }
-import ./samples { eastward, position, spot, wall, whole_segment }
+import ./samples { Grid, eastward, position, spot, wall, whole_segment }
 
 fn across(x: Int, height: Int) -> Wall { wall((x, -50), (x, 50), height) }
 
@@ -49,25 +49,25 @@ test "a gap of a millimeter is clear, however long the road is" {
   expect width.is_near(0.002, 1e-7)
 }
 
-// A small grid makes paths run through corners and along walls. The larger scales make them longer
-// than `short_line`.
+// The larger scales make paths longer than `short_line`.
 test "each path's shade is within the tolerance of what trying each wall gives" (
   seed: u32,
   count: u8,
 ) {
   var rng = random.new(seed)
   scale = each(1, 1000, 4_000_000, 4_000_000_000)
+  grid = Grid { lines: 12, spacing: scale }
   var walls = List<Wall>()
   for _ in 0..count % 24 {
     walls.push(Wall {
-      start: on_grid(edit rng, scale),
-      end: on_grid(edit rng, scale),
+      start: grid.some_spot(edit rng),
+      end: grid.some_spot(edit rng),
       height: rng.below(5) * scale,
     })
   }
 
-  listener = Position { spot: on_grid(edit rng, scale), height: rng.below(4) * scale }
-  (start, end) = (on_grid(edit rng, scale), on_grid(edit rng, scale))
+  listener = Position { spot: grid.some_spot(edit rng), height: rng.below(4) * scale }
+  (start, end) = (grid.some_spot(edit rng), grid.some_spot(edit rng))
   fan = Fan { start, end, height: rng.below(4) * scale, listener }
   shades = Obstacles.new(walls).shades(fan, whole_segment, max_millimeters)
   shadows = walls.map(one => (fan.hidden_by(one, whole_segment), Screen.new(fan, one)))
@@ -94,13 +94,14 @@ test "no path that a wall hides has a longer detour than the limit of a stretch 
 ) {
   var rng = random.new(seed)
   scale = each(1, 100, 1000, 4_000_000)
+  grid = Grid { lines: 12, spacing: scale }
   for _ in 0..100 {
-    listener = Position { spot: on_grid(edit rng, scale), height: rng.below(4 * scale) }
-    (start, end) = (on_grid(edit rng, scale), on_grid(edit rng, scale))
+    listener = Position { spot: grid.some_spot(edit rng), height: rng.below(4 * scale) }
+    (start, end) = (grid.some_spot(edit rng), grid.some_spot(edit rng))
     fan = Fan { start, end, height: rng.below(4 * scale), listener }
     obstacle = Wall {
-      start: on_grid(edit rng, scale),
-      end: on_grid(edit rng, scale),
+      start: grid.some_spot(edit rng),
+      end: grid.some_spot(edit rng),
       height: rng.below(5 * scale),
     }
 
@@ -118,8 +119,4 @@ test "no path that a wall hides has a longer detour than the limit of a stretch 
     screen = Screen.new(fan, obstacle)
     expect screen.detour_at(mark) <= screen.detour_limits(around).1 + 1
   }
-}
-
-fn on_grid(edit rng: random.Rng, scale: Int) -> Spot {
-  Spot { x: (rng.below(25) - 12) * scale, y: (rng.below(25) - 12) * scale }
 }

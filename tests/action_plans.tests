@@ -4,25 +4,10 @@ import /noise { Scene }
 import /src/action_plan { ActionPlan }
 import /src/census { Homes }
 import /src/decibels { Indicator }
-import /src/input { Building, Listener, Segment }
+import /src/input { Listener, Segment }
 import /src/measures { Measure }
-import /src/records { block, by_night, listener, number_of, road }
-
-data Job {
-  streets: List<Segment>,
-  buildings: List<Building> = [],
-  points: List<Listener>,
-  homes: List<Homes>,
-  indicator: Indicator = :night,
-  limit: Int = 500,
-  measures: List<Measure> = [],
-  budget: Int = 9,
-}
-
-fn Job.plan(self) -> ActionPlan {
-  Scene.new(@streets, @buildings, [], 500.0)
-    .plan(@points, @homes, number_of(@indicator), @limit, @measures, @budget)
-}
+import /src/records { block, by_night, listener, road }
+import ./jobs { Job }
 
 fn Job.refusal(self) -> Text {
   _ = @plan() catch problem { return problem.message() }
@@ -55,17 +40,17 @@ fn ends_in(plan: ActionPlan) -> List<(Int, Int)> {
 
 // Its window has 51.3 dB at night.
 fn one_street() -> Job {
-  Job { streets: [street(1, 0)], points: [window(25)], homes: [homes_at(10, [0])] }
+  Job { segments: [street(1, 0)], points: [window(25)], homes: [homes_at(10, [0])] }
 }
 
 fn between_two_streets() -> Job {
-  Job { streets: [street(1, 0), street(2, 50)], points: [window(25)], homes: [homes_at(8, [0])] }
+  Job { segments: [street(1, 0), street(2, 50)], points: [window(25)], homes: [homes_at(8, [0])] }
 }
 
 // A terrace with a street on each side. Ten homes face both, and four face only the louder.
 fn terrace() -> Job {
   Job {
-    streets: [street(1, 0, 72.0), street(2, 62)],
+    segments: [street(1, 0, 72.0), street(2, 62)],
     buildings: [block((-60, 26), (60, 36), 12)],
     points: [window(25), window(37)],
     homes: [homes_at(10, [0, 1]), homes_at(4, [0])],
@@ -75,7 +60,7 @@ fn terrace() -> Job {
 // Repeats `one_street` every 2 km, as streets 1 and up.
 fn far_apart(counts: [u32]) -> Job {
   Job {
-    streets: List.filled_by(counts.size, at => street(at + 1, 0, x: at * 2000)),
+    segments: List.filled_by(counts.size, at => street(at + 1, 0, x: at * 2000)),
     points: List.filled_by(counts.size, at => window(25, at * 2000)),
     homes: List.filled_by(counts.size, at => homes_at(counts[at], [at])),
   }
@@ -85,7 +70,7 @@ fn far_apart(counts: [u32]) -> Job {
 // has 51.3 dB at 25 m, 54.1 dB at 15 m and 56.0 dB at 10 m.
 fn district(groups: [(Int, Int, u32)], measures: [Measure], budget: Int) -> Job {
   Job {
-    streets: List.filled_by(4, at => street(at + 1, 0, x: at * 2000)),
+    segments: List.filled_by(4, at => street(at + 1, 0, x: at * 2000)),
     points: groups.map(((source, distance, _)) => window(distance, (source - 1) * 2000)),
     homes: List.filled_by(groups.size, at => homes_at(groups[at].2, [at])),
     measures,
@@ -115,12 +100,12 @@ test "a home is blamed only on the street that leads at its loudest wall" {
 test "of two streets that tie at a wall, the lower number is blamed" {
   expect blame_in(between_two_streets().plan()) == [(1, 8)]
 
-  barely_louder = Job { ..between_two_streets(), streets: [street(2, 50, 70.01), street(1, 0)] }
+  barely_louder = Job { ..between_two_streets(), segments: [street(2, 50, 70.01), street(1, 0)] }
   expect blame_in(barely_louder.plan()) == [(1, 8)]
 }
 
 test "of two walls that tie, the first that's listed decides the blame" {
-  job = Job { ..terrace(), streets: [street(1, 0), street(2, 62)], homes: [homes_at(10, [1, 0])] }
+  job = Job { ..terrace(), segments: [street(1, 0), street(2, 62)], homes: [homes_at(10, [1, 0])] }
   expect blame_in(job.plan()) == [(2, 10)]
 }
 
@@ -131,8 +116,8 @@ test "the blame goes by count and then by number, and leaves out a street with n
 test "if no street is loud enough to be listed, the lowest number that arrives is blamed" {
   (closed, out_of_reach) = (street(1, 0, -F64.infinity()), street(2, 600))
   faint: List<Segment> = [street(5, 0, 18.0), street(4, 50, 18.0), street(3, 0, -20.0)]
-  job = Job { ..one_street(), streets: faint + [closed, out_of_reach], limit: 1 }
-  expect Scene.new(job.streets, [], [], 500.0).listen(job.points, by_night, 9)[0].leading == []
+  job = Job { ..one_street(), segments: faint + [closed, out_of_reach], limit: 1 }
+  expect Scene.new(job.segments, [], [], 500.0).listen(job.points, by_night, 9)[0].leading == []
   expect blame_in(job.plan()) == [(3, 10)]
 }
 
@@ -181,7 +166,7 @@ test "streets that help only together have to be in one measure" {
 
 test "cuts to one street don't add up" {
   plan = Job {
-    streets: [street(1, 0)],
+    segments: [street(1, 0)],
     points: [window(25), window(15)],
     homes: [homes_at(10, [0]), homes_at(2, [1])],
     measures: [measure([1], 30, 1), measure([1, 1], 30, 1), measure([1], 50, 4)],
@@ -332,8 +317,8 @@ test "homes for the cost are compared exactly, where floats would tie" {
 test "the largest cut to the loudest street leaves a faint one's share exact" {
   job = Job { ..one_street(), points: [window(0)], measures: [measure([1], 1300, 1)] }
   (loudest, faint) = (Segment { ..street(1, 0), night: 130.0 }, street(2, 0, 10.0))
-  plan = Job { ..job, streets: List.filled(20, loudest) + [faint] }.plan()
-  rebuilt = Job { ..job, streets: List.filled(20, street(1, 0, 0.0)) + [faint] }.plan()
+  plan = Job { ..job, segments: List.filled(20, loudest) + [faint] }.plan()
+  rebuilt = Job { ..job, segments: List.filled(20, street(1, 0, 0.0)) + [faint] }.plan()
   expect steps_in(plan) == [(0, 10)] and rebuilt.steps == []
   expect ends_in(plan) == [(0, 61)] and ends_in(rebuilt) == [(0, 61)]
 }
@@ -345,7 +330,7 @@ test "a plan can have no measures, no homes or no streets" {
   empty = Job { ..one_street(), homes: [], measures: [measure([1], 30, 1)] }.plan()
   expect empty.homes_over == 0 and empty.worths == [0] and empty.steps == []
 
-  silent = Job { ..one_street(), streets: [], limit: 1 }.plan()
+  silent = Job { ..one_street(), segments: [], limit: 1 }.plan()
   expect silent.homes_over == 0 and ends_in(silent) == [(0, 0)]
 }
 
@@ -362,7 +347,7 @@ test "points and homes are refused as they are for a census" {
 
 test "a plan checks its points, its homes, the limit, its measures and the budget, in that order" {
   var job = Job {
-    streets: [street(1, 0)],
+    segments: [street(1, 0)],
     points: [window(25), listener(0, 25, -1)],
     homes: [homes_at(10, [0]), homes_at(1, [])],
     limit: 0,

@@ -5,19 +5,13 @@ import random
 import /noise { Scene }
 import /src/input { Barrier, Building, Listener, Outline, Point, Segment }
 import /src/records { barrier, by_night, listener, point, road }
-
-fn Segment.point_at(self, fraction: F64) -> Point {
-  Point {
-    x: @start.x + fraction * (@end.x - @start.x),
-    y: @start.y + fraction * (@end.y - @start.y),
-  }
-}
+import ./drawing { between, point_on }
 
 fn Segment.cut_into(self, count: Size) -> List<Segment> {
   List.filled_by(count, at => Segment {
     ..self,
-    start: @point_at(F64(at) / F64(count)),
-    end: @point_at(F64(at + 1) / F64(count)),
+    start: point_on(self, F64(at) / F64(count)),
+    end: point_on(self, F64(at + 1) / F64(count)),
   })
 }
 
@@ -64,8 +58,6 @@ test "a barrier that's just beside the street shields its far side" {
   expect heard_at(listener(82, 26, 4), segments, [], [beside]) == (545, 0)
 }
 
-fn between(edit rng: random.Rng, low: F64, high: F64) -> F64 { low + (high - low) * rng.float() }
-
 // It's from 10 m to 400 m long, runs in any direction, and is off the millimeter grid.
 fn some_street(edit rng: random.Rng) -> Segment {
   start = Point { x: between(edit rng, 4e5, 6e5), y: between(edit rng, 5e6, 6e6) }
@@ -76,7 +68,7 @@ fn some_street(edit rng: random.Rng) -> Segment {
 
 // Returns the point that's `aside` meters to the left of the one at that fraction of the street.
 fn Segment.beside(self, fraction: F64, aside: F64) -> Point {
-  (dx, dy, foot) = (@end.x - @start.x, @end.y - @start.y, @point_at(fraction))
+  (dx, dy, foot) = (@end.x - @start.x, @end.y - @start.y, point_on(self, fraction))
   Point { x: foot.x - aside * dy / dx.hypot(dy), y: foot.y + aside * dx / dx.hypot(dy) }
 }
 

@@ -5,9 +5,10 @@ import math { tau }
 import random
 import /noise { Scene }
 import /src/input { Building, Listener, Outline, Point }
-import /src/records { point, rectangle }
-import ./model { Town, surrounds }
 import /src/problems { Problem }
+import /src/records { point, rectangle }
+import ./drawing { Turn }
+import ./model { Town, surrounds }
 
 // Corners are at even meters and listeners at odd ones, since the model knows no point on a wall.
 fn some_courtyard(edit rng: random.Rng) -> Outline {
@@ -30,21 +31,11 @@ fn some_building(edit rng: random.Rng) -> Building {
   }
 }
 
-fn turned(at: Point, angle: F64) -> Point {
-  Point {
-    x: 500_000.0 + at.x * angle.cos() - at.y * angle.sin(),
-    y: 5_800_000.0 + at.x * angle.sin() + at.y * angle.cos(),
-  }
-}
-
-fn turned_outline(outline: Outline, angle: F64) -> Outline {
-  Outline { corners: outline.corners.map(corner => turned(corner, angle)) }
-}
+// Where the buildings lie, in UTM coordinates.
+const origin = Point { x: 500_000.0, y: 5_800_000.0 }
 
 fn scene_of(building: Building, angle: F64) -> Scene {
-  outline = turned_outline(building.outline, angle)
-  courtyards = building.courtyards.map(courtyard => turned_outline(courtyard, angle))
-  Scene.new([], [Building { outline, courtyards, height: building.height }], [], 500.0)
+  Scene.new([], [Turn { angle, origin }.building(building)], [], 500.0)
 }
 
 // The middles of the grid's squares.
@@ -85,7 +76,7 @@ test "a building with a wall in open air is refused, and any other has the model
   scene = scene_of(building, angle)
   town = Town { segments: [], buildings: [building], barriers: [], reach: 500.0 }
   for at in squares {
-    expect scene.is_indoors(Listener { at: turned(at, angle), height: 4.0 })
+    expect scene.is_indoors(Listener { at: Turn { angle, origin }.point(at), height: 4.0 })
       == town.is_indoors(Listener { at, height: 4.0 })
   }
 }

@@ -6,26 +6,22 @@ import random
 import /noise { Scene }
 import /src/decibels { Indicator }
 import /src/input { Barrier, Building, Listener, Outline, Point, Segment }
+import /src/problems { Problem }
 import /src/readings { Reading }
 import /src/records { by_day, by_night, number_of }
+import ./drawing { exact_between, exact_point }
 import ./model { Modeled, Town }
-import /src/problems { Problem }
 
 data District { town: Town, center: Point, listeners: List<Listener> }
 
 const sources = [-7, 0, 3, 1 << 40]
 
-// Whole millimeters, which the library doesn't have to round.
-fn between(edit rng: random.Rng, low: F64, high: F64) -> F64 {
-  (low + (high - low) * rng.float()).round_to(3)
-}
-
 fn moved(point: Point, east: F64, north: F64) -> Point {
-  Point { x: (point.x + east).round_to(3), y: (point.y + north).round_to(3) }
+  exact_point(point.x + east, point.y + north)
 }
 
 fn near(edit rng: random.Rng, point: Point, meters: F64) -> Point {
-  moved(point, between(edit rng, -meters, meters), between(edit rng, -meters, meters))
+  moved(point, exact_between(edit rng, -meters, meters), exact_between(edit rng, -meters, meters))
 }
 
 fn some_segment(edit rng: random.Rng, center: Point, height: F64) -> Segment {
@@ -34,18 +30,19 @@ fn some_segment(edit rng: random.Rng, center: Point, height: F64) -> Segment {
     start: near(edit rng, center, 120.0),
     end: near(edit rng, center, 120.0),
     height,
-    day: between(edit rng, 60.0, 90.0),
-    evening: between(edit rng, 60.0, 90.0),
-    night: if rng.below(6) == 0 { -F64.infinity() } else { between(edit rng, 50.0, 80.0) },
+    day: exact_between(edit rng, 60.0, 90.0),
+    evening: exact_between(edit rng, 60.0, 90.0),
+    night: if rng.below(6) == 0 { -F64.infinity() } else { exact_between(edit rng, 50.0, 80.0) },
   }
 }
 
 // Its five corners are from `radius` to twice that from the center, so some point inward. Its sides
 // stay over 0.8 of `radius` away.
 fn some_outline(edit rng: random.Rng, center: Point, radius: F64) -> Outline {
-  (first, step) = (between(edit rng, 0.0, tau), (if rng.below(2) == 0 { tau } else { -tau }) / 5.0)
+  (first, step) =
+    (exact_between(edit rng, 0.0, tau), (if rng.below(2) == 0 { tau } else { -tau }) / 5.0)
   corners = List.filled_by(5, at => {
-    (angle, length) = (first + F64(at) * step, between(edit rng, radius, 2.0 * radius))
+    (angle, length) = (first + F64(at) * step, exact_between(edit rng, radius, 2.0 * radius))
     moved(center, length * angle.cos(), length * angle.sin())
   })
 
@@ -58,37 +55,47 @@ fn some_district(edit rng: random.Rng) -> District {
   block = Building {
     outline: some_outline(edit rng, center, 20.0),
     courtyards: [some_outline(edit rng, center, 7.0)],
-    height: between(edit rng, 2.0, 12.0),
+    height: exact_between(edit rng, 2.0, 12.0),
   }
 
   houses = List.filled_by(2, _ => {
     place = near(edit rng, center, 100.0)
-    Building { outline: some_outline(edit rng, place, 6.0), height: between(edit rng, 3.0, 20.0) }
+    Building {
+      outline: some_outline(edit rng, place, 6.0),
+      height: exact_between(edit rng, 3.0, 20.0),
+    }
   })
 
   fence = Barrier {
     points: List.filled_by(3, _ => near(edit rng, center, 120.0)),
-    height: between(edit rng, 1.0, 8.0),
+    height: exact_between(edit rng, 1.0, 8.0),
   }
 
-  viaduct = some_segment(edit rng, center, between(edit rng, 8.0, 30.0))
-  streets = List.filled_by(3, _ => some_segment(edit rng, center, between(edit rng, 0.0, 1.0)))
+  viaduct = some_segment(edit rng, center, exact_between(edit rng, 8.0, 30.0))
+  streets =
+    List.filled_by(3, _ => some_segment(edit rng, center, exact_between(edit rng, 0.0, 1.0)))
   town = Town {
     segments: streets + [viaduct],
     buildings: houses + [block],
     barriers: [fence],
-    reach: between(edit rng, 60.0, 250.0),
+    reach: exact_between(edit rng, 60.0, 250.0),
   }
 
   listeners: List<Listener> = [
-    Listener { at: near(edit rng, center, 3.5), height: between(edit rng, 0.0, block.height) },
+    Listener {
+      at: near(edit rng, center, 3.5),
+      height: exact_between(edit rng, 0.0, block.height),
+    },
     Listener {
       at: near(edit rng, center, 20.0),
-      height: block.height + between(edit rng, 0.1, 2.0),
+      height: block.height + exact_between(edit rng, 0.1, 2.0),
     },
-    Listener { at: near(edit rng, streets[0].start, 0.7), height: between(edit rng, 0.0, 1.0) },
-    Listener { at: near(edit rng, viaduct.end, 20.0), height: between(edit rng, 1.0, 7.0) },
-    Listener { at: near(edit rng, center, 120.0), height: between(edit rng, 0.0, 40.0) },
+    Listener {
+      at: near(edit rng, streets[0].start, 0.7),
+      height: exact_between(edit rng, 0.0, 1.0),
+    },
+    Listener { at: near(edit rng, viaduct.end, 20.0), height: exact_between(edit rng, 1.0, 7.0) },
+    Listener { at: near(edit rng, center, 120.0), height: exact_between(edit rng, 0.0, 40.0) },
   ]
 
   District { town, center, listeners }
@@ -140,7 +147,7 @@ test "a point is refused just when the slow model has it indoors" {
   scene = district.scene()
   for _ in 0..100 {
     at = near(edit rng, district.center, 50.0)
-    listener = Listener { at, height: between(edit rng, 0.0, 14.0) }
+    listener = Listener { at, height: exact_between(edit rng, 0.0, 14.0) }
     expect scene.is_indoors(listener) == district.town.is_indoors(listener)
     if district.town.is_indoors(listener) {
       expect scene.listen([listener], by_day, 0) fails Problem { fault: :indoors, .. }

@@ -3,9 +3,9 @@
 import /noise { Scene }
 import /src/census { count_homes }
 import /src/input { Building, Listener, Outline, Segment }
-import /src/records { block, by_night, listener, point, rectangle, road }
-import /src/readings { Reading }
 import /src/problems { Problem }
+import /src/readings { Reading }
+import /src/records { block, by_night, listener, point, rectangle, road }
 
 fn street() -> Segment { Segment { ..road(1, (-50, 0), (50, 0)), height: 0.5 } }
 

@@ -6,30 +6,15 @@ import /noise { Scene }
 import /src/action_plan { ActionPlan }
 import /src/census { Census, Homes, Loudest, count_homes }
 import /src/decibels { Indicator }
-import /src/input { Building, Listener, Segment }
+import /src/input { Segment }
 import /src/measures { Measure }
 import /src/planner { Step }
-import /src/records { block, listener, number_of, road }
 import /src/readings { Reading }
+import /src/records { block, listener, number_of, road }
 import /src/survey { Blame }
-
-data Job {
-  segments: List<Segment>,
-  buildings: List<Building>,
-  points: List<Listener>,
-  homes: List<Homes>,
-  indicator: Indicator,
-  limit: Int,
-  measures: List<Measure>,
-  budget: Int,
-}
+import ./jobs { Job }
 
 const reach = 90.0
-
-fn Job.plan(self) -> ActionPlan {
-  Scene.new(@segments, @buildings, [], reach)
-    .plan(@points, @homes, number_of(@indicator), @limit, @measures, @budget)
-}
 
 fn changed_by(segment: Segment, decibels: F64) -> Segment {
   Segment {
@@ -41,7 +26,7 @@ fn changed_by(segment: Segment, decibels: F64) -> Segment {
 }
 
 fn Job.readings_of(self, segments: [Segment]) -> List<Reading> {
-  Scene.new(segments, @buildings, [], reach).listen(@points, number_of(@indicator), 1)
+  Scene.new(segments, @buildings, [], @reach).listen(@points, number_of(@indicator), 1)
 }
 
 // Returns each segment's cut.
@@ -171,6 +156,7 @@ fn some_job(seed: Int, day: F64) -> Job {
   job = Job {
     segments,
     buildings: [block((-40, -40), (-20, -20), 5), block((20, 20), (40, 40), 12)],
+    reach,
     points,
     homes: List.filled_by(10, _ => Homes {
       count: u32(rng.below(5)),
@@ -215,7 +201,7 @@ fn overlapping_job(seed: Int) -> Job {
   var rng = random.new(seed)
   Job {
     segments: List.filled_by(5, at => road(at, (at * 500 - 50, 0), (at * 500 + 50, 0))),
-    buildings: [],
+    reach,
     points: List.filled_by(20, at => listener(at / 4 * 500, [25, 20, 15, 10][at % 4], 4)),
     homes: List.filled_by(20, at => Homes {
       count: u32(rng.below([40, 9, 4, 3][at % 4])),

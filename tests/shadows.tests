@@ -3,8 +3,8 @@
 import /noise { Scene }
 import /src/census { Homes, count_homes }
 import /src/input { Barrier, Building, Listener, Point, Segment }
-import /src/records { block, by_night, point, road }
 import /src/readings { Reading }
+import /src/records { block, by_night, point, road }
 
 fn street(source: Int, start: (Int, Int), end: (Int, Int), day: F64) -> Segment {
   Segment { ..road(source, start, end, day), height: 0.5, evening: day - 3.0, night: day - 8.0 }

@@ -6,15 +6,11 @@ import /src/decibels { Indicator }
 import /src/input { Barrier, Building, Listener, Outline, Point, Segment }
 import /src/readings { Reading }
 import /src/records { number_of }
+import ./drawing { exact_between }
 import ./model { Town }
 
-// Whole millimeters, which the library doesn't have to round.
-fn between(edit rng: random.Rng, low: Int, high: Int) -> F64 {
-  F64(low * 1000 + rng.below((high - low) * 1000)) / 1000.0
-}
-
 fn somewhere(edit rng: random.Rng) -> Point {
-  Point { x: between(edit rng, -150, 150), y: between(edit rng, -150, 150) }
+  Point { x: exact_between(edit rng, -150.0, 150.0), y: exact_between(edit rng, -150.0, 150.0) }
 }
 
 fn some_segment(edit rng: random.Rng) -> Segment {
@@ -22,22 +18,26 @@ fn some_segment(edit rng: random.Rng) -> Segment {
     source: rng.below(4),
     start: somewhere(edit rng),
     end: somewhere(edit rng),
-    height: between(edit rng, 0, 2),
-    day: between(edit rng, 60, 90),
-    evening: between(edit rng, 60, 90),
-    night: between(edit rng, 50, 80),
+    height: exact_between(edit rng, 0.0, 2.0),
+    day: exact_between(edit rng, 60.0, 90.0),
+    evening: exact_between(edit rng, 60.0, 90.0),
+    night: exact_between(edit rng, 50.0, 80.0),
   }
 }
 
 fn some_barrier(edit rng: random.Rng) -> Barrier {
-  Barrier { points: [somewhere(edit rng), somewhere(edit rng)], height: between(edit rng, 1, 8) }
+  Barrier {
+    points: [somewhere(edit rng), somewhere(edit rng)],
+    height: exact_between(edit rng, 1.0, 8.0),
+  }
 }
 
 // It's to one side of the listener, who has to stay outdoors.
 fn some_building(edit rng: random.Rng) -> Building {
   direction = if rng.below(2) == 0 { -1.0 } else { 1.0 }
-  (x, y) = (direction * between(edit rng, 1, 60), between(edit rng, -60, 30))
-  (far_x, far_y) = (x + direction * between(edit rng, 8, 30), y + between(edit rng, 8, 40))
+  (x, y) = (direction * exact_between(edit rng, 1.0, 60.0), exact_between(edit rng, -60.0, 30.0))
+  (far_x, far_y) =
+    (x + direction * exact_between(edit rng, 8.0, 30.0), y + exact_between(edit rng, 8.0, 40.0))
   Building {
     outline: Outline {
       corners: [
@@ -47,7 +47,7 @@ fn some_building(edit rng: random.Rng) -> Building {
         Point { x, y: far_y },
       ],
     },
-    height: between(edit rng, 3, 20),
+    height: exact_between(edit rng, 3.0, 20.0),
   }
 }
 
@@ -56,7 +56,7 @@ fn some_town(edit rng: random.Rng) -> Town {
     segments: List.filled_by(6, _ => some_segment(edit rng)),
     buildings: List.filled_by(4, _ => some_building(edit rng)),
     barriers: List.filled_by(2, _ => some_barrier(edit rng)),
-    reach: between(edit rng, 100, 250),
+    reach: exact_between(edit rng, 100.0, 250.0),
   }
 }
 

@@ -5,6 +5,7 @@ import random
 import /noise { Scene }
 import /src/input { Barrier, Listener, Point, Segment }
 import /src/records { by_day }
+import ./drawing { between, exact_between, exact_point, point_on }
 import ./model { Town }
 
 // What stands between a road and the window.
@@ -15,13 +16,9 @@ const steps = 60
 
 data View { town: Town, window: Listener }
 
-fn between(edit rng: random.Rng, low: F64, high: F64) -> F64 { low + (high - low) * rng.float() }
-
-// Whole millimeters, which the library doesn't have to round.
-fn exact_point(x: F64, y: F64) -> Point { Point { x: x.round_to(3), y: y.round_to(3) } }
-
-fn Segment.point_at(self, fraction: F64) -> Point {
-  exact_point(@start.x + fraction * (@end.x - @start.x), @start.y + fraction * (@end.y - @start.y))
+fn exact_point_on(road: Segment, fraction: F64) -> Point {
+  at = point_on(road, fraction)
+  exact_point(at.x, at.y)
 }
 
 // `direction` is 1 for a road that starts north of the window, and -1 for one that starts south.
@@ -33,7 +30,7 @@ fn some_road(edit rng: random.Rng, source: Int, direction: F64) -> Segment {
     source,
     start,
     end: exact_point(start.x + F64(steps) * step.x, start.y + F64(steps) * step.y),
-    height: between(edit rng, 0.0, 2.0).round_to(3),
+    height: exact_between(edit rng, 0.0, 2.0),
     day: 100.0,
     evening: 97.0,
     night: 92.0,
@@ -44,7 +41,7 @@ fn some_road(edit rng: random.Rng, source: Int, direction: F64) -> Segment {
 // it is toward the road. Both are fractions.
 fn wall_before(road: Segment, start: (F64, F64), end: (F64, F64), height: F64) -> Barrier {
   points = [start, end].map(((along, depth)) => {
-    behind = road.point_at(along)
+    behind = exact_point_on(road, along)
     exact_point(depth * behind.x, depth * behind.y)
   })
 
@@ -76,7 +73,7 @@ fn some_walls(edit rng: random.Rng, screen: Screen, road: Segment, eye: F64) -> 
 
 // The window is at (0, 0), and road n is source n.
 fn some_view(edit rng: random.Rng, screen: Screen) -> View {
-  height = between(edit rng, 3.0, 15.0).round_to(3)
+  height = exact_between(edit rng, 3.0, 15.0)
   segments: List<Segment> = [some_road(edit rng, 0, 1.0), some_road(edit rng, 1, -1.0)]
   barriers = segments.flat_map(road => some_walls(edit rng, screen, road, height))
   View {
@@ -91,7 +88,8 @@ fn View.cut(self, edit rng: random.Rng) -> View {
     var from = 0
     while from < steps {
       to = min(from + 1 + rng.below(20), steps)
-      (start, end) = (road.point_at(F64(from) / F64(steps)), road.point_at(F64(to) / F64(steps)))
+      start = exact_point_on(road, F64(from) / F64(steps))
+      end = exact_point_on(road, F64(to) / F64(steps))
       segments.push(Segment { ..road, start, end })
       from = to
     }
