@@ -7,8 +7,8 @@
 // - The ranking has an offer for each measure that gains any homes, made from its gain and bound.
 //
 // The ranking proposes the best buy, and the ledger says whether the budget really covers it. The
-// step then goes into the ledger, the outlook and the bounds. The last two say which measures that
-// changed, and just those get new offers.
+// step then goes into the ledger, the outlook and the bounds. The last two each return the measures
+// that it affects, and just those get new offers.
 
 part proofs/planner
 
@@ -95,6 +95,7 @@ fn try_offers(edit ranking: Ranking, catalog: Catalog, ledger: Ledger, budget: I
   money = budget - ledger.spent
   var withdrawn = List<Offer>(), best = ranking.best_within(money)
   while best is some(offer) and not ledger.covers(catalog.remedies[offer.measure], money) {
+    // Every offer is still in the ranking, or is withdrawn and known not to be covered.
     invariant are_withdrawn(withdrawn, ranking.offers, old ranking.offers)
     invariant ranking.is_best_within(best, money)
     invariant every short in withdrawn {
@@ -126,11 +127,11 @@ fn Planner.record(edit self, next: Remedy) {
   matched = @ledger.add(next)
   proof only_matched_steps_fall_behind(@bounds, before, @ledger, matched, @catalog)
 
-  new_gains = @outlook.apply(@survey, @catalog, next)
-  renew_offers(edit @ranking, new_gains, @catalog, @outlook, @bounds)
+  with_new_gains = @outlook.apply(@survey, @catalog, next)
+  renew_offers(edit @ranking, with_new_gains, @catalog, @outlook, @bounds)
 
-  new_bounds = @bounds.update(@ledger, @catalog, matched)
-  renew_offers(edit @ranking, new_bounds, @catalog, @outlook, @bounds)
+  with_new_bounds = @bounds.update(@ledger, @catalog, matched)
+  renew_offers(edit @ranking, with_new_bounds, @catalog, @outlook, @bounds)
 }
 
 fn renew_offers(

@@ -67,10 +67,12 @@ proof fn the_touch_allowance_is_under_three(offset: Int, dx: Int, dy: Int) {
 
   claim offset * offset < 3 * 3 * (dx * dx + dy * dy) * marks * marks
 
-  // Squaring keeps the order, and the square of dx + dy is at most twice that of the length.
+  // Squaring keeps the order.
   spec most = 2 * (dx + dy) * marks
   products_rise(offset, most, offset)
-  products_rise(offset, most, most)
+  products_rise(offset, most, most)  // The prover could do without this half.
+
+  // The square of dx + dy is at most twice that of the length.
   prove (dx - dy) * (dx - dy) >= 0 and (dx + dy) * (dx + dy) > 0
 }
 
