@@ -1,11 +1,12 @@
 #!/bin/sh
-# Builds the library for C, and runs the programs in hosts/c. It runs in the project's folder.
+# Builds the library for C, and runs the programs in hosts/c and README.md. It runs in the
+# project's folder.
 set -eu
 
 stet build --lib c noise.stet -o dist/c
 
 compile() {
-  cc -O2 -Wall -Wextra -iquote dist/c "hosts/c/$1.c" dist/c/noise_rt.c dist/c/libnoise.a \
+  cc -O2 -Wall -Wextra -iquote dist/c "${2:-hosts/c}/$1.c" dist/c/noise_rt.c dist/c/libnoise.a \
     -pthread -lm -o "dist/$1"
 }
 
@@ -31,3 +32,17 @@ dist/accuracy 280
 compile demo
 dist/demo dist/map.svg > dist/demo.txt
 diff hosts/c/demo.txt dist/demo.txt
+
+# Prints the README's fenced block that has this language and is this one in order.
+readme_block() {
+  awk -v fence="\`\`\`$1" -v wanted="$2" '
+    /^```/ { is_inside = $0 == fence && ++seen == wanted; next }
+    is_inside' README.md
+}
+
+for number in 1 2; do
+  readme_block c "$number" > dist/example.c
+  compile example dist
+  dist/example > dist/example.txt
+  readme_block text "$number" | diff - dist/example.txt
+done
